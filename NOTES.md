@@ -1,0 +1,18 @@
+# Notes
+
+## Open questions about the spec
+- **May a field keep a later value, and leave an earlier one stray?** Here it may, but only where
+  that's cheaper, as with the first email of `name email phone email`. The earlier value is then
+  listed as stray, so nothing is lost. If "never overwritten" means that the first value always wins,
+  the cheapest division would sometimes have to be refused.
+- **How many fields are out of order?** Here, the fewest that would have to move for the rest of the
+  record to be in order. So one misplaced field is charged once, however far it has moved.
+- **What is a boundary?** Here, the first or the last value of a record or a subrecord. It's tied if
+  some of the cheapest divisions have it and others don't. A tie that moves no boundary isn't marked.
+
+## Rules that must always hold
+1. Every value that I pass in comes back exactly once, unchanged: in one record, or as a stray.
+2. Records, their values and their subrecords come back in the order of my input.
+3. A field never holds more values than I allowed, so a single value is never overwritten.
+4. No other division is cheaper under my penalties, and the cost that I'm told is the real one.
+5. A boundary is marked exactly when the cheapest divisions disagree about it.
