@@ -1,0 +1,191 @@
+// What can be done with the next value, and what each choice costs.
+//
+// A division is a list of moves, one for each value. A record is opened by its first value and
+// closed by its last, so no record is empty, and each of its boundaries is part of one move.
+import ./costs { Penalties, Score }
+import ./schema { Limits, Rule, RuleId, Schema, stream }
+
+internal type Order = in_order | out_of_order
+
+internal data Opening { record: RuleId, order: Order }
+
+// Opens some records, outermost first, puts the value in the innermost open one, and then closes
+// some number of records.
+internal data Placement { opens: List<Opening> = [], field: RuleId, order: Order, closes: Size = 0 }
+
+// A spare can go to any open record, even in the middle of one of its subrecords. costs.stet
+// explains what becomes of it.
+internal type Move = place(Placement) | spare(RuleId) | stray
+
+// What one field of an open record has had so far. `seen` includes the spares.
+data Tally { seen: u32 = 0, placed: u32 = 0, is_passed: Bool = false }
+
+// All that the cost of later moves depends on. Whatever else it remembered would multiply the
+// number of states that the search has to keep apart.
+internal type State {
+  innermost: RuleId,
+  // One for each field of each open record, by the field's slot.
+  tallies: List<Tally>,
+}
+
+internal fn State.between_records() -> State { State { innermost: stream, tallies: [Tally {}] } }
+
+internal data Step { move: Move, score: Score, state: State }
+
+// A state on the way to a placement.
+data Approach { opens: List<Opening> = [], score: Score = Score {}, state: State }
+
+internal data Grammar { schema: read Schema, penalties: Penalties }
+
+// Every move that a value with this label can make. Where all else is equal, an earlier one is
+// preferred.
+internal fn Grammar.steps(self, state: State, label: Str) -> List<Step> {
+  fields = @schema.fields_for(label)
+  var steps = List<Step>()
+  for field in fields {
+    for approach in @approaches(state, field) {
+      for order in Order.all { @add_placements(edit steps, approach, field, order) }
+    }
+  }
+
+  // A spare may still be left stray, so a value that can be one has no other need to be stray.
+  placements = steps.size
+  for field in fields {
+    if @is_open(state, @schema.rule(field).owner()) { steps.push(@spare_step(state, field)) }
+  }
+
+  if steps.size == placements {
+    steps.push(Step { move: :stray, score: @penalties.stray_score(), state })
+  }
+
+  steps
+}
+
+fn Grammar.is_open(self, state: State, record: RuleId) -> Bool {
+  record == state.innermost or @schema.rule(state.innermost).ancestors.has(record)
+}
+
+fn Grammar.spare_step(self, take state: State, field: RuleId) -> Step {
+  rule = @schema.rule(field)
+  seen = state.tallies[rule.slot].seen
+  state.tallies[rule.slot].seen = one_more(seen, rule.limits)
+  Step { move: :spare(field), score: @penalties.spare_score(rule.limits, Int(seen) + 1), state }
+}
+
+// Every way to open the records between the innermost open one and a field.
+fn Grammar.approaches(self, state: State, field: RuleId) -> List<Approach> {
+  ancestors = @schema.rule(field).ancestors
+  depth = ancestors.find(state.innermost) else return []
+  var approaches: List<Approach> = [Approach { state }]
+  for record in ancestors[depth + 1..] {
+    approaches = approaches.flat_map(approach => {
+      Order.all.filter_map(order => @open(approach, Opening { record, order }))
+    })
+  }
+
+  approaches
+}
+
+fn Grammar.open(self, approach: Approach, opening: Opening) -> Approach? {
+  rule = @schema.rule(opening.record)
+  tally = approach.state.tallies[rule.slot]
+  if not rule.limits.allows(Int(tally.seen) + 1) { return none }
+
+  var score = approach.score.plus(Score { records: 1 })
+  match opening.order {
+    :in_order => if tally.is_passed { return none }
+    :out_of_order => {
+      if @is_current(approach.state, rule) { return none }
+      score = score.plus(@penalties.out_of_order_score())
+    }
+  }
+
+  var state = @after_placing(approach.state, rule, opening.order)
+  state.innermost = opening.record
+  state.tallies.grow_by(rule.fields.size, Tally {})
+  Approach { opens: approach.opens + [opening], score, state }
+}
+
+// Adds a step for each number of records that could end with this value.
+fn Grammar.add_placements(
+  self,
+  edit steps: List<Step>,
+  approach: Approach,
+  field: RuleId,
+  order: Order,
+) {
+  rule = @schema.rule(field)
+  charge = @placing_score(approach.state.tallies[rule.slot], rule.limits, order) else return
+  var score = approach.score.plus(charge), state = @after_placing(approach.state, rule, order)
+  for closes in 0..rule.ancestors.size {
+    if closes > 0 { score.cost += @close(edit state) }
+
+    // A value that's out of order is left spare, unless a record starts or ends with it.
+    if order == :in_order or closes > 0 or not approach.opens.is_empty() {
+      placement = Placement { opens: approach.opens, field, order, closes }
+      steps.push(Step { move: :place(placement), score, state })
+    }
+  }
+}
+
+// Returns none if the field can't take a value in that order.
+fn Grammar.placing_score(self, tally: Tally, limits: Limits, order: Order) -> Score? {
+  last_rank = Int(tally.seen) + 1
+  if order == :out_of_order {
+    // It would gain nothing by taking the place of an earlier value.
+    if not @penalties.keeps_spare(limits, last_rank) { return none }
+    return @penalties.out_of_order_score()
+  }
+
+  rank = Int(tally.placed) + 1
+  if tally.is_passed or not limits.allows(rank) { return none }
+
+  // The value takes the rank of the field's first spare, which moves to the back.
+  shift = @penalties.spare_score(limits, last_rank).minus(@penalties.spare_score(limits, rank))
+  Score { ..shift, displaced: Int(not limits.allows(last_rank)) }
+}
+
+// Counts a value or a subrecord in a field of the innermost open record.
+fn Grammar.after_placing(self, take state: State, rule: Rule, order: Order) -> State {
+  edit tally = state.tallies[rule.slot]
+  tally.seen = one_more(tally.seen, rule.limits)
+  if not tally.is_passed { tally.placed = one_more(tally.placed, rule.limits) }
+
+  if order == :in_order {
+    for edit earlier in state.tallies[@first_slot(rule.owner())..rule.slot] {
+      // Nothing more can be placed in order there, so `placed` no longer matters.
+      earlier = Tally { seen: earlier.seen, is_passed: true }
+    }
+  }
+
+  state
+}
+
+// Closes the innermost open record, and returns the cost of what it's missing.
+fn Grammar.close(self, edit state: State) -> i128 {
+  record = @schema.rule(state.innermost)
+  var cost: i128 = 0
+  for field in record.fields {
+    rule = @schema.rule(field)
+    cost += @penalties.shortfall_cost(rule.limits, state.tallies[rule.slot].seen)
+  }
+
+  state.tallies.truncate(@first_slot(state.innermost))
+  state.innermost = record.owner()
+  cost
+}
+
+// Whether its record has got exactly as far as this field, so that being in order passes nothing.
+fn Grammar.is_current(self, state: State, rule: Rule) -> Bool {
+  not state.tallies[rule.slot].is_passed
+    and (rule.slot == @first_slot(rule.owner()) or state.tallies[rule.slot - 1].is_passed)
+}
+
+fn Grammar.first_slot(self, record: RuleId) -> Size {
+  @schema.rule(@schema.rule(record).fields[0]).slot
+}
+
+// A count stops at the field's highest limit, since larger ones all lead to the same costs.
+fn one_more(count: u32, limits: Limits) -> u32 {
+  if count < (limits.most else limits.least) { count + 1 } else { count }
+}
