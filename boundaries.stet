@@ -3,6 +3,7 @@
 pub module
 
 import ./src/costs
+import ./src/records
 import ./src/schema as schemas
 
 pub type Occurs = schemas.Occurs
@@ -10,3 +11,7 @@ pub type Field = schemas.Field
 pub type Schema = schemas.Schema
 pub type SchemaError = schemas.SchemaError
 pub type Penalties = costs.Penalties
+pub type Labeled = records.Labeled
+pub type Value = records.Value
+pub type Missing = records.Missing
+pub type Record = records.Record
