@@ -3,8 +3,11 @@
 pub module
 
 import ./src/costs
+import ./src/moves { Grammar }
 import ./src/records
 import ./src/schema as schemas
+import ./src/search
+import ./src/spares
 
 pub type Occurs = schemas.Occurs
 pub type Field = schemas.Field
@@ -15,3 +18,22 @@ pub type Labeled = records.Labeled
 pub type Value = records.Value
 pub type Missing = records.Missing
 pub type Record = records.Record
+
+pub data Division {
+  records: List<Record>,
+  // The values that are in no record.
+  strays: List<Value>,
+  // The sum of its penalties.
+  cost: Int,
+}
+
+// Finds the cheapest way to divide the input into records.
+pub fn divide(schema: Schema, input: [Labeled], penalties: Penalties = Penalties {}) -> Division {
+  grammar = Grammar { schema, penalties }
+  route = search.cheapest_divisions(grammar, input).preferred_route()
+  assembly = records.assemble(schema, input, spares.settle(grammar, route.moves))
+
+  // This fits, since it's no more than the cost of leaving every value stray.
+  cost = Int(route.cost)
+  Division { records: assembly.records, strays: assembly.strays, cost }
+}

@@ -5,41 +5,55 @@
 import ./costs { Penalties, Score }
 import ./schema { Limits, Rule, RuleId, Schema, stream }
 
-internal type Order = in_order | out_of_order
+pub type Order = in_order | out_of_order
 
-internal data Opening { record: RuleId, order: Order }
+pub data Opening { record: RuleId, order: Order }
 
 // Opens some records, outermost first, puts the value in the innermost open one, and then closes
 // some number of records.
-internal data Placement { opens: List<Opening> = [], field: RuleId, order: Order, closes: Size = 0 }
+pub data Placement { opens: List<Opening> = [], field: RuleId, order: Order, closes: Size = 0 }
+
+// The records that end with this value, outermost first.
+pub fn Placement.closed_records(self, schema: Schema) -> [RuleId] {
+  schema.rule(@field).ancestors.last_items(@closes)
+}
 
 // A spare can go to any open record, even in the middle of one of its subrecords. costs.stet
 // explains what becomes of it.
-internal type Move = place(Placement) | spare(RuleId) | stray
+pub type Move = place(Placement) | spare(RuleId) | stray
+
+// The last resort for choosing among equally good moves, where the lowest wins. It keeps early
+// values, and lets a record run for as long as it can.
+pub fn Move.preference(self) -> (Int, Int, Int) {
+  match self {
+    :place(placement) => (0, placement.field, placement.closes)
+    :spare(field) => (1, field, 0)
+    :stray => (2, 0, 0)
+  }
+}
 
 // What one field of an open record has had so far. `seen` includes the spares.
 data Tally { seen: u32 = 0, placed: u32 = 0, is_passed: Bool = false }
 
 // All that the cost of later moves depends on. Whatever else it remembered would multiply the
 // number of states that the search has to keep apart.
-internal type State {
+pub type State {
   innermost: RuleId,
   // One for each field of each open record, by the field's slot.
   tallies: List<Tally>,
 }
 
-internal fn State.between_records() -> State { State { innermost: stream, tallies: [Tally {}] } }
+pub fn State.between_records() -> State { State { innermost: stream, tallies: [Tally {}] } }
 
-internal data Step { move: Move, score: Score, state: State }
+pub data Step { move: Move, score: Score, state: State }
 
 // A state on the way to a placement.
 data Approach { opens: List<Opening> = [], score: Score = Score {}, state: State }
 
-internal data Grammar { schema: read Schema, penalties: Penalties }
+pub data Grammar { schema: read Schema, penalties: Penalties }
 
-// Every move that a value with this label can make. Where all else is equal, an earlier one is
-// preferred.
-internal fn Grammar.steps(self, state: State, label: Str) -> List<Step> {
+// Every move that a value with this label can make.
+pub fn Grammar.steps(self, state: State, label: Str) -> List<Step> {
   fields = @schema.fields_for(label)
   var steps = List<Step>()
   for field in fields {

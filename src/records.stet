@@ -69,7 +69,7 @@ fn find_missing(schema: Schema, id: RuleId, record: Record) -> List<Missing> {
   missing
 }
 
-internal data Assembly {
+pub data Assembly {
   records: List<Record> = [],
   strays: List<Value> = [],
   // The records that haven't ended yet, outermost first.
@@ -77,7 +77,7 @@ internal data Assembly {
 }
 
 // Builds the records. A value that has no placement is stray.
-internal fn assemble(schema: Schema, input: [Labeled], placements: [Placement?]) -> Assembly {
+pub fn assemble(schema: Schema, input: [Labeled], placements: [Placement?]) -> Assembly {
   var assembly = Assembly {}
   for position, item in input {
     value = Value { position, label: item.label, text: item.text }
@@ -100,9 +100,8 @@ fn Assembly.place(edit self, schema: Schema, take value: Value, placement: Place
   }
 
   // The field's first ancestor is the stream, which isn't one of the open records.
-  owners = schema.rule(placement.field).ancestors[1..]
-  @open[owners.size - 1].add_value(value, placement.order)
-  for id in reverse owners.last_items(placement.closes) { @close(schema, id) }
+  @open[schema.rule(placement.field).ancestors.size - 2].add_value(value, placement.order)
+  for id in reverse placement.closed_records(schema) { @close(schema, id) }
 }
 
 fn Assembly.close(edit self, schema: Schema, id: RuleId) {

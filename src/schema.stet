@@ -107,6 +107,8 @@ fn Schema.add_fields(edit self, owner: RuleId, fields: [Field], first_slot: Size
 
 internal fn Schema.rule(self, id: RuleId) -> read Rule { @rules[id] }
 
+internal fn Schema.rule_count(self) -> Size { @rules.size }
+
 // The fields that a value with this label could go in.
 internal fn Schema.fields_for(self, label: Str) -> [RuleId] { @fields_by_label.get(label) else [] }
 

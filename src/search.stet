@@ -1,0 +1,97 @@
+// Finds the cheapest divisions, as shortest paths through the states that the values lead to.
+import ./costs { Score }
+import ./moves { Grammar, Move, State }
+import ./records { Labeled }
+
+// A move, from a state before its value to a state after it. States are numbered afresh after
+// each value.
+data Edge { from: Size, to: Size, move: Move, score: Score }
+
+// For each value, the moves that it makes in the cheapest divisions. Each path is one of those.
+pub type Lattice { layers: List<List<Edge>> = [] }
+
+// A state's number, and the lowest cost of reaching it.
+data Node { id: Size, cost: i128 }
+
+type Frontier = Map<State, Node>
+
+pub fn cheapest_divisions(grammar: Grammar, input: [Labeled]) -> Lattice {
+  var lattice = Lattice {}
+  var frontier = Map.of_pairs([(State.between_records(), Node { id: 0, cost: 0 })])
+  for item in input {
+    lattice.layers.push(advance(grammar, edit frontier, item.label))
+  }
+
+  lattice.keep_paths_to(Set.of([between_records(frontier).id]))
+  lattice
+}
+
+fn between_records(frontier: Frontier) -> Node {
+  frontier.get(State.between_records()) else panic("every value can be stray")
+}
+
+// Moves the frontier past one value, and returns the cheapest edges into each new state.
+fn advance(grammar: Grammar, edit frontier: Frontier, label: Str) -> List<Edge> {
+  var next = Frontier(), arrivals = List<List<Edge>>()
+  for state, source in frontier {
+    for step in grammar.steps(state, label) {
+      cost = source.cost + step.score.cost
+      edit target = next.get_or_insert(step.state, Node { id: arrivals.size, cost })
+      if target.id == arrivals.size { arrivals.push([]) }
+      if cost > target.cost { continue }
+      if cost < target.cost { arrivals[target.id].clear() }
+      target.cost = cost
+      edge = Edge { from: source.id, to: target.id, move: step.move, score: step.score }
+      arrivals[target.id].push(edge)
+    }
+  }
+
+  frontier = next
+  arrivals.join([])
+}
+
+// Drops the edges that don't lead to any of these states after the last value.
+fn Lattice.keep_paths_to(edit self, take targets: Set<Size>) {
+  for position in reverse 0..@layers.size {
+    @layers[position] = @layers[position].filter(edge => targets.has(edge.to))
+    targets = Set.of(@layers[position].map(edge => edge.from))
+  }
+}
+
+pub data Route { moves: List<Move>, cost: i128 }
+
+// The path with the best score. Of several, it's the one whose earliest moves are preferred.
+pub fn Lattice.preferred_route(self) -> Route {
+  // Work backward, noting each state's best edge and the score from there to the end.
+  var choices = List<List<Size>>(), ahead = Map<Size, Score>()
+  for position, layer in reverse @layers {
+    var best = Map<Size, (Score, Size)>()
+    for index, edge in layer {
+      score = if position == @layers.size - 1 {
+        edge.score
+      } else {
+        edge.score.plus(ahead[edge.to])
+      }
+
+      edit choice = best.get_or_insert(edge.from, (score, index))
+      if (score, edge.move.preference()) < (choice.0, layer[choice.1].move.preference()) {
+        choice = (score, index)
+      }
+    }
+
+    ahead = Map.of_pairs(best.map((id, choice) => (id, choice.0)))
+    choices.push(best.map((_, choice) => choice.1))
+  }
+
+  choices.reverse()
+  var route = Route { moves: [], cost: 0 }, at: Size = 0
+  for position, layer in @layers {
+    index = choices[position].first_where(index => layer[index].from == at)
+      else panic("every path in the lattice reaches the end")
+    route.moves.push(layer[index].move)
+    route.cost += layer[index].score.cost
+    at = layer[index].to
+  }
+
+  route
+}

@@ -1,0 +1,76 @@
+import boundaries { Field, Missing, Penalties, Schema, divide }
+import ./helpers { firms, outline, people, values_of }
+
+fn divided(schema: Schema, labels: Str, penalties: Penalties = Penalties {}) -> Text {
+  division = divide(schema, values_of(labels), penalties)
+  "{outline(division)} for {division.cost}"
+}
+
+test "a second name starts a second person" {
+  expect divided(people(), "name phone phone name email") == "person(0 1 2) person(3 4) for 0"
+}
+
+test "an empty input has no records" { expect divided(people(), "") == " for 0" }
+
+test "an unknown label is stray, and doesn't end its record" {
+  expect divided(people(), "ad name ad email ad") == "person(1 3) stray(0) stray(2) stray(4) for 12"
+}
+
+test "the penalties decide whether a value too many is stray or starts a record" {
+  labels = "name phone phone phone"
+  expect divided(people(), labels) == "person(0 1 2) person(3) for 3"
+  expect divided(people(), labels, Penalties { missing: 9 }) == "person(0 1 2) stray(3) for 4"
+}
+
+test "a single value isn't overwritten by a later one" {
+  penalties = Penalties { missing: 9 }
+  expect divided(people(), "name email email", penalties) == "person(0 1) stray(2) for 4"
+}
+
+test "an earlier value is stray if the later one fits better" {
+  penalties = Penalties { missing: 9 }
+  expect divided(people(), "name email phone email", penalties) == "person(0 2 3) stray(1) for 4"
+}
+
+test "one misplaced value is charged once, however many it has jumped" {
+  division = divide(people(), values_of("name email phone phone"))
+  expect outline(division) == "person(0 1 2 3)" and division.cost == 2
+  expect division.records[0].out_of_order == [1]
+}
+
+test "a misplaced value is dropped if that's cheaper" {
+  penalties = Penalties { stray: 1 }
+  expect divided(people(), "name email phone phone", penalties) == "person(0 2 3) stray(1) for 1"
+}
+
+test "a record says what it's missing" {
+  division = divide(people(), values_of("phone email"))
+  expect division.records.map(record => record.missing) == [[Missing { name: "name", count: 1 }]]
+}
+
+test "subrecords are nested" {
+  expect divided(firms(), "title street city name phone name title name")
+    == "firm(0 site(1 2) contact(3 4) contact(5)) firm(6 contact(7)) for 0"
+}
+
+test "a misplaced subrecord is charged once" {
+  division = divide(firms(), values_of("title name name street city"))
+  expect outline(division) == "firm(0 contact(1) contact(2) site(3 4))" and division.cost == 2
+  expect division.records[0].out_of_order == [3]
+}
+
+test "a value that interrupts a subrecord is out of order" {
+  expect divided(firms(), "title street phone city") == "firm(0 site(1 3) 2) for 2"
+}
+
+test "values are still kept together when nothing is charged" {
+  free = Penalties { missing: 0, stray: 0, out_of_order: 0 }
+  expect divided(people(), "name phone name email", free) == "person(0 1) person(2 3) for 0"
+}
+
+test "the largest penalties and counts don't overflow" {
+  most = u32.max_value()
+  schema = Schema.new("row", ["a", "b"].map(label => Field.value(label, :between(most, most))))
+  penalties = Penalties { missing: most, stray: most, out_of_order: most }
+  expect divided(schema, "b a", penalties) == "stray(0) stray(1) for 8589934590"
+}

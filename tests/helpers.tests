@@ -1,0 +1,40 @@
+import boundaries { Division, Field, Labeled, Record, Schema }
+
+// Makes a value for each word, with its position as its text.
+pub fn values_of(labels: Str) -> List<Labeled> {
+  words = labels.words().list()
+  List.filled_by(words.size, position => Labeled(words[position], "{position}"))
+}
+
+// Shows each record's positions, as in "firm(0 site(1 2)) firm(4) stray(3)".
+pub fn outline(division: Division) -> Text {
+  strays = division.strays.map(value => "stray({value.position})")
+  (division.records.map(record => record_outline(record)) + strays).join(" ")
+}
+
+fn record_outline(record: Record) -> Text {
+  parts = record.values.map(value => (value.position, "{value.position}"))
+    + record.subrecords.map(inner => (inner.first, record_outline(inner)))
+  "{record.name}({parts.sorted().map(part => part.1).join(" ")})"
+}
+
+pub fn people() -> Schema {
+  Schema.new("person", [
+    Field.value("name", :once),
+    Field.value("phone", :between(0, 2)),
+    Field.value("email", :optional),
+  ])
+}
+
+// A phone can be a contact's or the firm's own.
+pub fn firms() -> Schema {
+  Schema.new("firm", [
+    Field.value("title", :once),
+    Field.record("site", :optional, [Field.value("street", :once), Field.value("city", :once)]),
+    Field.record("contact", :any_number, [
+      Field.value("name", :once),
+      Field.value("phone", :optional),
+    ]),
+    Field.value("phone", :optional),
+  ])
+}
