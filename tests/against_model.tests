@@ -1,0 +1,30 @@
+import ./cases { Case, homes_of, with_subrecords }
+import ./model
+
+test "no division is cheaper than the chosen one" (seed: u64) {
+  case = Case(seed, 6)
+  division = case.divide()
+  lowest = model.all_divisions(case.top, case.labels, case.prices).map(((_, cost)) => cost).min()
+  expect lowest == division.cost
+  expect model.cost_of(case.top, homes_of(division, 6), case.prices) == division.cost
+}
+
+test "a long input's division keeps the limits, and its faults add up to its cost" (seed: u64) {
+  case = Case(seed, 30)
+  division = case.divide()
+  expect model.cost_of(case.top, homes_of(division, 30), case.prices) == division.cost
+
+  records = with_subrecords(division.records)
+  expect division.cost
+    == case.prices.stray * division.strays.size
+      + case.prices.missing * records.sum(record => record.missing.sum(field => field.count))
+      + case.prices.out_of_order * records.sum(record => record.out_of_order.size)
+}
+
+test "every value comes back once, unchanged" (seed: u64) {
+  case = Case(seed, 30)
+  division = case.divide()
+  values = with_subrecords(division.records).flat_map(record => record.values) + division.strays
+  expect values.sorted_by(value => value.position).map(value => (value.label, value.text))
+    == case.input().map(item => (item.label, item.text))
+}
