@@ -8,6 +8,7 @@ import ./src/records
 import ./src/schema as schemas
 import ./src/search
 import ./src/spares
+import ./src/ties
 
 pub type Occurs = schemas.Occurs
 pub type Field = schemas.Field
@@ -18,6 +19,8 @@ pub type Labeled = records.Labeled
 pub type Value = records.Value
 pub type Missing = records.Missing
 pub type Record = records.Record
+pub type Side = ties.Side
+pub type Tie = ties.Tie
 
 pub data Division {
   records: List<Record>,
@@ -25,15 +28,19 @@ pub data Division {
   strays: List<Value>,
   // The sum of its penalties.
   cost: Int,
+  // Every boundary that some of the cheapest divisions have and others don't, by position.
+  ties: List<Tie>,
 }
 
 // Finds the cheapest way to divide the input into records.
 pub fn divide(schema: Schema, input: [Labeled], penalties: Penalties = Penalties {}) -> Division {
   grammar = Grammar { schema, penalties }
-  route = search.cheapest_divisions(grammar, input).preferred_route()
-  assembly = records.assemble(schema, input, spares.settle(grammar, route.moves))
+  lattice = search.cheapest_divisions(grammar, input)
+  route = lattice.preferred_route()
+  tied = ties.find_ties(schema, lattice, route.moves)
+  assembly = records.assemble(schema, input, spares.settle(grammar, route.moves), tied)
 
   // This fits, since it's no more than the cost of leaving every value stray.
   cost = Int(route.cost)
-  Division { records: assembly.records, strays: assembly.strays, cost }
+  Division { records: assembly.records, strays: assembly.strays, cost, ties: tied }
 }

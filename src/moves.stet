@@ -11,7 +11,16 @@ pub data Opening { record: RuleId, order: Order }
 
 // Opens some records, outermost first, puts the value in the innermost open one, and then closes
 // some number of records.
-pub data Placement { opens: List<Opening> = [], field: RuleId, order: Order, closes: Size = 0 }
+pub data Placement {
+  opens: List<Opening> = [],
+  field: RuleId,
+  order: Order,
+  closes: Size = 0,
+  // Whether this is a record's last value, out of order, taking the place of an earlier spare. That
+  // never saves anything, so it only matters as a tie. A State doesn't remember whether there is
+  // such a spare, and the search checks that afterward.
+  is_swap: Bool = false,
+}
 
 // The records that end with this value, outermost first.
 pub fn Placement.closed_records(self, schema: Schema) -> [RuleId] {
@@ -129,14 +138,16 @@ fn Grammar.add_placements(
   order: Order,
 ) {
   rule = @schema.rule(field)
-  charge = @placing_score(approach.state.tallies[rule.slot], rule.limits, order) else return
+  tally = approach.state.tallies[rule.slot]
+  charge = @placing_score(tally, rule.limits, order) else return
+  is_swap = order == :out_of_order and not @penalties.keeps_spare(rule.limits, Int(tally.seen) + 1)
   var score = approach.score.plus(charge), state = @after_placing(approach.state, rule, order)
   for closes in 0..rule.ancestors.size {
     if closes > 0 { score.cost += @close(edit state) }
 
     // A value that's out of order is left spare, unless a record starts or ends with it.
     if order == :in_order or closes > 0 or not approach.opens.is_empty() {
-      placement = Placement { opens: approach.opens, field, order, closes }
+      placement = Placement { opens: approach.opens, field, order, closes, is_swap }
       steps.push(Step { move: :place(placement), score, state })
     }
   }
@@ -144,18 +155,20 @@ fn Grammar.add_placements(
 
 // Returns none if the field can't take a value in that order.
 fn Grammar.placing_score(self, tally: Tally, limits: Limits, order: Order) -> Score? {
+  rank = Int(tally.placed) + 1
   last_rank = Int(tally.seen) + 1
+  as_spare = @penalties.spare_score(limits, last_rank)
   if order == :out_of_order {
-    // It would gain nothing by taking the place of an earlier value.
-    if not @penalties.keeps_spare(limits, last_rank) { return none }
-    return @penalties.out_of_order_score()
+    if not @penalties.keeps_spare(limits, rank) { return none }
+
+    // A swap's stray always counts as displaced, so that a swap is never preferred.
+    return Score { ..as_spare, displaced: as_spare.strays }
   }
 
-  rank = Int(tally.placed) + 1
   if tally.is_passed or not limits.allows(rank) { return none }
 
   // The value takes the rank of the field's first spare, which moves to the back.
-  shift = @penalties.spare_score(limits, last_rank).minus(@penalties.spare_score(limits, rank))
+  shift = as_spare.minus(@penalties.spare_score(limits, rank))
   Score { ..shift, displaced: Int(not limits.allows(last_rank)) }
 }
 

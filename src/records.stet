@@ -1,6 +1,7 @@
 // The records that are returned, and how they're built from a division's placements.
 import ./moves { Order, Placement }
 import ./schema { RuleId, Schema }
+import ./ties { Tie, is_tied }
 
 // One value of the input.
 pub data Labeled { label: Text, text: Text }
@@ -23,6 +24,10 @@ pub type Record {
   pub readonly missing: List<Missing> = [],
   // The positions of its values, and the first positions of its subrecords, that are out of order.
   pub readonly out_of_order: List<Size> = [],
+  // Whether an equally cheap division has no record of this kind that starts at `first`.
+  pub readonly is_start_tied: Bool = false,
+  // Whether an equally cheap division has no record of this kind that ends at `last`.
+  pub readonly is_end_tied: Bool = false,
 }
 
 // The text of the record's first value with this label. It doesn't look in subrecords.
@@ -77,12 +82,18 @@ pub data Assembly {
 }
 
 // Builds the records. A value that has no placement is stray.
-pub fn assemble(schema: Schema, input: [Labeled], placements: [Placement?]) -> Assembly {
+pub fn assemble(
+  schema: Schema,
+  input: [Labeled],
+  placements: [Placement?],
+  ties: [Tie],
+) -> Assembly {
   var assembly = Assembly {}
   for position, item in input {
     value = Value { position, label: item.label, text: item.text }
     if placements[position] is some(placement) {
       assembly.place(schema, value, placement)
+      for id in reverse placement.closed_records(schema) { assembly.close(schema, id, ties) }
     } else {
       assembly.strays.push(value)
     }
@@ -101,11 +112,13 @@ fn Assembly.place(edit self, schema: Schema, take value: Value, placement: Place
 
   // The field's first ancestor is the stream, which isn't one of the open records.
   @open[schema.rule(placement.field).ancestors.size - 2].add_value(value, placement.order)
-  for id in reverse placement.closed_records(schema) { @close(schema, id) }
 }
 
-fn Assembly.close(edit self, schema: Schema, id: RuleId) {
+fn Assembly.close(edit self, schema: Schema, id: RuleId, ties: [Tie]) {
   var record = @open.pop() else panic("a division only closes records that it has opened")
   record.missing = find_missing(schema, id, record)
+  path = schema.path(id)
+  record.is_start_tied = is_tied(ties, record.first, :start, path)
+  record.is_end_tied = is_tied(ties, record.last, :end, path)
   if @open.is_empty() { @records.push(record) } else { @open[@open.size - 1].add_subrecord(record) }
 }

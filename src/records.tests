@@ -14,13 +14,14 @@ test "placements become nested records" {
   ]
 
   input = ["street", "advert", "phone", "city"].map(label => Labeled(label, "a {label}"))
-  assembly = assemble(schema, input, [
+  placements: List<Placement?> = [
     Placement { opens, field: street, order: :in_order },
     none,
     Placement { field: phone, order: :out_of_order },
     Placement { field: city, order: :in_order, closes: 2 },
-  ])
+  ]
 
+  assembly = assemble(schema, input, placements, [])
   expect assembly.strays == [Value { position: 1, label: "advert", text: "a advert" }]
   expect assembly.records.map(record => (record.first, record.last)) == [(0, 3)]
 

@@ -5,10 +5,10 @@ import ./records { Labeled }
 
 // A move, from a state before its value to a state after it. States are numbered afresh after
 // each value.
-data Edge { from: Size, to: Size, move: Move, score: Score }
+pub data Edge { from: Size, to: Size, move: Move, score: Score }
 
 // For each value, the moves that it makes in the cheapest divisions. Each path is one of those.
-pub type Lattice { layers: List<List<Edge>> = [] }
+pub data Lattice { layers: List<List<Edge>> = [] }
 
 // A state's number, and the lowest cost of reaching it.
 data Node { id: Size, cost: i128 }
@@ -22,7 +22,10 @@ pub fn cheapest_divisions(grammar: Grammar, input: [Labeled]) -> Lattice {
     lattice.layers.push(advance(grammar, edit frontier, item.label))
   }
 
-  lattice.keep_paths_to(Set.of([between_records(frontier).id]))
+  finish = Set.of([between_records(frontier).id])
+  lattice.keep_paths_to(finish)
+  lattice.drop_impossible_swaps(grammar)
+  lattice.keep_paths_to(finish)
   lattice
 }
 
@@ -56,6 +59,41 @@ fn Lattice.keep_paths_to(edit self, take targets: Set<Size>) {
     @layers[position] = @layers[position].filter(edge => targets.has(edge.to))
     targets = Set.of(@layers[position].map(edge => edge.from))
   }
+}
+
+// Drops each swap that has no spare to swap with on any path, and the edges that only it led to.
+fn Lattice.drop_impossible_swaps(edit self, grammar: Grammar) {
+  // For each state and field, the fewest values that any path has placed in its open record.
+  var fewest = Map<Size, List<Size>>()
+  fewest[0] = List.filled(grammar.schema.rule_count(), Size(0))
+  for edit layer in @layers {
+    var next = Map<Size, List<Size>>(), possible = List<Edge>()
+    for edge in layer {
+      before = fewest.get(edge.from) else continue
+      after = placed_after(grammar, before, edge.move) else continue
+      edit known = next.get_or_insert(edge.to, after)
+      for field, count in after { known[field] = min(known[field], count) }
+      possible.push(edge)
+    }
+
+    (layer, fewest) = (possible, next)
+  }
+}
+
+// How many values each field has had placed after a move, or none if it's an impossible swap.
+fn placed_after(grammar: Grammar, take placed: List<Size>, move: Move) -> List<Size>? {
+  :place(placement) = move else return placed
+  placed[placement.field] += 1
+  limits = grammar.schema.rule(placement.field).limits
+  if placement.is_swap and not grammar.penalties.keeps_spare(limits, placed[placement.field]) {
+    return none
+  }
+
+  for record in placement.closed_records(grammar.schema) {
+    for field in grammar.schema.rule(record).fields { placed[field] = 0 }
+  }
+
+  placed
 }
 
 pub data Route { moves: List<Move>, cost: i128 }

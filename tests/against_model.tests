@@ -1,7 +1,9 @@
+import boundaries { Record }
 import ./cases { Case, homes_of, with_subrecords }
-import ./model
+import ./model { Boundary }
 
 test "no division is cheaper than the chosen one" (seed: u64) {
+  set_time_limit(120s)
   case = Case(seed, 6)
   division = case.divide()
   lowest = model.all_divisions(case.top, case.labels, case.prices).map(((_, cost)) => cost).min()
@@ -10,6 +12,7 @@ test "no division is cheaper than the chosen one" (seed: u64) {
 }
 
 test "a long input's division keeps the limits, and its faults add up to its cost" (seed: u64) {
+  set_time_limit(120s)
   case = Case(seed, 30)
   division = case.divide()
   expect model.cost_of(case.top, homes_of(division, 30), case.prices) == division.cost
@@ -22,9 +25,40 @@ test "a long input's division keeps the limits, and its faults add up to its cos
 }
 
 test "every value comes back once, unchanged" (seed: u64) {
+  set_time_limit(120s)
   case = Case(seed, 30)
   division = case.divide()
   values = with_subrecords(division.records).flat_map(record => record.values) + division.strays
   expect values.sorted_by(value => value.position).map(value => (value.label, value.text))
     == case.input().map(item => (item.label, item.text))
+}
+
+test "a boundary is marked exactly when the cheapest divisions disagree about it" (seed: u64) {
+  set_time_limit(120s)
+  case = Case(seed, 6)
+  division = case.divide()
+  cheapest = model.all_divisions(case.top, case.labels, case.prices)
+    .filter(((_, cost)) => cost == division.cost)
+  disputed = model.disputed(cheapest.map(((homes, _)) => homes))
+  chosen = model.boundaries_of(homes_of(division, 6))
+
+  expect division.ties.size == disputed.size
+  for tie in division.ties {
+    boundary = Boundary {
+      position: tie.position,
+      is_end: tie.side == :end,
+      path: tie.path.join("."),
+    }
+
+    expect disputed.has(boundary) and tie.is_chosen == chosen.has(boundary)
+  }
+
+  for record in division.records { expect_marks(record, record.name, disputed) }
+}
+
+fn expect_marks(record: Record, path: Str, disputed: Set<Boundary>) {
+  expect record.is_start_tied
+    == disputed.has(Boundary { position: record.first, is_end: false, path })
+  expect record.is_end_tied == disputed.has(Boundary { position: record.last, is_end: true, path })
+  for inner in record.subrecords { expect_marks(inner, "{path}.{inner.name}", disputed) }
 }

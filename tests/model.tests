@@ -113,3 +113,31 @@ fn most_in_order(ranks: [Int], lowest: Int) -> Int {
   without = most_in_order(ranks[1..], lowest)
   if first < lowest { without } else { max(without, 1 + most_in_order(ranks[1..], first)) }
 }
+
+// The first or the last position of a record, whose path is like "top.a".
+pub data Boundary { position: Size, is_end: Bool, path: Text }
+
+pub fn boundaries_of(homes: [Home]) -> Set<Boundary> {
+  var found = Set<Boundary>()
+  for position, home in homes {
+    for depth in 1..home.size {
+      record = home[..depth]
+      path = record.map(link => link.0).join(".")
+      for (is_end, others) in [(false, homes[..position]), (true, homes[position + 1..])] {
+        if not others.any(other => is_inside(other, record)) {
+          found.add(Boundary { position, is_end, path })
+        }
+      }
+    }
+  }
+
+  found
+}
+
+// The boundaries that some of these divisions have, and others don't.
+pub fn disputed(divisions: [List<Home>]) -> Set<Boundary> {
+  sets = divisions.map(homes => boundaries_of(homes))
+  Set.of(
+    sets.flat_map(set => set.keys()).filter(boundary => sets.any(set => not set.has(boundary)))
+  )
+}

@@ -1,0 +1,48 @@
+// Finds the boundaries that the cheapest divisions disagree about.
+import ./moves { Move }
+import ./schema { RuleId, Schema }
+import ./search { Lattice }
+
+// A start is just before a record's first value, and an end is just after its last.
+pub type Side = start | end
+
+// A boundary that some of the cheapest divisions have, and others don't.
+pub data Tie {
+  position: Size,
+  side: Side,
+  // The kind of record, such as ["firm"] or ["firm", "contact"].
+  path: List<Text>,
+  // Whether the division that was returned has this boundary.
+  is_chosen: Bool,
+}
+
+// Returns the ties by position, with starts before ends.
+pub fn find_ties(schema: Schema, lattice: Lattice, chosen: [Move]) -> List<Tie> {
+  var ties = List<Tie>()
+  for position, layer in lattice.layers {
+    options = layer.map(edge => boundaries_of(schema, edge.move))
+    candidates = Set.of(options.join([])).keys()
+    for (side, record) in candidates.sorted_by(boundary => (Int(boundary.0), boundary.1)) {
+      if options.all(option => option.has((side, record))) { continue }
+      is_chosen = boundaries_of(schema, chosen[position]).has((side, record))
+      ties.push(Tie { position, side, path: schema.path(record), is_chosen })
+    }
+  }
+
+  ties
+}
+
+fn boundaries_of(schema: Schema, move: Move) -> List<(Side, RuleId)> {
+  :place(placement) = move else return []
+  var found = List<(Side, RuleId)>()
+  for opening in placement.opens { found.push((:start, opening.record)) }
+  for record in placement.closed_records(schema) { found.push((:end, record)) }
+  found
+}
+
+// Looks a boundary up in what find_ties returned.
+pub fn is_tied(ties: [Tie], position: Size, side: Side, path: [Text]) -> Bool {
+  from = ties.partition_point(tie => tie.position < position)
+  to = ties.partition_point(tie => tie.position <= position)
+  ties[from..to].any(tie => tie.side == side and tie.path == path)
+}

@@ -1,0 +1,48 @@
+import boundaries { Field, Penalties, Schema, divide }
+import ./helpers { firms, outline, people, values_of }
+
+// Puts the boundaries that weren't chosen in parentheses.
+fn ties_in(schema: Schema, labels: Str, penalties: Penalties = Penalties {}) -> List<Text> {
+  divide(schema, values_of(labels), penalties).ties.map(tie => {
+    text = "{tie.path.join(".")} {tie.side.name} {tie.position}"
+    if tie.is_chosen { text } else { "({text})" }
+  })
+}
+
+test "a clear division has no ties" {
+  expect ties_in(people(), "name phone phone name email").is_empty()
+}
+
+test "a phone that could be either person's ties the boundary between them" {
+  labels = "name phone phone phone"
+  expect ties_in(people(), labels)
+    == ["(person end 1)", "(person start 2)", "person end 2", "person start 3"]
+
+  records = divide(people(), values_of(labels)).records
+  expect records.map(record => (record.is_start_tied, record.is_end_tied))
+    == [(false, true), (true, false)]
+}
+
+test "a phone that could be the firm's ties the end of its last contact" {
+  expect ties_in(firms(), "title name phone") == ["(firm.contact end 1)", "firm.contact end 2"]
+  expect ties_in(firms(), "title name phone phone").is_empty()
+}
+
+test "a subrecord that could be of either kind is tied, and gets the first" {
+  parts =
+    ["billing", "shipping"].map(name => Field.record(name, :optional, [Field.value("city", :once)]))
+  division = divide(Schema.new("order", parts), values_of("city"))
+  expect outline(division) == "order(billing(0))"
+  expect division.records[0].subrecords[0].is_start_tied and not division.records[0].is_start_tied
+}
+
+test "a tie that moves no boundary isn't marked" {
+  expect ties_in(people(), "name phone phone phone email", Penalties { missing: 9 }).is_empty()
+}
+
+test "a record that could end with either of two values is tied, even if they're out of order" {
+  schema = Schema.new("row", ["a", "b", "c", "d"].map(label => Field.value(label, :once)))
+  labels = each("a b c d d", "a c d b b")
+  expect ties_in(schema, labels) == ["row end 3", "(row end 4)"]
+  expect ties_in(schema, "a b c d b").is_empty()
+}
