@@ -159,10 +159,7 @@ fn Grammar.placing_score(self, tally: Tally, limits: Limits, order: Order) -> Sc
   last_rank = Int(tally.seen) + 1
   as_spare = @penalties.spare_score(limits, last_rank)
   if order == :out_of_order {
-    if not @penalties.keeps_spare(limits, rank) { return none }
-
-    // A swap's stray always counts as displaced, so that a swap is never preferred.
-    return Score { ..as_spare, displaced: as_spare.strays }
+    return if @penalties.keeps_spare(limits, rank) { as_spare } else { none }
   }
 
   if tally.is_passed or not limits.allows(rank) { return none }

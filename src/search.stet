@@ -99,18 +99,20 @@ fn placed_after(grammar: Grammar, take placed: List<Size>, move: Move) -> List<S
 pub data Route { moves: List<Move>, cost: i128 }
 
 // The path with the best score. Of several, it's the one whose earliest moves are preferred.
+//
+// It has no swaps, since a swap may be possible on only some of the paths that lead to it. Keeping
+// the earlier value is always as cheap, so there is such a path.
 pub fn Lattice.preferred_route(self) -> Route {
+  last_layer = @layers.last() else return Route { moves: [], cost: 0 }
+
   // Work backward, noting each state's best edge and the score from there to the end.
-  var choices = List<List<Size>>(), ahead = Map<Size, Score>()
-  for position, layer in reverse @layers {
+  var choices = List<List<Size>>(), ahead = Map.of_pairs([(last_layer[0].to, Score {})])
+  for layer in reverse @layers {
     var best = Map<Size, (Score, Size)>()
     for index, edge in layer {
-      score = if position == @layers.size - 1 {
-        edge.score
-      } else {
-        edge.score.plus(ahead[edge.to])
-      }
-
+      if edge.move is :place(placement) and placement.is_swap { continue }
+      rest = ahead.get(edge.to) else continue
+      score = edge.score.plus(rest)
       edit choice = best.get_or_insert(edge.from, (score, index))
       if (score, edge.move.preference()) < (choice.0, layer[choice.1].move.preference()) {
         choice = (score, index)
@@ -125,7 +127,7 @@ pub fn Lattice.preferred_route(self) -> Route {
   var route = Route { moves: [], cost: 0 }, at: Size = 0
   for position, layer in @layers {
     index = choices[position].first_where(index => layer[index].from == at)
-      else panic("every path in the lattice reaches the end")
+      else panic("a path with no swaps reaches the end")
     route.moves.push(layer[index].move)
     route.cost += layer[index].score.cost
     at = layer[index].to

@@ -13,9 +13,17 @@ test "no division is cheaper than the chosen one" (seed: u64) {
 
 test "a long input's division keeps the limits, and its faults add up to its cost" (seed: u64) {
   set_time_limit(120s)
-  case = Case(seed, 30)
+  expect_true_cost(Case(seed, 30))
+}
+
+// This once chose a swap on a path that had nothing to swap, and so overfilled a field.
+test "a swap isn't chosen where only another division could make it" {
+  expect_true_cost(Case(8807, 30))
+}
+
+fn expect_true_cost(case: Case) {
   division = case.divide()
-  expect model.cost_of(case.top, homes_of(division, 30), case.prices) == division.cost
+  expect model.cost_of(case.top, homes_of(division, case.labels.size), case.prices) == division.cost
 
   records = with_subrecords(division.records)
   expect division.cost
