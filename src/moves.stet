@@ -199,6 +199,31 @@ fn Grammar.close(self, edit state: State) -> i128 {
   cost
 }
 
+// Ending an open record here, and putting the rest of it in a new record of the same kind.
+pub data Split { state: State, most_added: i128 }
+
+// The splits that a state always has room for. Whatever can follow the state can also follow a
+// split's state, for at most `most_added` more.
+pub fn Grammar.splits(self, take state: State) -> List<Split> {
+  var splits = List<Split>(), lost: i128 = 0
+  for _ in 0..@schema.rule(state.innermost).ancestors.size {
+    // The new record would be missing the required fields that this one already has.
+    record = @schema.rule(state.innermost)
+    for field in record.fields {
+      lost += @penalties.shortfall_cost(@schema.rule(field).limits, 0)
+    }
+
+    lost -= @close(edit state)
+
+    if record.limits.most is none {
+      reopening = if @is_current(state, record) { 0 } else { @penalties.out_of_order }
+      splits.push(Split { state, most_added: lost + reopening })
+    }
+  }
+
+  splits
+}
+
 // Whether its record has got exactly as far as this field, so that being in order passes nothing.
 fn Grammar.is_current(self, state: State, rule: Rule) -> Bool {
   not state.tallies[rule.slot].is_passed

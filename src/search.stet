@@ -15,15 +15,22 @@ data Node { id: Size, cost: i128 }
 
 type Frontier = Map<State, Node>
 
-pub fn cheapest_divisions(grammar: Grammar, input: [Labeled]) -> Lattice {
+// These change how much time and memory a search takes, but never its answer.
+pub data Tuning { drops_beaten_states: Bool = true }
+
+pub fn cheapest_divisions(
+  grammar: Grammar,
+  input: [Labeled],
+  tuning: Tuning = Tuning {},
+) -> Lattice {
   var lattice = Lattice {}
   var frontier = Map.of_pairs([(State.between_records(), Node { id: 0, cost: 0 })])
   for item in input {
-    lattice.layers.push(advance(grammar, edit frontier, item.label))
+    lattice.layers.push(advance(grammar, edit frontier, item.label, tuning))
   }
 
   finish = Set.of([between_records(frontier).id])
-  lattice.keep_paths_to(finish)
+  lattice.keep_paths_to(copy finish)
   lattice.drop_impossible_swaps(grammar)
   lattice.keep_paths_to(finish)
   lattice
@@ -34,7 +41,7 @@ fn between_records(frontier: Frontier) -> Node {
 }
 
 // Moves the frontier past one value, and returns the cheapest edges into each new state.
-fn advance(grammar: Grammar, edit frontier: Frontier, label: Str) -> List<Edge> {
+fn advance(grammar: Grammar, edit frontier: Frontier, label: Str, tuning: Tuning) -> List<Edge> {
   var next = Frontier(), arrivals = List<List<Edge>>()
   for state, source in frontier {
     for step in grammar.steps(state, label) {
@@ -49,8 +56,19 @@ fn advance(grammar: Grammar, edit frontier: Frontier, label: Str) -> List<Edge> 
     }
   }
 
-  frontier = next
-  arrivals.join([])
+  frontier = next.filter((state, node) => {
+    not (tuning.drops_beaten_states and is_beaten(grammar, next, state, node.cost))
+  })
+
+  frontier.values().flat_map(node => arrivals[node.id])
+}
+
+// Whether no cheapest division goes through a state. One that could only tie isn't beaten, since
+// ties have to be marked.
+fn is_beaten(grammar: Grammar, frontier: Frontier, state: State, cost: i128) -> Bool {
+  grammar.splits(state).any(split => {
+    frontier.get(split.state) is some(rival) and rival.cost + split.most_added < cost
+  })
 }
 
 // Drops the edges that don't lead to any of these states after the last value.

@@ -1,0 +1,79 @@
+// Times the package on generated input. Its argument is the number of values.
+import boundaries { Field, Labeled, Occurs, Schema }
+import random { Rng }
+
+// The labels are those of one well-formed record.
+data Workload { title: Text, schema: Schema, labels: Text }
+
+fn values(labels: Str, occurs: Occurs) -> List<Field> {
+  labels.words().map(label => Field.value(label, occurs))
+}
+
+fn people() -> Workload {
+  fields = values("name", :once) + values("phone", :any_number) + values("email", :optional)
+  Workload { title: "3 fields", schema: Schema("person", fields), labels: "name phone phone email" }
+}
+
+fn rows(title: Str, occurs: Occurs) -> Workload {
+  columns = List.filled_by(29, column => "column{column}").join(" ")
+  schema = Schema("row", values("id", :once) + values(columns, occurs))
+  Workload { title, schema, labels: "id {columns}" }
+}
+
+fn firms() -> Workload {
+  reach = values("phone", :between(0, 3)) + values("email", :optional)
+  address =
+    Field.record("address", :optional, values("street city", :once) + values("zip", :optional))
+  contact = values("name", :once) + values("role", :optional) + reach + [address]
+  firm =
+    values("title id", :once) + reach + [address, Field.record("contact", :any_number, contact)]
+  Workload {
+    title: "3 levels, 5 shared labels",
+    schema: Schema("firm", firm + values("note", :any_number)),
+    labels: "title id phone email street city zip name role phone street city name phone email note",
+  }
+}
+
+// About one value in ten is dropped, repeated, swapped with the one before, or followed by junk.
+fn damaged_input(labels: Str, size: Size) -> List<Labeled> {
+  var rng = random.new(1), input = List<Labeled>()
+  while input.size < size {
+    for label in labels.words() {
+      input.push(Labeled(label, "some text"))
+      match rng.below(40) {
+        0 => _ = input.pop()
+        1 => input.push(Labeled(label, "again"))
+        2 if input.size > 1 => input.swap(input.size - 2, input.size - 1)
+        3 => input.push(Labeled("junk", "advert"))
+        else => {}
+      }
+    }
+  }
+
+  input
+}
+
+fn main() -> u8 {
+  size = Env.args().first()?.to_int() else -1
+  if size < 0 {
+    Log.line("give the number of values to divide")
+    return 2
+  }
+
+  for workload in [
+    people(),
+    rows("30 fields, 1 required", :optional),
+    rows("30 fields, all required", :once),
+    firms(),
+  ] {
+    input = damaged_input(workload.labels, size)
+    start = Clock.monotonic()
+    division = boundaries.divide(workload.schema, input)
+    took = Clock.monotonic() - start
+    Console.print(
+      "{workload.title}: {division.records.size} records, cost {division.cost}, in {took}"
+    )
+  }
+
+  0
+}
