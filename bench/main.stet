@@ -20,6 +20,22 @@ fn rows(title: Str, occurs: Occurs) -> Workload {
   Workload { title, schema, labels: "id {columns}" }
 }
 
+fn orders() -> Workload {
+  address =
+    Field.record("address", :optional, values("street city", :once) + values("zip", :optional))
+  option = Field.record("option", :any_number, values("kind choice", :once))
+  item = Field.record(
+    "item",
+    :at_least(1),
+    values("sku", :once) + values("count price", :optional) + [option],
+  )
+  Workload {
+    title: "3 levels",
+    schema: Schema("order", values("id date", :once) + [address, item] + values("note", :optional)),
+    labels: "id date street city zip sku count price kind choice kind choice sku price note",
+  }
+}
+
 fn firms() -> Workload {
   reach = values("phone", :between(0, 3)) + values("email", :optional)
   address =
@@ -64,6 +80,7 @@ fn main() -> u8 {
     people(),
     rows("30 fields, 1 required", :optional),
     rows("30 fields, all required", :once),
+    orders(),
     firms(),
   ] {
     input = damaged_input(workload.labels, size)

@@ -1,7 +1,7 @@
 // Finds the boundaries that the cheapest divisions disagree about.
 import ./moves { Move }
 import ./schema { RuleId, Schema }
-import ./search { Lattice }
+import ./lattice { Lattice }
 
 // A start is just before a record's first value, and an end is just after its last.
 pub type Side = start | end
@@ -19,12 +19,12 @@ pub data Tie {
 // Returns the ties by position, with starts before ends.
 pub fn find_ties(schema: Schema, lattice: Lattice, chosen: [Move]) -> List<Tie> {
   var ties = List<Tie>()
-  for position, layer in lattice.layers {
-    options = layer.map(edge => boundaries_of(schema, edge.move))
+  for position, chosen_move in chosen {
+    options = lattice.moves_at(position).map(move => boundaries_of(schema, move))
     candidates = Set.of(options.join([])).keys()
     for (side, record) in candidates.sorted_by(boundary => (Int(boundary.0), boundary.1)) {
       if options.all(option => option.has((side, record))) { continue }
-      is_chosen = boundaries_of(schema, chosen[position]).has((side, record))
+      is_chosen = boundaries_of(schema, chosen_move).has((side, record))
       ties.push(Tie { position, side, path: schema.path(record), is_chosen })
     }
   }

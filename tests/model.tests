@@ -136,8 +136,10 @@ pub fn boundaries_of(homes: [Home]) -> Set<Boundary> {
 
 // The boundaries that some of these divisions have, and others don't.
 pub fn disputed(divisions: [List<Home>]) -> Set<Boundary> {
-  sets = divisions.map(homes => boundaries_of(homes))
-  Set.of(
-    sets.flat_map(set => set.keys()).filter(boundary => sets.any(set => not set.has(boundary)))
-  )
+  var counts = Map<Boundary, Int>()
+  for homes in divisions {
+    for boundary in boundaries_of(homes) { counts.increment(boundary) }
+  }
+
+  Set.of(counts.filter((_, count) => count < divisions.size).keys())
 }

@@ -1,14 +1,16 @@
 // The model can only try short inputs, so this tries the search's shortcuts on longer ones.
+import random
 import ../src/moves { Grammar, Move }
 import ../src/search { Tuning }
 import ./cases { Case }
+import ./model { Prices, Shape }
 
 // The moves that each value makes in any of the cheapest divisions.
 fn cheapest_moves(case: Case, tuning: Tuning) -> List<Set<Move>> {
   schema = case.schema()
   grammar = Grammar { schema, penalties: case.penalties() }
   lattice = search.cheapest_divisions(grammar, case.input(), tuning)
-  lattice.layers.map(layer => Set.of(layer.map(edge => edge.move)))
+  List.filled_by(case.labels.size, position => lattice.moves_at(position))
 }
 
 test "dropping beaten states loses no cheapest division" (seed: u64) {
@@ -16,4 +18,24 @@ test "dropping beaten states loses no cheapest division" (seed: u64) {
   case = Case(seed, 16)
   expect cheapest_moves(case, Tuning {})
     == cheapest_moves(case, Tuning { drops_beaten_states: false })
+}
+
+// Each record has another mix of fields, so the automaton keeps growing until it's trimmed.
+fn varied_case(seed: u64) -> Case {
+  var rng = random.new(seed), labels = List<Text>()
+  fields =
+    List.filled_by(12, at => Shape { name: "f{at}", least: Int(at == 0), most: 1, fields: [] })
+  for _ in 0..100 {
+    for field in fields {
+      if rng.below(3) > 0 { labels.push(field.name) }
+    }
+  }
+
+  top = Shape { name: "top", least: 0, most: none, fields }
+  Case { top, labels, prices: Prices { missing: 2, stray: 2, out_of_order: 2 } }
+}
+
+test "trimming the cache loses no cheapest division" {
+  case = varied_case(each(1, 2, 3))
+  expect cheapest_moves(case, Tuning {}) == cheapest_moves(case, Tuning { cache_size: 0 })
 }
