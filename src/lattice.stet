@@ -7,8 +7,13 @@ import ./moves { Grammar, Move }
 // each value, and every path starts from state 0.
 pub data Edge { from: Size, to: Size, action: Size }
 
-// There's a layer of edges for each value.
-pub data Lattice { layers: List<List<Edge>> = [], actions: List<Action> = [] }
+pub data Lattice {
+  // One for each value.
+  layers: List<List<Edge>> = [],
+  actions: List<Action> = [],
+  // In this many layers from the start, every path goes all the way through.
+  swept: Size = 0,
+}
 
 // The moves that the value at this position makes, on any path.
 pub fn Lattice.moves_at(self, position: Size) -> Set<Move> {
@@ -18,9 +23,15 @@ pub fn Lattice.moves_at(self, position: Size) -> Set<Move> {
 // Drops the edges that don't lead to any of these states after the last value.
 pub fn Lattice.keep_paths_to(edit self, take targets: Set<Size>) {
   for position in reverse 0..@layers.size {
-    @layers[position] = @layers[position].filter(edge => targets.has(edge.to))
-    targets = Set.of(@layers[position].map(edge => edge.from))
+    kept = @layers[position].filter(edge => targets.has(edge.to))
+
+    // Stopping here keeps repeated sweeps from going over the whole input each time.
+    if position < @swept and kept.size == @layers[position].size { break }
+    targets = Set.of(kept.map(edge => edge.from))
+    @layers[position] = kept
   }
+
+  @swept = @layers.size
 }
 
 // Drops each swap that has no spare to swap with on any path, and the edges that only it led to.
@@ -40,6 +51,8 @@ pub fn Lattice.drop_impossible_swaps(edit self, grammar: Grammar) {
 
     (layer, fewest) = (possible, next)
   }
+
+  @swept = 0
 }
 
 // How many values each field has had placed after a move, or none if it's an impossible swap.

@@ -9,6 +9,8 @@ pub data Tuning {
   drops_beaten_states: Bool = true,
   // How much the automaton may remember, in states times the schema's fields.
   cache_size: Size = 1 << 22,
+  // How many edges may be added to the lattice before its dead ends are swept away.
+  sweep_size: Size = 1 << 20,
 }
 
 // A state, its number in the lattice, and the lowest cost of reaching it.
@@ -32,9 +34,16 @@ pub fn cheapest_divisions(
   var search = Search { tuning }, lattice = Lattice {}
   start = search.automaton.id_of(grammar, State.between_records())
   search.frontier.push(Node { state: start, number: 0, cost: 0 })
+  var unswept = 0
   for item in input {
-    lattice.layers.push(search.advance(grammar, Symbol(grammar, item.label)))
+    edges = search.advance(grammar, Symbol(grammar, item.label))
+    unswept += edges.size
+    lattice.layers.push(edges)
     search.trim_cache(grammar)
+    if unswept > tuning.sweep_size {
+      lattice.keep_paths_to(Set.of(search.frontier.map(node => node.number)))
+      unswept = 0
+    }
   }
 
   end = search.automaton.id_of(grammar, State.between_records())

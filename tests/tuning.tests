@@ -39,3 +39,9 @@ test "trimming the cache loses no cheapest division" {
   case = varied_case(each(1, 2, 3))
   expect cheapest_moves(case, Tuning {}) == cheapest_moves(case, Tuning { cache_size: 0 })
 }
+
+test "sweeping the lattice early changes no cheapest division" (seed: u64, sweep_size: u8) {
+  set_time_limit(120s)
+  case = Case(seed, 16)
+  expect cheapest_moves(case, Tuning {}) == cheapest_moves(case, Tuning { sweep_size })
+}
