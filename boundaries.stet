@@ -34,6 +34,15 @@ pub data Division {
 
 // Finds the cheapest way to divide the input into records.
 pub fn divide(schema: Schema, input: [Labeled], penalties: Penalties = Penalties {}) -> Division {
+  // Every value comes back exactly once, with its own label and text, and nothing else does.
+  claim every value: Value {
+    records.times_held(result.records, value) + result.strays.count_of(value)
+      == records.times_given(input, value)
+  }
+
+  // Records and strays keep their input order. Record's own claims say the same of its contents.
+  claim records.records_ascend(result.records) and records.values_ascend(result.strays)
+
   grammar = Grammar { schema, penalties }
   lattice = search.cheapest_divisions(grammar, input)
   route = lattice.preferred_route()

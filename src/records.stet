@@ -29,6 +29,36 @@ pub type Record {
   // Whether an equally cheap division has no record of this kind that ends at `last`.
   pub readonly is_end_tied: Bool = false,
 }
+  // A record's contents are in input order, and lie between its first and last positions.
+  claim @first <= @last
+  claim values_ascend(@values) and records_ascend(@subrecords)
+  claim every value in @values { @first <= value.position <= @last }
+  claim every subrecord in @subrecords { @first <= subrecord.first and subrecord.last <= @last }
+
+pub spec fn values_ascend(values: [Value]) -> Bool {
+  every i in 1..values.size { values[i - 1].position < values[i].position }
+}
+
+// Each record ends before the next one starts.
+pub spec fn records_ascend(records: [Record]) -> Bool {
+  every i in 1..records.size { records[i - 1].last < records[i].first }
+}
+
+// How many times a value appears in these records, at any depth.
+pub spec fn times_held(records: [Record], value: Value) -> Int {
+  records.sum(record => times_held_by(record, value))
+}
+
+pub spec fn times_held_by(record: Record, value: Value) -> Int {
+  record.values.count_of(value)
+    + record.subrecords.sum(subrecord => times_held_by(subrecord, value))
+}
+
+// This is 1 if the input has that label and text at that position, and otherwise 0.
+pub spec fn times_given(input: [Labeled], value: Value) -> Int {
+  item = input.get(value.position) else return 0
+  if item.label == value.label and item.text == value.text { 1 } else { 0 }
+}
 
 // The text of the record's first value with this label. It doesn't look in subrecords.
 pub fn Record.text(self, label: Str) -> Str? {
@@ -45,12 +75,25 @@ pub fn Record.subrecords_named(self, name: Str) -> List<Record> {
 }
 
 fn Record.add_value(edit self, take value: Value, order: Order) {
+  proved require @last <= value.position
+  proved require every earlier in @values { earlier.position < value.position }
+
   if order == :out_of_order { @out_of_order.push(value.position) }
   @last = value.position
   @values.push(value)
 }
 
+spec fn Record.can_take(self, subrecord: Record) -> Bool {
+  @first <= subrecord.first and all_end_before(@subrecords, subrecord.first)
+}
+
+spec fn all_end_before(records: [Record], position: Int) -> Bool {
+  every record in records { record.last < position }
+}
+
 fn Record.add_subrecord(edit self, take subrecord: Record) {
+  proved require @can_take(subrecord)
+
   @last = max(@last, subrecord.last)
   @subrecords.push(subrecord)
 }
@@ -81,6 +124,21 @@ pub data Assembly {
   open: List<Record> = [],
 }
 
+// Each open record could be closed without breaking the order.
+spec fn Assembly.is_ordered(self) -> Bool {
+  records_ascend(@records)
+    and (@open.is_empty() or all_end_before(@records, @open[0].first))
+    and every i in 1..@open.size { @open[i - 1].can_take(@open[i]) }
+}
+
+spec fn Assembly.ends_before(self, position: Int) -> Bool {
+  all_end_before(@records, position) and all_end_before(@open, position)
+}
+
+spec fn Assembly.times_placed(self, value: Value) -> Int {
+  times_held(@records, value) + times_held(@open, value)
+}
+
 // Builds the records. A value that has no placement is stray.
 pub fn assemble(
   schema: Schema,
@@ -88,8 +146,21 @@ pub fn assemble(
   placements: [Placement?],
   ties: [Tie],
 ) -> Assembly {
+  claim records_ascend(result.records) and values_ascend(result.strays)
+  claim every value: Value {
+    times_held(result.records, value) + result.strays.count_of(value) == times_given(input, value)
+  }
+
   var assembly = Assembly {}
   for position, item in input {
+    invariant assembly.is_ordered() and assembly.ends_before(position)
+    invariant values_ascend(assembly.strays)
+    invariant every stray in assembly.strays { stray.position < position }
+    invariant every other: Value {
+      assembly.times_placed(other) + assembly.strays.count_of(other)
+        == if other.position < position { times_given(input, other) } else { 0 }
+    }
+
     value = Value { position, label: item.label, text: item.text }
     if placements[position] is some(placement) {
       assembly.place(schema, value, placement)
@@ -103,9 +174,23 @@ pub fn assemble(
   assembly
 }
 
-fn Assembly.place(edit self, schema: Schema, take value: Value, placement: Placement) {
+fn Assembly.place(edit self, schema: Schema, value: Value, placement: Placement) {
+  proved require @is_ordered() and @ends_before(value.position)
+  claim @is_ordered() and @ends_before(value.position + 1) and @strays == old @strays
+  claim every other: Value {
+    @times_placed(other) == (old self).times_placed(other) + Int(other == value)
+  }
+
   position = value.position
   for opening in placement.opens {
+    invariant @is_ordered() and @ends_before(position + 1)
+    invariant every record in @open {
+      all_end_before(record.subrecords, position)
+        and every earlier in record.values { earlier.position < position }
+    }
+
+    invariant every other: Value { times_held(@open, other) == times_held(old @open, other) }
+
     if opening.order == :out_of_order { @open[@open.size - 1].out_of_order.push(position) }
     @open.push(Record { name: schema.rule(opening.record).name, first: position, last: position })
   }
@@ -115,6 +200,14 @@ fn Assembly.place(edit self, schema: Schema, take value: Value, placement: Place
 }
 
 fn Assembly.close(edit self, schema: Schema, id: RuleId, ties: [Tie]) {
+  proved require @is_ordered()
+  claim @is_ordered() and @strays == old @strays
+  claim every position: Int {
+    if (old self).ends_before(position) { @ends_before(position) }
+  }
+
+  claim every value: Value { @times_placed(value) == (old self).times_placed(value) }
+
   var record = @open.pop() else panic("a division only closes records that it has opened")
   record.missing = find_missing(schema, id, record)
   path = schema.path(id)
