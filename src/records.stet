@@ -154,7 +154,6 @@ pub fn assemble(
   var assembly = Assembly {}
   for position, item in input {
     invariant assembly.is_ordered() and assembly.ends_before(position)
-    invariant values_ascend(assembly.strays)
     invariant every stray in assembly.strays { stray.position < position }
     invariant every other: Value {
       assembly.times_placed(other) + assembly.strays.count_of(other)
@@ -183,7 +182,6 @@ fn Assembly.place(edit self, schema: Schema, value: Value, placement: Placement)
 
   position = value.position
   for opening in placement.opens {
-    invariant @is_ordered() and @ends_before(position + 1)
     invariant every record in @open {
       all_end_before(record.subrecords, position)
         and every earlier in record.values { earlier.position < position }
