@@ -25,7 +25,7 @@ internal data Score is Ordered {
   cost: i128 = 0,
   strays: Int = 0,
   records: Int = 0,
-  // The strays that lost their place in a full field to a later value.
+  // The spares that are stray only because a later value took their place.
   displaced: Int = 0,
   out_of_order: Int = 0,
 }

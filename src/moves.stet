@@ -74,7 +74,7 @@ pub fn Grammar.steps(self, state: State, label: Str) -> List<Step> {
   // A spare may still be left stray, so a value that can be one has no other need to be stray.
   placements = steps.size
   for field in fields {
-    if @is_open(state, @schema.rule(field).owner()) { steps.push(@spare_step(state, field)) }
+    if @spare_step(state, field) is some(step) { steps.push(step) }
   }
 
   if steps.size == placements {
@@ -88,11 +88,16 @@ fn Grammar.is_open(self, state: State, record: RuleId) -> Bool {
   record == state.innermost or @schema.rule(state.innermost).ancestors.has(record)
 }
 
-fn Grammar.spare_step(self, take state: State, field: RuleId) -> Step {
+// Returns none unless the field's record is open, and could end up keeping the value.
+fn Grammar.spare_step(self, state: State, field: RuleId) -> Step? {
   rule = @schema.rule(field)
+  if not @is_open(state, rule.owner()) { return none }
   seen = state.tallies[rule.slot].seen
-  state.tallies[rule.slot].seen = one_more(seen, rule.limits)
-  Step { move: :spare(field), score: @penalties.spare_score(rule.limits, Int(seen) + 1), state }
+  if not @penalties.keeps_spare(rule.limits, Int(seen) + 1) { return none }
+
+  var step = Step { move: :spare(field), score: @penalties.out_of_order_score(), state }
+  step.state.tallies[rule.slot].seen = one_more(seen, rule.limits)
+  step
 }
 
 // Every way to open the records between the innermost open one and a field.
@@ -166,7 +171,7 @@ fn Grammar.placing_score(self, tally: Tally, limits: Limits, order: Order) -> Sc
 
   // The value takes the rank of the field's first spare, which moves to the back.
   shift = as_spare.minus(@penalties.spare_score(limits, rank))
-  Score { ..shift, displaced: Int(not limits.allows(last_rank)) }
+  Score { ..shift, displaced: shift.strays }
 }
 
 // Counts a value or a subrecord in a field of the innermost open record.

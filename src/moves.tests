@@ -26,7 +26,7 @@ test "a name that has been placed can't be replaced" {
   schema = people()
   grammar = Grammar { schema, penalties: Penalties {} }
   named = usual_step(grammar, State.between_records(), "name").state
-  expect grammar.steps(named, "name").all(step => step.move is :spare(_) and step.score.strays == 1)
+  expect grammar.steps(named, "name").map(step => step.move) == [Move.stray]
 }
 
 test "a field that has been passed can only be filled out of order" {

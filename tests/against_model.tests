@@ -70,3 +70,36 @@ fn expect_marks(record: Record, path: Str, disputed: Set<Boundary>) {
   expect record.is_end_tied == disputed.has(Boundary { position: record.last, is_end: true, path })
   for inner in record.subrecords { expect_marks(inner, "{path}.{inner.name}", disputed) }
 }
+
+test "a single-valued field only passes over a value for a later one if that's cheaper" (
+  seed: u64,
+) {
+  expect_earliest_kept(seed)
+}
+
+// Each of these once kept the later value, where a record and its subrecord share its label.
+test "a shared label doesn't let a later value win a tie" {
+  expect_earliest_kept(each(641, 762, 883, 25281, 26760))
+}
+
+fn expect_earliest_kept(seed: u64) {
+  case = Case(seed, 16)
+  division = case.divide()
+  homes = homes_of(division, 16)
+  for record in with_subrecords(division.records) {
+    for kept in record.values {
+      if case.field_at(homes[kept.position]).most != 1 { continue }
+      for stray in division.strays {
+        if stray.label != kept.label or not record.first < stray.position < kept.position {
+          continue
+        }
+
+        var swapped = copy homes
+        swapped.swap(stray.position, kept.position)
+        edit home = swapped[stray.position]
+        home[home.size - 1].1 = stray.position
+        expect model.cost_of(case.top, swapped, case.prices) is some(cost) and cost > division.cost
+      }
+    }
+  }
+}
