@@ -74,3 +74,9 @@ test "the largest penalties and counts don't overflow" {
   penalties = Penalties { missing: most, stray: most, out_of_order: most }
   expect divided(schema, "b a", penalties) == "stray(0) stray(1) for 8589934590"
 }
+
+test "a long stream is divided as each of its parts would be" {
+  division = divide(people(), values_of("name email phone phone ad name ".repeat(5000)))
+  expect division.records.size == 10_000 and division.strays.size == 5000
+  expect division.cost == 5000 * (2 + 4)
+}
