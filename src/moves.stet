@@ -210,20 +210,16 @@ pub data Split { state: State, most_added: i128 }
 // The splits that a state always has room for. Whatever can follow the state can also follow a
 // split's state, for at most `most_added` more.
 pub fn Grammar.splits(self, take state: State) -> List<Split> {
-  var splits = List<Split>(), lost: i128 = 0
+  var splits = List<Split>(), most_added: i128 = 0
   for _ in 0..@schema.rule(state.innermost).ancestors.size {
     // The new record would be missing the required fields that this one already has.
     record = @schema.rule(state.innermost)
-    for field in record.fields {
-      lost += @penalties.shortfall_cost(@schema.rule(field).limits, 0)
-    }
+    if_empty = record.fields.sum(field => @penalties.shortfall_cost(@schema.rule(field).limits, 0))
+    most_added += if_empty - @close(edit state)
 
-    lost -= @close(edit state)
-
-    if record.limits.most is none {
-      reopening = if @is_current(state, record) { 0 } else { @penalties.out_of_order }
-      splits.push(Split { state, most_added: lost + reopening })
-    }
+    // If this one is out of order, the new one may have to be too, even inside a new outer record.
+    if not @is_current(state, record) { most_added += @penalties.out_of_order }
+    if record.limits.most is none { splits.push(Split { state, most_added }) }
   }
 
   splits

@@ -15,6 +15,15 @@ fn cheapest_moves(case: Case, tuning: Tuning) -> List<Set<Move>> {
 
 test "dropping beaten states loses no cheapest division" (seed: u64) {
   set_time_limit(120s)
+  expect_dropping_is_safe(seed)
+}
+
+// These once lost a division, as a split didn't charge for reopening a subrecord out of order.
+test "a state isn't beaten by a split that reopens a misplaced subrecord" {
+  expect_dropping_is_safe(each(1962, 2942, 3732, 4477, 5061, 5779))
+}
+
+fn expect_dropping_is_safe(seed: u64) {
   case = Case(seed, 16)
   expect cheapest_moves(case, Tuning {})
     == cheapest_moves(case, Tuning { drops_beaten_states: false })
