@@ -2,6 +2,7 @@
 import ./automaton { Action }
 import ./costs { Score }
 import ./moves { Grammar, Move }
+import ./schema { RuleId }
 
 // A move, from a state before its value to a state after it. States are numbered afresh after
 // each value, and every path starts from state 0.
@@ -34,49 +35,65 @@ pub fn Lattice.keep_paths_to(edit self, take targets: Set<Size>) {
   @swept = @layers.size
 }
 
-// Drops each swap that has no spare to swap with on any path, and the edges that only it led to.
+// A swap that's still to come, and how many values its field is given from here on, counting it.
+data Promise { field: RuleId, placed: Size }
+
+// Drops the paths on which a swap has no spare to swap with. A state may be on both kinds of path,
+// so this works backward, and makes a copy of it for each list of promises that it has to keep.
 pub fn Lattice.drop_impossible_swaps(edit self, grammar: Grammar) {
-  // For each state and field, the fewest values that any path has placed in its open record.
-  var fewest = Map<Size, List<Size>>()
-  fewest[0] = List.filled(grammar.schema.rule_count(), Size(0))
-  for edit layer in @layers {
-    var next = Map<Size, List<Size>>(), possible = List<Edge>()
-    for edge in layer {
-      before = fewest.get(edge.from) else continue
-      after = placed_after(grammar, before, @actions[edge.action].move) else continue
-      edit known = next.get_or_insert(edge.to, after)
-      for field, count in after { known[field] = min(known[field], count) }
-      possible.push(edge)
+  last_layer = @layers.last() else return
+  var later = Map<Size, List<(List<Promise>, Size)>>()
+  later[last_layer[0].to] = [([], 0)]
+  for position in reverse 0..@layers.size {
+    var copies = Map<(Size, List<Promise>), Size>(), edges = List<Edge>()
+    for edge in @layers[position] {
+      for (promises, to) in later.get(edge.to) else [] {
+        earlier = promises_before(grammar, @actions[edge.action].move, promises) else continue
+        from = copies.get_or_insert((edge.from, earlier), copies.size)
+        edges.push(Edge { from, to, action: edge.action })
+      }
     }
 
-    (layer, fewest) = (possible, next)
+    @layers[position] = edges
+    later.clear()
+    for (state, promises), number in copies {
+      later.get_or_insert(state, []).push((promises, number))
+    }
   }
 
-  @swept = 0
+  @drop_unreachable()
 }
 
-// How many values each field has had placed after a move, or none if it's an impossible swap.
-fn placed_after(grammar: Grammar, take placed: List<Size>, move: Move) -> List<Size>? {
-  :place(placement) = move else return placed
-  placed[placement.field] += 1
-  limits = grammar.schema.rule(placement.field).limits
-  if placement.is_swap and not grammar.penalties.keeps_spare(limits, placed[placement.field]) {
-    return none
+// Returns none if the move takes the place that a promised swap needs.
+fn promises_before(grammar: Grammar, move: Move, take promises: List<Promise>) -> List<Promise>? {
+  :place(placement) = move else return promises
+  if placement.is_swap { promises.push(Promise { field: placement.field, placed: 0 }) }
+  if edit promises.first_where(other => other.field == placement.field) is some(promise) {
+    promise.placed += 1
+    limits = grammar.schema.rule(promise.field).limits
+    if not grammar.penalties.keeps_spare(limits, promise.placed) { return none }
   }
 
-  for record in placement.closed_records(grammar.schema) {
-    for field in grammar.schema.rule(record).fields { placed[field] = 0 }
+  for opening in placement.opens {
+    promises.retain(promise => grammar.schema.rule(promise.field).owner() != opening.record)
   }
 
-  placed
+  promises
+}
+
+fn Lattice.drop_unreachable(edit self) {
+  var reached = Set.of([Size(0)])
+  for edit layer in @layers {
+    layer.retain(edge => reached.has(edge.from))
+    reached = Set.of(layer.map(edge => edge.to))
+  }
 }
 
 pub data Route { moves: List<Move>, cost: i128 }
 
 // The path with the best score. Of several, it's the one whose earliest moves are preferred.
 //
-// It has no swaps, since a swap may be possible on only some of the paths that lead to it. Keeping
-// the earlier value is always as cheap, so there is such a path.
+// It has no swaps, since keeping the earlier value is always as cheap.
 pub fn Lattice.preferred_route(self) -> Route {
   last_layer = @layers.last() else return Route { moves: [], cost: 0 }
 

@@ -52,7 +52,6 @@ pub fn cheapest_divisions(
   lattice.actions = search.automaton.actions
   lattice.keep_paths_to(Set.of([finish.number]))
   lattice.drop_impossible_swaps(grammar)
-  lattice.keep_paths_to(Set.of([finish.number]))
   lattice
 }
 

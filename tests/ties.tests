@@ -46,3 +46,11 @@ test "a record that could end with either of two values is tied, even if they're
   expect ties_in(schema, labels) == ["row end 3", "(row end 4)"]
   expect ties_in(schema, "a b c d b").is_empty()
 }
+
+// The last b could replace the one before it in a second row, but can't extend the first row.
+test "a value that could end one division's record doesn't tie another's" {
+  pair = Field.record("pair", :once, [Field.value("x", :once), Field.value("y", :once)])
+  schema = Schema.new("row", [Field.value("b", :once), pair])
+  expect ties_in(schema, "b x y x b b", Penalties { missing: 3, stray: 2, out_of_order: 1 })
+    == ["row start 3", "row.pair start 3", "row.pair end 3", "row end 4", "(row end 5)"]
+}
