@@ -1,8 +1,8 @@
 # Notes
 
 ## Open questions about the spec
-- **May a field keep a later value, and leave an earlier one stray?** Here it may, but only where
-  that's cheaper, as with the first email of `name email phone email`. The earlier value is then
+- **May a single-valued field keep a later value, and leave an earlier one stray?** Here it may where
+  that's cheaper, as with the two emails of `name email phone email`. The earlier value is then
   listed as stray, so nothing is lost. If "never overwritten" means that the first value always wins,
   the cheapest division would sometimes have to be refused.
 - **How many fields are out of order?** Here, the fewest that would have to move for the rest of the
@@ -16,3 +16,10 @@
 3. A field never holds more values than I allowed, so a single value is never overwritten.
 4. No other division is cheaper under my penalties, and the cost that I'm told is the real one.
 5. A boundary is marked exactly when the cheapest divisions disagree about it.
+
+## Other rules
+- Of the cheapest divisions, the one returned has the fewest strays, and then the fewest records and
+  subrecords. After that it favors earlier values, earlier fields and longer records.
+- A value may be left stray even if its field has room, where the penalties make that cheaper.
+- A value whose label isn't in the schema is stray, and doesn't end the record around it.
+- No record or subrecord is empty. A missing subrecord is charged once, and not for its own fields.

@@ -1,3 +1,113 @@
 # boundaries
 
 A Stet package that groups an unbroken stream of labeled values into records and subrecords.
+
+Scraped pages and old exports often yield `name, phone, phone, name, email`, with nothing to mark
+where one record ends. You describe a record's fields, how often they may occur and their usual
+order. The package finds the cheapest division into records, and marks any boundary where another
+division would be equally good.
+
+Add it to a project with `stet add DIR local/boundaries`, where DIR is this folder.
+
+```stet
+import local/boundaries { Field, Labeled, Schema }
+
+fn main() {
+  schema = Schema("person", [
+    Field.value("name", :once),
+    Field.value("phone", :between(0, 2)),
+    Field.record("address", :optional, [Field.value("street", :once), Field.value("city", :once)]),
+  ])
+
+  division = boundaries.divide(schema, [
+    Labeled("name", "Ada"),
+    Labeled("phone", "555-0100"),
+    Labeled("phone", "555-0101"),
+    Labeled("name", "Bo"),
+    Labeled("advert", "Buy now!"),
+    Labeled("street", "1 Quay Road"),
+    Labeled("city", "Leith"),
+  ])
+
+  for person in division.records {
+    cities = person.subrecords_named("address").flat_map(address => address.texts("city"))
+    Console.print("{person.text("name") else "?"}: {(person.texts("phone") + cities).join(", ")}")
+  }
+
+  for stray in division.strays { Console.print("stray: {stray.text}") }
+  for tie in division.ties { Console.print("check the boundary at value {tie.position}") }
+}
+```
+```text
+Ada: 555-0100, 555-0101
+Bo: Leith
+stray: Buy now!
+```
+
+demo/main.stet divides a messier page. Build it with `stet build demo/main.stet`.
+
+## Describing a record
+List the fields in their usual order. Each occurs `:once`, `:optional`, `:any_number`,
+`:at_least(n)` or `:between(least, most)` times. Labels are matched exactly, and different records
+may share one. `Schema(…)` fails with a `SchemaError` if a record has no fields, has two with the
+same name, or has one that could never occur.
+
+## Penalties
+Pass your own as a third argument, as in `divide(schema, input, Penalties { missing: 5 })`.
+
+| Penalty | Default | Charged for each |
+|-|-|-|
+| `missing` | 3 | value or subrecord by which a field falls short of its minimum |
+| `stray` | 4 | value that's in no record |
+| `out_of_order` | 2 | value or subrecord that has to move to put its record in order, moving as few as possible |
+
+A field's maximum is never exceeded, at any price. A record's own value may fall in the middle of
+one of its subrecords, and is then out of order.
+
+## What comes back
+Positions count the input's values from 0.
+
+| Type | Fields |
+|-|-|
+| `Division` | `records`, `strays`, `cost` and `ties` |
+| `Record` | `name`, `values` and `subrecords`; its `first` and `last` positions; the fields that it's `missing`, and the positions that are `out_of_order`; `is_start_tied` and `is_end_tied` |
+| `Value` | `position`, `label` and `text` |
+| `Tie` | `position`, `side` (`:start` or `:end`), the `path` of the kind of record, and `is_chosen` |
+
+A boundary is the first or the last value of a record or a subrecord. It's *tied* if some of the
+cheapest divisions have it and others don't. `ties` lists them all, including those that the
+returned division doesn't have.
+
+## What's proved, and what's tested
+**Proved,** for every call of `divide` that returns:
+- Every input value comes back exactly once, with its own position, label and text, either in one
+  record or as a stray. Nothing else comes back.
+- Records are in input order and don't overlap, and so are each record's subrecords. Strays and each
+  record's values are in input order, and a record's contents lie between its `first` and `last`.
+
+**Checked on every call:** no field holds more than its maximum, so a single-valued field never gets
+a second value. A bug there would panic.
+
+**Only tested:** which record each value goes to, that no division is cheaper, that the cost and the
+listed faults are right, that exactly the tied boundaries are marked, and that `divide` always
+returns. The tests compare it with a model that tries every division of six values, under random
+schemas and penalties. On longer inputs they price its answer again, and compare the search with and
+without its shortcuts.
+
+## Speed
+The search is exact. For a given schema, its time and memory grow in proportion to the input. These
+times are from bench/main.stet, on 100,000 values of which a tenth are damaged, with the default
+penalties. It peaks at about 350 MB.
+
+| Schema | Time |
+|-|-|
+| 3 fields | 0.1 s |
+| 30 fields, 1 required | 0.4 s |
+| 30 fields, all required | 10 s |
+| 3 levels | 1 s |
+| 3 levels, 5 shared labels | 7 s |
+
+The time for each value grows exponentially with the depth of nesting, with the labels that a record
+shares with its own subrecords, and with the kinds of subrecord that have a maximum. It's worst when
+`missing` is many times `out_of_order`: with `missing: 10`, the last schema takes 3 s for just 1,000
+values. Write `:any_number` and not a huge maximum, which has to be counted up to.

@@ -1,4 +1,7 @@
 // Groups an unbroken stream of labeled values into records and subrecords.
+//
+// Describe a record with a Schema, and pass that and the values to `divide`. It finds the breaks by
+// charging for missing, stray and out-of-order fields, and marks those that are in doubt.
 
 pub module
 
