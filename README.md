@@ -102,12 +102,12 @@ penalties. It peaks at about 350 MB.
 | Schema | Time |
 |-|-|
 | 3 fields | 0.1 s |
-| 30 fields, 1 required | 0.4 s |
+| 30 fields, 1 required | 0.6 s |
 | 30 fields, all required | 10 s |
-| 3 levels | 1 s |
-| 3 levels, 5 shared labels | 7 s |
+| 3 levels | 1.3 s |
+| 3 levels, 5 shared labels | 14 s |
 
 The time for each value grows exponentially with the depth of nesting, with the labels that a record
 shares with its own subrecords, and with the kinds of subrecord that have a maximum. It's worst when
-`missing` is many times `out_of_order`: with `missing: 10`, the last schema takes 3 s for just 1,000
+`missing` is many times `out_of_order`: with `missing: 10`, the last schema takes 4 s for just 1,000
 values. Write `:any_number` and not a huge maximum, which has to be counted up to.
