@@ -1,0 +1,23 @@
+import ./audit { expect_right }
+import ./cases { Case }
+import ./model
+import ./plain { Solver }
+
+test "the plain search agrees with the model that tries every division" (seed: u64) {
+  set_time_limit(120s)
+  case = Case(seed, 6)
+  var solver = Solver(case.top, case.prices)
+  answer = solver.solve(case.labels)
+  divisions = model.all_divisions(case.top, case.labels, case.prices)
+  expect divisions.map(((_, cost)) => cost).min() == answer.best.cost
+
+  cheapest = divisions.filter(((_, cost)) => cost == answer.best.cost)
+  expect answer.disputed == model.disputed(cheapest.map(((homes, _)) => homes))
+}
+
+test "a long input gets the plain search's cost and ties" (seed: u64) {
+  set_time_limit(120s)
+  case = Case(seed, 40)
+  var solver = Solver(case.top, case.prices)
+  expect_right(case, case.divide(), solver.solve(case.labels))
+}
