@@ -1,5 +1,5 @@
 import ./audit { expect_right }
-import ./cases { Case }
+import ./cases { Case, seeds_in }
 import ./model
 import ./plain { Solver }
 
@@ -20,4 +20,13 @@ test "a long input gets the plain search's cost and ties" (seed: u64) {
   case = Case(seed, 40)
   var solver = Solver(case.top, case.prices)
   expect_right(case, case.divide(), solver.solve(case.labels))
+}
+
+test "many damaged inputs get the plain search's cost and ties" (batch: u32) {
+  set_time_limit(300s)
+  for seed in seeds_in(batch, 25) {
+    case = Case.damaged(seed, 60)
+    var solver = Solver(case.top, case.prices)
+    expect_right(case, case.divide(), solver.solve(case.labels))
+  }
 }

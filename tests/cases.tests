@@ -27,6 +27,66 @@ fn random_fields(edit rng: Rng, levels_below: Int) -> List<Shape> {
   })
 }
 
+// A small schema that's dense with what the search finds hard: nesting, shared labels and maximums.
+// Its input is a run of records, of which some share of the values is damaged.
+pub fn Case.damaged(seed: u64, size: Size) -> Case {
+  var rng = random.new(seed)
+  top = Shape { name: "top", least: 0, most: none, fields: few_fields(edit rng, 2 + rng.below(6)) }
+  choices = labels_in(top)
+  damage = 1 + rng.below(4)
+  var labels = List<Text>()
+  while labels.size < size {
+    for label in well_formed(edit rng, top) {
+      labels.push(label)
+      if rng.below(6) >= damage { continue }
+      match rng.below(9) {
+        0..=1 => _ = labels.pop()
+        2..=3 => labels.push(label)
+        4..=5 => labels.swap(labels.size - 1, max(labels.size - 2 - rng.below(3), 0))
+        6..=7 => labels.push(choices[rng.below(choices.size)])
+        else => labels.push("junk")
+      }
+    }
+  }
+
+  labels.truncate(size)
+  prices = Prices { missing: rng.below(7), stray: rng.below(7), out_of_order: rng.below(4) }
+  Case { top, labels, prices }
+}
+
+// Makes about this many fields, counting those of subrecords.
+fn few_fields(edit rng: Rng, count: Int) -> List<Shape> {
+  var names: List<Text> = ["a", "b", "c", "d"], shapes = List<Shape>(), left = count
+  rng.shuffle(edit names)
+  while left > 0 and names.pop() is some(name) {
+    least = [0, 0, 1, 1, 1, 2][rng.below(6)]
+    most: Int? = if rng.below(4) == 0 { none } else { max(least, 1) + rng.below(4) / 3 }
+    inside = if left > 1 and rng.below(3) == 0 { 1 + rng.below(left - 1) } else { 0 }
+    shapes.push(Shape { name, least, most, fields: few_fields(edit rng, inside) })
+    left -= 1 + inside
+  }
+
+  rng.shuffle(edit shapes)
+  shapes
+}
+
+fn well_formed(edit rng: Rng, shape: Shape) -> List<Text> {
+  if shape.fields.is_empty() { return [shape.name] }
+
+  var labels = List<Text>()
+  for field in shape.fields {
+    count = field.least + rng.below((field.most else (field.least + 2)) - field.least + 1)
+    for _ in 0..count { labels += well_formed(edit rng, field) }
+  }
+
+  labels
+}
+
+// A test gets 200 runs, and some bugs show in one case of thousands, so a run tries a batch.
+pub fn seeds_in(batch: u32, count: u16) -> List<u64> {
+  List.filled_by(count, index => u64(batch) * count + u64(index))
+}
+
 fn labels_in(shape: Shape) -> List<Text> {
   if shape.fields.is_empty() { [shape.name] } else { shape.fields.flat_map(labels_in) }
 }
