@@ -1,3 +1,4 @@
+import ../tests/cases { Case, seeds_in }
 import ./schema { Field }
 
 fn people() -> Schema {
@@ -34,4 +35,51 @@ test "a field that has been passed can only be filled out of order" {
   grammar = Grammar { schema, penalties: Penalties {} }
   late = usual_step(grammar, State.between_records(), "email").state
   expect grammar.steps(late, "name").map(step => step.score.out_of_order) == [1, 1]
+}
+
+// The lowest cost of placing the labels from a position on, or none if the open records can't end.
+type Costs = Map<(State, Size), i128?>
+
+fn cost_ahead(
+  edit known: Costs,
+  grammar: Grammar,
+  labels: [Text],
+  state: State,
+  at: Size,
+) -> i128? {
+  if at == labels.size {
+    return if state == State.between_records() { 0 } else { none }
+  }
+
+  if known.get((state, at)) is some(cost) { return cost }
+
+  var lowest: i128? = none
+  for step in grammar.steps(state, labels[at]) {
+    rest = cost_ahead(edit known, grammar, labels, step.state, at + 1) else continue
+    cost = step.score.cost + rest
+    lowest = min(cost, lowest else cost)
+  }
+
+  known[(state, at)] = lowest
+  lowest
+}
+
+// The search drops a state on the strength of this promise. One that's too good rarely loses a
+// cheapest division, so this checks the promise itself, in every state that the labels lead to.
+test "a split never adds more than it promises" (batch: u32) {
+  set_time_limit(120s)
+  for seed in seeds_in(batch, 20) {
+    case = Case.damaged(seed, 10)
+    schema = case.schema()
+    grammar = Grammar { schema, penalties: case.penalties() }
+    var known = Costs()
+    _ = cost_ahead(edit known, grammar, case.labels, State.between_records(), 0)
+    for (state, at), whole in copy known {
+      cost = whole else continue
+      for split in grammar.splits(state) {
+        expect cost_ahead(edit known, grammar, case.labels, split.state, at) is some(after_split)
+          and after_split <= cost + split.most_added
+      }
+    }
+  }
 }
