@@ -1,0 +1,105 @@
+// A bug here seldom changes a cheapest division, so these tests use lattices of any moves that the
+// grammar allows, at any cost, and compare them with a list of their paths.
+import random
+import ../tests/cases { Case, seeds_in }
+import ./moves { State }
+
+// Keeps a few of each state's steps, so that paths part and meet, but there aren't too many to
+// list.
+fn random_lattice(seed: u64, grammar: Grammar, labels: [Text]) -> Lattice {
+  var rng = random.new(seed), lattice = Lattice {}
+  var states = Map.of_pairs([(State.between_records(), Size(0))])
+  for label in labels {
+    var next = Map<State, Size>(), edges = List<Edge>()
+    for state, from in states {
+      var steps = grammar.steps(state, label)
+      rng.shuffle(edit steps)
+      for step in steps.first_items(3) {
+        to = next.get_or_insert(step.state, next.size)
+        edges.push(Edge { from, to, action: lattice.actions.size })
+        lattice.actions.push(Action { move: step.move, score: step.score })
+      }
+    }
+
+    lattice.layers.push(edges)
+    states = next
+  }
+
+  lattice.keep_paths_to(Set.of([states.get(State.between_records()) else 0]))
+  lattice
+}
+
+// The numbers of each path's actions.
+fn Lattice.paths(self, position: Size = 0, at: Size = 0) -> List<List<Size>> {
+  if position == @layers.size { return [[]] }
+  @layers[position].filter(edge => edge.from == at).flat_map(edge => {
+    @paths(position + 1, edge.to).map(rest => [edge.action] + rest)
+  })
+}
+
+fn is_swap(move: Move) -> Bool { move is :place(placement) and placement.is_swap }
+
+// A swap is possible if its field would still be worth filling, had it been given no spares.
+fn has_possible_swaps(grammar: Grammar, moves: [Move]) -> Bool {
+  var placed = List.filled(grammar.schema.rule_count(), 0)
+  for move in moves {
+    :place(placement) = move else continue
+    placed[placement.field] += 1
+    limits = grammar.schema.rule(placement.field).limits
+    if placement.is_swap and not grammar.penalties.keeps_spare(limits, placed[placement.field]) {
+      return false
+    }
+
+    for record in placement.closed_records(grammar.schema) {
+      for field in grammar.schema.rule(record).fields { placed[field] = 0 }
+    }
+  }
+
+  true
+}
+
+test "just the paths with an impossible swap are dropped" (batch: u32) {
+  set_time_limit(120s)
+  for seed in seeds_in(batch, 20) {
+    case = Case.damaged(seed, 7)
+    schema = case.schema()
+    grammar = Grammar { schema, penalties: case.penalties() }
+    var lattice = random_lattice(seed, grammar, case.labels)
+    possible = lattice.paths()
+      .filter(path => has_possible_swaps(grammar, path.map(id => lattice.actions[id].move)))
+    if possible.is_empty() { continue }
+
+    lattice.drop_impossible_swaps(grammar)
+    expect lattice.paths().sorted() == possible.sorted()
+
+    // An edge that's on no path could still mark a tie.
+    for position, layer in lattice.layers {
+      expect Set.of(layer.map(edge => edge.action)) == Set.of(possible.map(path => path[position]))
+    }
+  }
+}
+
+fn total_score(actions: [Action]) -> Score {
+  var total = Score {}
+  for action in actions { total = total.plus(action.score) }
+  total
+}
+
+test "the preferred route has the best score of the paths that have no swap" (batch: u32) {
+  set_time_limit(120s)
+  for seed in seeds_in(batch, 20) {
+    case = Case.damaged(seed, 7)
+    schema = case.schema()
+    lattice = random_lattice(seed, Grammar { schema, penalties: case.penalties() }, case.labels)
+    paths = lattice.paths()
+      .map(path => path.map(id => lattice.actions[id]))
+      .filter(path => not path.any(action => is_swap(action.move)))
+    best = paths.map(path => total_score(path)).min() else continue
+
+    route = lattice.preferred_route()
+    expect route.cost == best.cost
+    expect paths.any(
+      path => path.map(action => action.move) == route.moves and total_score(path) == best
+    )
+  }
+}
