@@ -1,0 +1,76 @@
+// A bug here seldom changes a cheapest division, so these tests settle any moves that the grammar
+// allows, at any cost.
+import random
+import ../tests/cases { Case, seeds_in, with_subrecords }
+import ./costs { Score }
+import ./moves { State }
+import ./records { assemble }
+
+data Walk { moves: List<Move> = [], score: Score = Score {} }
+
+// Takes a random step for each label, but no swaps, and ends where the last record does.
+fn random_walk(seed: u64, grammar: Grammar, labels: [Text]) -> Walk {
+  var rng = random.new(seed), state = State.between_records()
+  var walk = Walk {}, finished = Walk {}
+  for label in labels {
+    // Most steps close a record, so an even choice would leave few long enough to fill up.
+    may_close = rng.below(5) == 0
+    steps = grammar.steps(state, label).filter(step => {
+      :place(placement) = step.move else return true
+      not placement.is_swap and (may_close or placement.closes == 0)
+    })
+
+    step = rng.choice(steps) else panic("every value can be a spare or a stray")
+    walk.moves.push(step.move)
+    walk.score = walk.score.plus(step.score)
+    state = step.state
+    if state == State.between_records() { finished = walk }
+  }
+
+  finished
+}
+
+test "settled records have just the faults that their moves were charged for" (batch: u32) {
+  set_time_limit(120s)
+  for seed in seeds_in(batch, 20) {
+    case = Case.damaged(seed, 60)
+    schema = case.schema()
+    grammar = Grammar { schema, penalties: case.penalties() }
+    Walk { moves, score } = random_walk(seed, grammar, case.labels)
+    assembly = assemble(schema, case.input()[..moves.size], settle(grammar, moves), [])
+
+    records = with_subrecords(assembly.records)
+    missing = records.sum(record => record.missing.sum(field => field.count))
+    out_of_order = records.sum(record => record.out_of_order.size)
+    strays = assembly.strays.size
+    expect score == Score {
+      cost: case.prices.missing * missing
+        + case.prices.stray * strays
+        + case.prices.out_of_order * out_of_order,
+      strays,
+      records: records.size,
+      displaced: strays - moves.count(move => move == :stray),
+      out_of_order,
+    }
+  }
+}
+
+test "no spare is dropped while a later one with its label is kept around it" (batch: u32) {
+  set_time_limit(120s)
+  for seed in seeds_in(batch, 20) {
+    case = Case.damaged(seed, 60)
+    schema = case.schema()
+    grammar = Grammar { schema, penalties: case.penalties() }
+    moves = random_walk(seed, grammar, case.labels).moves
+    assembly = assemble(schema, case.input()[..moves.size], settle(grammar, moves), [])
+
+    dropped = assembly.strays.filter(stray => moves[stray.position] is :spare(_))
+    for record in with_subrecords(assembly.records) {
+      for kept in record.values.filter(value => moves[value.position] is :spare(_)) {
+        expect not dropped.any(stray => {
+          stray.label == kept.label and record.first < stray.position < kept.position
+        })
+      }
+    }
+  }
+}
