@@ -75,7 +75,7 @@ fn promises_before(grammar: Grammar, move: Move, take promises: List<Promise>) -
   }
 
   for opening in placement.opens {
-    promises.retain(promise => grammar.schema.rule(promise.field).owner() != opening.record)
+    promises.retain(promise => grammar.schema.rule(promise.field).owner != opening.record)
   }
 
   promises

@@ -91,7 +91,7 @@ fn Grammar.is_open(self, state: State, record: RuleId) -> Bool {
 // Returns none unless the field's record is open, and could end up keeping the value.
 fn Grammar.spare_step(self, state: State, field: RuleId) -> Step? {
   rule = @schema.rule(field)
-  if not @is_open(state, rule.owner()) { return none }
+  if not @is_open(state, rule.owner) { return none }
   seen = state.tallies[rule.slot].seen
   if not @penalties.keeps_spare(rule.limits, Int(seen) + 1) { return none }
 
@@ -181,7 +181,7 @@ fn Grammar.after_placing(self, take state: State, rule: Rule, order: Order) -> S
   if not tally.is_passed { tally.placed = one_more(tally.placed, rule.limits) }
 
   if order == :in_order {
-    for edit earlier in state.tallies[@first_slot(rule.owner())..rule.slot] {
+    for edit earlier in state.tallies[@schema.rule(rule.owner).first_slot..rule.slot] {
       // Nothing more can be placed in order there, so `placed` no longer matters.
       earlier = Tally { seen: earlier.seen, is_passed: true }
     }
@@ -199,8 +199,8 @@ fn Grammar.close(self, edit state: State) -> i128 {
     cost += @penalties.shortfall_cost(rule.limits, state.tallies[rule.slot].seen)
   }
 
-  state.tallies.truncate(@first_slot(state.innermost))
-  state.innermost = record.owner()
+  state.tallies.truncate(record.first_slot)
+  state.innermost = record.owner
   cost
 }
 
@@ -228,11 +228,7 @@ pub fn Grammar.splits(self, take state: State) -> List<Split> {
 // Whether its record has got exactly as far as this field, so that being in order passes nothing.
 fn Grammar.is_current(self, state: State, rule: Rule) -> Bool {
   not state.tallies[rule.slot].is_passed
-    and (rule.slot == @first_slot(rule.owner()) or state.tallies[rule.slot - 1].is_passed)
-}
-
-fn Grammar.first_slot(self, record: RuleId) -> Size {
-  @schema.rule(@schema.rule(record).fields[0]).slot
+    and (rule.slot == @schema.rule(rule.owner).first_slot or state.tallies[rule.slot - 1].is_passed)
 }
 
 // A count stops at the field's highest limit, since larger ones all lead to the same costs.

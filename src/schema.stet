@@ -6,7 +6,7 @@ pub type Occurs = once | optional | any_number | at_least(u32) | between(u32, u3
 // A record is charged for having fewer than `least` of a field, and never has more than `most`.
 internal data Limits { least: u32, most: u32? }
 
-fn Occurs.limits(self) -> Limits {
+internal fn Occurs.limits(self) -> Limits {
   match self {
     :once => Limits { least: 1, most: 1 }
     :optional => Limits { least: 0, most: 1 }
@@ -23,7 +23,17 @@ internal fn Limits.allows(self, count: Int) -> Bool {
 internal fn Limits.shortfall(self, count: Size) -> Size { max(Int(@least) - count, 0) }
 
 // One part of a record, which holds either values or subrecords.
-pub type Field { name: Text, occurs: Occurs, fields: List<Field>? }
+pub type Field { internal name: Text, internal occurs: Occurs, internal fields: List<Field>? }
+
+// A record's own fields. A field for values has none.
+internal spec fn Field.parts(self) -> [Field] {
+  if @fields is some(inner) { inner } else { [] }
+}
+
+// Where the field with this name comes in a record's usual order, or -1 if it has none.
+internal spec fn Field.index_of(self, name: Str) -> Int {
+  @parts().find_where(part => part.name == name) else -1
+}
 
 // A field for the values that have exactly this label.
 pub fn Field.value(take label: Text, occurs: Occurs) -> Field {
@@ -58,47 +68,145 @@ internal const stream: RuleId = 0
 internal data Rule {
   name: Text,
   limits: Limits,
+  // The record that it's a field of. The stream names itself.
+  owner: RuleId,
   // The records that it's inside, from the stream inward.
   ancestors: List<RuleId>,
   // Its own fields, in their usual order. A field for values has none.
   fields: List<RuleId> = [],
   // Its position among the fields of all its ancestors, with the outermost record's first.
   slot: Size,
+  // The slot of its own first field.
+  first_slot: Size,
+  // What the user wrote, which is what `divide` makes its claims about.
+  source: ProofOnly<Field>,
 }
-
-// The record that this is a field of.
-internal fn Rule.owner(self) -> RuleId { @ancestors.last() else panic("the stream has no owner") }
 
 // A description that has been checked. One schema can divide any number of inputs.
 pub type Schema { rules: List<Rule>, fields_by_label: Map<Text, List<RuleId>> }
+  // The rules are a tree that mirrors the user's description.
+  claim is_tree(@rules) and @rules[stream].source.parts().size == 1
+  claim every rule in @rules { rule.fields.size == rule.source.parts().size }
+  claim is_indexed(@rules, @fields_by_label)
+
+spec fn is_tree(rules: [Rule]) -> Bool {
+  rules.size > 0
+    and rules[stream].owner == stream
+    and rules[stream].ancestors.is_empty()
+    and (every id in 1..rules.size { is_linked(rules, id) })
+    and every id, rule in rules {
+      every index, field in rule.fields {
+        id < field < rules.size
+          and rules[field].owner == id
+          and rules[field].slot == rule.first_slot + index
+      }
+    }
+}
+
+// A rule is the one that its owner lists in its slot, and says what its source does.
+spec fn is_linked(rules: [Rule], id: Int) -> Bool {
+  require 0 <= id < rules.size
+
+  rule = rules[id]
+  if rule.owner >= id { return false }
+  owner = rules[rule.owner]
+  index = rule.slot - owner.first_slot
+  rule.ancestors == owner.ancestors + [rule.owner]
+    and rule.first_slot == owner.first_slot + owner.source.parts().size
+    and 0 <= index < owner.fields.size <= owner.source.parts().size
+    and owner.fields[index] == id
+    and identical(rule.source, owner.source.parts()[index])
+    and owner.source.index_of(rule.name) == index
+    and rule.name == rule.source.name
+    and rule.limits == rule.source.occurs.limits()
+    and rule.limits.allows(1)
+    and (rule.source.fields is none) == rule.source.parts().is_empty()
+}
+
+// Each label leads only to fields for values that have it as their name.
+spec fn is_indexed(rules: [Rule], fields_by_label: Map<Text, List<RuleId>>) -> Bool {
+  every label, ids in fields_by_label {
+    every id in ids {
+      0 < id < rules.size and rules[id].name == label and rules[id].source.fields is none
+    }
+  }
+}
+
+// The user's record, as a field of the stream.
+pub spec fn Schema.description(self) -> Field { @rules[stream].source.parts()[0] }
 
 // Describes a record by its name and its fields, in their usual order.
 pub fn Schema.new(name: Str, take fields: List<Field>) -> Schema fails SchemaError {
-  root = Rule { name: "", limits: Occurs.once.limits(), ancestors: [], slot: 0 }
-  var schema = Schema { rules: [root], fields_by_label: Map() }
-  schema.add_fields(stream, [Field.record(name, :any_number, fields)], 0)
-  schema
+  claim if succeeds {
+    identical(result.description(), Field.record(name, :any_number, old fields))
+  }
+
+  top: List<Field> = [Field.record(name, :any_number, fields)]
+  root = Rule {
+    name: "",
+    limits: Occurs.once.limits(),
+    owner: stream,
+    ancestors: [],
+    slot: 0,
+    first_slot: 0,
+    source: proof_only(Field.record("", :once, top)),
+  }
+
+  var draft = Draft { rules: [root] }
+  draft.add_fields(stream, top)
+  Schema { rules: draft.rules, fields_by_label: draft.fields_by_label }
 }
 
-fn Schema.add_fields(edit self, owner: RuleId, fields: [Field], first_slot: Size)
-    fails SchemaError {
+// A schema in which some records don't have all their fields yet.
+data Draft { rules: List<Rule>, fields_by_label: Map<Text, List<RuleId>> = Map() }
+
+fn Draft.add_fields(edit self, owner: RuleId, fields: [Field]) fails SchemaError {
+  proved require is_tree(@rules) and is_indexed(@rules, @fields_by_label)
+  proved require owner == @rules.size - 1 and @rules[owner].fields.is_empty()
+  proved require identical(@rules[owner].source.parts(), fields)
+  claim if succeeds { is_tree(@rules) and is_indexed(@rules, @fields_by_label) }
+  claim @rules.size > owner and identical(@rules[owner].source, old @rules[owner].source)
+  claim every id in 0..owner { identical(@rules[id], (old @rules)[id]) }
+  claim if succeeds {
+    every id in owner..@rules.size { @rules[id].fields.size == @rules[id].source.parts().size }
+  }
+
   var names = Set<Text>()
   for index, field in fields {
+    invariant is_tree(@rules) and is_indexed(@rules, @fields_by_label)
+    invariant @rules.size > owner and identical(@rules[owner].source, old @rules[owner].source)
+    invariant @rules[owner].fields.size == index
+    invariant every id in 0..owner { identical(@rules[id], (old @rules)[id]) }
+    invariant every id in owner + 1..@rules.size {
+      @rules[id].fields.size == @rules[id].source.parts().size
+    }
+
+    invariant every earlier in 0..index { names.has(fields[earlier].name) }
+
     id = @rules.size
     limits = field.occurs.limits()
-    ancestors = @rules[owner].ancestors + [owner]
-    @rules.push(Rule { name: field.name, limits, ancestors, slot: first_slot + index })
+    first_slot = @rules[owner].first_slot
+    @rules.push(Rule {
+      name: field.name,
+      limits,
+      owner,
+      ancestors: @rules[owner].ancestors + [owner],
+      slot: first_slot + index,
+      first_slot: first_slot + fields.size,
+      source: proof_only(field),
+    })
+
     @rules[owner].fields.push(id)
 
     // A record's contents are looked up by name, so two fields can't share one.
-    path = @path(id).join(".")
+    path = path_of(@rules, id).join(".")
     if names.has(field.name) { fail :duplicate_name(path) }
     if not limits.allows(max(limits.least, 1)) { fail :impossible_count(path) }
     names.add(field.name)
 
     if field.fields is some(inner) {
       if inner.is_empty() { fail :no_fields(path) }
-      @add_fields(id, inner, first_slot + fields.size)
+      @add_fields(id, inner)
     } else {
       @fields_by_label.get_or_insert(field.name, []).push(id)
     }
@@ -113,6 +221,8 @@ internal fn Schema.rule_count(self) -> Size { @rules.size }
 internal fn Schema.fields_for(self, label: Str) -> [RuleId] { @fields_by_label.get(label) else [] }
 
 // The names that lead to a field, starting with that of the user's record.
-internal fn Schema.path(self, id: RuleId) -> List<Text> {
-  (@rules[id].ancestors[1..] + [id]).map(step => @rules[step].name)
+internal fn Schema.path(self, id: RuleId) -> List<Text> { path_of(@rules, id) }
+
+fn path_of(rules: [Rule], id: RuleId) -> List<Text> {
+  (rules[id].ancestors[1..] + [id]).map(step => rules[step].name)
 }

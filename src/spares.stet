@@ -57,7 +57,7 @@ fn prefer_earlier_spares(schema: Schema, moves: [Move], edit placements: [Placem
         edit strays = dropped.get_or_insert(rule.name, [])
         strays.push(position)
         if placements[position] is not none {
-          earliest = strays.remove(strays.partition_point(stray => stray < starts[rule.owner()]))
+          earliest = strays.remove(strays.partition_point(stray => stray < starts[rule.owner]))
           placements.swap(earliest, position)
         }
       }
