@@ -6,6 +6,7 @@
 pub module
 
 import ./src/costs
+import ./src/faults
 import ./src/moves { Grammar }
 import ./src/records
 import ./src/schema as schemas
@@ -46,13 +47,22 @@ pub fn divide(schema: Schema, input: [Labeled], penalties: Penalties = Penalties
   // Records and strays keep their input order. Record's own claims say the same of its contents.
   claim records.records_ascend(result.records) and records.values_ascend(result.strays)
 
+  // The cost is the price of the strays, and of the faults that the records list.
+  claim result.cost
+    == penalties.stray * result.strays.size
+      + penalties.missing * faults.total_missing(result.records)
+      + penalties.out_of_order * faults.total_out_of_order(result.records)
+
   grammar = Grammar { schema, penalties }
   lattice = search.cheapest_divisions(grammar, input)
   route = lattice.preferred_route()
   tied = ties.find_ties(schema, lattice, route.moves)
   assembly = records.assemble(schema, input, spares.settle(grammar, route.moves), tied)
 
-  // This fits, since it's no more than the cost of leaving every value stray.
-  cost = Int(route.cost)
-  Division { records: assembly.records, strays: assembly.strays, cost, ties: tied }
+  // If the two costs differed, the search would have found the cheapest division by wrong prices.
+  cost = i128(penalties.stray) * assembly.strays.size + faults.cost_of(assembly.records, penalties)
+  if cost != route.cost { panic("the records cost what their moves were charged") }
+
+  // The cost fits, since it's no more than that of leaving every value stray.
+  Division { records: assembly.records, strays: assembly.strays, cost: Int(cost), ties: tied }
 }
