@@ -3,7 +3,10 @@
 // A division is a list of moves, one for each value. A record is opened by its first value and
 // closed by its last, so no record is empty, and each of its boundaries is part of one move.
 import ./costs { Penalties, Score }
-import ./schema { Limits, Rule, RuleId, Schema, stream }
+import ./progress { Progress, held, reached }
+import ./schema {
+  Limits, Rule, RuleId, Schema, ancestors_are_linked, ancestors_enclose, slots_are_nested, stream,
+}
 
 pub type Order = in_order | out_of_order
 
@@ -54,15 +57,57 @@ pub type State {
 
 pub fn State.between_records() -> State { State { innermost: stream, tallies: [Tally {}] } }
 
+// Whether a state has forgotten nothing that could make a move break a rule.
+pub spec fn State.tracks(self, schema: Schema, progress: Progress) -> Bool {
+  record = schema.at(@innermost)
+  @innermost == progress.innermost
+    and @innermost < schema.rule_count()
+    and @tallies.size == record.first_slot + record.fields.size
+    and every field in 1..schema.rule_count() {
+      if schema.is_within(@innermost, schema.at(field).owner) {
+        @tallies.get(schema.at(field).slot) is some(tally) and tally.covers(schema, progress, field)
+      }
+    }
+}
+
+spec fn Tally.covers(self, schema: Schema, progress: Progress, field: Int) -> Bool {
+  count = held(schema, progress.entries, field)
+  (schema.at(field).limits.most is none or (count <= @seen and (@is_passed or count <= @placed)))
+    and (@is_passed
+      or reached(schema, progress.entries, schema.at(field).owner) <= schema.index_of(field))
+}
+
+pub spec fn Move.is_swap(self) -> Bool { self is :place(placement) and placement.is_swap }
+
+// Whether a move breaks no rule, however its state was reached. A swap may, so none is chosen.
+pub spec fn is_safe_step(schema: Schema, from: State, label: Str, move: Move, to: State) -> Bool {
+  opaque
+  move.is_swap() or every progress: Progress {
+    if from.tracks(schema, progress) {
+      progress.allows(schema, label, move) and to.tracks(schema, progress.after(schema, move))
+    }
+  }
+}
+
 pub data Step { move: Move, score: Score, state: State }
 
 // A state on the way to a placement.
 data Approach { opens: List<Opening> = [], score: Score = Score {}, state: State }
 
+spec fn Approach.is_safe_from(self, schema: Schema, from: State) -> Bool {
+  every progress: Progress {
+    if from.tracks(schema, progress) {
+      progress.can_open(schema, @opens) and @state.tracks(schema, progress.opened(schema, @opens))
+    }
+  }
+}
+
 pub data Grammar { schema: read Schema, penalties: Penalties }
 
 // Every move that a value with this label can make.
 pub fn Grammar.steps(self, state: State, label: Str) -> List<Step> {
+  claim every step in result { is_safe_step(@schema, state, label, step.move, step.state) }
+
   fields = @schema.fields_for(label)
   var steps = List<Step>()
   for field in fields {
@@ -90,6 +135,14 @@ fn Grammar.is_open(self, state: State, record: RuleId) -> Bool {
 
 // Returns none unless the field's record is open, and could end up keeping the value.
 fn Grammar.spare_step(self, state: State, field: RuleId) -> Step? {
+  claim if result is some(step) and @schema.takes_label(field, @schema.at(field).name) {
+    is_safe_step(@schema, state, @schema.at(field).name, step.move, step.state)
+  }
+
+  proof if state.innermost < @schema.rule_count() {
+    ancestors_enclose(@schema, state.innermost, @schema.at(field).owner)
+  }
+
   rule = @schema.rule(field)
   if not @is_open(state, rule.owner) { return none }
   seen = state.tallies[rule.slot].seen
@@ -102,10 +155,20 @@ fn Grammar.spare_step(self, state: State, field: RuleId) -> Step? {
 
 // Every way to open the records between the innermost open one and a field.
 fn Grammar.approaches(self, state: State, field: RuleId) -> List<Approach> {
+  claim every approach in result {
+    approach.is_safe_from(@schema, state) and approach.state.innermost == @schema.at(field).owner
+  }
+
   ancestors = @schema.rule(field).ancestors
   depth = ancestors.find(state.innermost) else return []
   var approaches: List<Approach> = [Approach { state }]
-  for record in ancestors[depth + 1..] {
+  for level in depth + 1..ancestors.size {
+    invariant every approach in approaches {
+      approach.is_safe_from(@schema, state) and approach.state.innermost == ancestors[level - 1]
+    }
+
+    record = ancestors[level]
+    proof ancestors_are_linked(@schema, field, level)
     approaches = approaches.flat_map(approach => {
       Order.all.filter_map(order => @open(approach, Opening { record, order }))
     })
@@ -115,6 +178,21 @@ fn Grammar.approaches(self, state: State, field: RuleId) -> List<Approach> {
 }
 
 fn Grammar.open(self, approach: Approach, opening: Opening) -> Approach? {
+  claim if result is some(next) {
+    next.opens == approach.opens + [opening] and next.state.innermost == opening.record
+  }
+
+  claim every progress: Progress {
+    if result is some(next)
+        and approach.state.tracks(@schema, progress)
+        and @schema.has_field(opening.record)
+        and @schema.at(opening.record).owner == progress.innermost
+        and not @schema.is_for_values(opening.record) {
+      progress.can_enter(@schema, opening.record, opening.order)
+        and next.state.tracks(@schema, progress.entered(@schema, opening.record, opening.order))
+    }
+  }
+
   rule = @schema.rule(opening.record)
   tally = approach.state.tallies[rule.slot]
   if not rule.limits.allows(Int(tally.seen) + 1) { return none }
@@ -142,12 +220,38 @@ fn Grammar.add_placements(
   field: RuleId,
   order: Order,
 ) {
+  proved require @schema.has_field(field) and @schema.is_for_values(field)
+  proved require approach.state.innermost == @schema.at(field).owner
+  claim (old steps).is_prefix_of(steps)
+  claim every from: State {
+    if approach.is_safe_from(@schema, from) {
+      every index in (old steps).size..steps.size {
+        is_safe_step(@schema, from, @schema.at(field).name, steps[index].move, steps[index].state)
+      }
+    }
+  }
+
   rule = @schema.rule(field)
   tally = approach.state.tallies[rule.slot]
   charge = @placing_score(tally, rule.limits, order) else return
   is_swap = order == :out_of_order and not @penalties.keeps_spare(rule.limits, Int(tally.seen) + 1)
   var score = approach.score.plus(charge), state = @after_placing(approach.state, rule, order)
   for closes in 0..rule.ancestors.size {
+    invariant state.innermost == rule.ancestors[rule.ancestors.size - max(closes, 1)]
+    invariant every progress: Progress {
+      if approach.state.tracks(@schema, progress) and not is_swap {
+        progress.can_enter(@schema, field, order)
+          and state.tracks(
+            @schema,
+            progress.entered(@schema, field, order).closed(@schema, closes - 1),
+          )
+      }
+    }
+
+    proof if closes > 0 {
+      ancestors_are_linked(@schema, field, rule.ancestors.size - closes)
+    }
+
     if closes > 0 { score.cost += @close(edit state) }
 
     // A value that's out of order is left spare, unless a record starts or ends with it.
@@ -192,6 +296,22 @@ fn Grammar.after_placing(self, take state: State, rule: Rule, order: Order) -> S
 
 // Closes the innermost open record, and returns the cost of what it's missing.
 fn Grammar.close(self, edit state: State) -> i128 {
+  claim state.innermost == @schema.at(old state.innermost).owner
+  claim every progress: Progress {
+    if (old state).tracks(@schema, progress) and progress.innermost != stream {
+      state.tracks(@schema, progress.closed(@schema, 1))
+    }
+  }
+
+  prove every outer: RuleId {
+    if @schema.is_within(state.innermost, outer) and outer != state.innermost {
+      @schema.at(outer).first_slot + @schema.at(outer).fields.size
+        <= @schema.at(state.innermost).first_slot
+    }
+  } by {
+    slots_are_nested(@schema, state.innermost, outer)
+  }
+
   record = @schema.rule(state.innermost)
   var cost: i128 = 0
   for field in record.fields {

@@ -226,3 +226,61 @@ internal fn Schema.path(self, id: RuleId) -> List<Text> { path_of(@rules, id) }
 fn path_of(rules: [Rule], id: RuleId) -> List<Text> {
   (rules[id].ancestors[1..] + [id]).map(step => rules[step].name)
 }
+
+// A rule, for proofs. It has a value for any id, so that a claim needn't test that first.
+internal spec fn Schema.at(self, id: Int) -> Rule {
+  if 0 <= id < @rules.size { @rules[id] } else { @rules[stream] }
+}
+
+internal spec fn Schema.has_field(self, id: Int) -> Bool { 0 < id < @rules.size }
+
+internal spec fn Schema.is_for_values(self, id: Int) -> Bool { @at(id).source.fields is none }
+
+internal spec fn Schema.takes_label(self, id: Int, label: Str) -> Bool {
+  @has_field(id) and @is_for_values(id) and @at(id).name == label
+}
+
+internal spec fn Schema.has_room(self, id: Int, count: Int) -> Bool {
+  if @at(id).limits.most is some(most) { count <= most } else { true }
+}
+
+// Where a field comes in its record's usual order.
+internal spec fn Schema.index_of(self, id: Int) -> Int {
+  @at(id).slot - @at(@at(id).owner).first_slot
+}
+
+// Whether a rule is that record, or is inside it at any depth.
+internal spec fn Schema.is_within(self, id: Int, record: Int) -> Bool {
+  decreases max(id, 0)
+  claim if result { record <= id }
+
+  id == record or (@has_field(id) and @is_within(@at(id).owner, record))
+}
+
+internal proof fn ancestors_enclose(schema: Schema, id: RuleId, record: RuleId) {
+  require id < schema.rule_count()
+  decreases id
+  claim schema.is_within(id, record) == (id == record or schema.at(id).ancestors.has(record))
+
+  if id > 0 { ancestors_enclose(schema, schema.at(id).owner, record) }
+}
+
+internal proof fn ancestors_are_linked(schema: Schema, id: Int, level: Int) {
+  require 0 <= level < schema.at(id).ancestors.size
+  decreases max(id, 0)
+
+  spec ancestors = schema.at(id).ancestors
+  claim ancestors[level] < schema.rule_count() and not schema.is_for_values(ancestors[level])
+  claim schema.at(ancestors[level]).ancestors == ancestors[..level]
+
+  if level < ancestors.size - 1 { ancestors_are_linked(schema, schema.at(id).owner, level) }
+}
+
+// The slots of a record's fields come after those of the records around it.
+internal proof fn slots_are_nested(schema: Schema, id: Int, record: Int) {
+  require schema.is_within(id, record), id != record
+  decreases max(id, 0)
+  claim schema.at(record).first_slot + schema.at(record).fields.size <= schema.at(id).first_slot
+
+  if schema.at(id).owner != record { slots_are_nested(schema, schema.at(id).owner, record) }
+}

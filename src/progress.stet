@@ -1,0 +1,89 @@
+// Which moves break no rule of the schema, for proofs.
+//
+// A State forgets all that it can, so that the search has few of them. A Progress forgets nothing.
+// The search is proved to choose only moves that a Progress allows, and the records that are built
+// from such moves are proved to fit the schema.
+import ./moves { Move, Opening, Order, Placement }
+import ./schema { Schema, stream }
+
+// A value or a subrecord that has been given a place in a field.
+pub spec data Entry { field: Int, order: Order }
+
+pub spec data Progress { innermost: Int = stream, entries: List<Entry> = [] }
+
+// How many entries a field has had since its record was last opened.
+pub spec fn held(schema: Schema, entries: [Entry], field: Int) -> Int {
+  claim result >= 0
+
+  last = entries.last() else return 0
+  if last.field == schema.at(field).owner { return 0 }
+  held(schema, entries[..entries.size - 1], field) + Int(last.field == field)
+}
+
+// The index of the last field that a record has filled in order, since it was last opened.
+pub spec fn reached(schema: Schema, entries: [Entry], record: Int) -> Int {
+  last = entries.last() else return 0
+  if last.field == record { return 0 }
+  if last.order == :in_order and schema.at(last.field).owner == record {
+    return schema.index_of(last.field)
+  }
+
+  reached(schema, entries[..entries.size - 1], record)
+}
+
+pub spec fn Progress.can_enter(self, schema: Schema, field: Int, order: Order) -> Bool {
+  schema.has_field(field)
+    and schema.at(field).owner == @innermost
+    and schema.has_room(field, held(schema, @entries, field) + 1)
+    and (order == :out_of_order or reached(schema, @entries, @innermost) <= schema.index_of(field))
+}
+
+pub spec fn Progress.entered(self, schema: Schema, field: Int, order: Order) -> Progress {
+  Progress {
+    innermost: if schema.is_for_values(field) { @innermost } else { field },
+    entries: @entries + [Entry { field, order }],
+  }
+}
+
+pub spec fn Progress.can_open(self, schema: Schema, opens: [Opening]) -> Bool {
+  last = opens.last() else return true
+  earlier = opens[..opens.size - 1]
+  @can_open(schema, earlier)
+    and not schema.is_for_values(last.record)
+    and @opened(schema, earlier).can_enter(schema, last.record, last.order)
+}
+
+pub spec fn Progress.opened(self, schema: Schema, opens: [Opening]) -> Progress {
+  last = opens.last() else return self
+  @opened(schema, opens[..opens.size - 1]).entered(schema, last.record, last.order)
+}
+
+// Ending a record changes no count. Those start again when the next one of its kind opens.
+pub spec fn Progress.closed(self, schema: Schema, count: Int) -> Progress {
+  if count <= 0 { return self }
+  before = @closed(schema, count - 1)
+  Progress { ..before, innermost: schema.at(before.innermost).owner }
+}
+
+// Just after a placement's value has gone in, and before it closes anything.
+pub spec fn Progress.placed(self, schema: Schema, placement: Placement) -> Progress {
+  @opened(schema, placement.opens).entered(schema, placement.field, placement.order)
+}
+
+pub spec fn Progress.allows(self, schema: Schema, label: Str, move: Move) -> Bool {
+  match move {
+    :place(placement) => schema.takes_label(placement.field, label)
+      and @can_open(schema, placement.opens)
+      and @opened(schema, placement.opens).can_enter(schema, placement.field, placement.order)
+      and placement.closes < schema.at(placement.field).ancestors.size
+    :spare(field) =>
+      schema.takes_label(field, label) and schema.is_within(@innermost, schema.at(field).owner)
+    :stray => true
+  }
+}
+
+// A spare isn't counted here, since whether it's kept is settled later.
+pub spec fn Progress.after(self, schema: Schema, move: Move) -> Progress {
+  :place(placement) = move else return self
+  @placed(schema, placement).closed(schema, placement.closes)
+}
