@@ -55,7 +55,7 @@ pub fn divide(schema: Schema, input: [Labeled], penalties: Penalties = Penalties
 
   grammar = Grammar { schema, penalties }
   lattice = search.cheapest_divisions(grammar, input)
-  route = lattice.preferred_route()
+  route = lattice.preferred_route(proof_only(schema), proof_only(input))
   tied = ties.find_ties(schema, lattice, route.moves)
   assembly = records.assemble(schema, input, spares.settle(grammar, route.moves), tied)
 

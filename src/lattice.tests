@@ -69,7 +69,7 @@ test "just the paths with an impossible swap are dropped" (batch: u32) {
       .filter(path => has_possible_swaps(grammar, path.map(id => lattice.actions[id].move)))
     if possible.is_empty() { continue }
 
-    lattice.drop_impossible_swaps(grammar)
+    lattice.drop_impossible_swaps(grammar, proof_only(case.input()))
     expect lattice.paths().sorted() == possible.sorted()
 
     // An edge that's on no path could still mark a tie.
@@ -96,7 +96,7 @@ test "the preferred route has the best score of the paths that have no swap" (ba
       .filter(path => not path.any(action => is_swap(action.move)))
     best = paths.map(path => total_score(path)).min() else continue
 
-    route = lattice.preferred_route()
+    route = lattice.preferred_route(proof_only(schema), proof_only(case.input()))
     expect route.cost == best.cost
     expect paths.any(
       path => path.map(action => action.move) == route.moves and total_score(path) == best

@@ -89,6 +89,13 @@ pub spec fn is_safe_step(schema: Schema, from: State, label: Str, move: Move, to
   }
 }
 
+// A value that's left stray could have had any label.
+proof fn strays_ignore_labels(schema: Schema, from: State, label: Str, other: Str, to: State) {
+  about is_safe_step(schema, from, label, :stray, to), is_safe_step(schema, from, other, :stray, to)
+  claim is_safe_step(schema, from, label, :stray, to)
+    == is_safe_step(schema, from, other, :stray, to)
+}
+
 pub data Step { move: Move, score: Score, state: State }
 
 // A state on the way to a placement.
@@ -107,6 +114,9 @@ pub data Grammar { schema: read Schema, penalties: Penalties }
 // Every move that a value with this label can make.
 pub fn Grammar.steps(self, state: State, label: Str) -> List<Step> {
   claim every step in result { is_safe_step(@schema, state, label, step.move, step.state) }
+  claim if @schema.fields_for(label).is_empty() {
+    every step in result { step.move == :stray }
+  }
 
   fields = @schema.fields_for(label)
   var steps = List<Step>()

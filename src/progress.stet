@@ -4,6 +4,7 @@
 // The search is proved to choose only moves that a Progress allows, and the records that are built
 // from such moves are proved to fit the schema.
 import ./moves { Move, Opening, Order, Placement }
+import ./records { Labeled }
 import ./schema { Schema, stream }
 
 // A value or a subrecord that has been given a place in a field.
@@ -86,4 +87,16 @@ pub spec fn Progress.allows(self, schema: Schema, label: Str, move: Move) -> Boo
 pub spec fn Progress.after(self, schema: Schema, move: Move) -> Progress {
   :place(placement) = move else return self
   @placed(schema, placement).closed(schema, placement.closes)
+}
+
+pub spec fn Progress.of(schema: Schema, moves: [Move]) -> Progress {
+  last = moves.last() else return Progress {}
+  Progress.of(schema, moves[..moves.size - 1]).after(schema, last)
+}
+
+// Each value has a move, which is allowed after those before it.
+pub spec fn are_allowed(schema: Schema, input: [Labeled], moves: [Move]) -> Bool {
+  moves.size == input.size and every position, move in moves {
+    Progress.of(schema, moves[..position]).allows(schema, input[position].label, move)
+  }
 }

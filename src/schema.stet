@@ -92,6 +92,7 @@ pub type Schema { rules: List<Rule>, fields_by_label: Map<Text, List<RuleId>> }
 spec fn is_tree(rules: [Rule]) -> Bool {
   rules.size > 0
     and rules[stream].owner == stream
+    and rules[stream].first_slot == 0
     and rules[stream].ancestors.is_empty()
     and (every id in 1..rules.size { is_linked(rules, id) })
     and every id, rule in rules {

@@ -1,8 +1,9 @@
 // Finds the cheapest divisions, as shortest paths through the states that the values lead to.
 import ./automaton { Automaton, StateId, Symbol }
-import ./lattice { Edge, Lattice }
+import ./lattice { Edge, Lattice, are_safe }
 import ./moves { Grammar, State }
 import ./records { Labeled }
+import ./schema { Schema }
 
 // These change how much time and memory a search takes, but never its answer.
 pub data Tuning {
@@ -23,6 +24,32 @@ type Search {
   frontier: List<Node> = [],
   // Each state's place in the frontier that's being built. These are all none between values.
   places: List<Size?> = [],
+  // What the frontier's numbers stand for.
+  numbered: ProofOnly<List<State>> = proof_only([State.between_records()]),
+}
+
+// This holds between values.
+spec fn Search.is_safe(self, schema: Schema) -> Bool {
+  @automaton.is_safe(schema)
+    and @has_numbered(@frontier)
+    and @places.size <= @automaton.states.size
+    and every place in @places { place is none }
+}
+
+spec fn Search.has_numbered(self, nodes: [Node]) -> Bool {
+  every node in nodes {
+    node.number < @numbered.size
+      and node.state < @automaton.states.size
+      and @numbered[node.number] == @automaton.states[node.state]
+  }
+}
+
+// Whether `places` says where each of these nodes is, and has nothing else.
+spec fn Search.has_placed(self, nodes: [Node]) -> Bool {
+  (every index, node in nodes { node.number == index and node.state < @automaton.states.size })
+    and every state, entry in @places {
+      if entry is some(place) { place < nodes.size and nodes[place].state == state }
+    }
 }
 
 // Returns a lattice whose paths are the cheapest divisions.
@@ -31,14 +58,21 @@ pub fn cheapest_divisions(
   input: [Labeled],
   tuning: Tuning = Tuning {},
 ) -> Lattice {
+  claim result.is_safe(grammar.schema, input, result.actions) and result.layers.size == input.size
+
   var search = Search { tuning }, lattice = Lattice {}
   start = search.automaton.id_of(grammar, State.between_records())
   search.frontier.push(Node { state: start, number: 0, cost: 0 })
   var unswept = 0
-  for item in input {
+  for position, item in input {
+    invariant search.is_safe(grammar.schema) and lattice.layers.size == position
+    invariant lattice.is_safe(grammar.schema, input, search.automaton.actions)
+    invariant lattice.states[position] == search.numbered
+
     edges = search.advance(grammar, Symbol(grammar, item.label))
     unswept += edges.size
     lattice.layers.push(edges)
+    lattice.states = proof_only(lattice.states + [search.numbered])
     search.trim_cache(grammar)
     if unswept > tuning.sweep_size {
       lattice.keep_paths_to(Set.of(search.frontier.map(node => node.number)))
@@ -51,19 +85,33 @@ pub fn cheapest_divisions(
     search.frontier.first_where(node => node.state == end) else panic("every value can be stray")
   lattice.actions = search.automaton.actions
   lattice.keep_paths_to(Set.of([finish.number]))
-  lattice.drop_impossible_swaps(grammar)
+  lattice.drop_impossible_swaps(grammar, proof_only(input))
   lattice
 }
 
 // Moves the frontier past one value, and returns the cheapest edges into each of its new states.
 fn Search.advance(edit self, grammar: Grammar, symbol: Symbol) -> List<Edge> {
-  for source in @frontier { @automaton.explore(grammar, source.state, symbol) }
+  proved require @is_safe(grammar.schema) and symbol.is_from(grammar.schema)
+  claim @is_safe(grammar.schema) and (old @automaton).actions.is_prefix_of(@automaton.actions)
+  claim are_safe(result, grammar.schema, symbol.label, @automaton.actions, old @numbered, @numbered)
+
+  for source in @frontier {
+    invariant @automaton.is_safe(grammar.schema) and @automaton.extends(old @automaton)
+
+    @automaton.explore(grammar, source.state, symbol)
+  }
+
   reached = @reach(symbol)
   is_kept = reached.map(node => not @is_beaten(node, reached))
 
+  spec after = reached.map(node => @automaton.states.get(node.state) else State.between_records())
   var edges = List<Edge>()
   for source in @frontier {
+    invariant are_safe(edges, grammar.schema, symbol.label, @automaton.actions, @numbered, after)
+
     for arc in @automaton.arcs_from(source.state, symbol) {
+      invariant are_safe(edges, grammar.schema, symbol.label, @automaton.actions, @numbered, after)
+
       to = @places[arc.to] else panic("`reach` has followed every arc")
       if is_kept[to] and source.cost + arc.cost == reached[to].cost {
         edges.push(Edge { from: source.number, to, action: arc.action })
@@ -71,17 +119,35 @@ fn Search.advance(edit self, grammar: Grammar, symbol: Symbol) -> List<Edge> {
     }
   }
 
-  for node in reached { @places[node.state] = none }
+  for done, node in reached {
+    invariant every state, entry in @places {
+      if entry is some(place) {
+        done <= place < reached.size and reached[place].state == state
+      }
+    }
+
+    @places[node.state] = none
+  }
+
+  @numbered = proof_only(after)
   @frontier = reached.filter(node => is_kept[node.number])
   edges
 }
 
 // Returns every state that's one move from the frontier, and notes their places in that list.
 fn Search.reach(edit self, symbol: Symbol) -> List<Node> {
+  proved require @places.size <= @automaton.states.size
+  proved require every place in @places { place is none }
+  claim @has_placed(result) and @places.size == @automaton.states.size
+
   @places.grow_to(@automaton.state_count(), none)
   var reached = List<Node>()
   for source in @frontier {
+    invariant @has_placed(reached) and @places.size == @automaton.states.size
+
     for arc in @automaton.arcs_from(source.state, symbol) {
+      invariant @has_placed(reached) and @places.size == @automaton.states.size
+
       cost = source.cost + arc.cost
       if @places[arc.to] is some(place) {
         reached[place].cost = min(reached[place].cost, cost)
@@ -105,6 +171,9 @@ fn Search.is_beaten(self, node: Node, reached: [Node]) -> Bool {
 
 // Where every record has its own mix of optional fields, new states never stop coming.
 fn Search.trim_cache(edit self, grammar: Grammar) {
+  proved require @is_safe(grammar.schema)
+  claim @is_safe(grammar.schema) and @automaton.actions == old @automaton.actions
+
   // The frontier's own states, and their neighbors, would be needed again at once.
   needed = 16 * @frontier.size
   if @automaton.state_count() <= needed + @tuning.cache_size / grammar.schema.rule_count() {
