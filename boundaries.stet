@@ -57,7 +57,8 @@ pub fn divide(schema: Schema, input: [Labeled], penalties: Penalties = Penalties
   lattice = search.cheapest_divisions(grammar, input)
   route = lattice.preferred_route(proof_only(schema), proof_only(input))
   tied = ties.find_ties(schema, lattice, route.moves)
-  assembly = records.assemble(schema, input, spares.settle(grammar, route.moves), tied)
+  placements = spares.settle(grammar, route.moves, proof_only(input))
+  assembly = records.assemble(schema, input, placements, tied)
 
   // If the two costs differed, the search would have found the cheapest division by wrong prices.
   cost = i128(penalties.stray) * assembly.strays.size + faults.cost_of(assembly.records, penalties)

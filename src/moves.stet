@@ -30,6 +30,10 @@ pub fn Placement.closed_records(self, schema: Schema) -> [RuleId] {
   schema.rule(@field).ancestors.last_items(@closes)
 }
 
+pub spec fn Placement.opens_record(self, record: Int) -> Bool {
+  any opening in @opens { opening.record == record }
+}
+
 // A spare can go to any open record, even in the middle of one of its subrecords. costs.stet
 // explains what becomes of it.
 pub type Move = place(Placement) | spare(RuleId) | stray

@@ -5,7 +5,7 @@
 // from such moves are proved to fit the schema.
 import ./moves { Move, Opening, Order, Placement }
 import ./records { Labeled }
-import ./schema { Schema, stream }
+import ./schema { RuleId, Schema, ancestors_are_linked, stream }
 
 // A value or a subrecord that has been given a place in a field.
 pub spec data Entry { field: Int, order: Order }
@@ -98,5 +98,55 @@ pub spec fn Progress.of(schema: Schema, moves: [Move]) -> Progress {
 pub spec fn are_allowed(schema: Schema, input: [Labeled], moves: [Move]) -> Bool {
   moves.size == input.size and every position, move in moves {
     Progress.of(schema, moves[..position]).allows(schema, input[position].label, move)
+  }
+}
+
+pub spec fn Progress.is_open(self, schema: Schema, record: Int) -> Bool {
+  schema.is_within(@innermost, record)
+}
+
+// What opening some records does to the open ones, and to the counts of values.
+pub proof fn effect_of_opening(schema: Schema, before: Progress, opens: [Opening]) {
+  require before.can_open(schema, opens)
+
+  spec after = before.opened(schema, opens)
+  claim every opening in opens { not before.is_open(schema, opening.record) }
+  claim every record: RuleId {
+    after.is_open(schema, record)
+      == (before.is_open(schema, record) or opens.any(opening => opening.record == record))
+  }
+
+  claim every field: RuleId {
+    if schema.is_for_values(field) {
+      held(schema, after.entries, field)
+        == if opens.any(opening => opening.record == schema.at(field).owner) {
+          0
+        } else {
+          held(schema, before.entries, field)
+        }
+    }
+  }
+
+  if not opens.is_empty() { effect_of_opening(schema, before, opens[..opens.size - 1]) }
+}
+
+// Closing records leaves one of a field's ancestors innermost, and just those outside it open.
+pub proof fn effect_of_closing(schema: Schema, before: Progress, field: RuleId, count: Int) {
+  spec ancestors = schema.at(field).ancestors
+  spec after = before.closed(schema, count)
+
+  require schema.has_field(field), before.innermost == schema.at(field).owner
+  require 0 <= count < ancestors.size
+  decreases count
+
+  claim after.entries == before.entries and after.innermost == ancestors[ancestors.size - 1 - count]
+  claim every record: RuleId {
+    after.is_open(schema, record)
+      == (before.is_open(schema, record) and not ancestors[ancestors.size - count..].has(record))
+  }
+
+  if count > 0 {
+    effect_of_closing(schema, before, field, count - 1)
+    ancestors_are_linked(schema, field, ancestors.size - count)
   }
 }

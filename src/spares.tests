@@ -4,7 +4,7 @@ import random
 import ../tests/cases { Case, seeds_in, with_subrecords }
 import ./costs { Score }
 import ./moves { State }
-import ./records { assemble }
+import ./records { Assembly, assemble }
 
 data Walk { moves: List<Move> = [], score: Score = Score {} }
 
@@ -30,6 +30,10 @@ fn random_walk(seed: u64, grammar: Grammar, labels: [Text]) -> Walk {
   finished
 }
 
+fn settled_records(grammar: Grammar, input: [Labeled], moves: [Move]) -> Assembly {
+  assemble(grammar.schema, input, settle(grammar, moves, proof_only(input)), [])
+}
+
 test "settled records have just the faults that their moves were charged for" (batch: u32) {
   set_time_limit(120s)
   for seed in seeds_in(batch, 20) {
@@ -37,7 +41,7 @@ test "settled records have just the faults that their moves were charged for" (b
     schema = case.schema()
     grammar = Grammar { schema, penalties: case.penalties() }
     Walk { moves, score } = random_walk(seed, grammar, case.labels)
-    assembly = assemble(schema, case.input()[..moves.size], settle(grammar, moves), [])
+    assembly = settled_records(grammar, case.input()[..moves.size], moves)
 
     records = with_subrecords(assembly.records)
     missing = records.sum(record => record.missing.sum(field => field.count))
@@ -62,7 +66,7 @@ test "no spare is dropped while a later one with its label is kept around it" (b
     schema = case.schema()
     grammar = Grammar { schema, penalties: case.penalties() }
     moves = random_walk(seed, grammar, case.labels).moves
-    assembly = assemble(schema, case.input()[..moves.size], settle(grammar, moves), [])
+    assembly = settled_records(grammar, case.input()[..moves.size], moves)
 
     dropped = assembly.strays.filter(stray => moves[stray.position] is :spare(_))
     for record in with_subrecords(assembly.records) {
