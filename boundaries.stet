@@ -7,6 +7,7 @@ pub module
 
 import ./src/costs
 import ./src/faults
+import ./src/fit
 import ./src/moves { Grammar }
 import ./src/records
 import ./src/schema as schemas
@@ -47,6 +48,10 @@ pub fn divide(schema: Schema, input: [Labeled], penalties: Penalties = Penalties
   // Records and strays keep their input order. Record's own claims say the same of its contents.
   claim records.records_ascend(result.records) and records.values_ascend(result.strays)
 
+  // Each record has a field for all that it holds, and no field has more than its maximum. Each
+  // lists just what it's missing.
+  claim every record in result.records { fit.fits(record, schema.description()) }
+
   // The cost is the price of the strays, and of the faults that the records list.
   claim result.cost
     == penalties.stray * result.strays.size
@@ -58,7 +63,7 @@ pub fn divide(schema: Schema, input: [Labeled], penalties: Penalties = Penalties
   route = lattice.preferred_route(proof_only(schema), proof_only(input))
   tied = ties.find_ties(schema, lattice, route.moves)
   placements = spares.settle(grammar, route.moves, proof_only(input))
-  assembly = records.assemble(schema, input, placements, tied)
+  assembly = records.assemble(schema, input, placements, tied, proof_only(route.moves))
 
   // If the two costs differed, the search would have found the cheapest division by wrong prices.
   cost = i128(penalties.stray) * assembly.strays.size + faults.cost_of(assembly.records, penalties)

@@ -105,6 +105,18 @@ pub spec fn Progress.is_open(self, schema: Schema, record: Int) -> Bool {
   schema.is_within(@innermost, record)
 }
 
+pub proof fn each_can_open(schema: Schema, before: Progress, opens: [Opening], index: Int) {
+  require before.can_open(schema, opens), 0 <= index < opens.size
+
+  spec (now, next) = (before.opened(schema, opens[..index]), opens[index])
+  claim now.can_enter(schema, next.record, next.order) and not schema.is_for_values(next.record)
+  claim before.opened(schema, opens[..index + 1]) == now.entered(schema, next.record, next.order)
+
+  if index < opens.size - 1 {
+    each_can_open(schema, before, opens[..opens.size - 1], index)
+  }
+}
+
 // What opening some records does to the open ones, and to the counts of values.
 pub proof fn effect_of_opening(schema: Schema, before: Progress, opens: [Opening]) {
   require before.can_open(schema, opens)

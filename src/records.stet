@@ -1,6 +1,13 @@
 // The records that are returned, and how they're built from a division's placements.
-import ./moves { Order, Placement }
-import ./schema { RuleId, Schema }
+import ./building {
+  are_counted, counts_keep_up, effect_of_nesting, finished_record_fits, follow, have_gained,
+  has_room_for_values,
+}
+import ./fit { fits, shortfalls }
+import ./moves { Move, Order, Placement }
+import ./progress { Progress, are_allowed, each_can_open, effect_of_closing }
+import ./schema { RuleId, Schema, lineage_encloses }
+import ./settled { are_settled, effect_of_next }
 import ./ties { Tie, is_tied }
 
 // One value of the input.
@@ -100,8 +107,14 @@ fn Record.add_subrecord(edit self, take subrecord: Record) {
 
 // Counts what a finished record really holds, without relying on the search's own counts.
 fn find_missing(schema: Schema, id: RuleId, record: Record) -> List<Missing> {
+  spec fields = schema.at(id).source.parts()
+  claim result.map(field => (field.name, Int(field.count))) == shortfalls(record, fields)
+
   var missing = List<Missing>()
-  for field in schema.rule(id).fields {
+  for done, field in schema.rule(id).fields {
+    invariant missing.map(short => (short.name, Int(short.count)))
+      == shortfalls(record, fields[..done])
+
     rule = schema.rule(field)
     held = if rule.fields.is_empty() {
       record.values.count(value => value.label == rule.name)
@@ -109,7 +122,6 @@ fn find_missing(schema: Schema, id: RuleId, record: Record) -> List<Missing> {
       record.subrecords.count(subrecord => subrecord.name == rule.name)
     }
 
-    if not rule.limits.allows(held) { panic("no move overfills a field") }
     count = rule.limits.shortfall(held)
     if count > 0 { missing.push(Missing { name: rule.name, count }) }
   }
@@ -145,7 +157,11 @@ pub fn assemble(
   input: [Labeled],
   placements: [Placement?],
   ties: [Tie],
+  moves: ProofOnly<[Move]>,
 ) -> Assembly {
+  proved require are_allowed(schema, input, moves) and are_settled(schema, input, moves, placements)
+  proved require placements.size == moves.size
+  claim every record in result.records { fits(record, schema.description()) }
   claim records_ascend(result.records) and values_ascend(result.strays)
   claim every value: Value {
     times_held(result.records, value) + result.strays.count_of(value) == times_given(input, value)
@@ -153,6 +169,11 @@ pub fn assemble(
 
   var assembly = Assembly {}
   for position, item in input {
+    spec before = Progress.of(schema, moves[..position])
+
+    invariant every record in assembly.records { fits(record, schema.description()) }
+    invariant follow(assembly.open, schema, before)
+    invariant are_counted(assembly.open, schema, before.innermost, moves, placements, position)
     invariant assembly.is_ordered() and assembly.ends_before(position)
     invariant every stray in assembly.strays { stray.position < position }
     invariant every other: Value {
@@ -161,9 +182,30 @@ pub fn assemble(
     }
 
     value = Value { position, label: item.label, text: item.text }
+    prove Progress.of(schema, moves[..position + 1]) == before.after(schema, moves[position])
+    prove before.allows(schema, item.label, moves[position])
+    proof effect_of_next(schema, moves, placements, position)
     if placements[position] is some(placement) {
-      assembly.place(schema, value, placement)
-      for id in reverse placement.closed_records(schema) { assembly.close(schema, id, ties) }
+      spec earlier = assembly.open
+      spec full = if moves[position] is :place(_) {
+        before.placed(schema, placement)
+      } else {
+        before
+      }
+
+      assembly.place(schema, value, placement, proof_only(before))
+      proof counts_keep_up(schema, input, moves, placements, value, earlier, assembly.open)
+      for closed in 0..placement.closes {
+        spec now = full.closed(schema, closed)
+
+        invariant every record in assembly.records { fits(record, schema.description()) }
+        invariant follow(assembly.open, schema, now)
+        invariant are_counted(assembly.open, schema, now.innermost, moves, placements, position + 1)
+
+        proof effect_of_closing(schema, full, placement.field, closed)
+        ancestors = schema.rule(placement.field).ancestors
+        assembly.close(schema, ancestors[ancestors.size - 1 - closed], ties, proof_only(now))
+      }
     } else {
       assembly.strays.push(value)
     }
@@ -173,15 +215,30 @@ pub fn assemble(
   assembly
 }
 
-fn Assembly.place(edit self, schema: Schema, value: Value, placement: Placement) {
+fn Assembly.place(
+  edit self,
+  schema: Schema,
+  value: Value,
+  placement: Placement,
+  before: ProofOnly<Progress>,
+) {
+  spec opened = before.opened(schema, placement.opens)
   proved require @is_ordered() and @ends_before(value.position)
+  proved require follow(@open, schema, before) and before.can_open(schema, placement.opens)
+  proved require opened.allows(schema, value.label, :spare(placement.field))
+  claim follow(@open, schema, opened) and follow(@open, schema, before.placed(schema, placement))
+  claim @records == old @records
+  claim have_gained(@open, old @open, value, schema.at(placement.field).ancestors.size - 2)
   claim @is_ordered() and @ends_before(value.position + 1) and @strays == old @strays
   claim every other: Value {
     @times_placed(other) == (old self).times_placed(other) + Int(other == value)
   }
 
   position = value.position
-  for opening in placement.opens {
+  for done, opening in placement.opens {
+    spec now = before.opened(schema, placement.opens[..done])
+
+    invariant follow(@open, schema, now) and have_gained(@open, old @open, value, -1)
     invariant every record in @open {
       all_end_before(record.subrecords, position)
         and every earlier in record.values { earlier.position < position }
@@ -189,16 +246,25 @@ fn Assembly.place(edit self, schema: Schema, value: Value, placement: Placement)
 
     invariant every other: Value { times_held(@open, other) == times_held(old @open, other) }
 
+    proof each_can_open(schema, before, placement.opens, done)
+    proof lineage_encloses(schema, now.innermost)
     if opening.order == :out_of_order { @open[@open.size - 1].out_of_order.push(position) }
     @open.push(Record { name: schema.rule(opening.record).name, first: position, last: position })
   }
+
+  proof lineage_encloses(schema, opened.innermost)
 
   // The field's first ancestor is the stream, which isn't one of the open records.
   @open[schema.rule(placement.field).ancestors.size - 2].add_value(value, placement.order)
 }
 
-fn Assembly.close(edit self, schema: Schema, id: RuleId, ties: [Tie]) {
-  proved require @is_ordered()
+fn Assembly.close(edit self, schema: Schema, id: RuleId, ties: [Tie], before: ProofOnly<Progress>) {
+  proved require @is_ordered() and follow(@open, schema, before) and id == before.innermost
+  proved require if @open.last() is some(record) { has_room_for_values(record, schema, id) }
+  proved require every record in @records { fits(record, schema.description()) }
+  claim every record in @records { fits(record, schema.description()) }
+  claim follow(@open, schema, before.closed(schema, 1)) and @open.size == old @open.size - 1
+  claim every depth, record in @open { record.values == (old @open)[depth].values }
   claim @is_ordered() and @strays == old @strays
   claim every position: Int {
     if (old self).ends_before(position) { @ends_before(position) }
@@ -211,5 +277,11 @@ fn Assembly.close(edit self, schema: Schema, id: RuleId, ties: [Tie]) {
   path = schema.path(id)
   record.is_start_tied = is_tied(ties, record.first, :start, path)
   record.is_end_tied = is_tied(ties, record.last, :end, path)
+  proof {
+    lineage_encloses(schema, id)
+    finished_record_fits(schema, before, id, record)
+    if @open.last() is some(outer) { effect_of_nesting(schema, before, id, record, outer) }
+  }
+
   if @open.is_empty() { @records.push(record) } else { @open[@open.size - 1].add_subrecord(record) }
 }

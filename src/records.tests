@@ -21,7 +21,7 @@ test "placements become nested records" {
     Placement { field: city, order: :in_order, closes: 2 },
   ]
 
-  assembly = assemble(schema, input, placements, [])
+  assembly = assemble(schema, input, placements, [], proof_only([]))
   expect assembly.strays == [Value { position: 1, label: "advert", text: "a advert" }]
   expect assembly.records.map(record => (record.first, record.last)) == [(0, 3)]
 

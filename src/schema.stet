@@ -258,6 +258,26 @@ internal spec fn Schema.is_within(self, id: Int, record: Int) -> Bool {
   id == record or (@has_field(id) and @is_within(@at(id).owner, record))
 }
 
+// The stream, the records that lead from it to a rule, and that rule.
+internal spec fn Schema.lineage(self, id: Int) -> [Int] { @at(id).ancestors + [id] }
+
+// Each rule in a lineage is at its own depth, and they're the rules that its last is within.
+internal proof fn lineage_encloses(schema: Schema, id: Int) {
+  require 0 <= id < schema.rule_count()
+  decreases id
+
+  spec lineage = schema.lineage(id)
+  claim every depth, record in lineage {
+    schema.is_within(id, record) and 0 <= record and schema.at(record).ancestors.size == depth
+  }
+
+  claim every record in 0..schema.rule_count() {
+    if schema.is_within(id, record) { lineage.get(schema.at(record).ancestors.size) == record }
+  }
+
+  if id > 0 { lineage_encloses(schema, schema.at(id).owner) }
+}
+
 internal proof fn ancestors_enclose(schema: Schema, id: RuleId, record: RuleId) {
   require id < schema.rule_count()
   decreases id

@@ -156,6 +156,20 @@ pub proof fn effect_of_push(
   }
 }
 
+// The same, for a placement that's in the list already.
+pub proof fn effect_of_next(schema: Schema, moves: [Move], placements: [Placement?], at: Size) {
+  require at < placements.size <= moves.size
+  claim every field in 1..schema.rule_count() {
+    filled(schema, moves, placements, at + 1, field)
+      == Int(is_in(placements[at], field))
+        + if moves[at] is :place(placement) and placement.opens_record(schema.at(field).owner) {
+          0
+        } else {
+          filled(schema, moves, placements, at, field)
+        }
+  }
+}
+
 // A spare can be kept in a field that has room at the end of its record.
 pub proof fn effect_of_keeping(
   schema: Schema,

@@ -31,7 +31,7 @@ fn random_walk(seed: u64, grammar: Grammar, labels: [Text]) -> Walk {
 }
 
 fn settled_records(grammar: Grammar, input: [Labeled], moves: [Move]) -> Assembly {
-  assemble(grammar.schema, input, settle(grammar, moves, proof_only(input)), [])
+  assemble(grammar.schema, input, settle(grammar, moves, proof_only(input)), [], proof_only(moves))
 }
 
 test "settled records have just the faults that their moves were charged for" (batch: u32) {
