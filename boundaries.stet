@@ -49,7 +49,7 @@ pub fn divide(schema: Schema, input: [Labeled], penalties: Penalties = Penalties
   claim records.records_ascend(result.records) and records.values_ascend(result.strays)
 
   // Each record has a field for all that it holds, and no field has more than its maximum. Each
-  // lists just what it's missing.
+  // lists just what it's missing, and is in order apart from what it lists as out of order.
   claim every record in result.records { fit.fits(record, schema.description()) }
 
   // The cost is the price of the strays, and of the faults that the records list.

@@ -1,5 +1,7 @@
 // What's true of the open records while they're being built, for proofs.
-import ./fit { count_in, fits, has_fields_for_values, keeps_maximums, lists_missing }
+import ./fit {
+  count_in, fits, has_fields_for_values, keeps_maximums, lists_missing, lists_out_of_order,
+}
 import ./moves { Move, Placement }
 import ./progress { Progress, are_allowed, effect_of_opening, held }
 import ./records { Labeled, Record, Value }
@@ -127,6 +129,7 @@ pub proof fn finished_record_fits(schema: Schema, progress: Progress, id: RuleId
   spec kind = schema.at(id).source
 
   require id < schema.rule_count(), not schema.is_for_values(id), lists_missing(record, kind)
+  require lists_out_of_order(record, kind)
   require is_building(record, schema, progress, id, -1), has_room_for_values(record, schema, id)
 
   claim fits(record, kind)

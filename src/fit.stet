@@ -10,6 +10,7 @@ pub spec fn fits(record: Record, kind: Field) -> Bool {
     and has_fields_for_values(record, kind)
     and keeps_maximums(record, kind)
     and lists_missing(record, kind)
+    and lists_out_of_order(record, kind)
     and every inner in record.subrecords {
       kind.parts().get(kind.index_of(inner.name)) is some(field) and fits(inner, field)
     }
@@ -57,4 +58,49 @@ pub spec fn shortfalls(record: Record, fields: [Field]) -> [(Text, Int)] {
 // It lists just the fields that are short, in their usual order, and by how many.
 pub spec fn lists_missing(record: Record, kind: Field) -> Bool {
   record.missing.map(field => (field.name, Int(field.count))) == shortfalls(record, kind.parts())
+}
+
+// A value or a subrecord: where it starts, and where its field comes in the usual order.
+pub spec data Member { position: Int, rank: Int }
+
+pub spec fn members_of(record: Record, kind: Field) -> [Member] {
+  record.values.map(value => Member { position: value.position, rank: kind.index_of(value.label) })
+    + record.subrecords.map(inner => Member {
+      position: inner.first,
+      rank: kind.index_of(inner.name),
+    })
+}
+
+// Moving what it lists would put the record in order. This doesn't say that no shorter list would.
+pub spec fn lists_out_of_order(record: Record, kind: Field) -> Bool {
+  are_in_order_but_for(members_of(record, kind), record.out_of_order)
+    and lists_interruptions(record)
+}
+
+// Only members are listed, each at most once, and the others are in their usual order.
+pub spec fn are_in_order_but_for(members: [Member], listed: [Size]) -> Bool {
+  (every i in 1..listed.size { listed[i - 1] < listed[i] })
+    and (every position in listed {
+      any member in members { member.position == position }
+    })
+    and every early in members {
+      every late in members {
+        if early.position < late.position and early.rank > late.rank {
+          is_listed(early, listed) or is_listed(late, listed)
+        }
+      }
+    }
+}
+
+pub spec fn is_listed(member: Member, listed: [Size]) -> Bool {
+  any position in listed { position == member.position }
+}
+
+// A record's own value is out of order if it's in the middle of one of its subrecords.
+pub spec fn lists_interruptions(record: Record) -> Bool {
+  every value in record.values {
+    every inner in record.subrecords {
+      if inner.first < value.position < inner.last { record.out_of_order.has(value.position) }
+    }
+  }
 }

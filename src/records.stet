@@ -5,6 +5,9 @@ import ./building {
 }
 import ./fit { fits, shortfalls }
 import ./moves { Move, Order, Placement }
+import ./ordering {
+  adding_keeps_order, closing_keeps_order, innermost_is_in_order, keep_order, opening_keeps_order,
+}
 import ./progress { Progress, are_allowed, each_can_open, effect_of_closing }
 import ./schema { RuleId, Schema, lineage_encloses }
 import ./settled { are_settled, effect_of_next }
@@ -172,7 +175,7 @@ pub fn assemble(
     spec before = Progress.of(schema, moves[..position])
 
     invariant every record in assembly.records { fits(record, schema.description()) }
-    invariant follow(assembly.open, schema, before)
+    invariant follow(assembly.open, schema, before) and keep_order(assembly.open, schema, before)
     invariant are_counted(assembly.open, schema, before.innermost, moves, placements, position)
     invariant assembly.is_ordered() and assembly.ends_before(position)
     invariant every stray in assembly.strays { stray.position < position }
@@ -199,7 +202,7 @@ pub fn assemble(
         spec now = full.closed(schema, closed)
 
         invariant every record in assembly.records { fits(record, schema.description()) }
-        invariant follow(assembly.open, schema, now)
+        invariant follow(assembly.open, schema, now) and keep_order(assembly.open, schema, now)
         invariant are_counted(assembly.open, schema, now.innermost, moves, placements, position + 1)
 
         proof effect_of_closing(schema, full, placement.field, closed)
@@ -226,6 +229,11 @@ fn Assembly.place(
   proved require @is_ordered() and @ends_before(value.position)
   proved require follow(@open, schema, before) and before.can_open(schema, placement.opens)
   proved require opened.allows(schema, value.label, :spare(placement.field))
+  proved require keep_order(@open, schema, before)
+  proved require opened.can_enter(schema, placement.field, placement.order)
+    or (placement.opens.is_empty() and placement.order == :out_of_order)
+  claim keep_order(@open, schema, before.placed(schema, placement))
+  claim if placement.order == :out_of_order { keep_order(@open, schema, opened) }
   claim follow(@open, schema, opened) and follow(@open, schema, before.placed(schema, placement))
   claim @records == old @records
   claim have_gained(@open, old @open, value, schema.at(placement.field).ancestors.size - 2)
@@ -239,6 +247,8 @@ fn Assembly.place(
     spec now = before.opened(schema, placement.opens[..done])
 
     invariant follow(@open, schema, now) and have_gained(@open, old @open, value, -1)
+    invariant keep_order(@open, schema, now)
+    invariant if done == 0 { @open == old @open }
     invariant every record in @open {
       all_end_before(record.subrecords, position)
         and every earlier in record.values { earlier.position < position }
@@ -248,22 +258,30 @@ fn Assembly.place(
 
     proof each_can_open(schema, before, placement.opens, done)
     proof lineage_encloses(schema, now.innermost)
+    spec earlier_open = @open
     if opening.order == :out_of_order { @open[@open.size - 1].out_of_order.push(position) }
     @open.push(Record { name: schema.rule(opening.record).name, first: position, last: position })
+    proof opening_keeps_order(schema, now, earlier_open, @open, opening, position)
   }
 
   proof lineage_encloses(schema, opened.innermost)
+  spec earlier_open = @open
 
   // The field's first ancestor is the stream, which isn't one of the open records.
   @open[schema.rule(placement.field).ancestors.size - 2].add_value(value, placement.order)
+  proof adding_keeps_order(
+    schema, opened, earlier_open, @open, placement.field, value, placement.order,
+  )
 }
 
 fn Assembly.close(edit self, schema: Schema, id: RuleId, ties: [Tie], before: ProofOnly<Progress>) {
   proved require @is_ordered() and follow(@open, schema, before) and id == before.innermost
+  proved require keep_order(@open, schema, before)
   proved require if @open.last() is some(record) { has_room_for_values(record, schema, id) }
   proved require every record in @records { fits(record, schema.description()) }
   claim every record in @records { fits(record, schema.description()) }
   claim follow(@open, schema, before.closed(schema, 1)) and @open.size == old @open.size - 1
+  claim keep_order(@open, schema, before.closed(schema, 1))
   claim every depth, record in @open { record.values == (old @open)[depth].values }
   claim @is_ordered() and @strays == old @strays
   claim every position: Int {
@@ -279,9 +297,12 @@ fn Assembly.close(edit self, schema: Schema, id: RuleId, ties: [Tie], before: Pr
   record.is_end_tied = is_tied(ties, record.last, :end, path)
   proof {
     lineage_encloses(schema, id)
+    innermost_is_in_order(schema, before, old @open, record)
     finished_record_fits(schema, before, id, record)
     if @open.last() is some(outer) { effect_of_nesting(schema, before, id, record, outer) }
   }
 
+  spec finished = record
   if @open.is_empty() { @records.push(record) } else { @open[@open.size - 1].add_subrecord(record) }
+  proof closing_keeps_order(schema, before, old @open, @open, finished)
 }
