@@ -1,6 +1,7 @@
 // What's true of the open records while they're being built, for proofs.
 import ./fit {
-  count_in, fits, has_fields_for_values, keeps_maximums, lists_missing, lists_out_of_order,
+  count_in, fits, has_fields_for_values, ends_with_member, starts_with_member, keeps_maximums,
+  lists_missing, lists_out_of_order,
 }
 import ./moves { Move, Placement }
 import ./progress { Progress, are_allowed, effect_of_opening, held }
@@ -39,6 +40,15 @@ pub spec fn is_building(
         count <= held(schema, progress.entries, field) and schema.has_room(field, count)
       }
     }
+}
+
+// Each of the outermost `count` records has its first value, or its open subrecord has.
+pub spec fn have_begun(open: [Record], count: Int) -> Bool {
+  every depth, record in open {
+    depth >= count
+      or starts_with_member(record)
+      or (open.get(depth + 1) is some(child) and child.first == record.first)
+  }
 }
 
 // The open records have no more values than the placements before `end` give them.
@@ -129,7 +139,7 @@ pub proof fn finished_record_fits(schema: Schema, progress: Progress, id: RuleId
   spec kind = schema.at(id).source
 
   require id < schema.rule_count(), not schema.is_for_values(id), lists_missing(record, kind)
-  require lists_out_of_order(record, kind)
+  require lists_out_of_order(record, kind), starts_with_member(record)
   require is_building(record, schema, progress, id, -1), has_room_for_values(record, schema, id)
 
   claim fits(record, kind)
@@ -139,7 +149,7 @@ pub proof fn finished_record_fits(schema: Schema, progress: Progress, id: RuleId
     identical(schema.at(field).source, part) and schema.has_room(field, count_in(record, part))
   }
 
-  prove keeps_maximums(record, kind)
+  prove keeps_maximums(record, kind) and ends_with_member(record)
   unfold fits(record, kind)
 }
 

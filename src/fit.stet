@@ -7,6 +7,8 @@ import ./schema { Field, Occurs }
 pub spec fn fits(record: Record, kind: Field) -> Bool {
   record.name == kind.name
     and kind.fields is not none
+    and starts_with_member(record)
+    and ends_with_member(record)
     and has_fields_for_values(record, kind)
     and keeps_maximums(record, kind)
     and lists_missing(record, kind)
@@ -14,6 +16,17 @@ pub spec fn fits(record: Record, kind: Field) -> Bool {
     and every inner in record.subrecords {
       kind.parts().get(kind.index_of(inner.name)) is some(field) and fits(inner, field)
     }
+}
+
+// No record is empty, and `first` and `last` are the positions of values that it has.
+pub spec fn starts_with_member(record: Record) -> Bool {
+  record.values.any(value => value.position == record.first)
+    or record.subrecords.any(inner => inner.first == record.first)
+}
+
+pub spec fn ends_with_member(record: Record) -> Bool {
+  record.values.any(value => value.position == record.last)
+    or record.subrecords.any(inner => inner.last == record.last)
 }
 
 pub spec fn has_fields_for_values(record: Record, kind: Field) -> Bool {

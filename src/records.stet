@@ -1,7 +1,7 @@
 // The records that are returned, and how they're built from a division's placements.
 import ./building {
-  are_counted, counts_keep_up, effect_of_nesting, finished_record_fits, follow, have_gained,
-  has_room_for_values,
+  are_counted, counts_keep_up, effect_of_nesting, finished_record_fits, follow, have_begun,
+  have_gained, has_room_for_values,
 }
 import ./fit { fits, shortfalls }
 import ./moves { Move, Order, Placement }
@@ -44,6 +44,10 @@ pub type Record {
   claim values_ascend(@values) and records_ascend(@subrecords)
   claim every value in @values { @first <= value.position <= @last }
   claim every subrecord in @subrecords { @first <= subrecord.first and subrecord.last <= @last }
+  // It ends where it starts, until it's given something that ends later.
+  claim @last == @first
+    or @values.any(value => value.position == @last)
+    or @subrecords.any(inner => inner.last == @last)
 
 pub spec fn values_ascend(values: [Value]) -> Bool {
   every i in 1..values.size { values[i - 1].position < values[i].position }
@@ -103,6 +107,10 @@ spec fn all_end_before(records: [Record], position: Int) -> Bool {
 
 fn Record.add_subrecord(edit self, take subrecord: Record) {
   proved require @can_take(subrecord)
+  claim every value: Value {
+    times_held_by(self, value)
+      == times_held_by(old self, value) + times_held_by(old subrecord, value)
+  }
 
   @last = max(@last, subrecord.last)
   @subrecords.push(subrecord)
@@ -177,6 +185,7 @@ pub fn assemble(
     invariant every record in assembly.records { fits(record, schema.description()) }
     invariant follow(assembly.open, schema, before) and keep_order(assembly.open, schema, before)
     invariant are_counted(assembly.open, schema, before.innermost, moves, placements, position)
+    invariant have_begun(assembly.open, assembly.open.size)
     invariant assembly.is_ordered() and assembly.ends_before(position)
     invariant every stray in assembly.strays { stray.position < position }
     invariant every other: Value {
@@ -203,6 +212,7 @@ pub fn assemble(
 
         invariant every record in assembly.records { fits(record, schema.description()) }
         invariant follow(assembly.open, schema, now) and keep_order(assembly.open, schema, now)
+        invariant have_begun(assembly.open, assembly.open.size)
         invariant are_counted(assembly.open, schema, now.innermost, moves, placements, position + 1)
 
         proof effect_of_closing(schema, full, placement.field, closed)
@@ -229,13 +239,13 @@ fn Assembly.place(
   proved require @is_ordered() and @ends_before(value.position)
   proved require follow(@open, schema, before) and before.can_open(schema, placement.opens)
   proved require opened.allows(schema, value.label, :spare(placement.field))
-  proved require keep_order(@open, schema, before)
+  proved require keep_order(@open, schema, before) and have_begun(@open, @open.size)
   proved require opened.can_enter(schema, placement.field, placement.order)
     or (placement.opens.is_empty() and placement.order == :out_of_order)
   claim keep_order(@open, schema, before.placed(schema, placement))
   claim if placement.order == :out_of_order { keep_order(@open, schema, opened) }
   claim follow(@open, schema, opened) and follow(@open, schema, before.placed(schema, placement))
-  claim @records == old @records
+  claim @records == old @records and have_begun(@open, @open.size)
   claim have_gained(@open, old @open, value, schema.at(placement.field).ancestors.size - 2)
   claim @is_ordered() and @ends_before(value.position + 1) and @strays == old @strays
   claim every other: Value {
@@ -248,7 +258,12 @@ fn Assembly.place(
 
     invariant follow(@open, schema, now) and have_gained(@open, old @open, value, -1)
     invariant keep_order(@open, schema, now)
-    invariant if done == 0 { @open == old @open }
+    invariant if done == 0 {
+      @open == old @open
+    } else {
+      @open.last()?.first == position and have_begun(@open, @open.size - 1)
+    }
+
     invariant every record in @open {
       all_end_before(record.subrecords, position)
         and every earlier in record.values { earlier.position < position }
@@ -276,12 +291,12 @@ fn Assembly.place(
 
 fn Assembly.close(edit self, schema: Schema, id: RuleId, ties: [Tie], before: ProofOnly<Progress>) {
   proved require @is_ordered() and follow(@open, schema, before) and id == before.innermost
-  proved require keep_order(@open, schema, before)
+  proved require keep_order(@open, schema, before) and have_begun(@open, @open.size)
   proved require if @open.last() is some(record) { has_room_for_values(record, schema, id) }
   proved require every record in @records { fits(record, schema.description()) }
   claim every record in @records { fits(record, schema.description()) }
   claim follow(@open, schema, before.closed(schema, 1)) and @open.size == old @open.size - 1
-  claim keep_order(@open, schema, before.closed(schema, 1))
+  claim keep_order(@open, schema, before.closed(schema, 1)) and have_begun(@open, @open.size)
   claim every depth, record in @open { record.values == (old @open)[depth].values }
   claim @is_ordered() and @strays == old @strays
   claim every position: Int {
@@ -300,6 +315,14 @@ fn Assembly.close(edit self, schema: Schema, id: RuleId, ties: [Tie], before: Pr
     innermost_is_in_order(schema, before, old @open, record)
     finished_record_fits(schema, before, id, record)
     if @open.last() is some(outer) { effect_of_nesting(schema, before, id, record, outer) }
+  }
+
+  prove every value: Value {
+    times_held_by(record, value) == times_held_by((old @open)[@open.size], value)
+  }
+
+  prove every value: Value {
+    @times_placed(value) + times_held_by(record, value) == (old self).times_placed(value)
   }
 
   spec finished = record
