@@ -2,9 +2,9 @@
 import ./automaton { Action }
 import ./costs { Score }
 import ./moves { Grammar, Move, State, is_safe_step }
-import ./progress { Progress, are_allowed }
 import ./records { Labeled }
 import ./schema { RuleId, Schema }
+import ./reasons/progress { Progress, are_allowed }
 
 // A move, from a state before its value to a state after it. States are numbered afresh after
 // each value, and every path starts from state 0.
@@ -204,7 +204,8 @@ pub data Route { moves: List<Move>, cost: i128 }
 
 // The path with the best score. Of several, it's the one whose earliest moves are preferred.
 //
-// It has no swaps, since keeping the earlier value is always as cheap.
+// It has no swaps, since keeping the earlier value is always as cheap. Only the proof needs the
+// schema and the input.
 pub fn Lattice.preferred_route(
   self,
   schema: ProofOnly<Schema>,

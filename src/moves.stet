@@ -3,10 +3,10 @@
 // A division is a list of moves, one for each value. A record is opened by its first value and
 // closed by its last, so no record is empty, and each of its boundaries is part of one move.
 import ./costs { Penalties, Score }
-import ./progress { Progress, held, reached }
 import ./schema {
   Limits, Rule, RuleId, Schema, ancestors_are_linked, ancestors_enclose, slots_are_nested, stream,
 }
+import ./reasons/progress { Progress, held, reached }
 
 pub type Order = in_order | out_of_order
 

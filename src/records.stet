@@ -1,17 +1,17 @@
 // The records that are returned, and how they're built from a division's placements.
-import ./building {
-  are_counted, counts_keep_up, effect_of_nesting, finished_record_fits, follow, have_begun,
-  have_gained, has_room_for_values,
-}
 import ./fit { fits, shortfalls }
 import ./moves { Move, Order, Placement }
-import ./ordering {
+import ./schema { RuleId, Schema, lineage_encloses }
+import ./ties { Tie, is_tied }
+import ./reasons/building {
+  are_counted, counts_keep_up, effect_of_nesting, finished_record_fits, follow, has_room_for_values,
+  have_begun, have_gained,
+}
+import ./reasons/ordering {
   adding_keeps_order, closing_keeps_order, innermost_is_in_order, keep_order, opening_keeps_order,
 }
-import ./progress { Progress, are_allowed, each_can_open, effect_of_closing }
-import ./schema { RuleId, Schema, lineage_encloses }
-import ./settled { are_settled, effect_of_next }
-import ./ties { Tie, is_tied }
+import ./reasons/progress { Progress, are_allowed, each_can_open, effect_of_closing }
+import ./reasons/settled { are_settled, effect_of_next }
 
 // One value of the input.
 pub data Labeled { label: Text, text: Text }
@@ -162,7 +162,16 @@ spec fn Assembly.times_placed(self, value: Value) -> Int {
   times_held(@records, value) + times_held(@open, value)
 }
 
-// Builds the records. A value that has no placement is stray.
+// The finished records fit their description, and the open ones are on their way to it.
+spec fn Assembly.is_at(self, schema: Schema, progress: Progress) -> Bool {
+  (every record in @records { fits(record, schema.description()) })
+    and follow(@open, schema, progress)
+    and keep_order(@open, schema, progress)
+    and have_begun(@open, @open.size)
+}
+
+// Builds the records. A value that has no placement is stray. The placements are settled from
+// `moves`, which only the proof needs.
 pub fn assemble(
   schema: Schema,
   input: [Labeled],
@@ -182,10 +191,8 @@ pub fn assemble(
   for position, item in input {
     spec before = Progress.of(schema, moves[..position])
 
-    invariant every record in assembly.records { fits(record, schema.description()) }
-    invariant follow(assembly.open, schema, before) and keep_order(assembly.open, schema, before)
+    invariant assembly.is_at(schema, before)
     invariant are_counted(assembly.open, schema, before.innermost, moves, placements, position)
-    invariant have_begun(assembly.open, assembly.open.size)
     invariant assembly.is_ordered() and assembly.ends_before(position)
     invariant every stray in assembly.strays { stray.position < position }
     invariant every other: Value {
@@ -210,9 +217,7 @@ pub fn assemble(
       for closed in 0..placement.closes {
         spec now = full.closed(schema, closed)
 
-        invariant every record in assembly.records { fits(record, schema.description()) }
-        invariant follow(assembly.open, schema, now) and keep_order(assembly.open, schema, now)
-        invariant have_begun(assembly.open, assembly.open.size)
+        invariant assembly.is_at(schema, now)
         invariant are_counted(assembly.open, schema, now.innermost, moves, placements, position + 1)
 
         proof effect_of_closing(schema, full, placement.field, closed)
@@ -237,15 +242,15 @@ fn Assembly.place(
 ) {
   spec opened = before.opened(schema, placement.opens)
   proved require @is_ordered() and @ends_before(value.position)
-  proved require follow(@open, schema, before) and before.can_open(schema, placement.opens)
+  proved require @is_at(schema, before) and before.can_open(schema, placement.opens)
   proved require opened.allows(schema, value.label, :spare(placement.field))
-  proved require keep_order(@open, schema, before) and have_begun(@open, @open.size)
   proved require opened.can_enter(schema, placement.field, placement.order)
     or (placement.opens.is_empty() and placement.order == :out_of_order)
-  claim keep_order(@open, schema, before.placed(schema, placement))
-  claim if placement.order == :out_of_order { keep_order(@open, schema, opened) }
-  claim follow(@open, schema, opened) and follow(@open, schema, before.placed(schema, placement))
-  claim @records == old @records and have_begun(@open, @open.size)
+  claim @is_at(schema, before.placed(schema, placement))
+
+  // A spare is placed here too, but a Progress doesn't count it.
+  claim if placement.order == :out_of_order { @is_at(schema, opened) }
+  claim follow(@open, schema, opened)
   claim have_gained(@open, old @open, value, schema.at(placement.field).ancestors.size - 2)
   claim @is_ordered() and @ends_before(value.position + 1) and @strays == old @strays
   claim every other: Value {
@@ -290,13 +295,9 @@ fn Assembly.place(
 }
 
 fn Assembly.close(edit self, schema: Schema, id: RuleId, ties: [Tie], before: ProofOnly<Progress>) {
-  proved require @is_ordered() and follow(@open, schema, before) and id == before.innermost
-  proved require keep_order(@open, schema, before) and have_begun(@open, @open.size)
+  proved require @is_ordered() and @is_at(schema, before) and id == before.innermost
   proved require if @open.last() is some(record) { has_room_for_values(record, schema, id) }
-  proved require every record in @records { fits(record, schema.description()) }
-  claim every record in @records { fits(record, schema.description()) }
-  claim follow(@open, schema, before.closed(schema, 1)) and @open.size == old @open.size - 1
-  claim keep_order(@open, schema, before.closed(schema, 1)) and have_begun(@open, @open.size)
+  claim @is_at(schema, before.closed(schema, 1)) and @open.size == old @open.size - 1
   claim every depth, record in @open { record.values == (old @open)[depth].values }
   claim @is_ordered() and @strays == old @strays
   claim every position: Int {

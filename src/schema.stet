@@ -271,6 +271,7 @@ internal proof fn lineage_encloses(schema: Schema, id: Int) {
     schema.is_within(id, record) and 0 <= record and schema.at(record).ancestors.size == depth
   }
 
+  claim every record in lineage { record == id or not schema.is_for_values(record) }
   claim every record in 0..schema.rule_count() {
     if schema.is_within(id, record) { lineage.get(schema.at(record).ancestors.size) == record }
   }
@@ -286,6 +287,7 @@ internal proof fn ancestors_enclose(schema: Schema, id: RuleId, record: RuleId) 
   if id > 0 { ancestors_enclose(schema, schema.at(id).owner, record) }
 }
 
+// A rule's ancestors are records, each inside those before it.
 internal proof fn ancestors_are_linked(schema: Schema, id: Int, level: Int) {
   require 0 <= level < schema.at(id).ancestors.size
   decreases max(id, 0)

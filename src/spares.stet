@@ -1,10 +1,10 @@
 // Decides which spares are kept, once the search has chosen a division. See costs.stet.
 import ./moves { Grammar, Move, Placement }
-import ./progress { Progress, are_allowed, effect_of_closing, effect_of_opening, held }
 import ./records { Labeled }
 import ./schema { RuleId, Schema }
-import ./settled {
-  are_settled, effect_of_moving, effect_of_keeping, effect_of_push, filled, start_of,
+import ./reasons/progress { Progress, are_allowed, effect_of_closing, effect_of_opening, held }
+import ./reasons/settled {
+  are_settled, effect_of_keeping, effect_of_moving, effect_of_push, filled, start_of,
 }
 
 // What one field of an open record has been given.

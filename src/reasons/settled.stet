@@ -1,8 +1,8 @@
 // What it means for spares to have been settled without breaking a rule, for proofs.
-import ./moves { Move, Placement }
+import ../moves { Move, Placement }
+import ../records { Labeled }
+import ../schema { RuleId, Schema }
 import ./progress { Progress, are_allowed, effect_of_closing, effect_of_opening }
-import ./records { Labeled }
-import ./schema { RuleId, Schema }
 
 // Where the last record of this kind was opened, among the moves before `end`.
 pub spec fn start_of(moves: [Move], end: Int, record: Int) -> Int {
@@ -80,6 +80,7 @@ spec fn follow_moves(
   }
 }
 
+// Whether a value with this label could be kept as a spare, after these moves.
 pub spec fn can_keep(schema: Schema, label: Str, earlier: [Move], kept: Placement) -> Bool {
   kept.opens.is_empty()
     and kept.closes == 0

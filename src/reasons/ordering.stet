@@ -1,12 +1,13 @@
 // Why the open records are in order, apart from what they list as out of order. For proofs.
-import ./fit {
+import ../fit {
   Member, are_in_order_but_for, is_listed, lists_interruptions, lists_out_of_order, members_of,
 }
-import ./moves { Opening, Order }
+import ../moves { Opening, Order }
+import ../records { Record, Value }
+import ../schema { Field, RuleId, Schema, lineage_encloses }
 import ./progress { Progress, reached }
-import ./records { Record, Value }
-import ./schema { Field, RuleId, Schema, lineage_encloses }
 
+// Each open record is in order so far, counting its open subrecord.
 pub spec fn keep_order(open: [Record], schema: Schema, progress: Progress) -> Bool {
   kinds = schema.lineage(progress.innermost)
   kinds.size == open.size + 1 and every depth, record in open {
@@ -44,15 +45,18 @@ pub spec fn is_in_order(record: Record, kind: Field, reach: Int, child: Member?)
     }
 }
 
+// Whether all that a record holds comes before a position.
 pub spec fn is_before(record: Record, position: Int) -> Bool {
   (every value in record.values { value.position < position })
     and every inner in record.subrecords { inner.last < position }
 }
 
+// A record's out_of_order list, after it has been given a member.
 pub spec fn with_mark(listed: [Size], position: Size, order: Order) -> [Size] {
   if order == :out_of_order { listed + [position] } else { listed }
 }
 
+// The next four lemmas are about one record, and the rest about all the open ones.
 proof fn order_after_value(
   record: Record,
   next: Record,
@@ -167,6 +171,7 @@ spec fn is_marked_copy(next: Record, record: Record, listed: [Size]) -> Bool {
     and next.out_of_order == listed
 }
 
+// Opening a record, as a member of the innermost one.
 pub proof fn opening_keeps_order(
   schema: Schema,
   before: Progress,
@@ -215,6 +220,7 @@ pub proof fn opening_keeps_order(
   }
 }
 
+// Adding a value to any open record. Only the innermost can take it in order.
 pub proof fn adding_keeps_order(
   schema: Schema,
   before: Progress,
@@ -228,6 +234,7 @@ pub proof fn adding_keeps_order(
   spec target = schema.at(field).ancestors.size - 2
 
   require keep_order(earlier, schema, before), before.allows(schema, value.label, :spare(field))
+  require not schema.is_for_values(before.innermost)
   require before.innermost < schema.rule_count(), open.size == earlier.size, 0 <= target < open.size
   require order == :out_of_order or before.can_enter(schema, field, order)
   require is_before(earlier[target], value.position)
@@ -244,7 +251,7 @@ pub proof fn adding_keeps_order(
 
   lineage_encloses(schema, before.innermost)
   kinds = schema.lineage(before.innermost)
-  prove kinds[target + 1] == owner
+  prove kinds[target + 1] == owner and every record in kinds { record != field }
   after = before.entered(schema, field, order)
   prove schema.at(owner).source.index_of(value.label) == schema.index_of(field)
   prove every depth in 0..open.size {
@@ -271,6 +278,7 @@ pub proof fn adding_keeps_order(
   )
 }
 
+// A record with no open subrecord already has what `fits` asks of its order.
 pub proof fn innermost_is_in_order(
   schema: Schema,
   before: Progress,
@@ -298,6 +306,7 @@ pub proof fn innermost_is_in_order(
   )
 }
 
+// Closing the innermost record, and adding it to the one around it.
 pub proof fn closing_keeps_order(
   schema: Schema,
   before: Progress,

@@ -1,12 +1,12 @@
 // What's true of the open records while they're being built, for proofs.
-import ./fit {
-  count_in, fits, has_fields_for_values, ends_with_member, starts_with_member, keeps_maximums,
-  lists_missing, lists_out_of_order,
+import ../fit {
+  count_in, ends_with_member, fits, has_fields_for_values, keeps_maximums, lists_missing,
+  lists_out_of_order, starts_with_member,
 }
-import ./moves { Move, Placement }
+import ../moves { Move, Placement }
+import ../records { Labeled, Record, Value }
+import ../schema { RuleId, Schema, lineage_encloses }
 import ./progress { Progress, are_allowed, effect_of_opening, held }
-import ./records { Labeled, Record, Value }
-import ./schema { RuleId, Schema, lineage_encloses }
 import ./settled { are_settled, effect_of_next, filled }
 
 // The open records are those that the progress says, and could each come to fit its description.

@@ -3,9 +3,9 @@
 // A State forgets all that it can, so that the search has few of them. A Progress forgets nothing.
 // The search is proved to choose only moves that a Progress allows, and the records that are built
 // from such moves are proved to fit the schema.
-import ./moves { Move, Opening, Order, Placement }
-import ./records { Labeled }
-import ./schema { RuleId, Schema, ancestors_are_linked, stream }
+import ../moves { Move, Opening, Order, Placement }
+import ../records { Labeled }
+import ../schema { RuleId, Schema, ancestors_are_linked, stream }
 
 // A value or a subrecord that has been given a place in a field.
 pub spec data Entry { field: Int, order: Order }
@@ -71,6 +71,7 @@ pub spec fn Progress.placed(self, schema: Schema, placement: Placement) -> Progr
   @opened(schema, placement.opens).entered(schema, placement.field, placement.order)
 }
 
+// Whether a value with this label may make this move.
 pub spec fn Progress.allows(self, schema: Schema, label: Str, move: Move) -> Bool {
   match move {
     :place(placement) => schema.takes_label(placement.field, label)
@@ -105,6 +106,7 @@ pub spec fn Progress.is_open(self, schema: Schema, record: Int) -> Bool {
   schema.is_within(@innermost, record)
 }
 
+// `can_open` and `opened`, one record at a time.
 pub proof fn each_can_open(schema: Schema, before: Progress, opens: [Opening], index: Int) {
   require before.can_open(schema, opens), 0 <= index < opens.size
 
