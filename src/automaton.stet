@@ -74,10 +74,6 @@ pub fn Automaton.id_of(edit self, grammar: Grammar, state: State) -> StateId {
   if @state_ids.get(state) is some(id) { return id }
 
   rivals = grammar.splits(state).map(split => {
-    invariant (old @states).is_prefix_of(@states)
-      and @actions == old @actions
-      and @arcs == old @arcs
-
     // allow(may-not-terminate): a split's state has fewer open records.
     Rival { state: @id_of(grammar, split.state), most_added: split.most_added }
   })

@@ -73,8 +73,6 @@ pub fn Lattice.keep_paths_to(edit self, take targets: Set<Size>) {
   claim @is_part_of(old self)
 
   for position in reverse 0..@layers.size {
-    invariant @is_part_of(old self)
-
     kept = @layers[position].filter(edge => targets.has(edge.to))
 
     // Stopping here keeps repeated sweeps from going over the whole input each time.
@@ -102,7 +100,6 @@ pub fn Lattice.drop_impossible_swaps(edit self, grammar: Grammar, input: ProofOn
   @states =
     proof_only(@states.with_item_at(@layers.size, [original[@layers.size][last_layer[0].to]]))
   for position in reverse 0..@layers.size {
-    invariant @actions == old @actions and @layers.size == old @layers.size
     invariant @states.size == original.size
     invariant every state in @states[0] { state == State.between_records() }
     invariant every at in 0..position { @layers[at] == (old @layers)[at] }
@@ -116,9 +113,6 @@ pub fn Lattice.drop_impossible_swaps(edit self, grammar: Grammar, input: ProofOn
     spec var copied: [State] = []
     var copies = Map<(Size, List<Promise>), Size>(), edges = List<Edge>()
     for edge in @layers[position] {
-      invariant are_numbered(copies, original[position], copied)
-      invariant are_safe(edges, grammar.schema, label, @actions, copied, after)
-
       for (promises, to) in later.get(edge.to) else [] {
         invariant are_numbered(copies, original[position], copied)
         invariant are_safe(edges, grammar.schema, label, @actions, copied, after)

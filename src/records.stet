@@ -202,7 +202,6 @@ pub fn assemble(
 
     value = Value { position, label: item.label, text: item.text }
     prove Progress.of(schema, moves[..position + 1]) == before.after(schema, moves[position])
-    prove before.allows(schema, item.label, moves[position])
     proof effect_of_next(schema, moves, placements, position)
     if placements[position] is some(placement) {
       spec earlier = assembly.open

@@ -143,11 +143,7 @@ fn Search.reach(edit self, symbol: Symbol) -> List<Node> {
   @places.grow_to(@automaton.state_count(), none)
   var reached = List<Node>()
   for source in @frontier {
-    invariant @has_placed(reached) and @places.size == @automaton.states.size
-
     for arc in @automaton.arcs_from(source.state, symbol) {
-      invariant @has_placed(reached) and @places.size == @automaton.states.size
-
       cost = source.cost + arc.cost
       if @places[arc.to] is some(place) {
         reached[place].cost = min(reached[place].cost, cost)

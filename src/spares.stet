@@ -222,8 +222,7 @@ fn prefer_earlier_spares(
 
   var starts = List.filled(schema.rule_count(), 0), dropped = Map<Text, List<Size>>()
   for position, move in moves {
-    invariant are_settled(schema, input, moves, placements)
-    invariant starts.size == schema.rule_count()
+    // Each start is where the latest record of that kind was opened.
     invariant every record, start in starts { start == start_of(moves, position, record) }
     invariant every label, positions in dropped {
       every at in positions {
@@ -234,7 +233,6 @@ fn prefer_earlier_spares(
     match move {
       :stray => {}
       :place(placement) => for done, opening in placement.opens {
-        invariant starts.size == schema.rule_count()
         invariant every record, start in starts {
           start
             == if placement.opens[..done].any(other => other.record == record) {

@@ -150,7 +150,6 @@ pub proof fn finished_record_fits(schema: Schema, progress: Progress, id: RuleId
   }
 
   prove keeps_maximums(record, kind) and ends_with_member(record)
-  unfold fits(record, kind)
 }
 
 // A record can take its open subrecord, once that fits.

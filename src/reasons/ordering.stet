@@ -76,10 +76,7 @@ proof fn order_after_value(
 
   claim is_in_order(next, kind, if order == :in_order { rank } else { reach }, child)
 
-  unfold is_in_order(record, kind, reach, child)
-  unfold is_in_order(next, kind, if order == :in_order { rank } else { reach }, child)
   pending: [Member] = if child is some(inner) { [inner] } else { [] }
-  prove every position in record.out_of_order { position < value.position }
   adding_a_member(
     members_of(record, kind) + pending,
     members_of(next, kind) + pending,
@@ -136,8 +133,6 @@ proof fn order_after_opening(
 
   claim is_in_order(next, kind, if order == :in_order { rank } else { reach }, child)
 
-  unfold is_in_order(record, kind, reach, none)
-  unfold is_in_order(next, kind, if order == :in_order { rank } else { reach }, child)
   adding_a_member(
     members_of(record, kind),
     members_of(next, kind) + [child],
@@ -158,8 +153,6 @@ proof fn order_after_nesting(record: Record, next: Record, kind: Field, reach: I
 
   claim is_in_order(next, kind, reach, none)
 
-  unfold is_in_order(record, kind, reach, child)
-  unfold is_in_order(next, kind, reach, none)
   prove members_of(next, kind) == members_of(record, kind) + [child]
 }
 
@@ -202,10 +195,6 @@ pub proof fn opening_keeps_order(
   claim keep_order(open, schema, after)
 
   lineage_encloses(schema, before.innermost)
-  prove schema.lineage(opening.record) == schema.lineage(before.innermost) + [Int(opening.record)]
-  prove is_in_order(open[size], schema.at(opening.record).source, 0, none) by {
-    unfold is_in_order(open[size], schema.at(opening.record).source, 0, none)
-  }
 
   if size > 0 {
     order_after_opening(
@@ -252,16 +241,6 @@ pub proof fn adding_keeps_order(
   lineage_encloses(schema, before.innermost)
   kinds = schema.lineage(before.innermost)
   prove kinds[target + 1] == owner and every record in kinds { record != field }
-  after = before.entered(schema, field, order)
-  prove schema.at(owner).source.index_of(value.label) == schema.index_of(field)
-  prove every depth in 0..open.size {
-    reached(schema, after.entries, kinds[depth + 1])
-      == if depth == target and order == :in_order {
-        schema.index_of(field)
-      } else {
-        reached(schema, before.entries, kinds[depth + 1])
-      }
-  }
 
   prove every depth in 0..open.size {
     child_at(open, schema, kinds, depth) == child_at(earlier, schema, kinds, depth)
@@ -291,19 +270,6 @@ pub proof fn innermost_is_in_order(
   require is_marked_copy(record, open[open.size - 1], open[open.size - 1].out_of_order)
 
   claim lists_out_of_order(record, kind)
-
-  prove is_in_order(
-    open[open.size - 1],
-    kind,
-    reached(schema, before.entries, before.innermost),
-    none,
-  )
-  unfold is_in_order(
-    open[open.size - 1],
-    kind,
-    reached(schema, before.entries, before.innermost),
-    none,
-  )
 }
 
 // Closing the innermost record, and adding it to the one around it.

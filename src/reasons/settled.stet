@@ -125,8 +125,6 @@ pub proof fn counts_only_grow(
     start_of(moves, earlier, owner) == start_of(moves, end, owner)
       and filled(schema, moves, placements, earlier, field)
         <= filled(schema, moves, placements, end, field)
-  } by {
-    starts_only_move_forward(moves, earlier, end, owner)
   }
 }
 
@@ -193,7 +191,6 @@ pub proof fn effect_of_keeping(
       <= filled(schema, moves, placements, end, field) + Int(field == kept.field)
   }
 
-  effect_of_change(schema, moves, placements, at, kept)
   counts_only_grow(schema, moves, placements, end, kept.field)
 }
 
@@ -213,7 +210,6 @@ proof fn was_open(
 
   if at == end { return }
   before = Progress.of(schema, moves[..end - 1])
-  prove Progress.of(schema, moves[..end]) == before.after(schema, moves[end - 1])
   if moves[end - 1] is :place(placement) {
     effect_of_opening(schema, before, placement.opens)
     effect_of_closing(schema, before.placed(schema, placement), placement.field, placement.closes)
@@ -246,7 +242,6 @@ pub proof fn effect_of_moving(
   was_open(schema, input, moves, to, from, owner)
   effect_of_change(schema, moves, placements, from, none)
   effect_of_change(schema, moves, without, to, kept)
-  counts_only_grow(schema, moves, placements, from + 1, kept.field)
   prove start_of(moves, from + 1, owner) == start_of(moves, from, owner)
   prove every end in 0..=placements.size {
     every field in 1..schema.rule_count() {
@@ -254,10 +249,7 @@ pub proof fn effect_of_moving(
     }
   } by {
     prove schema.has_room(field, filled(schema, moves, placements, end, field))
-    prove schema.has_room(field, filled(schema, moves, placements, from + 1, field))
     if field == kept.field and to < end <= from {
-      prove filled(schema, moves, placements, from + 1, field)
-        == filled(schema, moves, placements, from, field) + 1
       counts_only_grow(schema, moves, placements, from, kept.field)
     }
   }
