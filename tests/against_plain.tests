@@ -1,6 +1,6 @@
 import ./audit { expect_right }
 import ./cases { Case, seeds_in }
-import ./model
+import ./model { Prices }
 import ./plain { Solver }
 
 test "the plain search agrees with the model that tries every division" (seed: u64) {
@@ -29,4 +29,17 @@ test "many damaged inputs get the plain search's cost and ties" (batch: u32) {
     var solver = Solver(case.top, case.prices)
     expect_right(case, case.divide(), solver.solve(case.labels))
   }
+}
+
+// The other cases' penalties are all under 7, so none of them dwarfs another.
+test "penalties of any size get the plain search's cost and ties" (
+  seed: u64,
+  missing: u32,
+  stray: u32,
+  out_of_order: u32,
+) {
+  set_time_limit(120s)
+  case = Case { ..Case.damaged(seed, 40), prices: Prices { missing, stray, out_of_order } }
+  var solver = Solver(case.top, case.prices)
+  expect_right(case, case.divide(), solver.solve(case.labels))
 }
