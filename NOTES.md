@@ -16,6 +16,8 @@
 3. A field never holds more values than I allowed, so a single value is never overwritten.
 4. No other division is cheaper under my penalties, and the cost that I'm told is the real one.
 5. A boundary is marked exactly when the cheapest divisions disagree about it.
+6. A record only holds what I gave it a field for, and what it lists as missing or out of order is
+   true of it.
 
 ## Other rules
 - Of the cheapest divisions, the one returned has the fewest strays, and then the fewest records and

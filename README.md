@@ -83,16 +83,38 @@ returned division doesn't have.
 - Every input value comes back exactly once, with its own position, label and text, either in one
   record or as a stray. Nothing else comes back.
 - Records are in input order and don't overlap, and so are each record's subrecords. Strays and each
-  record's values are in input order, and a record's contents lie between its `first` and `last`.
+  record's values are in input order. No record is empty, and its `first` and `last` are the
+  positions of its first and last values.
+- A record only holds values and subrecords that your description gives it a field for.
+- No field holds more than its maximum, so a single-valued field never gets a second value.
+- `missing` lists just the fields that are short of their minimum, and by how many.
+- `out_of_order` lists only the record's own values and subrecords, each at most once. The rest are
+  in their usual order, and none of the rest is in the middle of a subrecord.
+- `cost` is what your penalties come to for the strays and for what those two lists hold.
 
-**Checked on every call:** no field holds more than its maximum, so a single-valued field never gets
-a second value. A bug there would panic.
+The claims are on `divide` and `Record`. src/fit.stet spells them out in terms of the fields that you
+pass to `Schema(…)`, and src/reasons/ has most of the proof.
 
-**Only tested:** which record each value goes to, that no division is cheaper, that the cost and the
-listed faults are right, that exactly the tied boundaries are marked, and that `divide` always
-returns. The tests compare it with a model that tries every division of six values, under random
-schemas and penalties. On longer inputs they price its answer again, and compare the search with and
-without its shortcuts.
+**Where the proofs stop.** They say that the answer is a valid division, and not that it's a good
+one: leaving every value stray would meet them all. They don't say that `out_of_order` is as short
+as it could be, or anything about ties. Nor do they rule out a panic.
+
+**Checked on every call:** `cost` is the total that the search chose the division for. A bug there
+would panic.
+
+**Only tested:**
+- No division is cheaper, and of the cheapest, none has fewer strays, or as many and fewer records.
+- Exactly the tied boundaries are marked.
+- Each `out_of_order` is as short as it could be.
+- A single-valued field keeps its earliest value unless a later one is cheaper.
+- `divide` returns, `Schema(…)` accepts every valid description and says what's wrong with the
+  others, and `text`, `texts` and `subrecords_named` find what a record holds.
+
+A thorough test run compares `divide` with a plain search on about 5,000 random schemas and inputs
+of 40 to 60 values. Both are compared with a model that tries every division of six values. A bug in
+one of the search's shortcuts seldom changes a cheapest division, so the splits, the swap check, the
+choice of route and the settling of spares are each tested alone too, on moves of any cost. After
+changing the search, try more cases with `stet test --for 10m`.
 
 ## Speed
 The search is exact. For a given schema, its time and memory grow in proportion to the input. These
