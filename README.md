@@ -92,8 +92,8 @@ returned division doesn't have.
   in their usual order, and none of the rest is in the middle of a subrecord.
 - `cost` is what your penalties come to for the strays and for what those two lists hold.
 
-The claims are on `divide` and `Record`. src/fit.stet spells them out in terms of the fields that you
-pass to `Schema(…)`, and src/reasons/ has most of the proof.
+The claims are on `divide`, `Record` and `Schema.new`. src/fit.stet spells them out in terms of the
+fields that you pass to `Schema(…)`, and src/reasons/ has most of the proof.
 
 **Where the proofs stop.** They say that the answer is a valid division, and not that it's a good
 one: leaving every value stray would meet them all. They don't say that `out_of_order` is as short
@@ -110,7 +110,7 @@ would panic.
 - `divide` returns, `Schema(…)` accepts every valid description and says what's wrong with the
   others, and `text`, `texts` and `subrecords_named` find what a record holds.
 
-A thorough test run compares `divide` with a plain search on about 5,000 random schemas and inputs
+A thorough test run compares `divide` with a plain search on thousands of random schemas and inputs
 of 40 to 60 values. Both are compared with a model that tries every division of six values. A bug in
 one of the search's shortcuts seldom changes a cheapest division, so the splits, the swap check, the
 choice of route and the settling of spares are each tested alone too, on moves of any cost. After
