@@ -32,6 +32,29 @@ test "an earlier value is stray if the later one fits better" {
   expect divided(people(), "name email phone email", penalties) == "person(0 2 3) stray(1) for 4"
 }
 
+test "a single value that would start its record isn't overwritten by a later one" {
+  any_order = Penalties { missing: 9, stray: 1, out_of_order: 0 }
+  expect divided(people(), "email name email", any_order) == "person(0 1) stray(2) for 1"
+
+  phone = Field.value("phone", :once)
+  schema =
+    Schema("firm", [Field.record("site", :once, [phone]), Field.value("title", :once), phone])
+  expect divided(schema, "phone phone title phone") == "firm(site(0) 2 3) stray(1) for 4"
+}
+
+// No boundary moves here, so no tie would warn that the earlier `a` had been passed over.
+test "a single value in the middle of a subrecord isn't overwritten by a later one" {
+  bs = Field.record("bs", :between(2, 3), [Field.value("b", :between(1, 2))])
+  schema = Schema("row", [
+    Field.record("part", :optional, [bs, Field.value("a", :once)]),
+    Field.value("a", :between(1, 3)),
+    Field.value("c", :at_least(2)),
+  ])
+
+  division = divide(schema, values_of("b a b a c c b a a a"))
+  expect division.records[0].subrecords[0].text("a") == "1"
+}
+
 test "one misplaced value is charged once, however many it has jumped" {
   division = divide(people(), values_of("name email phone phone"))
   expect outline(division) == "person(0 1 2 3)" and division.cost == 2
