@@ -1,6 +1,6 @@
 import boundaries { Record }
-import ./cases { Case, homes_of, with_subrecords }
-import ./model { Boundary }
+import ./cases { Case, homes_of, seeds_in, with_subrecords }
+import ./model { Boundary, Home }
 
 test "no division is cheaper than the chosen one" (seed: u64) {
   set_time_limit(120s)
@@ -71,35 +71,44 @@ fn expect_marks(record: Record, path: Str, disputed: Set<Boundary>) {
   for inner in record.subrecords { expect_marks(inner, "{path}.{inner.name}", disputed) }
 }
 
-test "a single-valued field only passes over a value for a later one if that's cheaper" (
-  seed: u64,
-) {
-  expect_earliest_kept(seed)
+test "a field only passes over a value for a later one if that's cheaper" (batch: u32) {
+  set_time_limit(120s)
+  for seed in seeds_in(batch, 5) {
+    expect_earliest_kept(Case(seed, 16))
+    expect_earliest_kept(Case.damaged(seed, 16))
+  }
 }
 
 // Each of these once kept the later value, where a record and its subrecord share its label.
 test "a shared label doesn't let a later value win a tie" {
-  expect_earliest_kept(each(641, 762, 883, 25281, 26760))
+  expect_earliest_kept(Case(each(641, 762, 883, 25281, 26760), 16))
 }
 
-fn expect_earliest_kept(seed: u64) {
-  case = Case(seed, 16)
+fn expect_earliest_kept(case: Case) {
   division = case.divide()
-  homes = homes_of(division, 16)
-  for record in with_subrecords(division.records) {
-    for kept in record.values {
-      if case.field_at(homes[kept.position]).most != 1 { continue }
-      for stray in division.strays {
-        if stray.label != kept.label or not record.first < stray.position < kept.position {
-          continue
-        }
+  homes = homes_of(division, case.labels.size)
+  for kept in with_subrecords(division.records).flat_map(record => record.values) {
+    for stray in division.strays {
+      if stray.label != kept.label or stray.position > kept.position { continue }
 
-        var swapped = copy homes
-        swapped.swap(stray.position, kept.position)
-        edit home = swapped[stray.position]
-        home[home.size - 1].1 = stray.position
-        expect model.cost_of(case.top, swapped, case.prices) is some(cost) and cost > division.cost
+      // It has no cost if the stray is too early to join the record without overlapping another.
+      exchanged = with_earlier_value(homes, kept.position, stray.position)
+      if model.cost_of(case.top, exchanged, case.prices) is some(cost) {
+        expect cost > division.cost
       }
     }
   }
+}
+
+// Gives a value's home to an earlier stray, which may then be where its records start.
+fn with_earlier_value(homes: [Home], kept: Size, stray: Size) -> List<Home> {
+  var exchanged = copy homes
+  exchanged.swap(stray, kept)
+  for edit home in exchanged {
+    for depth in reverse 0..min(home.size, homes[kept].size) {
+      if home[..=depth] == homes[kept][..=depth] { home[depth].1 = min(home[depth].1, stray) }
+    }
+  }
+
+  exchanged
 }

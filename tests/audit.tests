@@ -6,7 +6,8 @@ import ./plain { Answer, Total }
 
 pub fn expect_right(case: Case, division: Division, answer: Answer) {
   records = with_subrecords(division.records)
-  expect Total { cost: division.cost, strays: division.strays.size, records: records.size }
+  kept = records.sum(record => record.values.sum(value => i128(1) << value.position))
+  expect Total { cost: division.cost, strays: division.strays.size, records: records.size, kept }
     == answer.best
   expect division.cost
     == case.prices.stray * division.strays.size

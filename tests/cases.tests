@@ -119,16 +119,6 @@ pub fn Case.penalties(self) -> Penalties {
 
 pub fn Case.divide(self) -> Division { boundaries.divide(@schema(), @input(), @penalties()) }
 
-// The field that a value with this home is in.
-pub fn Case.field_at(self, home: Home) -> Shape {
-  var shape = @top
-  for (name, _) in home[1..] {
-    shape = shape.fields.first_where(field => field.name == name) else panic("no field {name}")
-  }
-
-  shape
-}
-
 // The package's answer, in the model's terms.
 pub fn homes_of(division: Division, size: Size) -> List<Home> {
   var homes = List.filled(size, Home())

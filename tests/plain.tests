@@ -3,13 +3,20 @@
 import ./model { Boundary, Prices, Shape }
 
 // Compared in this order, as the package does to choose among its divisions.
-pub data Total is Ordered { cost: Int = 0, strays: Int = 0, records: Int = 0 }
+pub data Total is Ordered {
+  cost: Int = 0,
+  strays: Int = 0,
+  records: Int = 0,
+  // A bit for each position whose value is in a record, so keeping an earlier value is lower.
+  kept: i128 = 0,
+}
 
 fn Total.plus(self, other: Total) -> Total {
   Total {
     cost: @cost + other.cost,
     strays: @strays + other.strays,
     records: @records + other.records,
+    kept: @kept + other.kept,
   }
 }
 
@@ -50,7 +57,8 @@ pub fn Solver.solve(edit self, labels: [Text]) -> Answer {
     for from, total in behind[position] {
       @explore(from, label)
       for arc in @arcs[label][from] {
-        sum = total.plus(arc.total)
+        kept: i128 = if arc.total.strays == 0 { i128(1) << position } else { 0 }
+        sum = total.plus(Total { ..arc.total, kept })
         edit known = next.get_or_insert(arc.to, sum)
         if sum < known { known = sum }
       }
