@@ -21,7 +21,8 @@
 
 ## Other rules
 - Of the cheapest divisions, the one returned has the fewest strays, and then the fewest records and
-  subrecords. After that it favors earlier values, earlier fields and longer records.
+  subrecords. Then it leaves the latest values stray, so no value is kept in place of an earlier one
+  at the same cost. After that it favors fewer out of order, earlier fields and longer records.
 - A value may be left stray even if its field has room, where the penalties make that cheaper.
 - A value whose label isn't in the schema is stray, and doesn't end the record around it.
 - No record or subrecord is empty. A missing subrecord is charged once, and not for its own fields.

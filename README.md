@@ -106,7 +106,7 @@ would panic.
 - No division is cheaper, and of the cheapest, none has fewer strays, or as many and fewer records.
 - Exactly the tied boundaries are marked.
 - Each `out_of_order` is as short as it could be.
-- A single-valued field keeps its earliest value unless a later one is cheaper.
+- A field only passes over a value for a later one if that's cheaper.
 - `divide` returns, `Schema(…)` accepts every valid description and says what's wrong with the
   others, and `text`, `texts` and `subrecords_named` find what a record holds.
 

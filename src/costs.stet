@@ -18,15 +18,13 @@ pub data Penalties {
   out_of_order: u32 = 2,
 }
 
-// Only the cost says whether divisions are equally good. The other fields choose among those that
-// are, in this order.
+// Only the cost says whether divisions are equally good. The other fields help to choose among
+// those that are.
 internal data Score is Ordered {
   // A penalty times a field's minimum can be too large for an Int.
   cost: i128 = 0,
   strays: Int = 0,
   records: Int = 0,
-  // The spares that are stray only because a later value took their place.
-  displaced: Int = 0,
   out_of_order: Int = 0,
 }
 
@@ -35,7 +33,6 @@ internal fn Score.plus(self, other: Score) -> Score {
     cost: @cost + other.cost,
     strays: @strays + other.strays,
     records: @records + other.records,
-    displaced: @displaced + other.displaced,
     out_of_order: @out_of_order + other.out_of_order,
   }
 }
@@ -45,7 +42,6 @@ internal fn Score.minus(self, other: Score) -> Score {
     cost: @cost - other.cost,
     strays: @strays - other.strays,
     records: @records - other.records,
-    displaced: @displaced - other.displaced,
     out_of_order: @out_of_order - other.out_of_order,
   }
 }

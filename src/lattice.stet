@@ -196,7 +196,15 @@ fn Lattice.drop_unreachable(edit self) {
 
 pub data Route { moves: List<Move>, cost: i128 }
 
-// The path with the best score. Of several, it's the one whose earliest moves are preferred.
+// The rest of a path: its first edge, and where the rest of that is among the next value's tails.
+data Tail { edge: Size, rest: Size, out_of_order: Int }
+
+// The state where a tail starts, and a field for each earlier spare that the tail displaces.
+data Start { state: Size, displaced: List<RuleId> = [] }
+
+// The cheapest path. Of several, it has the fewest strays, and then the fewest records. Then it
+// leaves the latest values stray, so that none is kept in place of an earlier one. Then it has the
+// fewest out of order, and last, its earliest moves are preferred.
 //
 // It has no swaps, since keeping the earlier value is always as cheap. Only the proof needs the
 // schema and the input.
@@ -210,50 +218,131 @@ pub fn Lattice.preferred_route(
 
   last_layer = @layers.last() else return Route { moves: [], cost: 0 }
 
-  // Work backward, noting each state's best edge and the score from there to the end.
-  var choices = List<List<Size>>(), ahead = Map.of_pairs([(last_layer[0].to, Score {})])
-  for position, layer in reverse @layers {
-    invariant choices.size == @layers.size - position
-    invariant every back, indexes in choices {
-      every index in indexes { @is_plain(@layers.size - 1 - back, index) }
+  // Only later moves say whether a spare is kept, so this works backward.
+  var ahead =
+    Map.of_pairs([(Start { state: last_layer[0].to }, Tail { edge: 0, rest: 0, out_of_order: 0 })])
+  var tails = List<List<Tail>>()
+  for position, edges in reverse @best_edges() {
+    invariant tails.size == @layers.size - position
+    invariant every back, layer in tails {
+      every tail in layer { @is_plain(@layers.size - 1 - back, tail.edge) }
     }
 
-    var best = Map<Size, (Score, Size)>()
-    for index, edge in layer {
-      invariant every _, choice in best { @is_plain(position, choice.1) }
-
-      action = @actions[edge.action]
-      if action.move is :place(placement) and placement.is_swap { continue }
-      rest = ahead.get(edge.to) else continue
-      score = action.score.plus(rest)
-      edit choice = best.get_or_insert(edge.from, (score, index))
-      rival = @actions[layer[choice.1].action].move
-      if (score, action.move.preference()) < (choice.0, rival.preference()) {
-        choice = (score, index)
-      }
-    }
-
-    ahead = Map.of_pairs(best.map((id, choice) => (id, choice.0)))
-    choices.push(best.map((_, choice) => choice.1))
+    ahead = @longer_tails(position, edges, ahead)
+    tails.push(ahead.map((_, tail) => tail))
   }
 
-  choices.reverse()
-  var route = Route { moves: [], cost: 0 }, at: Size = 0
+  tails.reverse()
+  var route = Route { moves: [], cost: 0 }, at: Size = 0, rest: Size = 0
   for position, layer in @layers {
     invariant are_allowed(schema, input[..position], route.moves)
     invariant if @states[position].get(at) is some(state) {
       state.tracks(schema, Progress.of(schema, route.moves))
     }
 
-    index = choices[position].first_where(index => layer[index].from == at)
-      else panic("a path with no swaps reaches the end")
-    action = @actions[layer[index].action]
+    tail = tails[position][rest]
+    edge = layer[tail.edge]
+    if edge.from != at { panic("a tail's edges are joined") }
+    action = @actions[edge.action]
     route.moves.push(action.move)
     route.cost += action.score.cost
-    at = layer[index].to
+    at = edge.to
+    rest = tail.rest
   }
 
   route
+}
+
+// For each value, the edges that reach a state with no swaps, and with the best cost, strays and
+// records. Any path along them is as good as any other by those measures.
+fn Lattice.best_edges(self) -> List<List<Size>> {
+  claim result.size == @layers.size
+  claim every position, indexes in result {
+    every index in indexes { @is_plain(position, index) }
+  }
+
+  var found = List<List<Size>>(), behind = Map.of_pairs([(Size(0), Score {})])
+  for position, layer in @layers {
+    invariant found.size == position
+    invariant every earlier, indexes in found {
+      every index in indexes { @is_plain(earlier, index) }
+    }
+
+    var arrivals = List<(Size, Score)>(), lowest = Map<Size, Score>()
+    for index, edge in layer {
+      invariant every arrival in arrivals { @is_plain(position, arrival.0) }
+
+      action = @actions[edge.action]
+      if action.move is :place(placement) and placement.is_swap { continue }
+      before = behind.get(edge.from) else continue
+      score = Score { ..before.plus(action.score), out_of_order: 0 }
+      arrivals.push((index, score))
+      edit known = lowest.get_or_insert(edge.to, score)
+      if score < known { known = score }
+    }
+
+    best = arrivals.filter(((index, score)) => score == lowest[layer[index].to])
+    found.push(best.map(((index, _)) => index))
+    behind = lowest
+  }
+
+  found
+}
+
+// Puts these edges in front of the next value's tails, and returns the best tail for each start. If
+// any of them leaves this value stray, it returns only those that do.
+fn Lattice.longer_tails(
+  self,
+  position: Size,
+  edges: [Size],
+  ahead: Map<Start, Tail>,
+) -> Map<Start, Tail> {
+  claim every _, tail in result { edges.has(tail.edge) }
+
+  layer = @layers[position]
+  later = ahead.entry_list()
+  by_state = List.filled_by(later.size, rest => rest).group_by(rest => later[rest].key.state)
+  var keeping = Map<Start, Tail>(), dropping = Map<Start, Tail>()
+  for edge in edges {
+    action = @actions[layer[edge].action]
+    for rest in by_state.get(layer[edge].to) else [] {
+      invariant every _, tail in keeping { edges.has(tail.edge) }
+      invariant every _, tail in dropping { edges.has(tail.edge) }
+
+      var start = Start { state: layer[edge].from, displaced: later[rest].key.displaced }
+      edit tails = if is_left_stray(action.move, edit start.displaced) { dropping } else { keeping }
+      out_of_order = action.score.out_of_order + later[rest].value.out_of_order
+      tail = Tail { edge, rest, out_of_order }
+      edit best = tails.get_or_insert(start, tail)
+      rival = @actions[layer[best.edge].action].move
+      if (out_of_order, action.move.preference()) < (best.out_of_order, rival.preference()) {
+        best = tail
+      }
+    }
+  }
+
+  if dropping.is_empty() { keeping } else { dropping }
+}
+
+// Whether a move's value ends up stray, given the spares that later moves displace. It updates
+// those for the value before. A field loses its latest spares first.
+fn is_left_stray(move: Move, edit displaced: List<RuleId>) -> Bool {
+  match move {
+    :stray => true
+    :spare(field) => {
+      index = displaced.find(field) else return false
+      _ = displaced.remove(index)
+      true
+    }
+    :place(placement) => {
+      if placement.is_displacing {
+        displaced.push(placement.field)
+        displaced.sort()
+      }
+
+      false
+    }
+  }
 }
 
 // Whether there's such an edge, and it isn't a swap.

@@ -3,6 +3,7 @@
 import random
 import ../tests/cases { Case, seeds_in }
 import ./moves { State }
+import ./spares
 
 // Keeps a few of each state's steps, so that paths part and meet, but there aren't too many to
 // list.
@@ -79,27 +80,46 @@ test "just the paths with an impossible swap are dropped" (batch: u32) {
   }
 }
 
-fn total_score(actions: [Action]) -> Score {
+// What a path is chosen by, in this order.
+data Rank is Ordered { score: Score, latest_kept: List<Bool>, out_of_order: Int }
+
+fn rank_of(grammar: Grammar, input: [Labeled], path: [Action]) -> Rank {
   var total = Score {}
-  for action in actions { total = total.plus(action.score) }
-  total
+  for action in path { total = total.plus(action.score) }
+
+  placements = spares.settle(grammar, path.map(action => action.move), proof_only(input))
+  Rank {
+    score: Score { ..total, out_of_order: 0 },
+    latest_kept: placements.map(placement => placement is not none).reversed(),
+    out_of_order: total.out_of_order,
+  }
 }
 
-test "the preferred route has the best score of the paths that have no swap" (batch: u32) {
+// Whether a path ends inside a record, whose spares are then never settled.
+fn is_unfinished(moves: [Move]) -> Bool {
+  moves.sum(move => {
+    :place(placement) = move else return 0
+    placement.opens.size - placement.closes
+  }) > 0
+}
+
+test "the preferred route has the best rank of the paths that have no swap" (batch: u32) {
   set_time_limit(120s)
   for seed in seeds_in(batch, 20) {
     case = Case.damaged(seed, 7)
-    schema = case.schema()
-    lattice = random_lattice(seed, Grammar { schema, penalties: case.penalties() }, case.labels)
+    (schema, input) = (case.schema(), case.input())
+    grammar = Grammar { schema, penalties: case.penalties() }
+    lattice = random_lattice(seed, grammar, case.labels)
     paths = lattice.paths()
       .map(path => path.map(id => lattice.actions[id]))
       .filter(path => not path.any(action => is_swap(action.move)))
-    best = paths.map(path => total_score(path)).min() else continue
+    best = paths.map(path => rank_of(grammar, input, path)).min() else continue
 
-    route = lattice.preferred_route(proof_only(schema), proof_only(case.input()))
-    expect route.cost == best.cost
-    expect paths.any(
-      path => path.map(action => action.move) == route.moves and total_score(path) == best
-    )
+    route = lattice.preferred_route(proof_only(schema), proof_only(input))
+    chosen = paths.first_where(path => path.map(action => action.move) == route.moves)
+      else panic("the route isn't one of the paths")
+    rank = rank_of(grammar, input, chosen)
+    expect route.cost == best.score.cost and rank.score == best.score
+    expect rank == best or is_unfinished(route.moves)
   }
 }

@@ -23,6 +23,8 @@ pub data Placement {
   // never saves anything, so it only matters as a tie. A State doesn't remember whether there is
   // such a spare, and the search checks that afterward.
   is_swap: Bool = false,
+  // Whether this value is in order, and leaves no room for the last spare that its field still has.
+  is_displacing: Bool = false,
 }
 
 // The records that end with this value, outermost first.
@@ -38,8 +40,8 @@ pub spec fn Placement.opens_record(self, record: Int) -> Bool {
 // explains what becomes of it.
 pub type Move = place(Placement) | spare(RuleId) | stray
 
-// The last resort for choosing among equally good moves, where the lowest wins. It keeps early
-// values, and lets a record run for as long as it can.
+// The last resort for choosing among equally good moves, where the lowest wins. It fills early
+// fields, and lets a record run for as long as it can.
 pub fn Move.preference(self) -> (Int, Int, Int) {
   match self {
     :place(placement) => (0, placement.field, placement.closes)
@@ -249,6 +251,7 @@ fn Grammar.add_placements(
   tally = approach.state.tallies[rule.slot]
   charge = @placing_score(tally, rule.limits, order) else return
   is_swap = order == :out_of_order and not @penalties.keeps_spare(rule.limits, Int(tally.seen) + 1)
+  is_displacing = order == :in_order and charge.strays > 0
   var score = approach.score.plus(charge), state = @after_placing(approach.state, rule, order)
   for closes in 0..rule.ancestors.size {
     invariant state.innermost == rule.ancestors[rule.ancestors.size - max(closes, 1)]
@@ -270,7 +273,7 @@ fn Grammar.add_placements(
 
     // A value that's out of order is left spare, unless a record starts or ends with it.
     if order == :in_order or closes > 0 or not approach.opens.is_empty() {
-      placement = Placement { opens: approach.opens, field, order, closes, is_swap }
+      placement = Placement { opens: approach.opens, field, order, closes, is_swap, is_displacing }
       steps.push(Step { move: :place(placement), score, state })
     }
   }
@@ -288,8 +291,7 @@ fn Grammar.placing_score(self, tally: Tally, limits: Limits, order: Order) -> Sc
   if tally.is_passed or not limits.allows(rank) { return none }
 
   // The value takes the rank of the field's first spare, which moves to the back.
-  shift = as_spare.minus(@penalties.spare_score(limits, rank))
-  Score { ..shift, displaced: shift.strays }
+  as_spare.minus(@penalties.spare_score(limits, rank))
 }
 
 // Counts a value or a subrecord in a field of the innermost open record.

@@ -3,9 +3,7 @@ import ./moves { Grammar, Move, Placement }
 import ./records { Labeled }
 import ./schema { RuleId, Schema }
 import ./reasons/progress { Progress, are_allowed, effect_of_closing, effect_of_opening, held }
-import ./reasons/settled {
-  are_settled, effect_of_keeping, effect_of_moving, effect_of_push, filled, start_of,
-}
+import ./reasons/settled { are_settled, effect_of_keeping, effect_of_push, filled, start_of }
 
 // What one field of an open record has been given.
 data Holding { placed: Size = 0, spare_positions: List<Size> = [] }
@@ -116,7 +114,6 @@ pub fn settle(grammar: Grammar, moves: [Move], input: ProofOnly<[Labeled]>) -> L
     }
   }
 
-  prefer_earlier_spares(grammar.schema, moves, edit placements, input)
   placements
 }
 
@@ -204,57 +201,6 @@ fn keep_spares(
       kept = Placement { field, order: :out_of_order }
       proof effect_of_keeping(schema, input, moves, placements, position, placements.size, kept)
       placements[position] = kept
-    }
-  }
-}
-
-// Where two open records share a label, one may have dropped a spare while the other kept a later
-// one. A spare costs the same anywhere in its record, so this keeps the earlier one instead.
-fn prefer_earlier_spares(
-  schema: Schema,
-  moves: [Move],
-  edit placements: [Placement?],
-  input: ProofOnly<[Labeled]>,
-) {
-  proved require are_allowed(schema, input, moves) and are_settled(schema, input, moves, placements)
-  proved require placements.size == moves.size
-  claim are_settled(schema, input, moves, placements)
-
-  var starts = List.filled(schema.rule_count(), 0), dropped = Map<Text, List<Size>>()
-  for position, move in moves {
-    // Each start is where the latest record of that kind was opened.
-    invariant every record, start in starts { start == start_of(moves, position, record) }
-    invariant every label, positions in dropped {
-      every at in positions {
-        at < position and moves[at] is :spare(_) and input[at].label == label
-      }
-    }
-
-    match move {
-      :stray => {}
-      :place(placement) => for done, opening in placement.opens {
-        invariant every record, start in starts {
-          start
-            == if placement.opens[..done].any(other => other.record == record) {
-              position
-            } else {
-              start_of(moves, position, record)
-            }
-        }
-
-        starts[opening.record] = position
-      }
-      :spare(field) => {
-        edit strays = dropped.get_or_insert(schema.rule(field).name, [])
-        strays.push(position)
-        if placements[position] is some(kept) {
-          start = starts[schema.rule(kept.field).owner]
-          earliest = strays.remove(strays.partition_point(stray => stray < start))
-          proof effect_of_moving(schema, input, moves, placements, position, earliest, kept)
-          moved = placements[position].take()
-          placements[earliest] = moved
-        }
-      }
     }
   }
 }

@@ -53,28 +53,10 @@ test "settled records have just the faults that their moves were charged for" (b
         + case.prices.out_of_order * out_of_order,
       strays,
       records: records.size,
-      displaced: strays - moves.count(move => move == :stray),
       out_of_order,
     }
-  }
-}
 
-test "no spare is dropped while a later one with its label is kept around it" (batch: u32) {
-  set_time_limit(120s)
-  for seed in seeds_in(batch, 20) {
-    case = Case.damaged(seed, 60)
-    schema = case.schema()
-    grammar = Grammar { schema, penalties: case.penalties() }
-    moves = random_walk(seed, grammar, case.labels).moves
-    assembly = settled_records(grammar, case.input()[..moves.size], moves)
-
-    dropped = assembly.strays.filter(stray => moves[stray.position] is :spare(_))
-    for record in with_subrecords(assembly.records) {
-      for kept in record.values.filter(value => moves[value.position] is :spare(_)) {
-        expect not dropped.any(stray => {
-          stray.label == kept.label and record.first < stray.position < kept.position
-        })
-      }
-    }
+    expect strays - moves.count(move => move == :stray)
+      == moves.count(move => move is :place(placement) and placement.is_displacing)
   }
 }

@@ -14,17 +14,6 @@ pub spec fn start_of(moves: [Move], end: Int, record: Int) -> Int {
   start_of(moves, end - 1, record)
 }
 
-pub proof fn starts_only_move_forward(moves: [Move], earlier: Int, end: Int, record: Int) {
-  require 0 <= earlier <= end <= moves.size
-  decreases end
-
-  spec start = start_of(moves, end, record)
-  claim start_of(moves, earlier, record) <= start
-  claim if start < earlier { start_of(moves, earlier, record) == start }
-
-  if earlier < end { starts_only_move_forward(moves, earlier, end - 1, record) }
-}
-
 pub spec fn is_in(placement: Placement?, field: Int) -> Bool {
   placement is some(chosen) and chosen.field == field
 }
@@ -86,28 +75,6 @@ pub spec fn can_keep(schema: Schema, label: Str, earlier: [Move], kept: Placemen
     and kept.closes == 0
     and kept.order == :out_of_order
     and Progress.of(schema, earlier).allows(schema, label, :spare(kept.field))
-}
-
-// What changing one value's placement does to the counts.
-pub proof fn effect_of_change(
-  schema: Schema,
-  moves: [Move],
-  placements: [Placement?],
-  at: Size,
-  new: Placement?,
-) {
-  require at < placements.size
-  claim every end in 0..=placements.size {
-    every field in 1..schema.rule_count() {
-      filled(schema, moves, placements.with_item_at(at, new), end, field)
-        == filled(schema, moves, placements, end, field)
-          + if start_of(moves, end, schema.at(field).owner) <= at < end {
-            Int(is_in(new, field)) - Int(is_in(placements[at], field))
-          } else {
-            0
-          }
-    }
-  }
 }
 
 // A count only grows until its record is opened again.
@@ -192,65 +159,4 @@ pub proof fn effect_of_keeping(
   }
 
   counts_only_grow(schema, moves, placements, end, kept.field)
-}
-
-// A record that's open has been open at every spare since it started.
-proof fn was_open(
-  schema: Schema,
-  input: [Labeled],
-  moves: [Move],
-  at: Size,
-  end: Size,
-  record: RuleId,
-) {
-  require are_allowed(schema, input, moves), start_of(moves, end, record) <= at <= end < moves.size
-  require moves[at] is :spare(_), Progress.of(schema, moves[..end]).is_open(schema, record)
-  decreases end
-  claim Progress.of(schema, moves[..at]).is_open(schema, record)
-
-  if at == end { return }
-  before = Progress.of(schema, moves[..end - 1])
-  if moves[end - 1] is :place(placement) {
-    effect_of_opening(schema, before, placement.opens)
-    effect_of_closing(schema, before.placed(schema, placement), placement.field, placement.closes)
-  }
-
-  was_open(schema, input, moves, at, end - 1, record)
-}
-
-// A spare that's kept can give its place to an earlier one with its label, inside its record.
-pub proof fn effect_of_moving(
-  schema: Schema,
-  input: [Labeled],
-  moves: [Move],
-  placements: [Placement?],
-  from: Size,
-  to: Size,
-  kept: Placement,
-) {
-  spec owner = schema.at(kept.field).owner
-
-  require are_allowed(schema, input, moves), are_settled(schema, input, moves, placements)
-  require start_of(moves, from, owner) <= to <= from < placements.size
-  require moves[from] is :spare(_), moves[to] is :spare(_), input[to].label == input[from].label
-  require placements[from] == kept
-
-  spec without = placements.with_item_at(from, none)
-  spec moved = without.with_item_at(to, kept)
-  claim are_settled(schema, input, moves, moved)
-
-  was_open(schema, input, moves, to, from, owner)
-  effect_of_change(schema, moves, placements, from, none)
-  effect_of_change(schema, moves, without, to, kept)
-  prove start_of(moves, from + 1, owner) == start_of(moves, from, owner)
-  prove every end in 0..=placements.size {
-    every field in 1..schema.rule_count() {
-      schema.has_room(field, filled(schema, moves, moved, end, field))
-    }
-  } by {
-    prove schema.has_room(field, filled(schema, moves, placements, end, field))
-    if field == kept.field and to < end <= from {
-      counts_only_grow(schema, moves, placements, from, kept.field)
-    }
-  }
 }
