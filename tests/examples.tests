@@ -1,4 +1,4 @@
-import boundaries { Field, Missing, Penalties, Schema, divide }
+import boundaries { Field, Missing, Occurs, Penalties, Schema, divide }
 import ./helpers { firms, outline, people, values_of }
 
 fn divided(schema: Schema, labels: Str, penalties: Penalties = Penalties {}) -> Text {
@@ -102,4 +102,17 @@ test "a long stream is divided as each of its parts would be" {
   division = divide(people(), values_of("name email phone phone ad name ".repeat(5000)))
   expect division.records.size == 10_000 and division.strays.size == 5000
   expect division.cost == 5000 * (2 + 4)
+}
+
+test "two wide rows are divided at once, even where dropping a value is cheaper than moving it" {
+  (occurs, penalties) = each(
+    (Occurs.once, Penalties { out_of_order: 8 }),
+    (Occurs.optional, Penalties { missing: 10, stray: 1 }),
+  )
+
+  columns = List.filled_by(29, column => "column{column}")
+  fields = [Field.value("id", :once)] + columns.map(label => Field.value(label, occurs))
+  division =
+    divide(Schema("row", fields), values_of("id {columns.join(" ")} ".repeat(2)), penalties)
+  expect division.records.map(record => record.values.size) == [30, 30] and division.cost == 0
 }
