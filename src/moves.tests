@@ -1,5 +1,6 @@
+import random
 import ../tests/cases { Case, seeds_in }
-import ./schema { Field }
+import ./schema { Field, Occurs }
 
 fn people() -> Schema {
   Schema.new("person", [Field.value("name", :once), Field.value("email", :once)])
@@ -81,5 +82,32 @@ test "a split never adds more than it promises" (batch: u32) {
           and after_split <= cost + split.most_added
       }
     }
+  }
+}
+
+type Small = u32 where it <= 12
+
+// The search takes time for each state, so a state for each subset of the fields would never end.
+test "a flat record's states differ only in where it starts and how far it has got" (
+  seed: u64,
+  missing: Small,
+  stray: Small,
+  out_of_order: Small,
+) {
+  set_time_limit(120s)
+  var rng = random.new(seed)
+  kinds: List<Occurs> = [:once, :optional, :at_least(1), :between(0, 2), :between(2, 2)]
+  labels = List.filled_by(12, index => "column{index}")
+  schema = Schema("row", labels.map(label => Field.value(label, kinds[rng.below(kinds.size)])))
+  grammar = Grammar { schema, penalties: Penalties { missing, stray, out_of_order } }
+
+  var states = Set.of([State.between_records()])
+  for position, label in labels {
+    steps = states.keys().flat_map(state => grammar.steps(state, label))
+    states = Set.of(steps.map(step => step.state))
+
+    // Any value so far can be the open record's first, and any or none its last that's in order.
+    values = position + 1
+    expect states.size <= 1 + values * (values + 1)
   }
 }
