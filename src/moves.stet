@@ -50,7 +50,7 @@ pub fn Move.preference(self) -> (Int, Int, Int) {
   }
 }
 
-// What one field of an open record has had so far. `seen` includes the spares.
+// What one field of an open record has had so far. `seen` includes its spares and strays.
 data Tally { seen: u32 = 0, placed: u32 = 0, is_passed: Bool = false }
 
 // All that the cost of later moves depends on. Whatever else it remembered would multiply the
@@ -138,9 +138,7 @@ pub fn Grammar.steps(self, state: State, label: Str) -> List<Step> {
     if @spare_step(state, field) is some(step) { steps.push(step) }
   }
 
-  if steps.size == placements {
-    steps.push(Step { move: :stray, score: @penalties.stray_score(), state })
-  }
+  if steps.size == placements { steps.push(@stray_step(state, fields)) }
 
   steps
 }
@@ -166,6 +164,32 @@ fn Grammar.spare_step(self, state: State, field: RuleId) -> Step? {
 
   var step = Step { move: :spare(field), score: @penalties.out_of_order_score(), state }
   step.state.tallies[rule.slot].seen = one_more(seen, rule.limits)
+  step
+}
+
+// The open fields with a stray's label count it as a spare that they'll drop. Otherwise placing a
+// value and dropping it would lead to different states, and there'd be one for each set of fields.
+fn Grammar.stray_step(self, state: State, fields: [RuleId]) -> Step {
+  claim result.move == :stray
+  claim every progress: Progress {
+    if state.tracks(@schema, progress) { result.state.tracks(@schema, progress) }
+  }
+
+  var step = Step { move: :stray, score: @penalties.stray_score(), state }
+  for field in fields {
+    invariant every progress: Progress {
+      if state.tracks(@schema, progress) { step.state.tracks(@schema, progress) }
+    }
+
+    rule = @schema.rule(field)
+    if not @is_open(state, rule.owner) { continue }
+
+    // Once it's counted, the field won't be charged for lacking it when its record ends.
+    edit tally = step.state.tallies[rule.slot]
+    if tally.seen < rule.limits.least { step.score.cost += @penalties.missing }
+    tally.seen = one_more(tally.seen, rule.limits)
+  }
+
   step
 }
 
