@@ -264,9 +264,6 @@ fn Lattice.best_edges(self) -> List<List<Size>> {
   var found = List<List<Size>>(), behind = Map.of_pairs([(Size(0), Score {})])
   for position, layer in @layers {
     invariant found.size == position
-    invariant every earlier, indexes in found {
-      every index in indexes { @is_plain(earlier, index) }
-    }
 
     var arrivals = List<(Size, Score)>(), lowest = Map<Size, Score>()
     for index, edge in layer {

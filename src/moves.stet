@@ -127,6 +127,8 @@ pub fn Grammar.steps(self, state: State, label: Str) -> List<Step> {
   fields = @schema.fields_for(label)
   var steps = List<Step>()
   for field in fields {
+    // Each of these fields is named by the label, so a step for one is a step for the other.
+    prove @schema.takes_label(field, label)
     for approach in @approaches(state, field) {
       for order in Order.all { @add_placements(edit steps, approach, field, order) }
     }
@@ -135,6 +137,9 @@ pub fn Grammar.steps(self, state: State, label: Str) -> List<Step> {
   // A spare may still be left stray, so a value that can be one has no other need to be stray.
   placements = steps.size
   for field in fields {
+    // Without this, the proof needs a long search.
+    invariant every step in steps { is_safe_step(@schema, state, label, step.move, step.state) }
+
     if @spare_step(state, field) is some(step) { steps.push(step) }
   }
 

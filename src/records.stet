@@ -194,6 +194,8 @@ pub fn assemble(
     invariant assembly.is_at(schema, before)
     invariant are_counted(assembly.open, schema, before.innermost, moves, placements, position)
     invariant assembly.is_ordered() and assembly.ends_before(position)
+
+    // This is why the strays stay in input order.
     invariant every stray in assembly.strays { stray.position < position }
     invariant every other: Value {
       assembly.times_placed(other) + assembly.strays.count_of(other)
