@@ -129,7 +129,20 @@ penalties. It peaks at about 350 MB.
 | 3 levels | 1.3 s |
 | 3 levels, 5 shared labels | 14 s |
 
-The time for each value grows exponentially with the depth of nesting, with the labels that a record
-shares with its own subrecords, and with the kinds of subrecord that have a maximum. It's worst when
-`missing` is many times `out_of_order`: with `missing: 10`, the last schema takes 4 s for just 1,000
-values. Write `:any_number` and not a huge maximum, which has to be counted up to.
+**Some schemas and penalties cost far more, even on a perfect input, and nothing stops a search
+that's too big.** The time and memory for each value grow exponentially with the depth of nesting,
+with the labels that a record shares with its own subrecords, and with the kinds of subrecord that
+have a maximum. It's worst when `missing` is many times `out_of_order`, or `out_of_order` is 0.
+
+| Slow case | Values | Takes |
+|-|-|-|
+| 16 subrecords, each required once | 32 | 0.4 s and 200 MB |
+| 20 subrecords, each required once | 40 | 5 s and 2 GB |
+| 100 fields, all required | 5,000 | 20 s |
+| The last schema above, with `missing: 10` | 1,000 | 4 s |
+| The same, with `out_of_order: 0` instead | 1,000 | 12 s |
+| 30 fields, with `stray` and `out_of_order` both 0 | 240 | 1 s and 400 MB |
+| One record, filling a field of `:between(0, 1000000)` | 10,000 | 3 s and 1.7 GB |
+
+Requiring fewer fields and subrecords helps most. Write `:any_number` and not a huge maximum, which
+has to be counted up to, in time that grows with the square of the count.
