@@ -78,6 +78,12 @@ A boundary is the first or the last value of a record or a subrecord. It's *tied
 cheapest divisions have it and others don't. `ties` lists them all, including those that the
 returned division doesn't have.
 
+**A tie that moves no boundary isn't marked.** Say that a firm has a `title`, an optional `phone` and
+any number of contacts, and a contact has a `name`, an optional `phone` and an optional `email`. In
+`title name phone phone email`, the contact gets the first phone and the firm gets the second. The
+other way around costs the same, but both records would start and end where they do now, so `ties`
+is empty.
+
 ## What's proved, and what's tested
 **Proved,** for every call of `divide` that returns:
 - Every input value comes back exactly once, with its own position, label and text, either in one

@@ -28,7 +28,7 @@ test "a single value isn't overwritten by a later one" {
 }
 
 test "an earlier value is stray if the later one fits better" {
-  penalties = Penalties { missing: 9 }
+  penalties = Penalties { missing: each(9, 10) }
   expect divided(people(), "name email phone email", penalties) == "person(0 2 3) stray(1) for 4"
 }
 

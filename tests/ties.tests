@@ -40,6 +40,20 @@ test "a tie that moves no boundary isn't marked" {
   expect ties_in(people(), "name phone phone phone email", Penalties { missing: 9 }).is_empty()
 }
 
+test "a firm's phone and its contact's could be the other way around, and aren't marked" {
+  phone = Field.value("phone", :optional)
+  contact: List<Field> = [Field.value("name", :once), phone, Field.value("email", :optional)]
+  schema = Schema("firm", [
+    Field.value("title", :once),
+    phone,
+    Field.record("contact", :any_number, contact),
+  ])
+
+  division = divide(schema, values_of("title name phone phone email"))
+  expect outline(division) == "firm(0 contact(1 2 4) 3)" and division.cost == 2
+  expect division.records[0].out_of_order == [3] and division.ties.is_empty()
+}
+
 test "a record that could end with either of two values is tied, even if they're out of order" {
   schema = Schema.new("row", ["a", "b", "c", "d"].map(label => Field.value(label, :once)))
   labels = each("a b c d d", "a c d b b")
