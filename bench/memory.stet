@@ -1,0 +1,36 @@
+// Divides one of loads.stet's loads, prints the outcome, and fails if that took more memory than
+// README.md allows. A process only knows its highest use so far, so each load needs a run of its
+// own.
+import boundaries
+import tasks
+import unix { Process }
+import ./loads { Load }
+
+fn peak_bytes() -> Int {
+  :ok(_, _, bytes) = Process.resource_usage() else panic("a process can read its own usage")
+  bytes
+}
+
+fn outcome(load: Load) -> Text {
+  division = boundaries.divide(load.schema, load.input, load.penalties)
+  "{division.records.size.with_noun("record", "records")} at cost {division.cost}"
+}
+
+fn usage() -> u8 {
+  Log.line("give a load's name and its size")
+  2
+}
+
+fn main() -> u8 {
+  [name, size] = Env.args() else return usage()
+  load =
+    loads.named("{name}", Size.of(size.to_int() else -1) else return usage()) else return usage()
+  allowed = 1_000_000_000 + 1000 * load.input.size
+
+  // The cap only keeps a call that has already failed from filling the machine.
+  (before, start) = (peak_bytes(), Clock.monotonic())
+  Console.print(tasks.isolated(limits: tasks.Limits { memory: 2 * allowed }, () => outcome(load)))
+  (used, took) = (peak_bytes() - before, Clock.monotonic() - start)
+  Log.line("{name} {size}: {used / 1000} KB of {allowed / 1000} KB, in {took}")
+  if used <= allowed { 0 } else { 1 }
+}
