@@ -1,5 +1,6 @@
 // Schemas, penalties and inputs that are hard on memory.
 import boundaries { Field, Labeled, Occurs, Penalties, Schema }
+import random { Rng }
 
 pub data Load { schema: Schema, input: List<Labeled>, penalties: Penalties = Penalties {} }
 
@@ -36,11 +37,108 @@ fn batches(lines: Size) -> Load {
   }
 }
 
+// Each level could be in or out of order, so one value can be placed in 2^depth ways.
+fn nested(depth: Size) -> Load {
+  var fields = values("leaf", :once)
+  for _ in 0..depth { fields = values("note", :optional) + [Field.record("level", :once, fields)] }
+
+  Load { schema: Schema("tree", fields), input: perfect_input("leaf") }
+}
+
+// Each level could end after any value, and start again.
+fn chain(depth: Size) -> Load {
+  var fields = values("leaf", :once)
+  for _ in 0..depth { fields = [Field.record("level", :any_number, fields)] }
+
+  Load { schema: Schema("chain", fields), input: perfect_input("leaf leaf") }
+}
+
+// Every value could start any of these kinds of subrecord.
+fn kinds(count: Size, name: Str, size: Size) -> Load {
+  fields =
+    List.filled_by(count, kind => Field.record("{name}{kind}", :any_number, values("item", :once)))
+  Load { schema: Schema("list", fields), input: perfect_input("item ".repeat(size)) }
+}
+
+// The search is small, but each record lists a thousand fields as missing.
+fn stubs(size: Size) -> Load {
+  columns = List.filled_by(1000, column => "column{column}").join(" ")
+  Load {
+    schema: Schema("row", values("id {columns}", :once)),
+    input: perfect_input("id ".repeat(size)),
+    penalties: Penalties { missing: 0 },
+  }
+}
+
+// Each of these is usually small, and now and then extreme.
+data Habits { width: Int, labels: Int, count: Int, name: Text, nests_one_in: Int }
+
+// A number from 1 to 2^bits, in which each order of size is as likely as the next.
+fn any_scale(edit rng: Rng, bits: Int) -> Int { 1 + rng.below(1 << rng.below(bits + 1)) }
+
+fn drawn(seed: Size) -> Load {
+  var rng = random.new(u64(seed)), labels = List<Text>()
+  habits = Habits {
+    width: any_scale(edit rng, 9),
+    labels: any_scale(edit rng, 10),
+    count: any_scale(edit rng, 12),
+    name: "x".repeat(if rng.below(4) == 0 { any_scale(edit rng, 14) } else { 0 }),
+    nests_one_in: any_scale(edit rng, 3),
+  }
+
+  count = any_scale(edit rng, 10)
+  fields = drawn_fields(edit rng, habits, count, edit labels)
+
+  // The input repeats some of the labels, in their usual order or in none.
+  labels.truncate(any_scale(edit rng, 10))
+  (is_shuffled, run) = (rng.below(3) == 0, any_scale(edit rng, 2))
+  input = List.filled_by(any_scale(edit rng, 12), position => {
+    index = if is_shuffled { rng.below(labels.size) } else { position / run % labels.size }
+    Labeled(labels[index], "some text")
+  })
+
+  prices: List<u32> = [0, 0, 1, 2, 3, 4, 10, 1000]
+  chosen = List.filled_by(3, _ => prices[rng.below(prices.size)])
+  penalties = Penalties { missing: chosen[0], stray: chosen[1], out_of_order: chosen[2] }
+  Load { schema: Schema("top", fields), input, penalties }
+}
+
+// Makes at most this many fields, counting those of subrecords, and lists their labels.
+fn drawn_fields(edit rng: Rng, habits: Habits, count: Int, edit labels: List<Text>) -> List<Field> {
+  var fields = List<Field>(), left = count
+  first_label = rng.below(habits.labels)
+  while left > 0 and fields.size <= habits.width {
+    most = u32(1 + rng.below(habits.count))
+    choices: List<Occurs> =
+      [:once, :once, :optional, :any_number, :at_least(most), :between(0, most), :between(1, most)]
+    occurs = choices[rng.below(choices.size)]
+    name = "field{first_label + fields.size}"
+    left -= 1
+    if left > 0 and rng.below(habits.nests_one_in) == 0 {
+      inside = if fields.size == habits.width { left } else { min(any_scale(edit rng, 4), left) }
+      inner = drawn_fields(edit rng, habits, inside, edit labels)
+      fields.push(Field.record(name + habits.name, occurs, inner))
+      left -= inside
+    } else {
+      fields.push(Field.value(name, occurs))
+      labels.push(name)
+    }
+  }
+
+  fields
+}
+
 pub fn named(name: Str, size: Size) -> Load? {
   match name {
     "page" => page(size)
     "log" => log(size)
     "batches" => batches(size)
+    "nested" => nested(size)
+    "chain" => chain(size)
+    "kinds" => kinds(size, "kind", 1)
+    "ties" => kinds(2, "long name ".repeat(1000), size)
+    "stubs" => stubs(size)
+    "drawn" => drawn(size)
     else => none
   }
 }
