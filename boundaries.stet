@@ -5,6 +5,7 @@
 
 pub module
 
+import ./src/budget as budgets { Budget }
 import ./src/costs
 import ./src/faults
 import ./src/fit
@@ -26,6 +27,10 @@ pub type Missing = records.Missing
 pub type Record = records.Record
 pub type Side = ties.Side
 pub type Tie = ties.Tie
+pub type Limit = budgets.Limit
+pub type SearchTooBig = budgets.SearchTooBig
+
+pub const default_limit: Limit = budgets.default_limit
 
 pub data Division {
   records: List<Record>,
@@ -37,29 +42,44 @@ pub data Division {
   ties: List<Tie>,
 }
 
-// Finds the cheapest way to divide the input into records.
-pub fn divide(schema: Schema, input: [Labeled], penalties: Penalties = Penalties {}) -> Division {
+// Finds the cheapest way to divide the input into records. It fails if that would take more memory
+// than `limit` bytes, and 1,000 more for each value.
+pub fn divide(
+  schema: Schema,
+  input: [Labeled],
+  penalties: Penalties = Penalties {},
+  limit: Limit = default_limit,
+) -> Division fails SearchTooBig {
   // Every value comes back exactly once, with its own label and text, and nothing else does.
-  claim every value: Value {
-    records.times_held(result.records, value) + result.strays.count_of(value)
-      == records.times_given(input, value)
+  claim if succeeds {
+    every value: Value {
+      records.times_held(result.records, value) + result.strays.count_of(value)
+        == records.times_given(input, value)
+    }
   }
 
   // Records and strays keep their input order. Record's own claims say the same of its contents.
-  claim records.records_ascend(result.records) and records.values_ascend(result.strays)
+  claim if succeeds {
+    records.records_ascend(result.records) and records.values_ascend(result.strays)
+  }
 
   // Each record has a field for all that it holds, and no field has more than its maximum. Each
   // lists just what it's missing, and is in order apart from what it lists as out of order.
-  claim every record in result.records { fit.fits(record, schema.description()) }
+  claim if succeeds {
+    every record in result.records { fit.fits(record, schema.description()) }
+  }
 
   // The cost is the price of the strays, and of the faults that the records list.
-  claim result.cost
-    == penalties.stray * result.strays.size
-      + penalties.missing * faults.total_missing(result.records)
-      + penalties.out_of_order * faults.total_out_of_order(result.records)
+  claim if succeeds {
+    result.cost
+      == penalties.stray * result.strays.size
+        + penalties.missing * faults.total_missing(result.records)
+        + penalties.out_of_order * faults.total_out_of_order(result.records)
+  }
 
   grammar = Grammar { schema, penalties }
-  lattice = search.cheapest_divisions(grammar, input)
+  var budget = Budget(limit, input.size)
+  lattice = search.cheapest_divisions(grammar, input, edit budget)
   route = lattice.preferred_route(proof_only(schema), proof_only(input))
   tied = ties.find_ties(schema, lattice, route.moves)
   placements = spares.settle(grammar, route.moves, proof_only(input))

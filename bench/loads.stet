@@ -40,7 +40,9 @@ fn batches(lines: Size) -> Load {
 // Each level could be in or out of order, so one value can be placed in 2^depth ways.
 fn nested(depth: Size) -> Load {
   var fields = values("leaf", :once)
-  for _ in 0..depth { fields = values("note", :optional) + [Field.record("level", :once, fields)] }
+  for _ in 0..depth {
+    fields = values("note", :optional) + [Field.record("level", :once, fields)]
+  }
 
   Load { schema: Schema("tree", fields), input: perfect_input("leaf") }
 }
@@ -109,13 +111,22 @@ fn drawn_fields(edit rng: Rng, habits: Habits, count: Int, edit labels: List<Tex
   first_label = rng.below(habits.labels)
   while left > 0 and fields.size <= habits.width {
     most = u32(1 + rng.below(habits.count))
-    choices: List<Occurs> =
-      [:once, :once, :optional, :any_number, :at_least(most), :between(0, most), :between(1, most)]
+    choices: List<Occurs> = [
+      :once,
+      :once,
+      :optional,
+      :any_number,
+      :at_least(most),
+      :between(0, most),
+      :between(1, most),
+    ]
     occurs = choices[rng.below(choices.size)]
     name = "field{first_label + fields.size}"
     left -= 1
     if left > 0 and rng.below(habits.nests_one_in) == 0 {
       inside = if fields.size == habits.width { left } else { min(any_scale(edit rng, 4), left) }
+
+      // allow(may-not-terminate): each level has fewer fields to make.
       inner = drawn_fields(edit rng, habits, inside, edit labels)
       fields.push(Field.record(name + habits.name, occurs, inner))
       left -= inside

@@ -1,7 +1,7 @@
 // Divides one of loads.stet's loads, prints the outcome, and fails if that took more memory than
 // README.md allows. A process only knows its highest use so far, so each load needs a run of its
 // own.
-import boundaries
+import boundaries { Limit }
 import tasks
 import unix { Process }
 import ./loads { Load }
@@ -11,25 +11,35 @@ fn peak_bytes() -> Int {
   bytes
 }
 
-fn outcome(load: Load) -> Text {
-  division = boundaries.divide(load.schema, load.input, load.penalties)
+fn outcome(load: Load, limit: Limit) -> Text {
+  division = boundaries.divide(load.schema, load.input, load.penalties, limit) catch refusal {
+    return if refusal.position < load.input.size { "refused" } else { "refused at no value" }
+  }
+
   "{division.records.size.with_noun("record", "records")} at cost {division.cost}"
 }
 
 fn usage() -> u8 {
-  Log.line("give a load's name and its size")
+  Log.line("give a load's name, its size and perhaps a limit")
   2
 }
 
 fn main() -> u8 {
-  [name, size] = Env.args() else return usage()
+  args = Env.args()
+  [name, size, ..] = args else return usage()
   load =
     loads.named("{name}", Size.of(size.to_int() else -1) else return usage()) else return usage()
-  allowed = 1_000_000_000 + 1000 * load.input.size
+
+  limit = Limit.of(
+    if args.get(2) is some(given) { given.to_int() else 0 } else { boundaries.default_limit }
+  ) else return usage()
+  allowed = limit + 1000 * load.input.size
 
   // The cap only keeps a call that has already failed from filling the machine.
   (before, start) = (peak_bytes(), Clock.monotonic())
-  Console.print(tasks.isolated(limits: tasks.Limits { memory: 2 * allowed }, () => outcome(load)))
+  Console.print(
+    tasks.isolated(limits: tasks.Limits { memory: 2 * allowed }, () => outcome(load, limit))
+  )
   (used, took) = (peak_bytes() - before, Clock.monotonic() - start)
   Log.line("{name} {size}: {used / 1000} KB of {allowed / 1000} KB, in {took}")
   if used <= allowed { 0 } else { 1 }

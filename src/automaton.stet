@@ -1,5 +1,6 @@
 // Numbers the states that a search meets, and remembers their moves. Records resemble each other,
 // so most states are met many times.
+import ./budget { Budget }
 import ./costs { Score }
 import ./moves { Grammar, Move, State, is_safe_step }
 import ./schema { Schema, stream }
@@ -13,6 +14,18 @@ pub data Arc { to: StateId, action: Size, cost: i128 }
 
 // A split of some state, as in moves.Split.
 pub data Rival { state: StateId, most_added: i128 }
+
+// A state's price leaves out its two copies, and includes its place in the search's frontier.
+const state_bytes = 256
+const rival_bytes = 64
+const arc_bytes = 64
+const arc_list_bytes = 48
+
+// An action is also copied to the lattice, and its boundaries are listed to look for ties.
+fn Action.bytes(self) -> Int {
+  :place(placement) = @move else return 1000
+  1000 + 200 * (placement.opens.size + placement.closes)
+}
 
 pub type Automaton {
   pub readonly states: List<State> = [],
@@ -67,17 +80,23 @@ pub fn Symbol.new(grammar: Grammar, label: Str) -> Symbol {
 
 pub fn Automaton.state_count(self) -> Size { @states.size }
 
-pub fn Automaton.id_of(edit self, grammar: Grammar, state: State) -> StateId {
-  claim @states.get(result) == state and (old @states).is_prefix_of(@states)
+pub fn Automaton.id_of(edit self, grammar: Grammar, state: State, edit budget: Budget) -> StateId {
+  claim if succeeds { @states.get(result) == state }
+  claim (old @states).is_prefix_of(@states)
   claim @actions == old @actions and @arcs == old @arcs
 
   if @state_ids.get(state) is some(id) { return id }
 
+  // Each open record may give a split, whose state is no larger.
+  splits_bytes = grammar.schema.rule(state.innermost).ancestors.size * (96 + state.bytes())
+  budget.charge(:scratch, splits_bytes)
   rivals = grammar.splits(state).map(split => {
     // allow(may-not-terminate): a split's state has fewer open records.
-    Rival { state: @id_of(grammar, split.state), most_added: split.most_added }
+    Rival { state: @id_of(grammar, split.state, edit budget), most_added: split.most_added }
   })
 
+  budget.refund(:scratch, splits_bytes)
+  budget.charge(:cache, state_bytes + 2 * state.bytes() + rival_bytes * rivals.size)
   id = @states.size
   @states.push(state)
   @state_ids[state] = id
@@ -86,26 +105,38 @@ pub fn Automaton.id_of(edit self, grammar: Grammar, state: State) -> StateId {
 }
 
 // Works out a state's arcs for a symbol, unless they're known already.
-pub fn Automaton.explore(edit self, grammar: Grammar, from: StateId, symbol: Symbol) {
+pub fn Automaton.explore(
+  edit self,
+  grammar: Grammar,
+  from: StateId,
+  symbol: Symbol,
+  edit budget: Budget,
+) {
   proved require @is_safe(grammar.schema) and symbol.is_from(grammar.schema)
-  claim @is_safe(grammar.schema) and @extends(old self)
+  claim if succeeds { @is_safe(grammar.schema) and @extends(old self) }
 
   if @arcs.size <= symbol.column { @arcs.grow_to(symbol.column + 1, []) }
-  if @arcs[symbol.column].size <= from { @arcs[symbol.column].grow_to(from + 1, []) }
+  if @arcs[symbol.column].size <= from {
+    budget.charge(:cache, arc_list_bytes * (from + 1 - @arcs[symbol.column].size))
+    @arcs[symbol.column].grow_to(from + 1, [])
+  }
+
   if not @arcs[symbol.column][from].is_empty() { return }
 
   var arcs = List<Arc>()
-  for step in grammar.steps(@states[from], symbol.label) {
+  for step in grammar.steps(@states[from], symbol.label, edit budget) {
     invariant @is_safe(grammar.schema) and @extends(old self)
     invariant every arc in arcs {
       @has_step(grammar.schema, from, symbol.label, arc)
         and (symbol.column != stream or @actions[arc.action].move == :stray)
     }
 
-    action = @action_id(Action { move: step.move, score: step.score })
-    arcs.push(Arc { to: @id_of(grammar, step.state), action, cost: step.score.cost })
+    budget.charge(:cache, arc_bytes)
+    action = @action_id(Action { move: step.move, score: step.score }, edit budget)
+    arcs.push(Arc { to: @id_of(grammar, step.state, edit budget), action, cost: step.score.cost })
   }
 
+  budget.clear(:scratch)
   @arcs[symbol.column][from] = arcs
 }
 
@@ -120,18 +151,36 @@ pub fn Automaton.arcs_from(self, from: StateId, symbol: Symbol) -> [Arc] {
   @arcs[symbol.column][from]
 }
 
-fn Automaton.action_id(edit self, take action: Action) -> Size {
-  id = @action_ids.get_or_insert(action, @actions.size)
-  if id == @actions.size { @actions.push(action) }
+fn Automaton.action_id(edit self, take action: Action, edit budget: Budget) -> Size {
+  if @action_ids.get(action) is some(id) { return id }
+
+  budget.charge(:lasting, action.bytes())
+  id = @actions.size
+  @action_ids[action] = id
+  @actions.push(action)
   id
 }
 
 // Frees all but these states, and returns their new ids. Actions keep their numbers.
-pub fn Automaton.keep_only(edit self, grammar: Grammar, ids: [StateId]) -> List<StateId> {
-  claim @is_safe(grammar.schema) and @actions == old @actions and result.size == ids.size
-  claim every index, id in ids { @states.get(result[index]) == (old @states)[id] }
+pub fn Automaton.keep_only(
+  edit self,
+  grammar: Grammar,
+  ids: [StateId],
+  edit budget: Budget,
+) -> List<StateId> {
+  claim if succeeds {
+    @is_safe(grammar.schema) and @actions == old @actions and result.size == ids.size
+  }
 
+  claim if succeeds {
+    every index, id in ids { @states.get(result[index]) == (old @states)[id] }
+  }
+
+  budget.charge(:scratch, ids.sum(id => @states[id].bytes()))
   kept = ids.map(id => @states[id])
   self = Automaton { actions: @actions, action_ids: @action_ids }
-  kept.map(state => @id_of(grammar, state))
+  budget.clear(:cache)
+  renumbered = kept.map(state => @id_of(grammar, state, edit budget))
+  budget.clear(:scratch)
+  renumbered
 }

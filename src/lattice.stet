@@ -1,5 +1,6 @@
 // The divisions that a search has kept, as a graph in which each path is one division.
 import ./automaton { Action }
+import ./budget { Budget }
 import ./costs { Score }
 import ./moves { Grammar, Move, State, is_safe_step }
 import ./records { Labeled }
@@ -9,6 +10,11 @@ import ./reasons/progress { Progress, are_allowed }
 // A move, from a state before its value to a state after it. States are numbered afresh after
 // each value, and every path starts from state 0.
 pub data Edge { from: Size, to: Size, action: Size }
+
+pub const edge_bytes = 50
+
+// The price of each of a layer's edges, while that layer is being swept.
+const sweeping_bytes = 160
 
 pub data Lattice {
   // One for each value.
@@ -69,18 +75,22 @@ pub fn Lattice.moves_at(self, position: Size) -> Set<Move> {
 }
 
 // Drops the edges that don't lead to any of these states after the last value.
-pub fn Lattice.keep_paths_to(edit self, take targets: Set<Size>) {
+pub fn Lattice.keep_paths_to(edit self, take targets: Set<Size>, edit budget: Budget) {
   claim @is_part_of(old self)
 
   for position in reverse 0..@layers.size {
+    budget.clear(:scratch)
+    budget.charge(:scratch, sweeping_bytes * @layers[position].size)
     kept = @layers[position].filter(edge => targets.has(edge.to))
 
     // Stopping here keeps repeated sweeps from going over the whole input each time.
     if position < @swept and kept.size == @layers[position].size { break }
     targets = Set.of(kept.map(edge => edge.from))
+    budget.refund(:lasting, edge_bytes * (@layers[position].size - kept.size))
     @layers[position] = kept
   }
 
+  budget.clear(:scratch)
   @swept = @layers.size
 }
 

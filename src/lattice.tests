@@ -2,18 +2,19 @@
 // grammar allows, at any cost, and compare them with a list of their paths.
 import random
 import ../tests/cases { Case, seeds_in }
+import ../tests/helpers { all_steps, unlimited }
 import ./moves { State }
 import ./spares
 
 // Keeps a few of each state's steps, so that paths part and meet, but there aren't too many to
 // list.
 fn random_lattice(seed: u64, grammar: Grammar, labels: [Text]) -> Lattice {
-  var rng = random.new(seed), lattice = Lattice {}
+  var rng = random.new(seed), lattice = Lattice {}, budget = unlimited()
   var states = Map.of_pairs([(State.between_records(), Size(0))])
   for label in labels {
     var next = Map<State, Size>(), edges = List<Edge>()
     for state, from in states {
-      var steps = grammar.steps(state, label)
+      var steps = all_steps(grammar, state, label)
       rng.shuffle(edit steps)
       for step in steps.first_items(3) {
         to = next.get_or_insert(step.state, next.size)
@@ -26,7 +27,7 @@ fn random_lattice(seed: u64, grammar: Grammar, labels: [Text]) -> Lattice {
     states = next
   }
 
-  lattice.keep_paths_to(Set.of([states.get(State.between_records()) else 0]))
+  lattice.keep_paths_to(Set.of([states.get(State.between_records()) else 0]), edit budget)
   lattice
 }
 

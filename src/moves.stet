@@ -2,6 +2,7 @@
 //
 // A division is a list of moves, one for each value. A record is opened by its first value and
 // closed by its last, so no record is empty, and each of its boundaries is part of one move.
+import ./budget { Budget }
 import ./costs { Penalties, Score }
 import ./schema {
   Limits, Rule, RuleId, Schema, ancestors_are_linked, ancestors_enclose, slots_are_nested, stream,
@@ -40,6 +41,11 @@ pub spec fn Placement.opens_record(self, record: Int) -> Bool {
 // explains what becomes of it.
 pub type Move = place(Placement) | spare(RuleId) | stray
 
+// The price of one copy of the records that it opens.
+pub fn Move.bytes(self) -> Int {
+  if self is :place(placement) { 20 * placement.opens.size } else { 0 }
+}
+
 // The last resort for choosing among equally good moves, where the lowest wins. It fills early
 // fields, and lets a record run for as long as it can.
 pub fn Move.preference(self) -> (Int, Int, Int) {
@@ -53,15 +59,20 @@ pub fn Move.preference(self) -> (Int, Int, Int) {
 // What one field of an open record has had so far. `seen` includes its spares and strays.
 data Tally { seen: u32 = 0, placed: u32 = 0, is_passed: Bool = false }
 
+const tally_bytes = 16
+
 // All that the cost of later moves depends on. Whatever else it remembered would multiply the
 // number of states that the search has to keep apart.
 pub type State {
-  innermost: RuleId,
+  pub readonly innermost: RuleId,
   // One for each field of each open record, by the field's slot.
   tallies: List<Tally>,
 }
 
 pub fn State.between_records() -> State { State { innermost: stream, tallies: [Tally {}] } }
+
+// The price of one copy.
+pub fn State.bytes(self) -> Int { 48 + tally_bytes * @tallies.size }
 
 // Whether a state has forgotten nothing that could make a move break a rule.
 pub spec fn State.tracks(self, schema: Schema, progress: Progress) -> Bool {
@@ -104,8 +115,13 @@ proof fn strays_ignore_labels(schema: Schema, from: State, label: Str, other: St
 
 pub data Step { move: Move, score: Score, state: State }
 
+const step_bytes = 256
+
 // A state on the way to a placement.
 data Approach { opens: List<Opening> = [], score: Score = Score {}, state: State }
+
+// The price of an approach, or of a step that's made from it, as one of a list.
+fn Approach.bytes(self) -> Int { step_bytes + @state.bytes() + 32 * @opens.size }
 
 spec fn Approach.is_safe_from(self, schema: Schema, from: State) -> Bool {
   every progress: Progress {
@@ -117,10 +133,13 @@ spec fn Approach.is_safe_from(self, schema: Schema, from: State) -> Bool {
 
 pub data Grammar { schema: read Schema, penalties: Penalties }
 
-// Every move that a value with this label can make.
-pub fn Grammar.steps(self, state: State, label: Str) -> List<Step> {
-  claim every step in result { is_safe_step(@schema, state, label, step.move, step.state) }
-  claim if @schema.fields_for(label).is_empty() {
+// Every move that a value with this label can make. They're charged as scratch.
+pub fn Grammar.steps(self, state: State, label: Str, edit budget: Budget) -> List<Step> {
+  claim if succeeds {
+    every step in result { is_safe_step(@schema, state, label, step.move, step.state) }
+  }
+
+  claim if succeeds and @schema.fields_for(label).is_empty() {
     every step in result { step.move == :stray }
   }
 
@@ -129,8 +148,11 @@ pub fn Grammar.steps(self, state: State, label: Str) -> List<Step> {
   for field in fields {
     // Each of these fields is named by the label, so a step for one is a step for the other.
     prove @schema.takes_label(field, label)
-    for approach in @approaches(state, field) {
-      for order in Order.all { @add_placements(edit steps, approach, field, order) }
+    for approach in @approaches(state, field, edit budget) {
+      for order in Order.all {
+        budget.charge(:scratch, @schema.rule(field).ancestors.size * approach.bytes())
+        @add_placements(edit steps, approach, field, order)
+      }
     }
   }
 
@@ -140,7 +162,9 @@ pub fn Grammar.steps(self, state: State, label: Str) -> List<Step> {
     // Without this, the proof needs a long search.
     invariant every step in steps { is_safe_step(@schema, state, label, step.move, step.state) }
 
-    if @spare_step(state, field) is some(step) { steps.push(step) }
+    step = @spare_step(state, field) else continue
+    budget.charge(:scratch, step_bytes + state.bytes())
+    steps.push(step)
   }
 
   if steps.size == placements { steps.push(@stray_step(state, fields)) }
@@ -199,9 +223,11 @@ fn Grammar.stray_step(self, state: State, fields: [RuleId]) -> Step {
 }
 
 // Every way to open the records between the innermost open one and a field.
-fn Grammar.approaches(self, state: State, field: RuleId) -> List<Approach> {
-  claim every approach in result {
-    approach.is_safe_from(@schema, state) and approach.state.innermost == @schema.at(field).owner
+fn Grammar.approaches(self, state: State, field: RuleId, edit budget: Budget) -> List<Approach> {
+  claim if succeeds {
+    every approach in result {
+      approach.is_safe_from(@schema, state) and approach.state.innermost == @schema.at(field).owner
+    }
   }
 
   ancestors = @schema.rule(field).ancestors
@@ -214,6 +240,13 @@ fn Grammar.approaches(self, state: State, field: RuleId) -> List<Approach> {
 
     record = ancestors[level]
     proof ancestors_are_linked(@schema, field, level)
+
+    // Each level can double their number.
+    if approaches.first() is some(approach) {
+      each_bytes = approach.bytes() + tally_bytes * @schema.rule(record).fields.size
+      budget.charge(:scratch, 2 * approaches.size * each_bytes)
+    }
+
     approaches = approaches.flat_map(approach => {
       Order.all.filter_map(order => @open(approach, Opening { record, order }))
     })

@@ -1,5 +1,6 @@
 import random
 import ../tests/cases { Case, seeds_in }
+import ../tests/helpers { all_steps }
 import ./schema { Field, Occurs }
 
 fn people() -> Schema {
@@ -7,18 +8,20 @@ fn people() -> Schema {
 }
 
 // The step that puts a value in its usual place, and leaves the record open.
-fn usual_step(grammar: Grammar, state: State, label: Str) -> Step { grammar.steps(state, label)[0] }
+fn usual_step(grammar: Grammar, state: State, label: Str) -> Step {
+  all_steps(grammar, state, label)[0]
+}
 
 test "an unknown label can only be stray" {
   schema = people()
   state = State.between_records()
-  steps = Grammar { schema, penalties: Penalties {} }.steps(state, "advert")
+  steps = all_steps(Grammar { schema, penalties: Penalties {} }, state, "advert")
   expect steps == [Step { move: :stray, score: Score { cost: 4, strays: 1 }, state }]
 }
 
 test "a first value starts a record, is a whole record, or is stray" {
   schema = people()
-  steps = Grammar { schema, penalties: Penalties {} }.steps(State.between_records(), "name")
+  steps = all_steps(Grammar { schema, penalties: Penalties {} }, State.between_records(), "name")
 
   // It stays open or closes, first in order and then out of order.
   expect steps.map(step => step.score.cost) == [0, 3, 2, 5, 4]
@@ -28,14 +31,14 @@ test "a name that has been placed can't be replaced" {
   schema = people()
   grammar = Grammar { schema, penalties: Penalties {} }
   named = usual_step(grammar, State.between_records(), "name").state
-  expect grammar.steps(named, "name").map(step => step.move) == [Move.stray]
+  expect all_steps(grammar, named, "name").map(step => step.move) == [Move.stray]
 }
 
 test "a field that has been passed can only be filled out of order" {
   schema = people()
   grammar = Grammar { schema, penalties: Penalties {} }
   late = usual_step(grammar, State.between_records(), "email").state
-  expect grammar.steps(late, "name").map(step => step.score.out_of_order) == [1, 1]
+  expect all_steps(grammar, late, "name").map(step => step.score.out_of_order) == [1, 1]
 }
 
 // The lowest cost of placing the labels from a position on, or none if the open records can't end.
@@ -55,7 +58,7 @@ fn cost_ahead(
   if known.get((state, at)) is some(cost) { return cost }
 
   var lowest: i128? = none
-  for step in grammar.steps(state, labels[at]) {
+  for step in all_steps(grammar, state, labels[at]) {
     rest = cost_ahead(edit known, grammar, labels, step.state, at + 1) else continue
     cost = step.score.cost + rest
     lowest = min(cost, lowest else cost)
@@ -103,7 +106,7 @@ test "a flat record's states differ only in where it starts and how far it has g
 
   var states = Set.of([State.between_records()])
   for position, label in labels {
-    steps = states.keys().flat_map(state => grammar.steps(state, label))
+    steps = states.keys().flat_map(state => all_steps(grammar, state, label))
     states = Set.of(steps.map(step => step.state))
 
     // Any value so far can be the open record's first, and any or none its last that's in order.

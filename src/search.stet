@@ -1,6 +1,7 @@
 // Finds the cheapest divisions, as shortest paths through the states that the values lead to.
 import ./automaton { Automaton, StateId, Symbol }
-import ./lattice { Edge, Lattice, are_safe }
+import ./budget { Budget }
+import ./lattice { Edge, Lattice, are_safe, edge_bytes }
 import ./moves { Grammar, State }
 import ./records { Labeled }
 import ./schema { Schema }
@@ -56,12 +57,18 @@ spec fn Search.has_placed(self, nodes: [Node]) -> Bool {
 pub fn cheapest_divisions(
   grammar: Grammar,
   input: [Labeled],
+  edit budget: Budget,
   tuning: Tuning = Tuning {},
 ) -> Lattice {
-  claim result.is_safe(grammar.schema, input, result.actions) and result.layers.size == input.size
+  claim if succeeds {
+    result.is_safe(grammar.schema, input, result.actions) and result.layers.size == input.size
+  }
+
+  // Even the first state has a price, and there'd be no value to refuse it at.
+  if input.is_empty() { return Lattice {} }
 
   var search = Search { tuning }, lattice = Lattice {}
-  start = search.automaton.id_of(grammar, State.between_records())
+  start = search.automaton.id_of(grammar, State.between_records(), edit budget)
   search.frontier.push(Node { state: start, number: 0, cost: 0 })
   var unswept = 0
   for position, item in input {
@@ -69,36 +76,47 @@ pub fn cheapest_divisions(
     invariant lattice.is_safe(grammar.schema, input, search.automaton.actions)
     invariant lattice.states[position] == search.numbered
 
-    edges = search.advance(grammar, Symbol(grammar, item.label))
+    budget.reach(position)
+    edges = search.advance(grammar, Symbol(grammar, item.label), edit budget)
     unswept += edges.size
     lattice.layers.push(edges)
     lattice.states = proof_only(lattice.states + [search.numbered])
-    search.trim_cache(grammar)
+    search.trim_cache(grammar, edit budget)
     if unswept > tuning.sweep_size {
-      lattice.keep_paths_to(Set.of(search.frontier.map(node => node.number)))
+      lattice.keep_paths_to(Set.of(search.frontier.map(node => node.number)), edit budget)
       unswept = 0
     }
   }
 
-  end = search.automaton.id_of(grammar, State.between_records())
+  end = search.automaton.id_of(grammar, State.between_records(), edit budget)
   finish =
     search.frontier.first_where(node => node.state == end) else panic("every value can be stray")
   lattice.actions = search.automaton.actions
-  lattice.keep_paths_to(Set.of([finish.number]))
+  lattice.keep_paths_to(Set.of([finish.number]), edit budget)
   lattice.drop_impossible_swaps(grammar, proof_only(input))
   lattice
 }
 
 // Moves the frontier past one value, and returns the cheapest edges into each of its new states.
-fn Search.advance(edit self, grammar: Grammar, symbol: Symbol) -> List<Edge> {
+fn Search.advance(edit self, grammar: Grammar, symbol: Symbol, edit budget: Budget) -> List<Edge> {
   proved require @is_safe(grammar.schema) and symbol.is_from(grammar.schema)
-  claim @is_safe(grammar.schema) and (old @automaton).actions.is_prefix_of(@automaton.actions)
-  claim are_safe(result, grammar.schema, symbol.label, @automaton.actions, old @numbered, @numbered)
+  claim if succeeds {
+    @is_safe(grammar.schema)
+      and (old @automaton).actions.is_prefix_of(@automaton.actions)
+      and are_safe(
+        result,
+        grammar.schema,
+        symbol.label,
+        @automaton.actions,
+        old @numbered,
+        @numbered,
+      )
+  }
 
   for source in @frontier {
     invariant @automaton.is_safe(grammar.schema) and @automaton.extends(old @automaton)
 
-    @automaton.explore(grammar, source.state, symbol)
+    @automaton.explore(grammar, source.state, symbol, edit budget)
   }
 
   reached = @reach(symbol)
@@ -114,6 +132,7 @@ fn Search.advance(edit self, grammar: Grammar, symbol: Symbol) -> List<Edge> {
 
       to = @places[arc.to] else panic("`reach` has followed every arc")
       if is_kept[to] and source.cost + arc.cost == reached[to].cost {
+        budget.charge(:lasting, edge_bytes)
         edges.push(Edge { from: source.number, to, action: arc.action })
       }
     }
@@ -166,9 +185,11 @@ fn Search.is_beaten(self, node: Node, reached: [Node]) -> Bool {
 }
 
 // Where every record has its own mix of optional fields, new states never stop coming.
-fn Search.trim_cache(edit self, grammar: Grammar) {
+fn Search.trim_cache(edit self, grammar: Grammar, edit budget: Budget) {
   proved require @is_safe(grammar.schema)
-  claim @is_safe(grammar.schema) and @automaton.actions == old @automaton.actions
+  claim if succeeds {
+    @is_safe(grammar.schema) and @automaton.actions == old @automaton.actions
+  }
 
   // The frontier's own states, and their neighbors, would be needed again at once.
   needed = 16 * @frontier.size
@@ -176,7 +197,7 @@ fn Search.trim_cache(edit self, grammar: Grammar) {
     return
   }
 
-  ids = @automaton.keep_only(grammar, @frontier.map(node => node.state))
+  ids = @automaton.keep_only(grammar, @frontier.map(node => node.state), edit budget)
   for index, id in ids { @frontier[index].state = id }
   @places.clear()
 }

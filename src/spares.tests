@@ -2,6 +2,7 @@
 // allows, at any cost.
 import random
 import ../tests/cases { Case, seeds_in, with_subrecords }
+import ../tests/helpers { all_steps }
 import ./costs { Score }
 import ./moves { State }
 import ./records { Assembly, assemble }
@@ -15,7 +16,7 @@ fn random_walk(seed: u64, grammar: Grammar, labels: [Text]) -> Walk {
   for label in labels {
     // Most steps close a record, so an even choice would leave few long enough to fill up.
     may_close = rng.below(5) == 0
-    steps = grammar.steps(state, label).filter(step => {
+    steps = all_steps(grammar, state, label).filter(step => {
       :place(placement) = step.move else return true
       not placement.is_swap and (may_close or placement.closes == 0)
     })

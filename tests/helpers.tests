@@ -1,4 +1,6 @@
 import boundaries { Division, Field, Labeled, Record, Schema }
+import ../src/budget { Budget }
+import ../src/moves { Grammar, State, Step }
 
 // Makes a value for each word, with its position as its text.
 pub fn values_of(labels: Str) -> List<Labeled> {
@@ -16,6 +18,13 @@ fn record_outline(record: Record) -> Text {
   parts = record.values.map(value => (value.position, "{value.position}"))
     + record.subrecords.map(inner => (inner.first, record_outline(inner)))
   "{record.name}({parts.sorted().map(part => part.1).join(" ")})"
+}
+
+pub fn unlimited() -> Budget { Budget(Int.max_value(), 0) }
+
+pub fn all_steps(grammar: Grammar, state: State, label: Str) -> List<Step> {
+  var budget = unlimited()
+  grammar.steps(state, label, edit budget)
 }
 
 pub fn people() -> Schema {

@@ -3,13 +3,15 @@ import random
 import ../src/moves { Grammar, Move }
 import ../src/search { Tuning }
 import ./cases { Case }
+import ./helpers { unlimited }
 import ./model { Prices, Shape }
 
 // The moves that each value makes in any of the cheapest divisions.
 fn cheapest_moves(case: Case, tuning: Tuning) -> List<Set<Move>> {
   schema = case.schema()
   grammar = Grammar { schema, penalties: case.penalties() }
-  lattice = search.cheapest_divisions(grammar, case.input(), tuning)
+  var budget = unlimited()
+  lattice = search.cheapest_divisions(grammar, case.input(), edit budget, tuning)
   List.filled_by(case.labels.size, position => lattice.moves_at(position))
 }
 

@@ -1,0 +1,80 @@
+import boundaries { Division, Field, Limit, Schema, SearchTooBig, divide }
+import ./cases { Case }
+import ./helpers { outline, people, values_of }
+
+const lowest: Limit = 1
+const highest: Limit = Int.max_value()
+
+// A perfect page, with this many subrecords that are each required once.
+fn divide_page(count: Size, limit: Limit) -> Division {
+  parts = List.filled_by(count, part => {
+    Field.record(
+      "part{part}",
+      :once,
+      ["key{part}", "value{part}"].map(label => Field.value(label, :once)),
+    )
+  })
+
+  labels = List.filled_by(count, part => "key{part} value{part}").join(" ")
+  divide(Schema("page", [Field.value("id", :once)] + parts), values_of("id {labels}"), limit: limit)
+}
+
+test "a refusal says where the search had got to, and other input can still be divided" {
+  var refusal: SearchTooBig? = none
+  _ = divide_page(16, lowest) catch SearchTooBig(error) { refusal = error }
+  expect refusal is some(error) and error.position < 33
+
+  division = divide(people(), values_of("name email name phone"))
+  expect outline(division) == "person(0 1) person(2 3)" and division.cost == 0
+}
+
+test "a refusal is at the value that's too much, and not at those before it" {
+  parts =
+    List.filled_by(200, kind => Field.record("kind{kind}", :once, [Field.value("item", :once)]))
+  input = values_of("advert advert advert item advert")
+  expect divide(Schema("list", parts), input, limit: 100_000) fails SearchTooBig { position: 3 }
+}
+
+test "a refusal's message gives its position, and says what helps" {
+  expect "{SearchTooBig { position: 17 }}"
+    == "the search grew too big at value 17: require fewer fields and subrecords, "
+      + "write :any_number in place of a large maximum, or pass a higher limit"
+}
+
+test "an empty input is never refused" {
+  expect divide(people(), [], limit: each(lowest, highest))
+    == Division { records: [], strays: [], cost: 0, ties: [] }
+}
+
+// From the lowest to the highest, doubling.
+fn all_limits() -> List<Limit> { List.filled_by(63, power => Limit(1 << power)) + [highest] }
+
+test "a page is refused up to some limit, and answered from there on" {
+  set_time_limit(120s)
+  outcomes = all_limits().map(limit => {
+    division = divide_page(8, limit) catch SearchTooBig(_) { return "refused" }
+    "{division.records.size} page for {division.cost}"
+  })
+
+  expect outcomes.chunks_by(outcome => outcome).map(run => run[0]) == ["refused", "1 page for 0"]
+}
+
+test "a higher limit gets at least as far, and no limit changes an answer" (seed: u64) {
+  set_time_limit(120s)
+  case = Case.damaged(seed, 12)
+  (schema, input) = (case.schema(), case.input())
+  answer = divide(schema, input, case.penalties(), highest)
+
+  // An answer counts as getting past the last value.
+  var reached = 0
+  for limit in all_limits()[10..26] {
+    division = divide(schema, input, case.penalties(), limit) catch SearchTooBig(refusal) {
+      expect reached <= refusal.position < input.size
+      reached = refusal.position
+      continue
+    }
+
+    expect division == answer
+    reached = input.size
+  }
+}
