@@ -29,9 +29,11 @@ pub type Account =
   | cache
   // What's only needed while one state or one value is dealt with.
   | scratch
+  // The scratch of the value before, in a pass that builds each value's from the last.
+  | carried
   | lasting
 
-pub type Budget { room: i128, held: [Int; 3] = [0; 3], position: Size = 0 }
+pub type Budget { room: i128, held: [Int; 4] = [0; 4], position: Size = 0 }
 
 pub fn Budget.new(limit: Limit, values: Size) -> Budget {
   Budget { room: i128(limit) + i128(allowance_per_value) * values }
@@ -51,3 +53,14 @@ pub fn Budget.refund(edit self, account: Account, bytes: Int) {
 }
 
 pub fn Budget.clear(edit self, account: Account) { @refund(account, @held[Int(account)]) }
+
+// Keeps the scratch for one more value, and frees what was kept before.
+pub fn Budget.carry_scratch(edit self) {
+  @clear(:carried)
+  @held.swap(Int(Account.scratch), Int(Account.carried))
+}
+
+pub fn Budget.end_pass(edit self) {
+  @clear(:scratch)
+  @clear(:carried)
+}

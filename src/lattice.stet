@@ -13,8 +13,9 @@ pub data Edge { from: Size, to: Size, action: Size }
 
 pub const edge_bytes = 50
 
-// The price of each of a layer's edges, while that layer is being swept.
-const sweeping_bytes = 160
+// The price of each of a layer's edges, while that layer is being swept or scored.
+const sweeping_bytes = 120
+const scoring_bytes = 400
 
 pub data Lattice {
   // One for each value.
@@ -79,7 +80,7 @@ pub fn Lattice.keep_paths_to(edit self, take targets: Set<Size>, edit budget: Bu
   claim @is_part_of(old self)
 
   for position in reverse 0..@layers.size {
-    budget.clear(:scratch)
+    budget.carry_scratch()
     budget.charge(:scratch, sweeping_bytes * @layers[position].size)
     kept = @layers[position].filter(edge => targets.has(edge.to))
 
@@ -90,18 +91,28 @@ pub fn Lattice.keep_paths_to(edit self, take targets: Set<Size>, edit budget: Bu
     @layers[position] = kept
   }
 
-  budget.clear(:scratch)
+  budget.end_pass()
   @swept = @layers.size
 }
 
 // A swap that's still to come, and how many values its field is given from here on, counting it.
 data Promise { field: RuleId, placed: Size }
 
+// The price of a state's copy, while its layer or the one before is being worked on.
+fn copy_bytes(promises: [Promise]) -> Int { 280 + 56 * promises.size }
+
 // Drops the paths on which a swap has no spare to swap with. A state may be on both kinds of path,
 // so this works backward, and makes a copy of it for each list of promises that it has to keep.
-pub fn Lattice.drop_impossible_swaps(edit self, grammar: Grammar, input: ProofOnly<[Labeled]>) {
+pub fn Lattice.drop_impossible_swaps(
+  edit self,
+  grammar: Grammar,
+  edit budget: Budget,
+  input: ProofOnly<[Labeled]>,
+) {
   proved require @is_safe(grammar.schema, input, @actions)
-  claim @is_safe(grammar.schema, input, @actions) and @layers.size == old @layers.size
+  claim if succeeds {
+    @is_safe(grammar.schema, input, @actions) and @layers.size == old @layers.size
+  }
 
   spec original = @states
   last_layer = @layers.last() else return
@@ -128,17 +139,22 @@ pub fn Lattice.drop_impossible_swaps(edit self, grammar: Grammar, input: ProofOn
         invariant are_safe(edges, grammar.schema, label, @actions, copied, after)
 
         earlier = promises_before(grammar, @actions[edge.action].move, promises) else continue
-        from = copies.get_or_insert((edge.from, earlier), copies.size)
+        (known, bytes) = (copies.size, copy_bytes(earlier))
+        from = copies.get_or_insert((edge.from, earlier), known)
+        if from == known { budget.charge(:scratch, bytes) }
         spec copied = if from < copied.size {
           copied
         } else {
           copied + [original[position][edge.from]]
         }
 
+        budget.charge(:lasting, edge_bytes)
         edges.push(Edge { from, to, action: edge.action })
       }
     }
 
+    budget.refund(:lasting, edge_bytes * @layers[position].size)
+    budget.carry_scratch()
     @layers[position] = edges
     @states = proof_only(@states.with_item_at(position, copied))
     later.clear()
@@ -149,7 +165,8 @@ pub fn Lattice.drop_impossible_swaps(edit self, grammar: Grammar, input: ProofOn
     }
   }
 
-  @drop_unreachable()
+  budget.end_pass()
+  @drop_unreachable(edit budget)
 }
 
 // Each state is numbered in `copied` once for each list of promises, and nothing else is.
@@ -194,14 +211,18 @@ fn promises_before(grammar: Grammar, move: Move, take promises: List<Promise>) -
   promises
 }
 
-fn Lattice.drop_unreachable(edit self) {
+fn Lattice.drop_unreachable(edit self, edit budget: Budget) {
   claim @is_part_of(old self)
 
   var reached = Set.of([Size(0)])
   for edit layer in @layers {
     layer.retain(edge => reached.has(edge.from))
+    budget.carry_scratch()
+    budget.charge(:scratch, sweeping_bytes * layer.size)
     reached = Set.of(layer.map(edge => edge.to))
   }
+
+  budget.end_pass()
 }
 
 pub data Route { moves: List<Move>, cost: i128 }
@@ -212,6 +233,13 @@ data Tail { edge: Size, rest: Size, out_of_order: Int }
 // The state where a tail starts, and a field for each earlier spare that the tail displaces.
 data Start { state: Size, displaced: List<RuleId> = [] }
 
+// The price of a start and its tail, while its value or the one before is being worked on.
+fn Start.bytes(self) -> Int { 300 + 30 * @displaced.size }
+
+// The prices of what's kept until the route has been chosen.
+const tail_bytes = 30
+const best_edge_bytes = 10
+
 // The cheapest path. Of several, it has the fewest strays, and then the fewest records. Then it
 // leaves the latest values stray, so that none is kept in place of an earlier one. Then it has the
 // fewest out of order, and last, its earliest moves are preferred.
@@ -220,11 +248,12 @@ data Start { state: Size, displaced: List<RuleId> = [] }
 // schema and the input.
 pub fn Lattice.preferred_route(
   self,
+  edit budget: Budget,
   schema: ProofOnly<Schema>,
   input: ProofOnly<[Labeled]>,
 ) -> Route {
   proved require @is_safe(schema, input, @actions) and @layers.size == input.size
-  claim are_allowed(schema, input, result.moves)
+  claim if succeeds { are_allowed(schema, input, result.moves) }
 
   last_layer = @layers.last() else return Route { moves: [], cost: 0 }
 
@@ -232,16 +261,19 @@ pub fn Lattice.preferred_route(
   var ahead =
     Map.of_pairs([(Start { state: last_layer[0].to }, Tail { edge: 0, rest: 0, out_of_order: 0 })])
   var tails = List<List<Tail>>()
-  for position, edges in reverse @best_edges() {
+  for position, edges in reverse @best_edges(edit budget) {
     invariant tails.size == @layers.size - position
     invariant every back, layer in tails {
       every tail in layer { @is_plain(@layers.size - 1 - back, tail.edge) }
     }
 
-    ahead = @longer_tails(position, edges, ahead)
+    ahead = @longer_tails(position, edges, ahead, edit budget)
+    budget.carry_scratch()
+    budget.charge(:lasting, tail_bytes * ahead.size)
     tails.push(ahead.map((_, tail) => tail))
   }
 
+  budget.end_pass()
   tails.reverse()
   var route = Route { moves: [], cost: 0 }, at: Size = 0, rest: Size = 0
   for position, layer in @layers {
@@ -265,16 +297,20 @@ pub fn Lattice.preferred_route(
 
 // For each value, the edges that reach a state with no swaps, and with the best cost, strays and
 // records. Any path along them is as good as any other by those measures.
-fn Lattice.best_edges(self) -> List<List<Size>> {
-  claim result.size == @layers.size
-  claim every position, indexes in result {
-    every index in indexes { @is_plain(position, index) }
+fn Lattice.best_edges(self, edit budget: Budget) -> List<List<Size>> {
+  claim if succeeds { result.size == @layers.size }
+  claim if succeeds {
+    every position, indexes in result {
+      every index in indexes { @is_plain(position, index) }
+    }
   }
 
   var found = List<List<Size>>(), behind = Map.of_pairs([(Size(0), Score {})])
   for position, layer in @layers {
     invariant found.size == position
 
+    budget.carry_scratch()
+    budget.charge(:scratch, scoring_bytes * layer.size)
     var arrivals = List<(Size, Score)>(), lowest = Map<Size, Score>()
     for index, edge in layer {
       invariant every arrival in arrivals { @is_plain(position, arrival.0) }
@@ -289,10 +325,12 @@ fn Lattice.best_edges(self) -> List<List<Size>> {
     }
 
     best = arrivals.filter(((index, score)) => score == lowest[layer[index].to])
+    budget.charge(:lasting, best_edge_bytes * best.size)
     found.push(best.map(((index, _)) => index))
     behind = lowest
   }
 
+  budget.end_pass()
   found
 }
 
@@ -303,8 +341,11 @@ fn Lattice.longer_tails(
   position: Size,
   edges: [Size],
   ahead: Map<Start, Tail>,
+  edit budget: Budget,
 ) -> Map<Start, Tail> {
-  claim every _, tail in result { edges.has(tail.edge) }
+  claim if succeeds {
+    every _, tail in result { edges.has(tail.edge) }
+  }
 
   layer = @layers[position]
   later = ahead.entry_list()
@@ -320,11 +361,14 @@ fn Lattice.longer_tails(
       edit tails = if is_left_stray(action.move, edit start.displaced) { dropping } else { keeping }
       out_of_order = action.score.out_of_order + later[rest].value.out_of_order
       tail = Tail { edge, rest, out_of_order }
+      (known, bytes) = (tails.size, start.bytes())
       edit best = tails.get_or_insert(start, tail)
       rival = @actions[layer[best.edge].action].move
       if (out_of_order, action.move.preference()) < (best.out_of_order, rival.preference()) {
         best = tail
       }
+
+      if tails.size > known { budget.charge(:scratch, bytes) }
     }
   }
 

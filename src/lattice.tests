@@ -71,7 +71,8 @@ test "just the paths with an impossible swap are dropped" (batch: u32) {
       .filter(path => has_possible_swaps(grammar, path.map(id => lattice.actions[id].move)))
     if possible.is_empty() { continue }
 
-    lattice.drop_impossible_swaps(grammar, proof_only(case.input()))
+    var budget = unlimited()
+    lattice.drop_impossible_swaps(grammar, edit budget, proof_only(case.input()))
     expect lattice.paths().sorted() == possible.sorted()
 
     // An edge that's on no path could still mark a tie.
@@ -116,7 +117,8 @@ test "the preferred route has the best rank of the paths that have no swap" (bat
       .filter(path => not path.any(action => is_swap(action.move)))
     best = paths.map(path => rank_of(grammar, input, path)).min() else continue
 
-    route = lattice.preferred_route(proof_only(schema), proof_only(input))
+    var budget = unlimited()
+    route = lattice.preferred_route(edit budget, proof_only(schema), proof_only(input))
     chosen = paths.first_where(path => path.map(action => action.move) == route.moves)
       else panic("the route isn't one of the paths")
     rank = rank_of(grammar, input, chosen)

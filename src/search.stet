@@ -92,8 +92,12 @@ pub fn cheapest_divisions(
   finish =
     search.frontier.first_where(node => node.state == end) else panic("every value can be stray")
   lattice.actions = search.automaton.actions
+
+  // The passes that follow can use its memory.
+  _ = take search
+  budget.clear(:cache)
   lattice.keep_paths_to(Set.of([finish.number]), edit budget)
-  lattice.drop_impossible_swaps(grammar, proof_only(input))
+  lattice.drop_impossible_swaps(grammar, edit budget, proof_only(input))
   lattice
 }
 

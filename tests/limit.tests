@@ -1,4 +1,4 @@
-import boundaries { Division, Field, Limit, Schema, SearchTooBig, divide }
+import boundaries { Division, Field, Limit, Penalties, Schema, SearchTooBig, divide }
 import ./cases { Case }
 import ./helpers { outline, people, values_of }
 
@@ -77,4 +77,18 @@ test "a higher limit gets at least as far, and no limit changes an answer" (seed
     expect division == answer
     reached = input.size
   }
+}
+
+// With these penalties nearly every division ties, and sorting out their swaps takes most memory.
+test "a search that reaches the end, but has too many divisions to choose from, is refused there" {
+  set_time_limit(120s)
+  labels = List.filled_by(12, column => "column{column}")
+  schema = Schema("row", labels.map(label => Field.value(label, :once)))
+  input = values_of("{labels.join(" ")} ".repeat(4))
+  expect divide(
+    schema,
+    input,
+    Penalties { stray: 0, out_of_order: 0 },
+    5_000_000,
+  ) fails SearchTooBig { position: 47 }
 }
