@@ -81,9 +81,9 @@ pub fn divide(
   var budget = Budget(limit, input.size)
   lattice = search.cheapest_divisions(grammar, input, edit budget)
   route = lattice.preferred_route(edit budget, proof_only(schema), proof_only(input))
-  tied = ties.find_ties(schema, lattice, route.moves)
+  tied = ties.find_ties(schema, lattice, route.moves, edit budget)
   placements = spares.settle(grammar, route.moves, proof_only(input))
-  assembly = records.assemble(schema, input, placements, tied, proof_only(route.moves))
+  assembly = records.assemble(schema, input, placements, tied, edit budget, proof_only(route.moves))
 
   // If the two costs differed, the search would have found the cheapest division by wrong prices.
   cost = i128(penalties.stray) * assembly.strays.size + faults.cost_of(assembly.records, penalties)

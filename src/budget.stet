@@ -13,6 +13,9 @@ pub const default_limit: Limit = 1_000_000_000
 // This is more than an ordinary value needs, so no stream is refused just for its length.
 const allowance_per_value = 1000
 
+// What every value takes, whatever becomes of it: its layer, its move and its place in the answer.
+const value_bytes = 320
+
 // The position is that of the value that the search had reached.
 pub data SearchTooBig { position: Size }
 
@@ -33,10 +36,13 @@ pub type Account =
   | carried
   | lasting
 
+// The price of a copy of one of the schema's names.
+pub fn name_bytes(name: Str) -> Int { 16 + name.size + name.size / 3 }
+
 pub type Budget { room: i128, held: [Int; 4] = [0; 4], position: Size = 0 }
 
 pub fn Budget.new(limit: Limit, values: Size) -> Budget {
-  Budget { room: i128(limit) + i128(allowance_per_value) * values }
+  Budget { room: i128(limit) + i128(allowance_per_value - value_bytes) * values }
 }
 
 pub fn Budget.reach(edit self, position: Size) { @position = position }

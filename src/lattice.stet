@@ -72,7 +72,10 @@ pub spec fn Lattice.is_part_of(self, earlier: Lattice) -> Bool {
 
 // The moves that the value at this position makes, on any path.
 pub fn Lattice.moves_at(self, position: Size) -> Set<Move> {
-  Set.of(@layers[position].map(edge => @actions[edge.action].move))
+  // A list of them would have a copy for each edge.
+  var found = Set<Move>()
+  for edge in @layers[position] { found.add(@actions[edge.action].move) }
+  found
 }
 
 // Drops the edges that don't lead to any of these states after the last value.
@@ -286,6 +289,9 @@ pub fn Lattice.preferred_route(
     edge = layer[tail.edge]
     if edge.from != at { panic("a tail's edges are joined") }
     action = @actions[edge.action]
+
+    // It's copied again when its spares are settled.
+    budget.charge(:lasting, 2 * action.move.bytes())
     route.moves.push(action.move)
     route.cost += action.score.cost
     at = edge.to

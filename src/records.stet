@@ -1,4 +1,5 @@
 // The records that are returned, and how they're built from a division's placements.
+import ./budget { Budget, name_bytes }
 import ./fit { fits, shortfalls }
 import ./moves { Move, Order, Placement }
 import ./schema { RuleId, Schema, lineage_encloses }
@@ -86,6 +87,13 @@ pub fn Record.texts(self, label: Str) -> List<Text> {
 
 pub fn Record.subrecords_named(self, name: Str) -> List<Record> {
   @subrecords.filter(subrecord => subrecord.name == name)
+}
+
+const record_bytes = 160
+
+// The price of a record apart from its values and subrecords, which have their own.
+fn Record.bytes(self) -> Int {
+  record_bytes + name_bytes(@name) + @missing.sum(field => 64 + name_bytes(field.name))
 }
 
 fn Record.add_value(edit self, take value: Value, order: Order) {
@@ -177,14 +185,23 @@ pub fn assemble(
   input: [Labeled],
   placements: [Placement?],
   ties: [Tie],
+  edit budget: Budget,
   moves: ProofOnly<[Move]>,
 ) -> Assembly {
   proved require are_allowed(schema, input, moves) and are_settled(schema, input, moves, placements)
   proved require placements.size == moves.size
-  claim every record in result.records { fits(record, schema.description()) }
-  claim records_ascend(result.records) and values_ascend(result.strays)
-  claim every value: Value {
-    times_held(result.records, value) + result.strays.count_of(value) == times_given(input, value)
+  claim if succeeds {
+    every record in result.records { fits(record, schema.description()) }
+  }
+
+  claim if succeeds {
+    records_ascend(result.records) and values_ascend(result.strays)
+  }
+
+  claim if succeeds {
+    every value: Value {
+      times_held(result.records, value) + result.strays.count_of(value) == times_given(input, value)
+    }
   }
 
   var assembly = Assembly {}
@@ -223,7 +240,9 @@ pub fn assemble(
 
         proof effect_of_closing(schema, full, placement.field, closed)
         ancestors = schema.rule(placement.field).ancestors
-        assembly.close(schema, ancestors[ancestors.size - 1 - closed], ties, proof_only(now))
+        bytes =
+          assembly.close(schema, ancestors[ancestors.size - 1 - closed], ties, proof_only(now))
+        budget.charge(:lasting, bytes)
       }
     } else {
       assembly.strays.push(value)
@@ -295,7 +314,14 @@ fn Assembly.place(
   )
 }
 
-fn Assembly.close(edit self, schema: Schema, id: RuleId, ties: [Tie], before: ProofOnly<Progress>) {
+// Finishes the innermost open record, and returns its price.
+fn Assembly.close(
+  edit self,
+  schema: Schema,
+  id: RuleId,
+  ties: [Tie],
+  before: ProofOnly<Progress>,
+) -> Int {
   proved require @is_ordered() and @is_at(schema, before) and id == before.innermost
   proved require if @open.last() is some(record) { has_room_for_values(record, schema, id) }
   claim @is_at(schema, before.closed(schema, 1)) and @open.size == old @open.size - 1
@@ -327,7 +353,12 @@ fn Assembly.close(edit self, schema: Schema, id: RuleId, ties: [Tie], before: Pr
     @times_placed(value) + times_held_by(record, value) == (old self).times_placed(value)
   }
 
+  // A list of subrecords has room for up to one more for each after its first.
+  has_sibling = @open.last() is some(outer) and not outer.subrecords.is_empty()
+  bytes = record.bytes() + if has_sibling { record_bytes } else { 0 }
+
   spec finished = record
   if @open.is_empty() { @records.push(record) } else { @open[@open.size - 1].add_subrecord(record) }
   proof closing_keeps_order(schema, before, old @open, @open, finished)
+  bytes
 }

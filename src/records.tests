@@ -1,3 +1,4 @@
+import ../tests/helpers { unlimited }
 import ./moves { Opening }
 import ./schema { Field }
 
@@ -21,7 +22,8 @@ test "placements become nested records" {
     Placement { field: city, order: :in_order, closes: 2 },
   ]
 
-  assembly = assemble(schema, input, placements, [], proof_only([]))
+  var budget = unlimited()
+  assembly = assemble(schema, input, placements, [], edit budget, proof_only([]))
   expect assembly.strays == [Value { position: 1, label: "advert", text: "a advert" }]
   expect assembly.records.map(record => (record.first, record.last)) == [(0, 3)]
 

@@ -2,7 +2,7 @@
 // allows, at any cost.
 import random
 import ../tests/cases { Case, seeds_in, with_subrecords }
-import ../tests/helpers { all_steps }
+import ../tests/helpers { all_steps, unlimited }
 import ./costs { Score }
 import ./moves { State }
 import ./records { Assembly, assemble }
@@ -32,7 +32,9 @@ fn random_walk(seed: u64, grammar: Grammar, labels: [Text]) -> Walk {
 }
 
 fn settled_records(grammar: Grammar, input: [Labeled], moves: [Move]) -> Assembly {
-  assemble(grammar.schema, input, settle(grammar, moves, proof_only(input)), [], proof_only(moves))
+  var budget = unlimited()
+  placements = settle(grammar, moves, proof_only(input))
+  assemble(grammar.schema, input, placements, [], edit budget, proof_only(moves))
 }
 
 test "settled records have just the faults that their moves were charged for" (batch: u32) {

@@ -1,4 +1,5 @@
 // Finds the boundaries that the cheapest divisions disagree about.
+import ./budget { Budget, name_bytes }
 import ./moves { Move }
 import ./schema { RuleId, Schema }
 import ./lattice { Lattice }
@@ -16,8 +17,15 @@ pub data Tie {
   is_chosen: Bool,
 }
 
+fn Tie.bytes(self) -> Int { 64 + @path.sum(name => 32 + name_bytes(name)) }
+
 // Returns the ties by position, with starts before ends.
-pub fn find_ties(schema: Schema, lattice: Lattice, chosen: [Move]) -> List<Tie> {
+pub fn find_ties(
+  schema: Schema,
+  lattice: Lattice,
+  chosen: [Move],
+  edit budget: Budget,
+) -> List<Tie> {
   var ties = List<Tie>()
   for position, chosen_move in chosen {
     options = lattice.moves_at(position).map(move => boundaries_of(schema, move))
@@ -25,7 +33,9 @@ pub fn find_ties(schema: Schema, lattice: Lattice, chosen: [Move]) -> List<Tie> 
     for (side, record) in candidates.sorted_by(boundary => (Int(boundary.0), boundary.1)) {
       if options.all(option => option.has((side, record))) { continue }
       is_chosen = boundaries_of(schema, chosen_move).has((side, record))
-      ties.push(Tie { position, side, path: schema.path(record), is_chosen })
+      tie = Tie { position, side, path: schema.path(record), is_chosen }
+      budget.charge(:lasting, tie.bytes())
+      ties.push(tie)
     }
   }
 

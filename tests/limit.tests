@@ -92,3 +92,26 @@ test "a search that reaches the end, but has too many divisions to choose from, 
     5_000_000,
   ) fails SearchTooBig { position: 47 }
 }
+
+test "an answer whose lists of missing fields are too big is refused" {
+  columns = List.filled_by(200, column => Field.value("column{column}", :once))
+  input = values_of("column0 ".repeat(200))
+  expect divide(
+    Schema("row", columns),
+    input,
+    Penalties { missing: 0 },
+    1_000_000,
+  ) fails SearchTooBig { position: 199 }
+}
+
+test "an answer whose ties are too big is refused" {
+  kinds = ["a", "b"].map(letter => {
+    Field.record(letter.repeat(5000), :any_number, [Field.value("item", :once)])
+  })
+
+  expect divide(
+    Schema("list", kinds),
+    values_of("item ".repeat(100)),
+    limit: 1_500_000,
+  ) fails SearchTooBig { position: 99 }
+}
