@@ -147,6 +147,7 @@ pub fn named(name: Str, size: Size) -> Load? {
     "nested" => nested(size)
     "chain" => chain(size)
     "kinds" => kinds(size, "kind", 1)
+    "edges" => kinds(8, "kind", size)
     "ties" => kinds(2, "long name ".repeat(1000), size)
     "stubs" => stubs(size)
     "drawn" => drawn(size)

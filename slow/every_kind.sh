@@ -5,6 +5,7 @@
 check "1 record at cost 0|refused" nested 40
 check "1 record at cost 0|refused" chain 2000
 check "1 record at cost 0|refused" kinds 10000
+check "1 record at cost 0|refused" edges 200000
 check "1 record at cost 0|refused" ties 100000
 check "100000 records at cost 0|refused" stubs 100000
 

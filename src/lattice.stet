@@ -91,11 +91,18 @@ pub fn Lattice.keep_paths_to(edit self, take targets: Set<Size>, edit budget: Bu
     if position < @swept and kept.size == @layers[position].size { break }
     targets = Set.of(kept.map(edge => edge.from))
     budget.refund(:lasting, edge_bytes * (@layers[position].size - kept.size))
-    @layers[position] = kept
+    @set_layer(position, kept)
   }
 
   budget.end_pass()
   @swept = @layers.size
+}
+
+// The new layer is often put where an old one was, and the gap that's left there may be nearly as
+// large as it is. An edge's price allows for that or for a list's spare room, but not for both.
+fn Lattice.set_layer(edit self, position: Size, take edges: List<Edge>) {
+  edges.shrink_to_fit()
+  @layers[position] = edges
 }
 
 // A swap that's still to come, and how many values its field is given from here on, counting it.
@@ -158,7 +165,7 @@ pub fn Lattice.drop_impossible_swaps(
 
     budget.refund(:lasting, edge_bytes * @layers[position].size)
     budget.carry_scratch()
-    @layers[position] = edges
+    @set_layer(position, edges)
     @states = proof_only(@states.with_item_at(position, copied))
     later.clear()
     for (state, promises), number in copies {
