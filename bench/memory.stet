@@ -1,8 +1,6 @@
 // Divides one of loads.stet's loads, prints the outcome, and fails if that took more memory than
-// README.md allows. A process only knows its highest use so far, so each load needs a run of its
-// own.
+// README.md allows. A process only knows its highest use so far, so each load needs its own run.
 import boundaries { Limit }
-import tasks
 import unix { Process }
 import ./loads { Load }
 
@@ -26,20 +24,16 @@ fn usage() -> u8 {
 
 fn main() -> u8 {
   args = Env.args()
-  [name, size, ..] = args else return usage()
-  load =
-    loads.named("{name}", Size.of(size.to_int() else -1) else return usage()) else return usage()
+  [name, size_text, ..] = args else return usage()
+  size = Size.of(size_text.to_int() else -1) else return usage()
+  load = loads.named("{name}", size) else return usage()
+  var limit = boundaries.default_limit
+  if args.get(2) is some(given) { limit = Limit.of(given.to_int() else 0) else return usage() }
 
-  limit = Limit.of(
-    if args.get(2) is some(given) { given.to_int() else 0 } else { boundaries.default_limit }
-  ) else return usage()
   allowed = limit + 1000 * load.input.size
 
-  // The cap only keeps a call that has already failed from filling the machine.
   (before, start) = (peak_bytes(), Clock.monotonic())
-  Console.print(
-    tasks.isolated(limits: tasks.Limits { memory: 2 * allowed }, () => outcome(load, limit))
-  )
+  Console.print(outcome(load, limit))
   (used, took) = (peak_bytes() - before, Clock.monotonic() - start)
   Log.line("{name} {size}: {used / 1000} KB of {allowed / 1000} KB, in {took}")
   if used <= allowed { 0 } else { 1 }
