@@ -37,6 +37,20 @@ fn batches(lines: Size) -> Load {
   }
 }
 
+// Perfect rows, of this many required fields.
+fn required(count: Size, rows: Size) -> Load {
+  labels = List.filled_by(count, column => "column{column} ").join("")
+  Load { schema: Schema("row", values(labels, :once)), input: perfect_input(labels.repeat(rows)) }
+}
+
+fn people(count: Size) -> Load {
+  fields = values("name", :once) + values("phone", :between(0, 2)) + values("email", :optional)
+  Load {
+    schema: Schema("person", fields),
+    input: perfect_input("name phone phone email ".repeat(count)),
+  }
+}
+
 // Each level could be in or out of order, so one value can be placed in 2^depth ways.
 fn nested(depth: Size) -> Load {
   var fields = values("leaf", :once)
@@ -144,6 +158,8 @@ pub fn named(name: Str, size: Size) -> Load? {
     "page" => page(size)
     "log" => log(size)
     "batches" => batches(size)
+    "people" => people(size)
+    "160-required" => required(160, size)
     "nested" => nested(size)
     "chain" => chain(size)
     "kinds" => kinds(size, "kind", 1)

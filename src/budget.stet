@@ -58,6 +58,8 @@ pub fn Budget.refund(edit self, account: Account, bytes: Int) {
   @held[Int(account)] -= bytes
 }
 
+pub fn Budget.held_in(self, account: Account) -> Int { @held[Int(account)] }
+
 pub fn Budget.clear(edit self, account: Account) { @refund(account, @held[Int(account)]) }
 
 // Keeps the scratch for one more value, and frees what was kept before.

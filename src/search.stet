@@ -11,6 +11,9 @@ pub data Tuning {
   drops_beaten_states: Bool = true,
   // How much the automaton may remember, in states times the schema's fields.
   cache_size: Size = 1 << 22,
+  // How much it may remember in bytes, which leaves room for more under the default limit. This
+  // can't follow the caller's limit, or a higher one could refuse what a lower one answers.
+  cache_bytes: Size = 650_000_000,
   // How many edges may be added to the lattice before its dead ends are swept away.
   sweep_size: Size = 1 << 20,
 }
@@ -196,10 +199,13 @@ fn Search.trim_cache(edit self, grammar: Grammar, edit budget: Budget) {
   }
 
   // The frontier's own states, and their neighbors, would be needed again at once.
-  needed = 16 * @frontier.size
-  if @automaton.state_count() <= needed + @tuning.cache_size / grammar.schema.rule_count() {
-    return
+  wanted = if budget.held_in(:cache) > @tuning.cache_bytes {
+    4 * @frontier.size
+  } else {
+    16 * @frontier.size + @tuning.cache_size / grammar.schema.rule_count()
   }
+
+  if @automaton.state_count() <= wanted { return }
 
   ids = @automaton.keep_only(grammar, @frontier.map(node => node.state), edit budget)
   for index, id in ids { @frontier[index].state = id }

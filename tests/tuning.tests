@@ -48,7 +48,8 @@ fn varied_case(seed: u64) -> Case {
 
 test "trimming the cache loses no cheapest division" {
   case = varied_case(each(1, 2, 3))
-  expect cheapest_moves(case, Tuning {}) == cheapest_moves(case, Tuning { cache_size: 0 })
+  tuning = each(Tuning { cache_size: 0 }, Tuning { cache_bytes: 0 })
+  expect cheapest_moves(case, Tuning {}) == cheapest_moves(case, tuning)
 }
 
 test "sweeping the lattice early changes no cheapest division" (seed: u64, sweep_size: u8) {

@@ -1,0 +1,10 @@
+#!/bin/sh
+# A stream of ordinary records isn't refused for its length.
+. bench/check.sh
+
+# This is past the point where the allowance for each value is most of the budget.
+check "2,500,000 records at cost 0" people 2500000
+
+# The states that are remembered from earlier rows would fill the limit, if they were all kept.
+check "1 record at cost 0" 160-required 1
+check "8 records at cost 0" 160-required 8
