@@ -1,25 +1,26 @@
 // Schemas, penalties and inputs that are hard on memory.
 import boundaries { Field, Labeled, Occurs, Penalties, Schema }
 import random { Rng }
+import ./workloads { Workload, damaged_input, values }
 
 pub data Load { schema: Schema, input: List<Labeled>, penalties: Penalties = Penalties {} }
-
-pub fn values(labels: Str, occurs: Occurs) -> List<Field> {
-  labels.words().map(label => Field.value(label, occurs))
-}
 
 fn perfect_input(labels: Str) -> List<Labeled> {
   labels.words().map(label => Labeled(label, "some text"))
 }
 
-// One page, with this many subrecords that are each required once.
-fn page(count: Size) -> Load {
+fn damaged(workload: Workload, size: Size, penalties: Penalties = Penalties {}) -> Load {
+  Load { schema: workload.schema, input: damaged_input(workload.labels, size), penalties }
+}
+
+// One page, with some values of its own, and then subrecords that are each required once.
+fn page(own: Str, count: Size) -> Load {
   labels = List.filled_by(count, part => "key{part} value{part}")
   parts =
     List.filled_by(count, part => Field.record("part{part}", :once, values(labels[part], :once)))
   Load {
-    schema: Schema("page", values("id", :once) + parts),
-    input: perfect_input("id {labels.join(" ")}"),
+    schema: Schema("page", values(own, :once) + parts),
+    input: perfect_input("{own} {labels.join(" ")}"),
   }
 }
 
@@ -155,10 +156,20 @@ fn drawn_fields(edit rng: Rng, habits: Habits, count: Int, edit labels: List<Tex
 
 pub fn named(name: Str, size: Size) -> Load? {
   match name {
-    "page" => page(size)
+    "page" => page("id", size)
+    "parts" => page("", size)
     "log" => log(size)
     "batches" => batches(size)
     "people" => people(size)
+    "3-fields" => damaged(workloads.people(), size)
+    "30-optional" => damaged(workloads.rows("", :optional), size)
+    "30-required" => damaged(workloads.rows("", :once), size)
+    "30-free" => damaged(workloads.rows("", :once), size, Penalties { stray: 0, out_of_order: 0 })
+    "orders" => damaged(workloads.orders(), size)
+    "firms" => damaged(workloads.firms(), size)
+    "firms-missing" => damaged(workloads.firms(), size, Penalties { missing: 10 })
+    "firms-any-order" => damaged(workloads.firms(), size, Penalties { out_of_order: 0 })
+    "100-required" => required(100, size)
     "160-required" => required(160, size)
     "nested" => nested(size)
     "chain" => chain(size)

@@ -41,6 +41,8 @@ test "a refusal's message gives its position, and says what helps" {
       + "write :any_number in place of a large maximum, or pass a higher limit"
 }
 
+test "the default limit is a gigabyte" { expect boundaries.default_limit == 1_000_000_000 }
+
 test "an empty input is never refused" {
   expect divide(people(), [], limit: each(lowest, highest))
     == Division { records: [], strays: [], cost: 0, ties: [] }

@@ -1,0 +1,70 @@
+// Everyday schemas, and damaged input for them.
+import boundaries { Field, Labeled, Occurs, Schema }
+import random
+
+// The labels are those of one well-formed record.
+pub data Workload { title: Text, schema: Schema, labels: Text }
+
+pub fn values(labels: Str, occurs: Occurs) -> List<Field> {
+  labels.words().map(label => Field.value(label, occurs))
+}
+
+pub fn people() -> Workload {
+  fields = values("name", :once) + values("phone", :any_number) + values("email", :optional)
+  Workload { title: "3 fields", schema: Schema("person", fields), labels: "name phone phone email" }
+}
+
+pub fn rows(title: Str, occurs: Occurs) -> Workload {
+  columns = List.filled_by(29, column => "column{column}").join(" ")
+  schema = Schema("row", values("id", :once) + values(columns, occurs))
+  Workload { title, schema, labels: "id {columns}" }
+}
+
+pub fn orders() -> Workload {
+  address =
+    Field.record("address", :optional, values("street city", :once) + values("zip", :optional))
+  option = Field.record("option", :any_number, values("kind choice", :once))
+  item = Field.record(
+    "item",
+    :at_least(1),
+    values("sku", :once) + values("count price", :optional) + [option],
+  )
+  Workload {
+    title: "3 levels",
+    schema: Schema("order", values("id date", :once) + [address, item] + values("note", :optional)),
+    labels: "id date street city zip sku count price kind choice kind choice sku price note",
+  }
+}
+
+pub fn firms() -> Workload {
+  reach = values("phone", :between(0, 3)) + values("email", :optional)
+  address =
+    Field.record("address", :optional, values("street city", :once) + values("zip", :optional))
+  contact = values("name", :once) + values("role", :optional) + reach + [address]
+  firm =
+    values("title id", :once) + reach + [address, Field.record("contact", :any_number, contact)]
+  Workload {
+    title: "3 levels, 5 shared labels",
+    schema: Schema("firm", firm + values("note", :any_number)),
+    labels: "title id phone email street city zip name role phone street city name phone email note",
+  }
+}
+
+// About one value in ten is dropped, repeated, swapped with the one before, or followed by junk.
+pub fn damaged_input(labels: Str, size: Size) -> List<Labeled> {
+  var rng = random.new(1), input = List<Labeled>()
+  while input.size < size {
+    for label in labels.words() {
+      input.push(Labeled(label, "some text"))
+      match rng.below(40) {
+        0 => _ = input.pop()
+        1 => input.push(Labeled(label, "again"))
+        2 if input.size > 1 => input.swap(input.size - 2, input.size - 1)
+        3 => input.push(Labeled("junk", "advert"))
+        else => {}
+      }
+    }
+  }
+
+  input
+}

@@ -1,0 +1,7 @@
+#!/bin/sh
+# Large searches that the default limit has to allow. slow/tables.sh has more.
+. bench/check.sh
+
+check "1 record at cost 0" page 16
+check "250,000 records at cost 0" people 250000
+check "5 records at cost 0" 30-free 240
