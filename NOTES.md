@@ -1,10 +1,9 @@
 # Notes
 
 ## Open questions about the spec
-- **What should happen when the exact search is too big?** Here it runs until it finishes or memory
-  runs out, even on a perfect input. One record with 20 required subrecords takes 2 GB, and each one
-  more nearly doubles that. README.md lists the other slow cases. It could fail at a limit that the
-  caller sets, or return a division that may not be the cheapest.
+- **Should the limit count the values' own text?** The answer has a copy of each label and text.
+  Here those aren't counted, so values of over about 1 KB each take more than the 1 KB that a value
+  is allowed. Counting them would refuse a long stream of such records for its length.
 
 ## Rules that must always hold
 1. Every value that I pass in comes back exactly once, unchanged: in one record, or as a stray.
@@ -14,6 +13,9 @@
 5. A boundary is marked exactly when the cheapest divisions disagree about it.
 6. A record only holds what I gave it a field for, and what it lists as missing or out of order is
    true of it.
+7. A search that's too big ends in an error that I can handle, before it outgrows its limit.
+8. The limit never changes an answer. A call that isn't refused returns what it would with none.
+9. A call that's answered under one limit is answered under every higher one.
 
 ## Other rules
 - A field may keep a later value and leave an earlier one stray, but only where that's strictly
@@ -28,3 +30,5 @@
 - A value may be left stray even if its field has room, where the penalties make that cheaper.
 - A value whose label isn't in the schema is stray, and doesn't end the record around it.
 - No record or subrecord is empty. A missing subrecord is charged once, and not for its own fields.
+- A stream that's counted at over 1 KB a value isn't ordinary, and is refused if it's long enough.
+  That's one where each value brings several ties, several missing fields or three new records.

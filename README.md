@@ -78,14 +78,43 @@ A boundary is the first or the last value of a record or a subrecord. It's *tied
 cheapest divisions have it and others don't. `ties` lists them all, including those that the
 returned division doesn't have.
 
-**A tie that moves no boundary isn't marked.** Say that a firm has a `title`, an optional `phone` and
-any number of contacts, and a contact has a `name`, an optional `phone` and an optional `email`. In
-`title name phone phone email`, the contact gets the first phone and the firm gets the second. The
-other way around costs the same, but both records would start and end where they do now, so `ties`
-is empty.
+**A tie that moves no boundary isn't marked.** Say that a firm has a `title`, an optional `phone`
+and any number of contacts, and a contact has a `name`, an optional `phone` and an optional `email`.
+In `title name phone phone email`, the contact gets the first phone and the firm gets the second.
+The other way around costs the same, but both records would start and end where they do now, so
+`ties` is empty.
+
+## The limit
+The search is exact, and for some schemas and penalties it's huge, even on a perfect input. `divide`
+then fails with `SearchTooBig`, and never settles for a division that may not be the cheapest. The
+error's `position` is that of the value that the search had reached. It's the last value's if what
+was too big was the choice among the cheapest divisions, or the answer itself.
+
+```stet
+division = boundaries.divide(schema, input, limit: 200_000_000) catch SearchTooBig(refusal) {
+  Log.line("skipped a page: {refusal}")
+  continue
+}
+```
+
+**The limit is in bytes.** A call may hold that many at once, and 1,000 more for each input value,
+so a stream of ordinary records is never refused for its length under the default. That's
+1,000,000,000 (`default_limit`), and a `Limit` is any Int from 1 up. Under a much lower one, a long
+stream may be refused where its first few records wouldn't be.
+
+The bytes aren't measured. The call counts its states, moves, records and ties at fixed prices, so
+the same call always has the same outcome, on any machine. The prices err on the high side, and a
+call that's refused has typically used 60% of its limit.
+
+- A call that's answered has the same answer under every higher limit.
+- An empty input is never refused.
+- The answer has a copy of each value's label and text, and those aren't counted.
+- It doesn't limit time. A search that fits can still be slow, as the tables below show.
+- Inside `tasks.isolated`, the runtime keeps freed memory for reuse until that task nears its own
+  cap, so the process can grow by more than the call ever holds.
 
 ## What's proved, and what's tested
-**Proved,** for every call of `divide` that returns:
+**Proved,** for every call of `divide` that returns a division:
 - Every input value comes back exactly once, with its own position, label and text, either in one
   record or as a stray. Nothing else comes back.
 - Records are in input order and don't overlap, and so are each record's subrecords. Strays and each
@@ -103,7 +132,8 @@ fields that you pass to `Schema(…)`, and src/reasons/ has most of the proof.
 
 **Where the proofs stop.** They say that the answer is a valid division, and not that it's a good
 one: leaving every value stray would meet them all. They don't say that `out_of_order` is as short
-as it could be, or anything about ties. Nor do they rule out a panic.
+as it could be, or anything about ties or the limit. Nor do they rule out a panic, or refusing every
+input.
 
 **Checked on every call:** `cost` is the total that the search chose the division for. A bug there
 would panic.
@@ -113,14 +143,19 @@ would panic.
 - Exactly the tied boundaries are marked.
 - Each `out_of_order` is as short as it could be.
 - A field only passes over a value for a later one if that's cheaper.
-- `divide` returns, `Schema(…)` accepts every valid description and says what's wrong with the
+- A call stays within its limit's memory. The scripts in test/ and slow/ measure that on hundreds of
+  drawn schemas, and on one aimed at each part of a call.
+- The limit never changes an answer, and a higher one never refuses what a lower one answered. A
+  refusal's position is that of a value, and an empty input or a long, ordinary one isn't refused.
+- `divide` ends, `Schema(…)` accepts every valid description and says what's wrong with the
   others, and `text`, `texts` and `subrecords_named` find what a record holds.
 
 A thorough test run compares `divide` with a plain search on thousands of random schemas and inputs
 of 40 to 60 values. Both are compared with a model that tries every division of six values. A bug in
 one of the search's shortcuts seldom changes a cheapest division, so the splits, the swap check, the
 choice of route and the settling of spares are each tested alone too, on moves of any cost. After
-changing the search, try more cases with `stet test --for 10m`.
+changing the search, try more cases with `stet test --for 10m`, and run the scripts in slow/, which
+take about six minutes.
 
 ## Speed
 The search is exact. For a given schema, its time and memory grow in proportion to the input. These
@@ -135,20 +170,20 @@ penalties. It peaks at about 350 MB.
 | 3 levels | 1.3 s |
 | 3 levels, 5 shared labels | 14 s |
 
-**Some schemas and penalties cost far more, even on a perfect input, and nothing stops a search
-that's too big.** The time and memory for each value grow exponentially with the depth of nesting,
-with the labels that a record shares with its own subrecords, and with the kinds of subrecord that
-have a maximum. It's worst when `missing` is many times `out_of_order`, or `out_of_order` is 0.
+**Some schemas and penalties cost far more, even on a perfect input.** The time and memory for each
+value grow exponentially with the depth of nesting, with the labels that a record shares with its
+own subrecords, and with the kinds of subrecord that have a maximum. It's worst when `missing` is
+many times `out_of_order`, or `out_of_order` is 0.
 
-| Slow case | Values | Takes |
-|-|-|-|
-| 16 subrecords, each required once | 32 | 0.4 s and 200 MB |
-| 20 subrecords, each required once | 40 | 5 s and 2 GB |
-| 100 fields, all required | 5,000 | 20 s |
-| The last schema above, with `missing: 10` | 1,000 | 4 s |
-| The same, with `out_of_order: 0` instead | 1,000 | 12 s |
-| 30 fields, with `stray` and `out_of_order` both 0 | 240 | 1 s and 400 MB |
-| One record, filling a field of `:between(0, 1000000)` | 10,000 | 3 s and 1.7 GB |
+| Slow case | Values | Takes | A limit that's enough |
+|-|-|-|-|
+| 16 subrecords, each required once | 32 | 0.4 s and 200 MB | The default |
+| 20 subrecords, each required once | 40 | 5 s and 2 GB | 4,000,000,000 |
+| 100 fields, all required | 5,000 | 20 s | The default |
+| The last schema above, with `missing: 10` | 1,000 | 4 s | The default |
+| The same, with `out_of_order: 0` instead | 1,000 | 12 s and 650 MB | 2,000,000,000 |
+| 30 fields, with `stray` and `out_of_order` both 0 | 240 | 1 s and 350 MB | The default |
+| One record, filling a field of `:between(0, 1000000)` | 10,000 | 3 s and 1.7 GB | 3,000,000,000 |
 
 Requiring fewer fields and subrecords helps most. Write `:any_number` and not a huge maximum, which
 has to be counted up to, in time that grows with the square of the count.

@@ -16,4 +16,4 @@ check "5 records at cost 0" 30-free 240
 # These take over 500 MB, and need a higher limit.
 check "61 records at cost 145" firms-any-order 1000 2000000000
 check "1 record at cost 0" log 10000 3000000000
-check "1 record at cost 0" parts 20 5000000000
+check "1 record at cost 0" parts 20 4000000000
