@@ -19,6 +19,13 @@ fn divide_page(count: Size, limit: Limit) -> Division {
   divide(Schema("page", [Field.value("id", :once)] + parts), values_of("id {labels}"), limit: limit)
 }
 
+test "a page of 16 subrecords is answered under the default limit" {
+  set_time_limit(120s)
+  division = divide_page(16, boundaries.default_limit)
+  expect division.records.map(page => page.subrecords.size) == [16] and division.cost == 0
+  expect division.strays.is_empty() and division.ties.is_empty()
+}
+
 test "a refusal says where the search had got to, and other input can still be divided" {
   var refusal: SearchTooBig? = none
   _ = divide_page(16, lowest) catch SearchTooBig(error) { refusal = error }
