@@ -1,25 +1,32 @@
 # Notes
 
 ## Open questions about the spec
-- **Should the limit count the values' own text?** The answer has a copy of each label and text.
-  Here those aren't counted, so values of over about 1 KB each take more than the 1 KB that a value
-  is allowed. Counting them would refuse a long stream of such records for its length.
+- **Is it enough that a call with no pins never gives the two new errors?** The call needs no change,
+  but Stet gives a function one list of failures, whatever it's passed. So a caller that writes out
+  its own `fails` list has to add them, and one that reads the error's fields has to name its type,
+  as in `catch SearchTooBig(refusal)`. Only a second function, in place of the optional argument,
+  would avoid that.
 
 ## Rules that must always hold
 1. Every value that I pass in comes back exactly once, unchanged: in one record, or as a stray.
 2. Records, their values and their subrecords come back in the order of my input.
 3. A field never holds more values than I allowed, so a single value is never overwritten.
-4. No other division is cheaper under my penalties, and the cost that I'm told is the real one.
-5. A boundary is marked exactly when the cheapest divisions disagree about it.
+4. No other division that keeps my pins is cheaper under my penalties, and the cost that I'm told is
+   the real one.
+5. A boundary is marked exactly when the cheapest divisions that keep my pins disagree about it.
 6. A record only holds what I gave it a field for, and what it lists as missing or out of order is
    true of it.
 7. A search that's too big ends in an error that I can handle, before it outgrows its limit.
 8. The limit never changes an answer. A call that isn't refused returns what it would with none.
 9. A call that's answered under one limit is answered under every higher one.
+10. A division that comes back keeps every one of my pins.
+11. I'm told of a conflict only if no division keeps my pins, and at the lowest position where those
+    at or before it can't all be kept.
+12. Pins that the answer keeps already move no value, and their order and repeats change nothing.
 
 ## Other rules
-- A field may keep a later value and leave an earlier one stray, but only where that's strictly
-  cheaper, as with the two emails of `name email phone email` when `missing` is 10.
+- A field may keep a later value and leave an earlier one stray, but only where a pin calls for it or
+  that's strictly cheaper, as with the two emails of `name email phone email` when `missing` is 10.
 - The fields out of order are the fewest that would have to move for the rest to be in order. So one
   misplaced field is charged once, however far it has moved.
 - A boundary is the first or the last value of a record or a subrecord, so a tie that moves no
@@ -32,3 +39,6 @@
 - No record or subrecord is empty. A missing subrecord is charged once, and not for its own fields.
 - A stream that's counted at over 1 KB a value isn't ordinary, and is refused if it's long enough.
   That's one where each value brings several ties, several missing fields or three new records.
+- The limit doesn't count the values' own labels and text, though the answer has a copy of each.
+- A pin whose position and path are both wrong is reported for its position.
+- A pin that puts a value in a kind of record with no field for its label is valid, and conflicts.
