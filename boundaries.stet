@@ -10,6 +10,7 @@ import ./src/costs
 import ./src/faults
 import ./src/fit
 import ./src/moves { Grammar }
+import ./src/pins as pinning
 import ./src/records
 import ./src/schema as schemas
 import ./src/search
@@ -27,6 +28,10 @@ pub type Missing = records.Missing
 pub type Record = records.Record
 pub type Side = ties.Side
 pub type Tie = ties.Tie
+pub type Fact = pinning.Fact
+pub type Pin = pinning.Pin
+pub type PinFault = pinning.PinFault
+pub type InvalidPin = pinning.InvalidPin
 pub type Limit = budgets.Limit
 pub type SearchTooBig = budgets.SearchTooBig
 

@@ -224,6 +224,13 @@ internal fn Schema.fields_for(self, label: Str) -> [RuleId] { @fields_by_label.g
 // The names that lead to a field, starting with that of the user's record.
 internal fn Schema.path(self, id: RuleId) -> List<Text> { path_of(@rules, id) }
 
+// The kind of record that has this path.
+internal fn Schema.record_at(self, path: [Text]) -> RuleId? {
+  var id = stream
+  for name in path { id = try @rules[id].fields.first_where(field => @rules[field].name == name) }
+  if id == stream or @rules[id].fields.is_empty() { none } else { id }
+}
+
 fn path_of(rules: [Rule], id: RuleId) -> List<Text> {
   (rules[id].ancestors[1..] + [id]).map(step => rules[step].name)
 }

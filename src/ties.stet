@@ -1,6 +1,7 @@
 // Finds the boundaries that the cheapest divisions disagree about.
 import ./budget { Budget, name_bytes }
 import ./moves { Move }
+import ./pins { Pin }
 import ./schema { RuleId, Schema }
 import ./lattice { Lattice }
 
@@ -15,6 +16,16 @@ pub data Tie {
   path: List<Text>,
   // Whether the division that was returned has this boundary.
   is_chosen: Bool,
+}
+
+// A pin that says whether this boundary is there. Pass `is_chosen` to confirm the answer.
+pub fn Tie.pin(self, is_there: Bool) -> Pin {
+  match (@side, is_there) {
+    (:start, true) => Pin.start(@position, @path)
+    (:start, false) => Pin.no_start(@position, @path)
+    (:end, true) => Pin.end(@position, @path)
+    (:end, false) => Pin.no_end(@position, @path)
+  }
 }
 
 fn Tie.bytes(self) -> Int { 64 + @path.sum(name => 32 + name_bytes(name)) }
