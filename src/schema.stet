@@ -227,7 +227,10 @@ internal fn Schema.path(self, id: RuleId) -> List<Text> { path_of(@rules, id) }
 // The kind of record that has this path.
 internal fn Schema.record_at(self, path: [Text]) -> RuleId? {
   var id = stream
-  for name in path { id = try @rules[id].fields.first_where(field => @rules[field].name == name) }
+  for name in path {
+    id = try @rules[id].fields.first_where(field => @rules[field].name == name)
+  }
+
   if id == stream or @rules[id].fields.is_empty() { none } else { id }
 }
 

@@ -143,3 +143,34 @@ pub fn disputed(divisions: [List<Home>]) -> Set<Boundary> {
 
   Set.of(counts.filter((_, count) => count < divisions.size).keys())
 }
+
+pub type Saying = starts | ends | does_not_start | does_not_end | holds | is_stray
+
+// A pin. Its path is like a boundary's, and is empty for a stray.
+pub data Known { position: Size, saying: Saying, path: Text }
+
+// Whether it's true of a value that has these boundaries, and is this kind of record's own.
+pub fn Known.is_true_of(self, marks: [(Text, Bool)], holder: Str) -> Bool {
+  match @saying {
+    :starts => marks.has((@path, false))
+    :ends => marks.has((@path, true))
+    :does_not_start => not marks.has((@path, false))
+    :does_not_end => not marks.has((@path, true))
+    :holds => holder == @path
+    :is_stray => holder.is_empty()
+  }
+}
+
+pub fn holder_of(home: Home) -> Text {
+  home.first_items(max(home.size - 1, 0)).map(link => link.0).join(".")
+}
+
+pub fn kept_pins(homes: [Home], pins: [Known]) -> List<Known> {
+  boundaries = boundaries_of(homes).keys()
+  pins.filter(pin => {
+    marks = boundaries
+      .filter(boundary => boundary.position == pin.position)
+      .map(boundary => (boundary.path, boundary.is_end))
+    pin.is_true_of(marks, holder_of(homes[pin.position]))
+  })
+}

@@ -1,6 +1,6 @@
 // A plain search, for inputs that are too long for the model. It follows every state that the open
 // records can be in, with no spares, swaps, splits or sweeps, and shares no code with the package.
-import ./model { Boundary, Prices, Shape }
+import ./model { Boundary, Known, Prices, Shape }
 
 // Compared in this order, as the package does to choose among its divisions.
 pub data Total is Ordered {
@@ -28,9 +28,17 @@ data Frame { field: Size, counts: List<Int>, reached: Size = 0 }
 type Stack = List<Frame>
 
 // One way to deal with a value. Each mark is the path of a record, and whether it ends or starts.
-data Choice { stack: Stack, total: Total = Total {}, marks: List<(Text, Bool)> = [] }
+data Choice {
+  stack: Stack,
+  total: Total = Total {},
+  marks: List<(Text, Bool)> = [],
+  // The path of the record that gets the value.
+  holder: Text = "",
+}
 
-data Arc { to: Size, total: Total, marks: List<(Text, Bool)> }
+data Arc { to: Size, total: Total, marks: List<(Text, Bool)>, holder: Text }
+
+fn Arc.keeps(self, pins: [Known]) -> Bool { pins.all(pin => pin.is_true_of(@marks, @holder)) }
 
 pub type Solver {
   whole: Shape,
@@ -50,13 +58,31 @@ pub fn Solver.new(top: Shape, prices: Prices) -> Solver {
 pub data Answer { best: Total, disputed: Set<Boundary> }
 
 pub fn Solver.solve(edit self, labels: [Text]) -> Answer {
+  @solve_with(labels, []) else panic("every value can be stray")
+}
+
+// The lowest position such that no division keeps the pins at or before it.
+pub fn Solver.conflict(edit self, labels: [Text], pins: [Known]) -> Size? {
+  var lowest: Size? = none
+  for position in reverse Set.of(pins.map(pin => pin.position)).keys().sorted() {
+    if @solve_with(labels, pins.filter(pin => pin.position <= position)) is not none { break }
+    lowest = position
+  }
+
+  lowest
+}
+
+// Returns none if no division keeps the pins.
+pub fn Solver.solve_with(edit self, labels: [Text], pins: [Known]) -> Answer? {
   // The best total with which each stack can be reached, before each value and after the last.
   var behind: List<Map<Size, Total>> = [Map.of_pairs([(0, Total {})])]
   for position, label in labels {
+    here = pins.filter(pin => pin.position == position)
     var next = Map<Size, Total>()
     for from, total in behind[position] {
       @explore(from, label)
       for arc in @arcs[label][from] {
+        if not arc.keeps(here) { continue }
         kept: i128 = if arc.total.strays == 0 { i128(1) << position } else { 0 }
         sum = total.plus(Total { ..arc.total, kept })
         edit known = next.get_or_insert(arc.to, sum)
@@ -67,12 +93,16 @@ pub fn Solver.solve(edit self, labels: [Text]) -> Answer {
     behind.push(next)
   }
 
+  best = try behind[labels.size].get(0)
+
   // Going back along the cheapest arcs meets just the choices of the cheapest divisions.
   var ahead = Set.of([Size(0)]), disputed = Set<Boundary>()
   for position, label in reverse labels {
+    here = pins.filter(pin => pin.position == position)
     var sources = Set<Size>(), options = List<List<(Text, Bool)>>()
     for from, total in behind[position] {
       for arc in @arcs[label][from] {
+        if not arc.keeps(here) { continue }
         if ahead.has(arc.to) and total.cost + arc.total.cost == behind[position + 1][arc.to].cost {
           sources.add(from)
           _ = options.push_unique(arc.marks)
@@ -89,7 +119,7 @@ pub fn Solver.solve(edit self, labels: [Text]) -> Answer {
     ahead = sources
   }
 
-  Answer { best: behind[labels.size][0], disputed }
+  Answer { best, disputed }
 }
 
 fn Solver.explore(edit self, from: Size, label: Str) {
@@ -103,7 +133,7 @@ fn Solver.explore(edit self, from: Size, label: Str) {
   for choice in choices {
     to = @numbers.get_or_insert(choice.stack, @stacks.size)
     if to == @stacks.size { @stacks.push(choice.stack) }
-    arcs.push(Arc { to, total: choice.total, marks: choice.marks })
+    arcs.push(Arc { to, total: choice.total, marks: choice.marks, holder: choice.holder })
   }
 
   @arcs[label][from] = arcs
@@ -130,6 +160,7 @@ fn Solver.add_choices(self, edit choices: List<Choice>, before: Choice, depth: S
       }
 
       if field.fields.is_empty() {
+        choice.holder = @path_of(choice.stack[..=depth])
         choices.push(choice)
         while is_innermost and choice.stack.size > 1 {
           @close(edit choice)
