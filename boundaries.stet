@@ -6,6 +6,7 @@
 pub module
 
 import ./src/budget as budgets { Budget }
+import ./src/conflicts
 import ./src/costs
 import ./src/faults
 import ./src/fit
@@ -32,6 +33,7 @@ pub type Fact = pinning.Fact
 pub type Pin = pinning.Pin
 pub type PinFault = pinning.PinFault
 pub type InvalidPin = pinning.InvalidPin
+pub type PinConflict = conflicts.PinConflict
 pub type Limit = budgets.Limit
 pub type SearchTooBig = budgets.SearchTooBig
 

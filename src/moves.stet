@@ -41,6 +41,14 @@ pub spec fn Placement.opens_record(self, record: Int) -> Bool {
 // explains what becomes of it.
 pub type Move = place(Placement) | spare(RuleId) | stray
 
+pub fn Move.starts(self, record: RuleId) -> Bool {
+  self is :place(placement) and placement.opens.any(opening => opening.record == record)
+}
+
+pub fn Move.ends(self, schema: Schema, record: RuleId) -> Bool {
+  self is :place(placement) and placement.closed_records(schema).has(record)
+}
+
 // The price of one copy of the records that it opens.
 pub fn Move.bytes(self) -> Int {
   if self is :place(placement) { 20 * placement.opens.size } else { 0 }

@@ -1,5 +1,6 @@
 // What the caller knows about the division, and the numbered form of it that the search works with.
 import ./budget { Budget }
+import ./moves { Move }
 import ./schema { RuleId, Schema, stream }
 
 pub type Fact = start | end | no_start | no_end | held | stray
@@ -54,6 +55,18 @@ pub InvalidPin is Shown {
 pub data Demand { record: RuleId, fact: Fact }
 
 fn Demand.key(self) -> (RuleId, Int) { (@record, Int(@fact)) }
+
+// A spare may end up kept or stray, so it meets no demand for either.
+pub fn Demand.is_met_by(self, schema: Schema, move: Move) -> Bool {
+  match @fact {
+    :start => move.starts(@record)
+    :no_start => not move.starts(@record)
+    :end => move.ends(schema, @record)
+    :no_end => not move.ends(schema, @record)
+    :held => move is :place(placement) and schema.rule(placement.field).owner == @record
+    :stray => move == :stray
+  }
+}
 
 // The pins of one call. Their order and repeats leave no trace here.
 pub type Demands { by_position: List<List<Demand>> = [] }
