@@ -87,7 +87,7 @@ pub fn divide(
   grammar = Grammar { schema, penalties }
   var budget = Budget(limit, input.size)
   lattice = search.cheapest_divisions(grammar, input, edit budget)
-  route = lattice.preferred_route(edit budget, proof_only(schema), proof_only(input))
+  route = lattice.preferred_route(grammar, edit budget, proof_only(input))
   tied = ties.find_ties(schema, lattice, route.moves, edit budget)
   placements = spares.settle(grammar, route.moves, proof_only(input))
   assembly = records.assemble(schema, input, placements, tied, edit budget, proof_only(route.moves))

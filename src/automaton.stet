@@ -124,7 +124,7 @@ pub fn Automaton.explore(
   if not @arcs[symbol.column][from].is_empty() { return }
 
   var arcs = List<Arc>()
-  for step in grammar.steps(@states[from], symbol.label, edit budget) {
+  for step in grammar.steps(@states[from], symbol.label, :free, edit budget) {
     invariant @is_safe(grammar.schema) and @extends(old self)
     invariant every arc in arcs {
       @has_step(grammar.schema, from, symbol.label, arc)

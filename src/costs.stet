@@ -70,6 +70,12 @@ internal fn Penalties.spare_score(self, limits: Limits, rank: Int) -> Score {
   }
 }
 
+// The last rank that fits in the field and has the same score as this one, unless there's no last.
+internal fn Penalties.last_rank_like(self, limits: Limits, rank: Int) -> u32? {
+  is_like_the_rest = @spare_score(limits, rank) == @spare_score(limits, Int(limits.least) + 1)
+  if rank <= limits.least and not is_like_the_rest { limits.least } else { limits.most }
+}
+
 // Dropping a spare that the field needed also leaves that field short.
 fn Penalties.cost_of_dropping(self, limits: Limits, rank: Int) -> Int {
   if rank <= limits.least { Int(@stray) + @missing } else { @stray }

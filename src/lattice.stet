@@ -105,8 +105,8 @@ fn Lattice.set_layer(edit self, position: Size, take edges: List<Edge>) {
   @layers[position] = edges
 }
 
-// A swap that's still to come, and how many values its field is given from here on, counting it.
-data Promise { field: RuleId, placed: Size }
+// A field with a swap still to come, and how many values it may be given before here.
+data Promise { field: RuleId, room: Int }
 
 // The price of a state's copy, while its layer or the one before is being worked on.
 fn copy_bytes(promises: [Promise]) -> Int { 280 + 56 * promises.size }
@@ -207,11 +207,14 @@ spec fn are_copies(
 // Returns none if the move takes the place that a promised swap needs.
 fn promises_before(grammar: Grammar, move: Move, take promises: List<Promise>) -> List<Promise>? {
   :place(placement) = move else return promises
-  if placement.is_swap { promises.push(Promise { field: placement.field, placed: 0 }) }
+  if placement.is_swap and not promises.any(other => other.field == placement.field) {
+    promises.push(Promise { field: placement.field, room: placement.last_rank })
+  }
+
   if edit promises.first_where(other => other.field == placement.field) is some(promise) {
-    promise.placed += 1
-    limits = grammar.schema.rule(promise.field).limits
-    if not grammar.penalties.keeps_spare(limits, promise.placed) { return none }
+    if placement.is_swap { promise.room = min(promise.room, placement.last_rank) }
+    if promise.room == 0 { return none }
+    promise.room -= 1
   }
 
   for opening in placement.opens {
@@ -254,14 +257,15 @@ const best_edge_bytes = 10
 // leaves the latest values stray, so that none is kept in place of an earlier one. Then it has the
 // fewest out of order, and last, its earliest moves are preferred.
 //
-// It has no swaps, since keeping the earlier value is always as cheap. Only the proof needs the
-// schema and the input.
+// Without pins it has no swaps, since keeping the earlier value is always as cheap. Only the proof
+// needs the input.
 pub fn Lattice.preferred_route(
   self,
+  grammar: Grammar,
   edit budget: Budget,
-  schema: ProofOnly<Schema>,
   input: ProofOnly<[Labeled]>,
 ) -> Route {
+  spec schema = grammar.schema
   proved require @is_safe(schema, input, @actions) and @layers.size == input.size
   claim if succeeds { are_allowed(schema, input, result.moves) }
 
@@ -271,7 +275,7 @@ pub fn Lattice.preferred_route(
   var ahead =
     Map.of_pairs([(Start { state: last_layer[0].to }, Tail { edge: 0, rest: 0, out_of_order: 0 })])
   var tails = List<List<Tail>>()
-  for position, edges in reverse @best_edges(edit budget) {
+  for position, edges in reverse @best_edges(may_swap: grammar.has_pins, edit budget) {
     invariant tails.size == @layers.size - position
     invariant every back, layer in tails {
       every tail in layer { @is_plain(@layers.size - 1 - back, tail.edge) }
@@ -308,9 +312,9 @@ pub fn Lattice.preferred_route(
   route
 }
 
-// For each value, the edges that reach a state with no swaps, and with the best cost, strays and
-// records. Any path along them is as good as any other by those measures.
-fn Lattice.best_edges(self, edit budget: Budget) -> List<List<Size>> {
+// For each value, the edges that reach a state with the best cost, strays and records. Any path
+// along them is as good as any other by those measures.
+fn Lattice.best_edges(self, may_swap: Bool, edit budget: Budget) -> List<List<Size>> {
   claim if succeeds { result.size == @layers.size }
   claim if succeeds {
     every position, indexes in result {
@@ -329,7 +333,7 @@ fn Lattice.best_edges(self, edit budget: Budget) -> List<List<Size>> {
       invariant every arrival in arrivals { @is_plain(position, arrival.0) }
 
       action = @actions[edge.action]
-      if action.move is :place(placement) and placement.is_swap { continue }
+      if not may_swap and action.move is :place(placement) and placement.is_swap { continue }
       before = behind.get(edge.from) else continue
       score = Score { ..before.plus(action.score), out_of_order: 0 }
       arrivals.push((index, score))

@@ -2,7 +2,7 @@
 // grammar allows, at any cost, and compare them with a list of their paths.
 import random
 import ../tests/cases { Case, seeds_in }
-import ../tests/helpers { all_steps, unlimited }
+import ../tests/helpers { all_steps, random_roles, unlimited }
 import ./moves { State }
 import ./spares
 
@@ -11,10 +11,11 @@ import ./spares
 fn random_lattice(seed: u64, grammar: Grammar, labels: [Text]) -> Lattice {
   var rng = random.new(seed), lattice = Lattice {}, budget = unlimited()
   var states = Map.of_pairs([(State.between_records(), Size(0))])
-  for label in labels {
+  roles = random_roles(seed, grammar, labels.size)
+  for position, label in labels {
     var next = Map<State, Size>(), edges = List<Edge>()
     for state, from in states {
-      var steps = all_steps(grammar, state, label)
+      var steps = all_steps(grammar, state, label, roles[position])
       rng.shuffle(edit steps)
       for step in steps.first_items(3) {
         to = next.get_or_insert(step.state, next.size)
@@ -41,16 +42,21 @@ fn Lattice.paths(self, position: Size = 0, at: Size = 0) -> List<List<Size>> {
 
 fn is_swap(move: Move) -> Bool { move is :place(placement) and placement.is_swap }
 
-// A swap is possible if its field would still be worth filling, had it been given no spares.
+// A swap is possible if its field would still be worth filling, had it been given no spares. With
+// pins it needn't be worth it, and spares.tests checks that the last rank is the right one.
 fn has_possible_swaps(grammar: Grammar, moves: [Move]) -> Bool {
   var placed = List.filled(grammar.schema.rule_count(), 0)
   for move in moves {
     :place(placement) = move else continue
     placed[placement.field] += 1
     limits = grammar.schema.rule(placement.field).limits
-    if placement.is_swap and not grammar.penalties.keeps_spare(limits, placed[placement.field]) {
-      return false
+    is_possible = if grammar.has_pins {
+      placed[placement.field] <= placement.last_rank
+    } else {
+      grammar.penalties.keeps_spare(limits, placed[placement.field])
     }
+
+    if placement.is_swap and not is_possible { return false }
 
     for record in placement.closed_records(grammar.schema) {
       for field in grammar.schema.rule(record).fields { placed[field] = 0 }
@@ -62,10 +68,11 @@ fn has_possible_swaps(grammar: Grammar, moves: [Move]) -> Bool {
 
 test "just the paths with an impossible swap are dropped" (batch: u32) {
   set_time_limit(120s)
+  has_pins = each(false, true)
   for seed in seeds_in(batch, 20) {
     case = Case.damaged(seed, 7)
     schema = case.schema()
-    grammar = Grammar { schema, penalties: case.penalties() }
+    grammar = Grammar { schema, penalties: case.penalties(), has_pins }
     var lattice = random_lattice(seed, grammar, case.labels)
     possible = lattice.paths()
       .filter(path => has_possible_swaps(grammar, path.map(id => lattice.actions[id].move)))
@@ -115,14 +122,31 @@ test "the preferred route has the best rank of the paths that have no swap" (bat
     paths = lattice.paths()
       .map(path => path.map(id => lattice.actions[id]))
       .filter(path => not path.any(action => is_swap(action.move)))
-    best = paths.map(path => rank_of(grammar, input, path)).min() else continue
-
-    var budget = unlimited()
-    route = lattice.preferred_route(edit budget, proof_only(schema), proof_only(input))
-    chosen = paths.first_where(path => path.map(action => action.move) == route.moves)
-      else panic("the route isn't one of the paths")
-    rank = rank_of(grammar, input, chosen)
-    expect route.cost == best.score.cost and rank.score == best.score
-    expect rank == best or is_unfinished(route.moves)
+    expect_best_route(grammar, input, lattice, paths)
   }
+}
+
+test "with pins, the preferred route has the best rank of all the possible paths" (batch: u32) {
+  set_time_limit(120s)
+  for seed in seeds_in(batch, 20) {
+    case = Case.damaged(seed, 7)
+    (schema, input) = (case.schema(), case.input())
+    grammar = Grammar { schema, penalties: case.penalties(), has_pins: true }
+    var lattice = random_lattice(seed, grammar, case.labels), budget = unlimited()
+    lattice.drop_impossible_swaps(grammar, edit budget, proof_only(input))
+    paths = lattice.paths().map(path => path.map(id => lattice.actions[id]))
+    expect_best_route(grammar, input, lattice, paths)
+  }
+}
+
+fn expect_best_route(grammar: Grammar, input: [Labeled], lattice: Lattice, paths: [List<Action>]) {
+  best = paths.map(path => rank_of(grammar, input, path)).min() else return
+
+  var budget = unlimited()
+  route = lattice.preferred_route(grammar, edit budget, proof_only(input))
+  chosen = paths.first_where(path => path.map(action => action.move) == route.moves)
+    else panic("the route isn't one of the paths")
+  rank = rank_of(grammar, input, chosen)
+  expect route.cost == best.score.cost and rank.score == best.score
+  expect rank == best or is_unfinished(route.moves)
 }

@@ -14,23 +14,31 @@ pub type Order = in_order | out_of_order
 pub data Opening { record: RuleId, order: Order }
 
 // Opens some records, outermost first, puts the value in the innermost open one, and then closes
-// some number of records.
+// some number of records. A value that's pinned to an outer record is placed there, out of order.
 pub data Placement {
   opens: List<Opening> = [],
   field: RuleId,
   order: Order,
   closes: Size = 0,
-  // Whether this is a record's last value, out of order, taking the place of an earlier spare. That
-  // never saves anything, so it only matters as a tie. A State doesn't remember whether there is
+  // Whether this value is out of order, and takes the rank of an earlier spare. That never saves
+  // anything, so it only matters as a tie, or for a pin. A State doesn't remember whether there is
   // such a spare, and the search checks that afterward.
   is_swap: Bool = false,
-  // Whether this value is in order, and leaves no room for the last spare that its field still has.
+  // For a swap, the most values that its field can have placed, counting it, for it to be possible
+  // at the price that it's charged.
+  last_rank: u32 = 0,
+  // Whether this value leaves no room for the last spare that its field still has.
   is_displacing: Bool = false,
 }
 
 // The records that end with this value, outermost first.
 pub fn Placement.closed_records(self, schema: Schema) -> [RuleId] {
   schema.rule(@field).ancestors.last_items(@closes)
+}
+
+// Whether it's out of order, and starts and ends nothing. Only a pin places such a value.
+pub fn Placement.is_like_spare(self) -> Bool {
+  @order == :out_of_order and @opens.is_empty() and @closes == 0
 }
 
 pub spec fn Placement.opens_record(self, record: Int) -> Bool {
@@ -55,17 +63,27 @@ pub fn Move.bytes(self) -> Int {
 }
 
 // The last resort for choosing among equally good moves, where the lowest wins. It fills early
-// fields, and lets a record run for as long as it can.
+// fields, and lets a record run for as long as it can. Pinning a spare doesn't change its turn.
 pub fn Move.preference(self) -> (Int, Int, Int) {
   match self {
-    :place(placement) => (0, placement.field, placement.closes)
+    :place(placement) => (Int(placement.is_like_spare()), placement.field, placement.closes)
     :spare(field) => (1, field, 0)
     :stray => (2, 0, 0)
   }
 }
 
-// What one field of an open record has had so far. `seen` includes its spares and strays.
-data Tally { seen: u32 = 0, placed: u32 = 0, is_passed: Bool = false }
+// What the pins mean for the moves that a value can make, apart from its boundaries.
+pub type Role =
+  | free
+  // If it's placed, its field goes on counting, so that no later swap takes it for a spare.
+  | watched
+  // It has to be placed, and is watched.
+  | held
+  | stray
+
+// What one field of an open record has had so far. `seen` includes its spares and strays. Unless it
+// has been given a watched value, `placed` is 0 once it has been passed.
+data Tally { seen: u32 = 0, placed: u32 = 0, is_passed: Bool = false, is_watched: Bool = false }
 
 const tally_bytes = 16
 
@@ -139,10 +157,17 @@ spec fn Approach.is_safe_from(self, schema: Schema, from: State) -> Bool {
   }
 }
 
-pub data Grammar { schema: read Schema, penalties: Penalties }
+// With pins, a value that would be cheaper left stray may have to start or end a record.
+pub data Grammar { schema: read Schema, penalties: Penalties, has_pins: Bool = false }
 
 // Every move that a value with this label can make. They're charged as scratch.
-pub fn Grammar.steps(self, state: State, label: Str, edit budget: Budget) -> List<Step> {
+pub fn Grammar.steps(
+  self,
+  state: State,
+  label: Str,
+  role: Role,
+  edit budget: Budget,
+) -> List<Step> {
   claim if succeeds {
     every step in result { is_safe_step(@schema, state, label, step.move, step.state) }
   }
@@ -150,6 +175,9 @@ pub fn Grammar.steps(self, state: State, label: Str, edit budget: Budget) -> Lis
   claim if succeeds and @schema.fields_for(label).is_empty() {
     every step in result { step.move == :stray }
   }
+
+  // It could never be kept, so no field counts it.
+  if role == :stray { return [@stray_step(state, [])] }
 
   fields = @schema.fields_for(label)
   var steps = List<Step>()
@@ -159,7 +187,7 @@ pub fn Grammar.steps(self, state: State, label: Str, edit budget: Budget) -> Lis
     for approach in @approaches(state, field, edit budget) {
       for order in Order.all {
         budget.charge(:scratch, @schema.rule(field).ancestors.size * approach.bytes())
-        @add_placements(edit steps, approach, field, order)
+        @add_placements(edit steps, approach, field, order, is_watched: role != :free)
       }
     }
   }
@@ -170,7 +198,8 @@ pub fn Grammar.steps(self, state: State, label: Str, edit budget: Budget) -> Lis
     // Without this, the proof needs a long search.
     invariant every step in steps { is_safe_step(@schema, state, label, step.move, step.state) }
 
-    step = @spare_step(state, field) else continue
+    found = if role == :held { @held_step(state, field) } else { @spare_step(state, field) }
+    step = found else continue
     budget.charge(:scratch, step_bytes + state.bytes())
     steps.push(step)
   }
@@ -202,6 +231,16 @@ fn Grammar.spare_step(self, state: State, field: RuleId) -> Step? {
   var step = Step { move: :spare(field), score: @penalties.out_of_order_score(), state }
   step.state.tallies[rule.slot].seen = one_more(seen, rule.limits)
   step
+}
+
+// Keeps a value where it would otherwise be a spare, whatever that costs. Returns none unless the
+// field's record is open, and may have room.
+fn Grammar.held_step(self, state: State, field: RuleId) -> Step? {
+  rule = @schema.rule(field)
+  if not @is_open(state, rule.owner) { return none }
+  (placement, score) = try @placing(state.tallies[rule.slot], field, :out_of_order)
+  after = @after_placing(state, rule, :out_of_order, is_watched: true)
+  Step { move: :place(placement), score, state: after }
 }
 
 // The open fields with a stray's label count it as a spare that they'll drop. Otherwise placing a
@@ -292,7 +331,7 @@ fn Grammar.open(self, approach: Approach, opening: Opening) -> Approach? {
     }
   }
 
-  var state = @after_placing(approach.state, rule, opening.order)
+  var state = @after_placing(approach.state, rule, opening.order, is_watched: false)
   state.innermost = opening.record
   state.tallies.grow_by(rule.fields.size, Tally {})
   Approach { opens: approach.opens + [opening], score, state }
@@ -305,6 +344,7 @@ fn Grammar.add_placements(
   approach: Approach,
   field: RuleId,
   order: Order,
+  is_watched: Bool,
 ) {
   proved require @schema.has_field(field) and @schema.is_for_values(field)
   proved require approach.state.innermost == @schema.at(field).owner
@@ -318,15 +358,13 @@ fn Grammar.add_placements(
   }
 
   rule = @schema.rule(field)
-  tally = approach.state.tallies[rule.slot]
-  charge = @placing_score(tally, rule.limits, order) else return
-  is_swap = order == :out_of_order and not @penalties.keeps_spare(rule.limits, Int(tally.seen) + 1)
-  is_displacing = order == :in_order and charge.strays > 0
-  var score = approach.score.plus(charge), state = @after_placing(approach.state, rule, order)
+  (bare, charge) = @placing(approach.state.tallies[rule.slot], field, order) else return
+  var score = approach.score.plus(charge)
+  var state = @after_placing(approach.state, rule, order, is_watched)
   for closes in 0..rule.ancestors.size {
     invariant state.innermost == rule.ancestors[rule.ancestors.size - max(closes, 1)]
     invariant every progress: Progress {
-      if approach.state.tracks(@schema, progress) and not is_swap {
+      if approach.state.tracks(@schema, progress) and not bare.is_swap {
         progress.can_enter(@schema, field, order)
           and state.tracks(
             @schema,
@@ -342,38 +380,52 @@ fn Grammar.add_placements(
     if closes > 0 { score.cost += @close(edit state) }
 
     // A value that's out of order is left spare, unless a record starts or ends with it.
-    if order == :in_order or closes > 0 or not approach.opens.is_empty() {
-      placement = Placement { opens: approach.opens, field, order, closes, is_swap, is_displacing }
-      steps.push(Step { move: :place(placement), score, state })
-    }
+    placement = Placement { ..bare, opens: approach.opens, closes }
+    if not placement.is_like_spare() { steps.push(Step { move: :place(placement), score, state }) }
   }
 }
 
-// Returns none if the field can't take a value in that order.
-fn Grammar.placing_score(self, tally: Tally, limits: Limits, order: Order) -> Score? {
-  rank = Int(tally.placed) + 1
-  last_rank = Int(tally.seen) + 1
-  as_spare = @penalties.spare_score(limits, last_rank)
-  if order == :out_of_order {
-    return if @penalties.keeps_spare(limits, rank) { as_spare } else { none }
-  }
-
-  if tally.is_passed or not limits.allows(rank) { return none }
+// A placement that opens and closes nothing, and its score. Returns none if the field can't take a
+// value in that order. If `placed` has been forgotten, the cost may be too low, but never too high.
+fn Grammar.placing(self, tally: Tally, field: RuleId, order: Order) -> (Placement, Score)? {
+  limits = @schema.rule(field).limits
+  (rank, back) = (Int(tally.placed) + 1, Int(tally.seen) + 1)
+  if not limits.allows(rank) { return none }
 
   // The value takes the rank of the field's first spare, which moves to the back.
-  as_spare.minus(@penalties.spare_score(limits, rank))
+  shift = @penalties.spare_score(limits, back).minus(@penalties.spare_score(limits, rank))
+  var placement = Placement { field, order, is_displacing: shift.strays > 0 }
+  if order == :in_order {
+    return if tally.is_passed { none } else { (placement, shift) }
+  }
+
+  if not (@has_pins or @penalties.keeps_spare(limits, rank)) { return none }
+  if @penalties.last_rank_like(limits, rank) is some(last_rank) and last_rank < back {
+    placement.is_swap = true
+    placement.last_rank = last_rank
+  }
+
+  (placement, shift.plus(@penalties.out_of_order_score()))
 }
 
-// Counts a value or a subrecord in a field of the innermost open record.
-fn Grammar.after_placing(self, take state: State, rule: Rule, order: Order) -> State {
+// Counts a value or a subrecord in a field of an open record.
+fn Grammar.after_placing(
+  self,
+  take state: State,
+  rule: Rule,
+  order: Order,
+  is_watched: Bool,
+) -> State {
   edit tally = state.tallies[rule.slot]
   tally.seen = one_more(tally.seen, rule.limits)
-  if not tally.is_passed { tally.placed = one_more(tally.placed, rule.limits) }
+  if is_watched { tally.is_watched = true }
+  if tally.is_watched or not tally.is_passed { tally.placed = one_more(tally.placed, rule.limits) }
 
   if order == :in_order {
     for edit earlier in state.tallies[@schema.rule(rule.owner).first_slot..rule.slot] {
-      // Nothing more can be placed in order there, so `placed` no longer matters.
-      earlier = Tally { seen: earlier.seen, is_passed: true }
+      // Nothing more can be placed in order there, so `placed` only matters to a swap.
+      earlier.is_passed = true
+      if not earlier.is_watched { earlier.placed = 0 }
     }
   }
 

@@ -1,6 +1,6 @@
 import random
 import ../tests/cases { Case, seeds_in }
-import ../tests/helpers { all_steps }
+import ../tests/helpers { all_steps, random_roles }
 import ./schema { Field, Occurs }
 
 fn people() -> Schema {
@@ -48,6 +48,7 @@ fn cost_ahead(
   edit known: Costs,
   grammar: Grammar,
   labels: [Text],
+  roles: [Role],
   state: State,
   at: Size,
 ) -> i128? {
@@ -58,8 +59,8 @@ fn cost_ahead(
   if known.get((state, at)) is some(cost) { return cost }
 
   var lowest: i128? = none
-  for step in all_steps(grammar, state, labels[at]) {
-    rest = cost_ahead(edit known, grammar, labels, step.state, at + 1) else continue
+  for step in all_steps(grammar, state, labels[at], roles[at]) {
+    rest = cost_ahead(edit known, grammar, labels, roles, step.state, at + 1) else continue
     cost = step.score.cost + rest
     lowest = min(cost, lowest else cost)
   }
@@ -72,16 +73,19 @@ fn cost_ahead(
 // cheapest division, so this checks the promise itself, in every state that the labels lead to.
 test "a split never adds more than it promises" (batch: u32) {
   set_time_limit(120s)
+  has_pins = each(false, true)
   for seed in seeds_in(batch, 20) {
     case = Case.damaged(seed, 10)
     schema = case.schema()
-    grammar = Grammar { schema, penalties: case.penalties() }
+    grammar = Grammar { schema, penalties: case.penalties(), has_pins }
+    roles = random_roles(seed, grammar, case.labels.size)
     var known = Costs()
-    _ = cost_ahead(edit known, grammar, case.labels, State.between_records(), 0)
+    _ = cost_ahead(edit known, grammar, case.labels, roles, State.between_records(), 0)
     for (state, at), whole in copy known {
       cost = whole else continue
       for split in grammar.splits(state) {
-        expect cost_ahead(edit known, grammar, case.labels, split.state, at) is some(after_split)
+        expect cost_ahead(edit known, grammar, case.labels, roles, split.state, at)
+            is some(after_split)
           and after_split <= cost + split.most_added
       }
     }

@@ -2,26 +2,39 @@
 // allows, at any cost.
 import random
 import ../tests/cases { Case, seeds_in, with_subrecords }
-import ../tests/helpers { all_steps, unlimited }
+import ../tests/helpers { all_steps, random_roles, unlimited }
 import ./costs { Score }
 import ./moves { State }
 import ./records { Assembly, assemble }
 
 data Walk { moves: List<Move> = [], score: Score = Score {} }
 
-// Takes a random step for each label, but no swaps, and ends where the last record does.
+// Takes a random step for each label, but no impossible swaps, and ends where the last record does.
 fn random_walk(seed: u64, grammar: Grammar, labels: [Text]) -> Walk {
   var rng = random.new(seed), state = State.between_records()
   var walk = Walk {}, finished = Walk {}
-  for label in labels {
+  var placed = List.filled(grammar.schema.rule_count(), 0)
+  roles = random_roles(seed, grammar, labels.size)
+  for position, label in labels {
     // Most steps close a record, so an even choice would leave few long enough to fill up.
     may_close = rng.below(5) == 0
-    steps = all_steps(grammar, state, label).filter(step => {
+    steps = all_steps(grammar, state, label, roles[position]).filter(step => {
       :place(placement) = step.move else return true
-      not placement.is_swap and (may_close or placement.closes == 0)
+      (not placement.is_swap or placed[placement.field] < placement.last_rank)
+        and (may_close or placement.closes == 0)
     })
 
-    step = rng.choice(steps) else panic("every value can be a spare or a stray")
+    // A held value may have nowhere to go.
+    step = rng.choice(steps)
+      else rng.choice(all_steps(grammar, state, label, :stray))
+      else panic("every value can be stray")
+    if step.move is :place(placement) {
+      placed[placement.field] += 1
+      for record in placement.closed_records(grammar.schema) {
+        for field in grammar.schema.rule(record).fields { placed[field] = 0 }
+      }
+    }
+
     walk.moves.push(step.move)
     walk.score = walk.score.plus(step.score)
     state = step.state
@@ -39,10 +52,11 @@ fn settled_records(grammar: Grammar, input: [Labeled], moves: [Move]) -> Assembl
 
 test "settled records have just the faults that their moves were charged for" (batch: u32) {
   set_time_limit(120s)
+  has_pins = each(false, true)
   for seed in seeds_in(batch, 20) {
     case = Case.damaged(seed, 60)
     schema = case.schema()
-    grammar = Grammar { schema, penalties: case.penalties() }
+    grammar = Grammar { schema, penalties: case.penalties(), has_pins }
     Walk { moves, score } = random_walk(seed, grammar, case.labels)
     assembly = settled_records(grammar, case.input()[..moves.size], moves)
 

@@ -1,6 +1,7 @@
 import boundaries { Division, Field, Labeled, Record, Schema }
+import random
 import ../src/budget { Budget }
-import ../src/moves { Grammar, State, Step }
+import ../src/moves { Grammar, Role, State, Step }
 
 // Makes a value for each word, with its position as its text.
 pub fn values_of(labels: Str) -> List<Labeled> {
@@ -22,9 +23,16 @@ fn record_outline(record: Record) -> Text {
 
 pub fn unlimited() -> Budget { Budget(Int.max_value(), 0) }
 
-pub fn all_steps(grammar: Grammar, state: State, label: Str) -> List<Step> {
+pub fn all_steps(grammar: Grammar, state: State, label: Str, role: Role = :free) -> List<Step> {
   var budget = unlimited()
-  grammar.steps(state, label, edit budget)
+  grammar.steps(state, label, role, edit budget)
+}
+
+// Without pins every value is free.
+pub fn random_roles(seed: u64, grammar: Grammar, size: Size) -> List<Role> {
+  var rng = random.new(seed)
+  choices: List<Role> = [:free, :free, :free, :free, :watched, :held, :held, :stray]
+  List.filled_by(size, _ => if grammar.has_pins { choices[rng.below(choices.size)] } else { :free })
 }
 
 pub fn people() -> Schema {
