@@ -40,5 +40,7 @@
 - A stream that's counted at over 1 KB a value isn't ordinary, and is refused if it's long enough.
   That's one where each value brings several ties, several missing fields or three new records.
 - The limit doesn't count the values' own labels and text, though the answer has a copy of each.
+- If pins force a cost that's too large for an Int, the call fails with `SearchTooBig`, under any
+  limit. That takes a minimum and a `missing` whose product is in the billions of billions.
 - A pin whose position and path are both wrong is reported for its position.
 - A pin that puts a value in a kind of record with no field for its label is valid, and conflicts.

@@ -11,7 +11,7 @@ import ./src/costs
 import ./src/faults
 import ./src/fit
 import ./src/moves { Grammar }
-import ./src/pins as pinning
+import ./src/pins as pinning { Demands }
 import ./src/records
 import ./src/schema as schemas
 import ./src/search
@@ -49,14 +49,16 @@ pub data Division {
   ties: List<Tie>,
 }
 
-// Finds the cheapest way to divide the input into records. It fails if that would take more memory
-// than `limit` bytes, and 1,000 more for each value.
+// Finds the cheapest way to divide the input into records that keeps every pin. It fails if that
+// would take more memory than `limit` bytes, and 1,000 more for each value. Only a call with pins
+// can fail in the other ways.
 pub fn divide(
   schema: Schema,
   input: [Labeled],
   penalties: Penalties = Penalties {},
   limit: Limit = default_limit,
-) -> Division fails SearchTooBig {
+  pins: [Pin] = [],
+) -> Division fails SearchTooBig | InvalidPin | PinConflict {
   // Every value comes back exactly once, with its own label and text, and nothing else does.
   claim if succeeds {
     every value: Value {
@@ -84,9 +86,10 @@ pub fn divide(
         + penalties.out_of_order * faults.total_out_of_order(result.records)
   }
 
-  grammar = Grammar { schema, penalties }
   var budget = Budget(limit, input.size)
-  lattice = search.cheapest_divisions(grammar, input, edit budget)
+  demands = Demands(schema, input.size, pins, edit budget)
+  grammar = Grammar { schema, penalties, has_pins: not pins.is_empty() }
+  lattice = search.cheapest_divisions(grammar, input, demands, edit budget)
   route = lattice.preferred_route(grammar, edit budget, proof_only(input))
   tied = ties.find_ties(schema, lattice, route.moves, edit budget)
   placements = spares.settle(grammar, route.moves, proof_only(input))
@@ -96,6 +99,7 @@ pub fn divide(
   cost = i128(penalties.stray) * assembly.strays.size + faults.cost_of(assembly.records, penalties)
   if cost != route.cost { panic("the records cost what their moves were charged") }
 
-  // The cost fits, since it's no more than that of leaving every value stray.
-  Division { records: assembly.records, strays: assembly.strays, cost: Int(cost), ties: tied }
+  // Without pins it fits, since it's no more than that of leaving every value stray.
+  total = Int.of(cost) else fail SearchTooBig { position: input.size - 1 }
+  Division { records: assembly.records, strays: assembly.strays, cost: total, ties: tied }
 }

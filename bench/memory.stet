@@ -1,6 +1,6 @@
 // Divides one of loads.stet's loads, prints the outcome, and fails if that took more memory than
 // README.md allows. A process only knows its highest use so far, so each load needs its own run.
-import boundaries { Limit }
+import boundaries { Limit, SearchTooBig }
 import unix { Process }
 import ./loads { Load }
 
@@ -10,7 +10,9 @@ fn peak_bytes() -> Int {
 }
 
 fn outcome(load: Load, limit: Limit) -> Text {
-  division = boundaries.divide(load.schema, load.input, load.penalties, limit) catch refusal {
+  division = boundaries.divide(
+    load.schema, load.input, load.penalties, limit,
+  ) catch SearchTooBig(refusal) {
     return if refusal.position < load.input.size { "refused" } else { "refused at no value" }
   }
 

@@ -2,13 +2,16 @@
 // so most states are met many times.
 import ./budget { Budget }
 import ./costs { Score }
-import ./moves { Grammar, Move, State, is_safe_step }
+import ./moves { Grammar, Move, Role, State, is_safe_step }
 import ./schema { Schema, stream }
 
 pub type StateId = Size
 
 // A move and its score. There are few of these, so arcs and edges hold just a number for one.
 pub data Action { move: Move, score: Score }
+
+// Whether it may turn out to be impossible, as caution.stet explains.
+pub fn Action.is_guess(self) -> Bool { @move is :place(placement) and placement.is_swap }
 
 pub data Arc { to: StateId, action: Size, cost: i128 }
 
@@ -32,7 +35,7 @@ pub type Automaton {
   state_ids: Map<State, StateId> = Map(),
   // By state.
   pub readonly rivals: List<List<Rival>> = [],
-  // By a label's column, and then by state. A list is empty until it has been worked out.
+  // By a symbol's column, and then by state. A list is empty until it has been worked out.
   arcs: List<List<List<Arc>>> = [],
   pub readonly actions: List<Action> = [],
   action_ids: Map<Action, Size> = Map(),
@@ -46,8 +49,8 @@ pub spec fn Automaton.is_safe(self, schema: Schema) -> Bool {
   every column, by_state in @arcs {
     every from, arcs in by_state {
       every arc in arcs {
-        @has_step(schema, from, schema.at(column).name, arc)
-          and (column != stream or @actions[arc.action].move == :stray)
+        @has_step(schema, from, schema.at(column / roles).name, arc)
+          and (column / roles != stream or @actions[arc.action].move == :stray)
       }
     }
   }
@@ -67,15 +70,20 @@ pub spec fn Automaton.extends(self, earlier: Automaton) -> Bool {
 
 pub fn Automaton.new() -> Automaton { Automaton {} }
 
-// A label, looked up. All the labels that the schema doesn't know have the same column.
-pub type Symbol { pub readonly label: Str, column: Size }
+const roles = Role.all.size
+
+// A label, looked up, and its value's role. All the labels that the schema doesn't know have the
+// same column for each role, and so do all the values that are pinned as stray.
+pub type Symbol { pub readonly label: Str, role: Role, column: Size }
 
 pub spec fn Symbol.is_from(self, schema: Schema) -> Bool {
-  @column == (schema.fields_for(@label).first() else stream)
+  @column / roles
+    == if @role == :stray { stream } else { schema.fields_for(@label).first() else stream }
 }
 
-pub fn Symbol.new(grammar: Grammar, label: Str) -> Symbol {
-  Symbol { label, column: grammar.schema.fields_for(label).first() else stream }
+pub fn Symbol.new(grammar: Grammar, label: Str, role: Role) -> Symbol {
+  field = if role == :stray { stream } else { grammar.schema.fields_for(label).first() else stream }
+  Symbol { label, role, column: field * roles + Int(role) }
 }
 
 pub fn Automaton.state_count(self) -> Size { @states.size }
@@ -124,11 +132,11 @@ pub fn Automaton.explore(
   if not @arcs[symbol.column][from].is_empty() { return }
 
   var arcs = List<Arc>()
-  for step in grammar.steps(@states[from], symbol.label, :free, edit budget) {
+  for step in grammar.steps(@states[from], symbol.label, symbol.role, edit budget) {
     invariant @is_safe(grammar.schema) and @extends(old self)
     invariant every arc in arcs {
       @has_step(grammar.schema, from, symbol.label, arc)
-        and (symbol.column != stream or @actions[arc.action].move == :stray)
+        and (symbol.column / roles != stream or @actions[arc.action].move == :stray)
     }
 
     budget.charge(:cache, arc_bytes)

@@ -62,6 +62,13 @@ pub fn Budget.held_in(self, account: Account) -> Int { @held[Int(account)] }
 
 pub fn Budget.clear(edit self, account: Account) { @refund(account, @held[Int(account)]) }
 
+// Frees all that has been charged since the lasting account held this much, and the others nothing.
+pub fn Budget.keep_only_lasting(edit self, bytes: Int) {
+  @refund(:lasting, @held_in(:lasting) - bytes)
+  @clear(:cache)
+  @end_pass()
+}
+
 // Keeps the scratch for one more value, and frees what was kept before.
 pub fn Budget.carry_scratch(edit self) {
   @clear(:carried)

@@ -17,6 +17,9 @@ pub const edge_bytes = 50
 const sweeping_bytes = 120
 const scoring_bytes = 400
 
+// The price of each value of a sample path.
+const path_bytes = 24
+
 pub data Lattice {
   // One for each value.
   layers: List<List<Edge>> = [],
@@ -103,6 +106,21 @@ pub fn Lattice.keep_paths_to(edit self, take targets: Set<Size>, edit budget: Bu
 fn Lattice.set_layer(edit self, position: Size, take edges: List<Edge>) {
   edges.shrink_to_fit()
   @layers[position] = edges
+}
+
+// The numbers of the actions along one path, which makes a guess only where it has no other edge.
+pub fn Lattice.sample_path(self, edit budget: Budget) -> List<Size> {
+  budget.charge(:lasting, path_bytes * @layers.size)
+  var path = List<Size>(), at: Size = 0
+  for layer in @layers {
+    onward = layer.filter(edge => edge.from == at)
+    edge = onward.min_by(edge => @actions[edge.action].is_guess())
+      else panic("every path goes all the way through")
+    path.push(edge.action)
+    at = edge.to
+  }
+
+  path
 }
 
 // A field with a swap still to come, and how many values it may be given before here.

@@ -172,7 +172,7 @@ pub fn Grammar.steps(
     every step in result { is_safe_step(@schema, state, label, step.move, step.state) }
   }
 
-  claim if succeeds and @schema.fields_for(label).is_empty() {
+  claim if succeeds and (role == :stray or @schema.fields_for(label).is_empty()) {
     every step in result { step.move == :stray }
   }
 

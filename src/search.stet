@@ -1,8 +1,11 @@
 // Finds the cheapest divisions, as shortest paths through the states that the values lead to.
-import ./automaton { Automaton, StateId, Symbol }
+import ./automaton { Arc, Automaton, StateId, Symbol }
 import ./budget { Budget }
+import ./caution { Caution }
+import ./conflicts { find_conflict }
 import ./lattice { Edge, Lattice, are_safe, edge_bytes }
 import ./moves { Grammar, State }
+import ./pins { Demand, Demands }
 import ./records { Labeled }
 import ./schema { Schema }
 
@@ -56,10 +59,11 @@ spec fn Search.has_placed(self, nodes: [Node]) -> Bool {
     }
 }
 
-// Returns a lattice whose paths are the cheapest divisions.
+// Returns a lattice whose paths are the cheapest divisions that keep the pins.
 pub fn cheapest_divisions(
   grammar: Grammar,
   input: [Labeled],
+  demands: Demands,
   edit budget: Budget,
   tuning: Tuning = Tuning {},
 ) -> Lattice {
@@ -69,6 +73,44 @@ pub fn cheapest_divisions(
 
   // Even the first state has a price, and there'd be no value to refuse it at.
   if input.is_empty() { return Lattice {} }
+
+  var caution = Caution(demands, input.size), may_conflict = true
+  held_before = budget.held_in(:lasting)
+  loop {
+    var lattice = cheapest_paths(grammar, input, caution, edit budget, tuning) else {
+      budget.keep_only_lasting(held_before)
+      fail find_conflict(grammar.schema, input, demands, edit budget)
+        else panic("a search finds a path if there's a division")
+    }
+
+    sample = if demands.is_empty() { [] } else { lattice.sample_path(edit budget) }
+    lattice.drop_impossible_swaps(grammar, edit budget, proof_only(input))
+    if not lattice.layers[0].is_empty() { return lattice }
+
+    is_wiser = caution.learn(grammar.schema, input, lattice.actions, sample)
+    if not is_wiser { panic("a path that's dropped has a new wrong guess") }
+    _ = (take lattice, take sample)
+    budget.keep_only_lasting(held_before)
+
+    // Wrong guesses can hide a conflict until the search has no shortcuts left.
+    if may_conflict {
+      if find_conflict(grammar.schema, input, demands, edit budget) is some(found) { fail found }
+      may_conflict = false
+    }
+  }
+}
+
+// The cheapest paths that keep the pins, if there are any. They may have wrong guesses.
+fn cheapest_paths(
+  grammar: Grammar,
+  input: [Labeled],
+  caution: Caution,
+  edit budget: Budget,
+  tuning: Tuning,
+) -> Lattice? {
+  claim if succeeds and result is some(found) {
+    found.is_safe(grammar.schema, input, found.actions) and found.layers.size == input.size
+  }
 
   var search = Search { tuning }, lattice = Lattice {}
   start = search.automaton.id_of(grammar, State.between_records(), edit budget)
@@ -80,7 +122,10 @@ pub fn cheapest_divisions(
     invariant lattice.states[position] == search.numbered
 
     budget.reach(position)
-    edges = search.advance(grammar, Symbol(grammar, item.label), edit budget)
+    symbol = Symbol(grammar, item.label, caution.role_of(position))
+    may_split = tuning.drops_beaten_states and caution.may_split_after(position)
+    edges = search.advance(grammar, symbol, caution.demands.at(position), may_split, edit budget)
+    if edges.is_empty() { return none }
     unswept += edges.size
     lattice.layers.push(edges)
     lattice.states = proof_only(lattice.states + [search.numbered])
@@ -92,20 +137,25 @@ pub fn cheapest_divisions(
   }
 
   end = search.automaton.id_of(grammar, State.between_records(), edit budget)
-  finish =
-    search.frontier.first_where(node => node.state == end) else panic("every value can be stray")
+  finish = try search.frontier.first_where(node => node.state == end)
   lattice.actions = search.automaton.actions
 
   // The passes that follow can use its memory.
   _ = take search
   budget.clear(:cache)
   lattice.keep_paths_to(Set.of([finish.number]), edit budget)
-  lattice.drop_impossible_swaps(grammar, edit budget, proof_only(input))
   lattice
 }
 
 // Moves the frontier past one value, and returns the cheapest edges into each of its new states.
-fn Search.advance(edit self, grammar: Grammar, symbol: Symbol, edit budget: Budget) -> List<Edge> {
+fn Search.advance(
+  edit self,
+  grammar: Grammar,
+  symbol: Symbol,
+  demands: [Demand],
+  may_split: Bool,
+  edit budget: Budget,
+) -> List<Edge> {
   proved require @is_safe(grammar.schema) and symbol.is_from(grammar.schema)
   claim if succeeds {
     @is_safe(grammar.schema)
@@ -126,8 +176,8 @@ fn Search.advance(edit self, grammar: Grammar, symbol: Symbol, edit budget: Budg
     @automaton.explore(grammar, source.state, symbol, edit budget)
   }
 
-  reached = @reach(symbol)
-  is_kept = reached.map(node => not @is_beaten(node, reached))
+  reached = @reach(grammar.schema, symbol, demands)
+  is_kept = reached.map(node => not (may_split and @is_beaten(node, reached)))
 
   spec after = reached.map(node => @automaton.states.get(node.state) else State.between_records())
   var edges = List<Edge>()
@@ -137,6 +187,7 @@ fn Search.advance(edit self, grammar: Grammar, symbol: Symbol, edit budget: Budg
     for arc in @automaton.arcs_from(source.state, symbol) {
       invariant are_safe(edges, grammar.schema, symbol.label, @automaton.actions, @numbered, after)
 
+      if not @meets(grammar.schema, arc, demands) { continue }
       to = @places[arc.to] else panic("`reach` has followed every arc")
       if is_kept[to] and source.cost + arc.cost == reached[to].cost {
         budget.charge(:lasting, edge_bytes)
@@ -160,8 +211,12 @@ fn Search.advance(edit self, grammar: Grammar, symbol: Symbol, edit budget: Budg
   edges
 }
 
+fn Search.meets(self, schema: Schema, arc: Arc, demands: [Demand]) -> Bool {
+  demands.all(demand => demand.is_met_by(schema, @automaton.actions[arc.action].move))
+}
+
 // Returns every state that's one move from the frontier, and notes their places in that list.
-fn Search.reach(edit self, symbol: Symbol) -> List<Node> {
+fn Search.reach(edit self, schema: Schema, symbol: Symbol, demands: [Demand]) -> List<Node> {
   proved require @places.size <= @automaton.states.size
   proved require every place in @places { place is none }
   claim @has_placed(result) and @places.size == @automaton.states.size
@@ -170,6 +225,7 @@ fn Search.reach(edit self, symbol: Symbol) -> List<Node> {
   var reached = List<Node>()
   for source in @frontier {
     for arc in @automaton.arcs_from(source.state, symbol) {
+      if not @meets(schema, arc, demands) { continue }
       cost = source.cost + arc.cost
       if @places[arc.to] is some(place) {
         reached[place].cost = min(reached[place].cost, cost)
@@ -186,7 +242,7 @@ fn Search.reach(edit self, symbol: Symbol) -> List<Node> {
 // Whether no cheapest division goes through a node. One that could only tie isn't beaten, since
 // ties have to be marked.
 fn Search.is_beaten(self, node: Node, reached: [Node]) -> Bool {
-  @tuning.drops_beaten_states and @automaton.rivals[node.state].any(rival => {
+  @automaton.rivals[node.state].any(rival => {
     @places[rival.state] is some(place) and reached[place].cost + rival.most_added < node.cost
   })
 }

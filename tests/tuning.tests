@@ -1,6 +1,7 @@
 // The model can only try short inputs, so this tries the search's shortcuts on longer ones.
 import random
 import ../src/moves { Grammar, Move }
+import ../src/pins { Demands }
 import ../src/search { Tuning }
 import ./cases { Case }
 import ./helpers { unlimited }
@@ -11,7 +12,7 @@ fn cheapest_moves(case: Case, tuning: Tuning) -> List<Set<Move>> {
   schema = case.schema()
   grammar = Grammar { schema, penalties: case.penalties() }
   var budget = unlimited()
-  lattice = search.cheapest_divisions(grammar, case.input(), edit budget, tuning)
+  lattice = search.cheapest_divisions(grammar, case.input(), Demands.empty(), edit budget, tuning)
   List.filled_by(case.labels.size, position => lattice.moves_at(position))
 }
 
