@@ -1,4 +1,5 @@
 // Times the package on generated input. Its argument is the number of values.
+// Each input is divided again with every tie pinned the way that it was chosen.
 import boundaries
 import ./workloads { damaged_input, firms, orders, people, rows }
 
@@ -22,6 +23,14 @@ fn main() -> u8 {
     took = Clock.monotonic() - start
     Console.print(
       "{workload.title}: {division.records.size} records, cost {division.cost}, in {took}"
+    )
+
+    pins = division.ties.map(tie => tie.pin(tie.is_chosen))
+    restart = Clock.monotonic()
+    pinned = boundaries.divide(workload.schema, input, pins: pins)
+    took_again = Clock.monotonic() - restart
+    Console.print(
+      "  with {pins.size} pins: {pinned.ties.size} ties, cost {pinned.cost}, in {took_again}"
     )
   }
 

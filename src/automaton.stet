@@ -8,10 +8,17 @@ import ./schema { Schema, stream }
 pub type StateId = Size
 
 // A move and its score. There are few of these, so arcs and edges hold just a number for one.
-pub data Action { move: Move, score: Score }
+pub data Action {
+  move: Move,
+  score: Score,
+  // Whether it goes on to open a phantom, so that it's on no real division's path.
+  is_phantom: Bool = false,
+}
 
 // Whether it may turn out to be impossible, as caution.stet explains.
-pub fn Action.is_guess(self) -> Bool { @move is :place(placement) and placement.is_swap }
+pub fn Action.is_guess(self) -> Bool {
+  @is_phantom or (@move is :place(placement) and placement.is_swap)
+}
 
 pub data Arc { to: StateId, action: Size, cost: i128 }
 
@@ -157,6 +164,11 @@ pub fn Automaton.arcs_from(self, from: StateId, symbol: Symbol) -> [Arc] {
   }
 
   @arcs[symbol.column][from]
+}
+
+// The action that makes the same move as this one, and then opens a phantom.
+pub fn Automaton.with_phantom(edit self, action: Size, edit budget: Budget) -> Size {
+  @action_id(Action { ..@actions[action], is_phantom: true }, edit budget)
 }
 
 fn Automaton.action_id(edit self, take action: Action, edit budget: Budget) -> Size {

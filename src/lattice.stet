@@ -129,9 +129,10 @@ data Promise { field: RuleId, room: Int }
 // The price of a state's copy, while its layer or the one before is being worked on.
 fn copy_bytes(promises: [Promise]) -> Int { 280 + 56 * promises.size }
 
-// Drops the paths on which a swap has no spare to swap with. A state may be on both kinds of path,
-// so this works backward, and makes a copy of it for each list of promises that it has to keep.
-pub fn Lattice.drop_impossible_swaps(
+// Drops the paths that have a phantom, or a swap with no spare to swap with. A state may be on both
+// kinds of path, so this works backward, and copies it for each list of promises that it has to
+// keep.
+pub fn Lattice.drop_wrong_guesses(
   edit self,
   grammar: Grammar,
   edit budget: Budget,
@@ -162,6 +163,7 @@ pub fn Lattice.drop_impossible_swaps(
     spec var copied: [State] = []
     var copies = Map<(Size, List<Promise>), Size>(), edges = List<Edge>()
     for edge in @layers[position] {
+      if @actions[edge.action].is_phantom { continue }
       for (promises, to) in later.get(edge.to) else [] {
         invariant are_numbered(copies, original[position], copied)
         invariant are_safe(edges, grammar.schema, label, @actions, copied, after)

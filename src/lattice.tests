@@ -79,7 +79,7 @@ test "just the paths with an impossible swap are dropped" (batch: u32) {
     if possible.is_empty() { continue }
 
     var budget = unlimited()
-    lattice.drop_impossible_swaps(grammar, edit budget, proof_only(case.input()))
+    lattice.drop_wrong_guesses(grammar, edit budget, proof_only(case.input()))
     expect lattice.paths().sorted() == possible.sorted()
 
     // An edge that's on no path could still mark a tie.
@@ -133,7 +133,7 @@ test "with pins, the preferred route has the best rank of all the possible paths
     (schema, input) = (case.schema(), case.input())
     grammar = Grammar { schema, penalties: case.penalties(), has_pins: true }
     var lattice = random_lattice(seed, grammar, case.labels), budget = unlimited()
-    lattice.drop_impossible_swaps(grammar, edit budget, proof_only(input))
+    lattice.drop_wrong_guesses(grammar, edit budget, proof_only(input))
     paths = lattice.paths().map(path => path.map(id => lattice.actions[id]))
     expect_best_route(grammar, input, lattice, paths)
   }

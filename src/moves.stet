@@ -462,11 +462,24 @@ fn Grammar.close(self, edit state: State) -> i128 {
   cost
 }
 
+// Each way to open a record of this kind, and any around it, with no value. Each is a state and its
+// cost, and they're charged as scratch.
+pub fn Grammar.phantoms(
+  self,
+  state: State,
+  record: RuleId,
+  edit budget: Budget,
+) -> List<(State, i128)> {
+  if state.innermost == record { return [] }
+  @approaches(state, @schema.rule(record).fields[0], edit budget)
+    .map(approach => (approach.state, approach.score.cost))
+}
+
 // Ending an open record here, and putting the rest of it in a new record of the same kind.
 pub data Split { state: State, most_added: i128 }
 
 // The splits that a state always has room for. Whatever can follow the state can also follow a
-// split's state, for at most `most_added` more.
+// split's state, for at most `most_added` more, unless a pin stops the new record from starting.
 pub fn Grammar.splits(self, take state: State) -> List<Split> {
   var splits = List<Split>(), most_added: i128 = 0
   for _ in 0..@schema.rule(state.innermost).ancestors.size {

@@ -7,7 +7,7 @@ import ./lattice { Edge, Lattice, are_safe, edge_bytes }
 import ./moves { Grammar, State }
 import ./pins { Demand, Demands }
 import ./records { Labeled }
-import ./schema { Schema }
+import ./schema { RuleId, Schema }
 
 // These change how much time and memory a search takes, but never its answer.
 pub data Tuning {
@@ -24,11 +24,16 @@ pub data Tuning {
 // A state, its number in the lattice, and the lowest cost of reaching it.
 data Node { state: StateId, number: Size, cost: i128 }
 
+// The price of a phantom's node, or of the one that it's opened from, while they're being linked.
+const phantom_bytes = 150
+
 type Search {
   tuning: Tuning,
   automaton: Automaton = Automaton(),
   // The states that the values so far can lead to.
   frontier: List<Node> = [],
+  // How many numbers the frontier has used, counting those of the states that were beaten.
+  numbers: Size = 1,
   // Each state's place in the frontier that's being built. These are all none between values.
   places: List<Size?> = [],
   // What the frontier's numbers stand for.
@@ -84,7 +89,7 @@ pub fn cheapest_divisions(
     }
 
     sample = if demands.is_empty() { [] } else { lattice.sample_path(edit budget) }
-    lattice.drop_impossible_swaps(grammar, edit budget, proof_only(input))
+    lattice.drop_wrong_guesses(grammar, edit budget, proof_only(input))
     if not lattice.layers[0].is_empty() { return lattice }
 
     is_wiser = caution.learn(grammar.schema, input, lattice.actions, sample)
@@ -124,8 +129,14 @@ fn cheapest_paths(
     budget.reach(position)
     symbol = Symbol(grammar, item.label, caution.role_of(position))
     may_split = tuning.drops_beaten_states and caution.may_split_after(position)
-    edges = search.advance(grammar, symbol, caution.demands.at(position), may_split, edit budget)
+    var edges =
+      search.advance(grammar, symbol, caution.demands.at(position), may_split, edit budget)
     if edges.is_empty() { return none }
+    phantoms = caution.phantoms_after(position)
+    if not phantoms.is_empty() {
+      search.add_phantoms(grammar, phantoms, edit edges, edit budget)
+    }
+
     unswept += edges.size
     lattice.layers.push(edges)
     lattice.states = proof_only(lattice.states + [search.numbered])
@@ -206,6 +217,7 @@ fn Search.advance(
     @places[node.state] = none
   }
 
+  @numbers = reached.size
   @numbered = proof_only(after)
   @frontier = reached.filter(node => is_kept[node.number])
   edges
@@ -245,6 +257,40 @@ fn Search.is_beaten(self, node: Node, reached: [Node]) -> Bool {
   @automaton.rivals[node.state].any(rival => {
     @places[rival.state] is some(place) and reached[place].cost + rival.most_added < node.cost
   })
+}
+
+// Adds to the frontier each way to open a phantom of one of these kinds, and a copy of each edge
+// that led to the state that it's opened from.
+fn Search.add_phantoms(
+  edit self,
+  grammar: Grammar,
+  records: [RuleId],
+  edit edges: List<Edge>,
+  edit budget: Budget,
+) {
+  budget.charge(:scratch, phantom_bytes * @numbers)
+  var opened = List.filled(@numbers, List<Size>())
+  for source in copy @frontier {
+    for record in records {
+      for (state, cost) in grammar.phantoms(@automaton.states[source.state], record, edit budget) {
+        budget.charge(:scratch, phantom_bytes)
+        id = @automaton.id_of(grammar, state, edit budget)
+        @frontier.push(Node { state: id, number: @numbers, cost: source.cost + cost })
+        opened[source.number].push(@numbers)
+        @numbers += 1
+      }
+    }
+  }
+
+  for index in 0..edges.size {
+    edge = edges[index]
+    for to in opened[edge.to] {
+      budget.charge(:lasting, edge_bytes)
+      edges.push(Edge { ..edge, to, action: @automaton.with_phantom(edge.action, edit budget) })
+    }
+  }
+
+  budget.clear(:scratch)
 }
 
 // Where every record has its own mix of optional fields, new states never stop coming.

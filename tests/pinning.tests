@@ -60,6 +60,18 @@ pub fn risky_pins(seed: u64, case: Case) -> List<Known> {
   costly_pins(seed, case) + choices.first_items(rng.below(4))
 }
 
+// Keeps a value that starts or ends one of this division's records, but not as that boundary. Some
+// other value has to take its place, which may be far away.
+pub fn contrary_pins(edit rng: Rng, homes: [Home]) -> List<Known> {
+  boundary = rng.choice(model.boundaries_of(homes).keys()) else return []
+  position = boundary.position
+  saying: Saying = if boundary.is_end { :does_not_end } else { :does_not_start }
+  [
+    Known { position, saying, path: boundary.path },
+    Known { position, saying: :holds, path: model.holder_of(homes[position]) },
+  ]
+}
+
 pub fn pins_for(pins: [Known]) -> List<Pin> {
   pins.map(pin => {
     path = pin.path.split('.').map(name => Text(name))

@@ -72,6 +72,30 @@ test "a contact's end can be pinned" {
   expect summary(division) == "firm(0 contact(1) 2) for 2, with 0 ties"
 }
 
+// Only the first phone can start the last name's record, and a split would have dropped that state.
+test "a pin can stretch a record back any distance, and past better ones" {
+  count = each(1, 2, 7, 300)
+  last = count + 1
+  pins = [Pin.held(last, person), Pin.no_start(last, person)]
+  division = divide_people("phone " + "name ".repeat(last), pins)
+  expect division.records.map(record => record.values.map(value => value.position)) == [[0, last]]
+  expect division.cost == 4 * count + 2 and division.ties.is_empty()
+}
+
+test "a pin can stretch a record forward any distance, and past better ones" {
+  count = each(1, 2, 7, 300)
+  pins = [Pin.start(0, person), Pin.no_end(0, person)]
+  division = divide_people("name ".repeat(count + 1) + "phone", pins)
+  expect division.records.map(record => record.values.map(value => value.position))
+    == [[0, count + 1]]
+  expect division.cost == 4 * count and division.ties.is_empty()
+}
+
+test "a conflict is found even if every shortcut would hide it" {
+  pins = [Pin.held(300, person), Pin.no_start(300, person)]
+  expect divide_people("name ".repeat(400), pins) fails PinConflict { position: 300 }
+}
+
 test "a cost that's too large for an Int is refused" {
   schema = Schema("row", [Field.value("cell", :at_least(u32.max_value()))])
   (input, pins) = (values_of("cell advert"), [Pin.held(0, ["row"])])

@@ -1,8 +1,9 @@
 import boundaries { Division, PinConflict }
+import random
 import ./audit { expect_right }
 import ./cases { Case, homes_of, seeds_in }
 import ./model { Known, Prices }
-import ./pinning { costly_pins, pins_for, pins_true_of, risky_pins }
+import ./pinning { contrary_pins, costly_pins, pins_for, pins_true_of, risky_pins }
 import ./plain { Solver }
 
 fn divide_with(case: Case, pins: [Known]) -> Division {
@@ -27,6 +28,20 @@ test "costly pins get the plain search's cost and ties" (batch: u32) {
   for seed in seeds_in(batch, 5) {
     case = Case.damaged(seed, 30)
     expect_plain_outcome(case, costly_pins(seed, case))
+  }
+}
+
+// These are few and far apart, so the search keeps its shortcuts, and has to guess.
+test "pins against one answer after another get the plain search's outcome" (batch: u32) {
+  set_time_limit(120s)
+  for seed in seeds_in(batch, 2) {
+    case = Case.damaged(seed, 24)
+    var rng = random.new(seed), pins = List<Known>(), division = case.divide()
+    for _ in 0..5 {
+      pins += contrary_pins(edit rng, homes_of(division, 24))
+      expect_plain_outcome(case, pins)
+      division = divide_with(case, pins) catch PinConflict(_) { break }
+    }
   }
 }
 
