@@ -4,7 +4,7 @@
 // open records are. That leaves far fewer states than the search for the cheapest division has.
 import ./budget { Budget }
 import ./moves { Move, Opening, Placement }
-import ./pins { Demand, Demands }
+import ./pins { Demand, Demands, meets_all }
 import ./records { Labeled }
 import ./schema { RuleId, Schema, stream }
 
@@ -52,7 +52,7 @@ fn Filling.close(edit self, schema: Schema) {
 data Successors { schema: read Schema, demands: [Demand], found: Set<Filling> = Set() }
 
 fn Successors.offer(edit self, move: Move, filling: Filling, edit budget: Budget) {
-  if not @demands.all(demand => demand.is_met_by(@schema, move)) or @found.has(filling) { return }
+  if not meets_all(@schema, move, @demands) or @found.has(filling) { return }
   budget.charge(:scratch, filling.bytes())
   @found.add(filling)
 }

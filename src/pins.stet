@@ -57,7 +57,7 @@ pub data Demand { record: RuleId, fact: Fact }
 fn Demand.key(self) -> (RuleId, Int) { (@record, Int(@fact)) }
 
 // A spare may end up kept or stray, so it meets no demand for either.
-pub fn Demand.is_met_by(self, schema: Schema, move: Move) -> Bool {
+fn Demand.is_met_by(self, schema: Schema, move: Move) -> Bool {
   match @fact {
     :start => move.starts(@record)
     :no_start => not move.starts(@record)
@@ -66,6 +66,10 @@ pub fn Demand.is_met_by(self, schema: Schema, move: Move) -> Bool {
     :held => move is :place(placement) and schema.rule(placement.field).owner == @record
     :stray => move == :stray
   }
+}
+
+pub fn meets_all(schema: Schema, move: Move, demands: [Demand]) -> Bool {
+  demands.all(demand => demand.is_met_by(schema, move))
 }
 
 // The pins of one call. Their order and repeats leave no trace here.

@@ -5,7 +5,7 @@ import ./caution { Caution }
 import ./conflicts { find_conflict }
 import ./lattice { Edge, Lattice, are_safe, edge_bytes }
 import ./moves { Grammar, State }
-import ./pins { Demand, Demands }
+import ./pins { Demand, Demands, meets_all }
 import ./records { Labeled }
 import ./schema { RuleId, Schema }
 
@@ -223,8 +223,9 @@ fn Search.advance(
   edges
 }
 
-fn Search.meets(self, schema: Schema, arc: Arc, demands: [Demand]) -> Bool {
-  demands.all(demand => demand.is_met_by(schema, @automaton.actions[arc.action].move))
+// This is in the innermost loops, and most values have no demands.
+inline fn Search.meets(self, schema: Schema, arc: Arc, demands: [Demand]) -> Bool {
+  demands.is_empty() or meets_all(schema, @automaton.actions[arc.action].move, demands)
 }
 
 // Returns every state that's one move from the frontier, and notes their places in that list.
