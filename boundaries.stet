@@ -17,6 +17,7 @@ import ./src/schema as schemas
 import ./src/search
 import ./src/spares
 import ./src/ties
+import ./src/verify
 
 pub type Occurs = schemas.Occurs
 pub type Field = schemas.Field
@@ -86,6 +87,11 @@ pub fn divide(
         + penalties.out_of_order * faults.total_out_of_order(result.records)
   }
 
+  // Every pin is kept.
+  claim if succeeds {
+    every pin in pins { fit.keeps_pin(result.records, result.strays, pin) }
+  }
+
   var budget = Budget(limit, input.size)
   demands = Demands(schema, input.size, pins, edit budget)
   grammar = Grammar { schema, penalties, has_pins: not pins.is_empty() }
@@ -94,6 +100,12 @@ pub fn divide(
   tied = ties.find_ties(schema, lattice, route.moves, edit budget)
   placements = spares.settle(grammar, route.moves, proof_only(input))
   assembly = records.assemble(schema, input, placements, tied, edit budget, proof_only(route.moves))
+
+  for pin in pins {
+    if not verify.is_kept(assembly.records, assembly.strays, pin) {
+      panic("a route keeps its pins")
+    }
+  }
 
   // If the two costs differed, the search would have found the cheapest division by wrong prices.
   cost = i128(penalties.stray) * assembly.strays.size + faults.cost_of(assembly.records, penalties)

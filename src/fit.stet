@@ -1,6 +1,7 @@
 // What `divide` promises about each record, in terms of the description that the user wrote.
 // Nothing here is shared with the code, so that one slip can't change both.
-import ./records { Record }
+import ./pins { Pin }
+import ./records { Record, Value }
 import ./schema { Field, Occurs }
 
 // Whether a record, and each one inside it, is true to its description.
@@ -115,5 +116,43 @@ pub spec fn lists_interruptions(record: Record) -> Bool {
     every inner in record.subrecords {
       if inner.first < value.position < inner.last { record.out_of_order.has(value.position) }
     }
+  }
+}
+
+// Whether these records and strays are as a pin says.
+pub spec fn keeps_pin(records: [Record], strays: [Value], pin: Pin) -> Bool {
+  match pin.fact {
+    :start => has_mark(records, pin.path, :first, pin.position)
+    :end => has_mark(records, pin.path, :last, pin.position)
+    :no_start => not has_mark(records, pin.path, :first, pin.position)
+    :no_end => not has_mark(records, pin.path, :last, pin.position)
+    :held => has_mark(records, pin.path, :own, pin.position)
+    :stray => any value in strays { value.position == pin.position }
+  }
+}
+
+// What a value can be to a record.
+pub type Mark = first | last | own
+
+// Whether the value at this position is the first, the last or one of its own, for any record that
+// has this path.
+pub spec fn has_mark(records: [Record], path: [Text], mark: Mark, position: Int) -> Bool {
+  decreases path.size
+  claim if result {
+    any record in records { record.first <= position <= record.last }
+  }
+
+  name = path.first() else return false
+  any record in records {
+    record.name == name
+      and if path.size > 1 {
+        has_mark(record.subrecords, path[1..], mark, position)
+      } else {
+        match mark {
+          :first => record.first == position
+          :last => record.last == position
+          :own => any value in record.values { value.position == position }
+        }
+      }
   }
 }

@@ -9,7 +9,7 @@ fn kinds_in(shape: Shape) -> List<Text> {
   [shape.name] + shape.fields.flat_map(kinds_in).map(path => "{shape.name}.{path}")
 }
 
-fn every_pin(case: Case) -> List<Known> {
+pub fn every_pin(case: Case) -> List<Known> {
   var pins = List<Known>()
   for position in 0..case.labels.size {
     pins.push(Known { position, saying: :is_stray, path: "" })
