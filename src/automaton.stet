@@ -168,6 +168,9 @@ pub fn Automaton.arcs_from(self, from: StateId, symbol: Symbol) -> [Arc] {
 
 // The action that makes the same move as this one, and then opens a phantom.
 pub fn Automaton.with_phantom(edit self, action: Size, edit budget: Budget) -> Size {
+  claim if succeeds { @actions.get(result) is some(found) and found.is_phantom }
+  claim @extends(old self) and @states == old @states and @arcs == old @arcs
+
   @action_id(Action { ..@actions[action], is_phantom: true }, edit budget)
 }
 

@@ -12,6 +12,7 @@
 import ./automaton { Action }
 import ./moves { Role }
 import ./pins { Demands }
+import ./ranks { Ranks }
 import ./records { Labeled }
 import ./schema { RuleId, Schema }
 
@@ -67,21 +68,17 @@ pub fn Caution.learn(
   path: [Size],
 ) -> Bool {
   before = @extent()
-  var placed = List.filled(schema.rule_count(), 0)
-  var first = List.filled(schema.rule_count(), Size(0))
+
+  // Where each field's values begin in its open record, until they've been watched.
+  var first: List<Size?> = List.filled(schema.rule_count(), none)
+  var ranks = Ranks(schema)
   for position, action in path {
     if actions[action].is_phantom and @may_split[position] { @stop_splits(position) }
     :place(placement) = actions[action].move else continue
-    field = placement.field
-    if placed[field] == 0 { first[field] = position }
-    placed[field] += 1
-    if placement.is_swap and placed[field] > placement.last_rank {
-      @watch(input, first[field], position)
-      placed[field] = 0
-    }
-
-    for record in placement.closed_records(schema) {
-      for inner in schema.rule(record).fields { placed[inner] = 0 }
+    rank = ranks.add(schema, placement)
+    if rank == 1 { first[placement.field] = position }
+    if placement.is_swap and rank > placement.last_rank {
+      if first[placement.field].take() is some(from) { @watch(input, from, position) }
     }
   }
 

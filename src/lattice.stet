@@ -3,6 +3,7 @@ import ./automaton { Action }
 import ./budget { Budget }
 import ./costs { Score }
 import ./moves { Grammar, Move, State, is_safe_step }
+import ./ranks { Ranks }
 import ./records { Labeled }
 import ./schema { RuleId, Schema }
 import ./reasons/progress { Progress, are_allowed }
@@ -30,7 +31,7 @@ pub data Lattice {
   states: ProofOnly<List<List<State>>> = proof_only([[State.between_records()]]),
 }
 
-// Every edge is a safe step, and every path starts between records.
+// Every edge is a safe step or a phantom's, and every path starts between records.
 pub spec fn Lattice.is_safe(self, schema: Schema, input: [Labeled], actions: [Action]) -> Bool {
   @layers.size <= input.size
     and @states.size == @layers.size + 1
@@ -59,7 +60,24 @@ pub spec fn are_safe(
     edge.from < before.size
       and edge.to < after.size
       and edge.action < actions.size
-      and is_safe_step(schema, before[edge.from], label, actions[edge.action].move, after[edge.to])
+      and (actions[edge.action].is_phantom
+        or is_safe_step(
+          schema,
+          before[edge.from],
+          label,
+          actions[edge.action].move,
+          after[edge.to],
+        ))
+  }
+}
+
+pub spec fn Lattice.has_no_phantoms(self) -> Bool {
+  every layer in @layers { are_real(layer, @actions) }
+}
+
+spec fn are_real(edges: [Edge], actions: [Action]) -> Bool {
+  every edge in edges {
+    actions.get(edge.action) is some(action) and not action.is_phantom
   }
 }
 
@@ -140,7 +158,9 @@ pub fn Lattice.drop_wrong_guesses(
 ) {
   proved require @is_safe(grammar.schema, input, @actions)
   claim if succeeds {
-    @is_safe(grammar.schema, input, @actions) and @layers.size == old @layers.size
+    @is_safe(grammar.schema, input, @actions)
+      and @layers.size == old @layers.size
+      and @has_no_phantoms()
   }
 
   spec original = @states
@@ -157,6 +177,7 @@ pub fn Lattice.drop_wrong_guesses(
       are_safe(@layers[at], grammar.schema, input[at].label, @actions, @states[at], @states[at + 1])
     }
 
+    invariant every at in position..@layers.size { are_real(@layers[at], @actions) }
     invariant are_copies(later, original[position], @states[position])
 
     spec (label, after) = (input[position].label, @states[position + 1])
@@ -167,6 +188,7 @@ pub fn Lattice.drop_wrong_guesses(
       for (promises, to) in later.get(edge.to) else [] {
         invariant are_numbered(copies, original[position], copied)
         invariant are_safe(edges, grammar.schema, label, @actions, copied, after)
+        invariant are_real(edges, @actions)
 
         earlier = promises_before(grammar, @actions[edge.action].move, promises) else continue
         (known, bytes) = (copies.size, copy_bytes(earlier))
@@ -287,6 +309,7 @@ pub fn Lattice.preferred_route(
 ) -> Route {
   spec schema = grammar.schema
   proved require @is_safe(schema, input, @actions) and @layers.size == input.size
+  proved require @has_no_phantoms()
   claim if succeeds { are_allowed(schema, input, result.moves) }
 
   last_layer = @layers.last() else return Route { moves: [], cost: 0 }
@@ -297,9 +320,6 @@ pub fn Lattice.preferred_route(
   var tails = List<List<Tail>>()
   for position, edges in reverse @best_edges(may_swap: grammar.has_pins, edit budget) {
     invariant tails.size == @layers.size - position
-    invariant every back, layer in tails {
-      every tail in layer { @is_plain(@layers.size - 1 - back, tail.edge) }
-    }
 
     ahead = @longer_tails(position, edges, ahead, edit budget)
     budget.carry_scratch()
@@ -310,8 +330,10 @@ pub fn Lattice.preferred_route(
   budget.end_pass()
   tails.reverse()
   var route = Route { moves: [], cost: 0 }, at: Size = 0, rest: Size = 0
+  var ranks = Ranks(grammar.schema)
   for position, layer in @layers {
     invariant are_allowed(schema, input[..position], route.moves)
+    invariant ranks.covers(schema, Progress.of(schema, route.moves))
     invariant if @states[position].get(at) is some(state) {
       state.tracks(schema, Progress.of(schema, route.moves))
     }
@@ -320,6 +342,21 @@ pub fn Lattice.preferred_route(
     edge = layer[tail.edge]
     if edge.from != at { panic("a tail's edges are joined") }
     action = @actions[edge.action]
+
+    spec (before, label) = (Progress.of(schema, route.moves), input[position].label)
+    spec (from, to) = (@states[position][at], @states[position + 1][edge.to])
+    prove is_safe_step(schema, from, label, action.move, to)
+    if action.move is :place(placement) {
+      rank = ranks.add(grammar.schema, placement)
+      if placement.is_swap and not grammar.schema.rule(placement.field).limits.allows(rank) {
+        panic("the impossible swaps have been dropped")
+      }
+    }
+
+    prove not action.move.overfills(schema, before)
+    prove before.allows(schema, label, action.move)
+      and to.tracks(schema, before.after(schema, action.move))
+    prove ranks.covers(schema, before.after(schema, action.move))
 
     // It's copied again when its spares are settled.
     budget.charge(:lasting, 2 * action.move.bytes())
@@ -336,11 +373,6 @@ pub fn Lattice.preferred_route(
 // along them is as good as any other by those measures.
 fn Lattice.best_edges(self, may_swap: Bool, edit budget: Budget) -> List<List<Size>> {
   claim if succeeds { result.size == @layers.size }
-  claim if succeeds {
-    every position, indexes in result {
-      every index in indexes { @is_plain(position, index) }
-    }
-  }
 
   var found = List<List<Size>>(), behind = Map.of_pairs([(Size(0), Score {})])
   for position, layer in @layers {
@@ -350,8 +382,6 @@ fn Lattice.best_edges(self, may_swap: Bool, edit budget: Budget) -> List<List<Si
     budget.charge(:scratch, scoring_bytes * layer.size)
     var arrivals = List<(Size, Score)>(), lowest = Map<Size, Score>()
     for index, edge in layer {
-      invariant every arrival in arrivals { @is_plain(position, arrival.0) }
-
       action = @actions[edge.action]
       if not may_swap and action.move is :place(placement) and placement.is_swap { continue }
       before = behind.get(edge.from) else continue
@@ -380,10 +410,6 @@ fn Lattice.longer_tails(
   ahead: Map<Start, Tail>,
   edit budget: Budget,
 ) -> Map<Start, Tail> {
-  claim if succeeds {
-    every _, tail in result { edges.has(tail.edge) }
-  }
-
   layer = @layers[position]
   later = ahead.entry_list()
   by_state = List.filled_by(later.size, rest => rest).group_by(rest => later[rest].key.state)
@@ -391,9 +417,6 @@ fn Lattice.longer_tails(
   for edge in edges {
     action = @actions[layer[edge].action]
     for rest in by_state.get(layer[edge].to) else [] {
-      invariant every _, tail in keeping { edges.has(tail.edge) }
-      invariant every _, tail in dropping { edges.has(tail.edge) }
-
       var start = Start { state: layer[edge].from, displaced: later[rest].key.displaced }
       edit tails = if is_left_stray(action.move, edit start.displaced) { dropping } else { keeping }
       out_of_order = action.score.out_of_order + later[rest].value.out_of_order
@@ -431,12 +454,4 @@ fn is_left_stray(move: Move, edit displaced: List<RuleId>) -> Bool {
       false
     }
   }
-}
-
-// Whether there's such an edge, and it isn't a swap.
-spec fn Lattice.is_plain(self, position: Int, index: Int) -> Bool {
-  @layers.get(position) is some(layer)
-    and layer.get(index) is some(edge)
-    and @actions.get(edge.action) is some(action)
-    and not action.move.is_swap()
 }

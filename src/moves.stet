@@ -120,13 +120,16 @@ spec fn Tally.covers(self, schema: Schema, progress: Progress, field: Int) -> Bo
       or reached(schema, progress.entries, schema.at(field).owner) <= schema.index_of(field))
 }
 
-pub spec fn Move.is_swap(self) -> Bool { self is :place(placement) and placement.is_swap }
+pub spec fn Move.overfills(self, schema: Schema, progress: Progress) -> Bool {
+  self is :place(placement) and placement.is_swap and not progress.has_room_for(schema, placement)
+}
 
-// Whether a move breaks no rule, however its state was reached. A swap may, so none is chosen.
+// Whether a move breaks no rule, however its state was reached. A swap may find its field full, so
+// that's checked if it's chosen.
 pub spec fn is_safe_step(schema: Schema, from: State, label: Str, move: Move, to: State) -> Bool {
   opaque
-  move.is_swap() or every progress: Progress {
-    if from.tracks(schema, progress) {
+  every progress: Progress {
+    if from.tracks(schema, progress) and not move.overfills(schema, progress) {
       progress.allows(schema, label, move) and to.tracks(schema, progress.after(schema, move))
     }
   }
@@ -236,6 +239,14 @@ fn Grammar.spare_step(self, state: State, field: RuleId) -> Step? {
 // Keeps a value where it would otherwise be a spare, whatever that costs. Returns none unless the
 // field's record is open, and may have room.
 fn Grammar.held_step(self, state: State, field: RuleId) -> Step? {
+  claim if result is some(step) and @schema.takes_label(field, @schema.at(field).name) {
+    is_safe_step(@schema, state, @schema.at(field).name, step.move, step.state)
+  }
+
+  proof if state.innermost < @schema.rule_count() {
+    ancestors_enclose(@schema, state.innermost, @schema.at(field).owner)
+  }
+
   rule = @schema.rule(field)
   if not @is_open(state, rule.owner) { return none }
   (placement, score) = try @placing(state.tallies[rule.slot], field, :out_of_order)
@@ -364,7 +375,8 @@ fn Grammar.add_placements(
   for closes in 0..rule.ancestors.size {
     invariant state.innermost == rule.ancestors[rule.ancestors.size - max(closes, 1)]
     invariant every progress: Progress {
-      if approach.state.tracks(@schema, progress) and not bare.is_swap {
+      if approach.state.tracks(@schema, progress)
+          and not Move.place(bare).overfills(@schema, progress) {
         progress.can_enter(@schema, field, order)
           and state.tracks(
             @schema,

@@ -120,7 +120,7 @@ spec fn is_linked(rules: [Rule], id: Int) -> Bool {
     and owner.source.index_of(rule.name) == index
     and rule.name == rule.source.name
     and rule.limits == rule.source.occurs.limits()
-    and rule.limits.allows(1)
+    and rule.limits.allows(max(rule.limits.least, 1))
     and (rule.source.fields is none) == rule.source.parts().is_empty()
 }
 

@@ -44,6 +44,7 @@ type Search {
 spec fn Search.is_safe(self, schema: Schema) -> Bool {
   @automaton.is_safe(schema)
     and @has_numbered(@frontier)
+    and @numbered.size == @numbers
     and @places.size <= @automaton.states.size
     and every place in @places { place is none }
 }
@@ -73,7 +74,9 @@ pub fn cheapest_divisions(
   tuning: Tuning = Tuning {},
 ) -> Lattice {
   claim if succeeds {
-    result.is_safe(grammar.schema, input, result.actions) and result.layers.size == input.size
+    result.is_safe(grammar.schema, input, result.actions)
+      and result.layers.size == input.size
+      and result.has_no_phantoms()
   }
 
   // Even the first state has a price, and there'd be no value to refuse it at.
@@ -134,7 +137,7 @@ fn cheapest_paths(
     if edges.is_empty() { return none }
     phantoms = caution.phantoms_after(position)
     if not phantoms.is_empty() {
-      search.add_phantoms(grammar, phantoms, edit edges, edit budget)
+      edges += search.add_phantoms(grammar, phantoms, edges, edit budget)
     }
 
     unswept += edges.size
@@ -260,38 +263,64 @@ fn Search.is_beaten(self, node: Node, reached: [Node]) -> Bool {
   })
 }
 
-// Adds to the frontier each way to open a phantom of one of these kinds, and a copy of each edge
-// that led to the state that it's opened from.
+// Whether each of these edges leads to a phantom, from where one of the real ones does.
+spec fn Search.are_phantoms(self, edges: [Edge], real: [Edge]) -> Bool {
+  every edge in edges {
+    real.any(other => other.from == edge.from)
+      and edge.to < @numbers
+      and @automaton.actions.get(edge.action) is some(action)
+      and action.is_phantom
+  }
+}
+
+// Adds to the frontier each way to open a phantom of one of these kinds. Returns a copy for it of
+// each edge that led to the state that it's opened from.
 fn Search.add_phantoms(
   edit self,
   grammar: Grammar,
   records: [RuleId],
-  edit edges: List<Edge>,
+  edges: [Edge],
   edit budget: Budget,
-) {
+) -> List<Edge> {
+  proved require @is_safe(grammar.schema)
+  claim if succeeds {
+    @is_safe(grammar.schema)
+      and (old @automaton).actions.is_prefix_of(@automaton.actions)
+      and (old @numbered).is_prefix_of(@numbered)
+      and @are_phantoms(result, edges)
+  }
+
   budget.charge(:scratch, phantom_bytes * @numbers)
   var opened = List.filled(@numbers, List<Size>())
   for source in copy @frontier {
     for record in records {
       for (state, cost) in grammar.phantoms(@automaton.states[source.state], record, edit budget) {
+        invariant every numbers in opened {
+          every number in numbers { number < @numbers }
+        }
+
         budget.charge(:scratch, phantom_bytes)
         id = @automaton.id_of(grammar, state, edit budget)
         @frontier.push(Node { state: id, number: @numbers, cost: source.cost + cost })
         opened[source.number].push(@numbers)
         @numbers += 1
+        @numbered = proof_only(@numbered + [state])
       }
     }
   }
 
-  for index in 0..edges.size {
-    edge = edges[index]
+  var copies = List<Edge>()
+  for edge in edges {
     for to in opened[edge.to] {
+      invariant @are_phantoms(copies, edges)
+
       budget.charge(:lasting, edge_bytes)
-      edges.push(Edge { ..edge, to, action: @automaton.with_phantom(edge.action, edit budget) })
+      copies.push(Edge { ..edge, to, action: @automaton.with_phantom(edge.action, edit budget) })
     }
   }
 
   budget.clear(:scratch)
+  copies
 }
 
 // Where every record has its own mix of optional fields, new states never stop coming.

@@ -76,12 +76,15 @@ pub fn settle(grammar: Grammar, moves: [Move], input: ProofOnly<[Labeled]>) -> L
       }
       :place(placement) => {
         proof effect_of_opening(schema, before, placement.opens)
-        proof effect_of_closing(
-          schema,
-          before.placed(schema, placement),
-          placement.field,
-          placement.closes,
-        )
+        proof if placement.closes > 0 {
+          effect_of_closing(
+            schema,
+            before.placed(schema, placement),
+            placement.field,
+            placement.closes,
+          )
+        }
+
         placements.push(placement)
         holdings[placement.field].placed += 1
         spec full = before.placed(schema, placement)

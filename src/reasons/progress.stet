@@ -61,6 +61,8 @@ pub spec fn Progress.opened(self, schema: Schema, opens: [Opening]) -> Progress 
 
 // Ending a record changes no count. Those start again when the next one of its kind opens.
 pub spec fn Progress.closed(self, schema: Schema, count: Int) -> Progress {
+  claim result.entries == @entries
+
   if count <= 0 { return self }
   before = @closed(schema, count - 1)
   Progress { ..before, innermost: schema.at(before.innermost).owner }
@@ -71,12 +73,26 @@ pub spec fn Progress.placed(self, schema: Schema, placement: Placement) -> Progr
   @opened(schema, placement.opens).entered(schema, placement.field, placement.order)
 }
 
+// Whether a placement's field has room for it, once it has opened its records.
+pub spec fn Progress.has_room_for(self, schema: Schema, placement: Placement) -> Bool {
+  entries = @opened(schema, placement.opens).entries
+  schema.has_room(placement.field, held(schema, entries, placement.field) + 1)
+}
+
+// A pin can place a value wherever a spare could go, if there's room.
+pub spec fn Progress.can_hold(self, schema: Schema, placement: Placement) -> Bool {
+  placement.is_like_spare()
+    and schema.is_within(@innermost, schema.at(placement.field).owner)
+    and @has_room_for(schema, placement)
+}
+
 // Whether a value with this label may make this move.
 pub spec fn Progress.allows(self, schema: Schema, label: Str, move: Move) -> Bool {
   match move {
     :place(placement) => schema.takes_label(placement.field, label)
       and @can_open(schema, placement.opens)
-      and @opened(schema, placement.opens).can_enter(schema, placement.field, placement.order)
+      and (@opened(schema, placement.opens).can_enter(schema, placement.field, placement.order)
+        or @can_hold(schema, placement))
       and placement.closes < schema.at(placement.field).ancestors.size
     :spare(field) =>
       schema.takes_label(field, label) and schema.is_within(@innermost, schema.at(field).owner)
