@@ -3,7 +3,7 @@
 import ./budget { Budget }
 import ./costs { Score }
 import ./moves { Grammar, Move, Role, State, is_safe_step }
-import ./schema { Schema, stream }
+import ./schema { RuleId, Schema, stream }
 
 pub type StateId = Size
 
@@ -23,7 +23,7 @@ pub fn Action.is_guess(self) -> Bool {
 pub data Arc { to: StateId, action: Size, cost: i128 }
 
 // A split of some state, as in moves.Split.
-pub data Rival { state: StateId, most_added: i128 }
+pub data Rival { record: RuleId, state: StateId, most_added: i128 }
 
 // A state's price leaves out its two copies, and includes its place in the search's frontier.
 const state_bytes = 256
@@ -107,7 +107,8 @@ pub fn Automaton.id_of(edit self, grammar: Grammar, state: State, edit budget: B
   budget.charge(:scratch, splits_bytes)
   rivals = grammar.splits(state).map(split => {
     // allow(may-not-terminate): a split's state has fewer open records.
-    Rival { state: @id_of(grammar, split.state, edit budget), most_added: split.most_added }
+    rival = @id_of(grammar, split.state, edit budget)
+    Rival { record: split.record, state: rival, most_added: split.most_added }
   })
 
   budget.refund(:scratch, splits_bytes)

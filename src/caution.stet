@@ -21,6 +21,9 @@ pub type Caution {
   // These are by position.
   is_watched: List<Bool>,
   may_split: List<Bool>,
+  // How far the splits are stopped on each side of a phantom. It doubles, so that few searches are
+  // needed. A stretch's own length wouldn't do, since those of nearby pins run together.
+  reach: Size = 1,
 }
 
 pub fn Caution.new(demands: Demands, size: Size) -> Caution {
@@ -34,25 +37,22 @@ pub fn Caution.role_of(self, position: Size) -> Role {
   if @is_watched[position] { :watched } else { :free }
 }
 
-// Whether a state after this value may be dropped for a split.
+// Whether a state after this value may be dropped for any split, with phantoms to stand in for it.
+// They're put off until the last such value before a pin, and stand in for earlier states too.
 pub fn Caution.may_split_after(self, position: Size) -> Bool { @may_split[position] }
 
-// The next value after which there may be splits, or else the last.
-fn Caution.next_split(self, position: Size) -> Size {
-  later = @may_split[position + 1..].find(true) else return @may_split.size - 1
-  position + 1 + later
-}
-
-// The kinds of record that need a phantom after this value. That's put off until the last splits
-// before their pin, so that one phantom can stand in for the states of all the earlier ones too.
-pub fn Caution.phantoms_after(self, position: Size) -> List<RuleId> {
-  if @demands.is_empty() or not @may_split[position] { return [] }
+// The kinds of record that a pin stops from starting, after this value and up to the next one that
+// allows any split.
+pub fn Caution.barred_after(self, position: Size) -> List<RuleId> {
+  if @demands.is_empty() { return [] }
 
   var records = Set<RuleId>()
-  for later in position + 1..=@next_split(position) {
+  for later in position + 1..@may_split.size {
     for demand in @demands.at(later) {
       if demand.fact == :no_start { records.add(demand.record) }
     }
+
+    if @may_split[later] { break }
   }
 
   records.keys()
@@ -68,6 +68,7 @@ pub fn Caution.learn(
   path: [Size],
 ) -> Bool {
   before = @extent()
+  if path.any(action => actions[action].is_phantom) { @reach *= 2 }
 
   // Where each field's values begin in its open record, until they've been watched.
   var first: List<Size?> = List.filled(schema.rule_count(), none)
@@ -99,11 +100,8 @@ fn Caution.watch(edit self, input: [Labeled], from: Size, to: Size) {
 }
 
 // Moves a phantom further from its pin, so that it has to pay for more values that it can't take.
-// The stretch with no splits grows by its own length on each side, for the same reason as above.
 fn Caution.stop_splits(edit self, position: Size) {
-  to = @next_split(position)
-  reach = to - position
-  for near in max(position - reach, 0)..min(to + reach, @may_split.size) {
+  for near in max(position - @reach, 0)..min(position + @reach + 1, @may_split.size) {
     @may_split[near] = false
   }
 }

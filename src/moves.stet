@@ -488,7 +488,7 @@ pub fn Grammar.phantoms(
 }
 
 // Ending an open record here, and putting the rest of it in a new record of the same kind.
-pub data Split { state: State, most_added: i128 }
+pub data Split { record: RuleId, state: State, most_added: i128 }
 
 // The splits that a state always has room for. Whatever can follow the state can also follow a
 // split's state, for at most `most_added` more, unless a pin stops the new record from starting.
@@ -496,13 +496,14 @@ pub fn Grammar.splits(self, take state: State) -> List<Split> {
   var splits = List<Split>(), most_added: i128 = 0
   for _ in 0..@schema.rule(state.innermost).ancestors.size {
     // The new record would be missing the required fields that this one already has.
-    record = @schema.rule(state.innermost)
+    id = state.innermost
+    record = @schema.rule(id)
     if_empty = record.fields.sum(field => @penalties.shortfall_cost(@schema.rule(field).limits, 0))
     most_added += if_empty - @close(edit state)
 
     // If this one is out of order, the new one may have to be too, even inside a new outer record.
     if not @is_current(state, record) { most_added += @penalties.out_of_order }
-    if record.limits.most is none { splits.push(Split { state, most_added }) }
+    if record.limits.most is none { splits.push(Split { record: id, state, most_added }) }
   }
 
   splits

@@ -123,7 +123,7 @@ fn cheapest_paths(
   var search = Search { tuning }, lattice = Lattice {}
   start = search.automaton.id_of(grammar, State.between_records(), edit budget)
   search.frontier.push(Node { state: start, number: 0, cost: 0 })
-  var unswept = 0
+  var unswept = 0, barred = List<RuleId>()
   for position, item in input {
     invariant search.is_safe(grammar.schema) and lattice.layers.size == position
     invariant lattice.is_safe(grammar.schema, input, search.automaton.actions)
@@ -131,13 +131,14 @@ fn cheapest_paths(
 
     budget.reach(position)
     symbol = Symbol(grammar, item.label, caution.role_of(position))
-    may_split = tuning.drops_beaten_states and caution.may_split_after(position)
+    may_split = caution.may_split_after(position)
+    if may_split or position == 0 { barred = caution.barred_after(position) }
+    demands = caution.demands.at(position)
     var edges =
-      search.advance(grammar, symbol, caution.demands.at(position), may_split, edit budget)
+      search.advance(grammar, symbol, demands, if may_split { [] } else { barred[..] }, edit budget)
     if edges.is_empty() { return none }
-    phantoms = caution.phantoms_after(position)
-    if not phantoms.is_empty() {
-      edges += search.add_phantoms(grammar, phantoms, edges, edit budget)
+    if may_split and not barred.is_empty() {
+      edges += search.add_phantoms(grammar, barred, edges, edit budget)
     }
 
     unswept += edges.size
@@ -167,7 +168,7 @@ fn Search.advance(
   grammar: Grammar,
   symbol: Symbol,
   demands: [Demand],
-  may_split: Bool,
+  barred: [RuleId],
   edit budget: Budget,
 ) -> List<Edge> {
   proved require @is_safe(grammar.schema) and symbol.is_from(grammar.schema)
@@ -191,7 +192,7 @@ fn Search.advance(
   }
 
   reached = @reach(grammar.schema, symbol, demands)
-  is_kept = reached.map(node => not (may_split and @is_beaten(node, reached)))
+  is_kept = reached.map(node => not @is_beaten(grammar.schema, node, reached, barred))
 
   spec after = reached.map(node => @automaton.states.get(node.state) else State.between_records())
   var edges = List<Edge>()
@@ -256,10 +257,15 @@ fn Search.reach(edit self, schema: Schema, symbol: Symbol, demands: [Demand]) ->
 }
 
 // Whether no cheapest division goes through a node. One that could only tie isn't beaten, since
-// ties have to be marked.
-fn Search.is_beaten(self, node: Node, reached: [Node]) -> Bool {
-  @automaton.rivals[node.state].any(rival => {
-    @places[rival.state] is some(place) and reached[place].cost + rival.most_added < node.cost
+// ties have to be marked. A split doesn't count if it may have to start a kind of record that's
+// barred.
+fn Search.is_beaten(self, schema: Schema, node: Node, reached: [Node], barred: [RuleId]) -> Bool {
+  @tuning.drops_beaten_states and @automaton.rivals[node.state].any(rival => {
+    @places[rival.state] is some(place)
+      and reached[place].cost + rival.most_added < node.cost
+      and not barred.any(
+        kind => kind == rival.record or schema.rule(kind).ancestors.has(rival.record)
+      )
   })
 }
 

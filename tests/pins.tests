@@ -91,6 +91,16 @@ test "a pin can stretch a record forward any distance, and past better ones" {
   expect division.cost == 4 * count and division.ties.is_empty()
 }
 
+// The search can't drop a state for a new firm anywhere here, but it still can for a new contact.
+test "pins can make one firm of many, under a low limit" {
+  set_time_limit(120s)
+  input = values_of("title phone name phone email name phone email ".repeat(20))
+  pins = List.filled_by(input.size - 1, position => Pin.no_start(position + 1, ["firm"]))
+  division = divide(firms(), input, limit: 5_000_000, pins: pins)
+  expect division.records.map(firm => (firm.first, firm.last)) == [(0, 159)]
+  expect division.cost == 19 * (4 + 3)
+}
+
 test "a conflict is found even if every shortcut would hide it" {
   pins = [Pin.held(300, person), Pin.no_start(300, person)]
   expect divide_people("name ".repeat(400), pins) fails PinConflict { position: 300 }
