@@ -83,7 +83,15 @@ pub type Role =
 
 // What one field of an open record has had so far. `seen` includes its spares and strays. Unless it
 // has been given a watched value, `placed` is 0 once it has been passed.
-data Tally { seen: u32 = 0, placed: u32 = 0, is_passed: Bool = false, is_watched: Bool = false }
+data Tally { seen: u32 = 0, placed: u32 = 0, stage: Stage = :open }
+
+// Two Bools would make a tally larger than its price allows for.
+table Stage      | is_passed: Bool | is_watched: Bool {
+  open           | false           | false
+  passed         | true            | false
+  open_watched   | false           | true
+  passed_watched | true            | true
+}
 
 const tally_bytes = 16
 
@@ -115,8 +123,9 @@ pub spec fn State.tracks(self, schema: Schema, progress: Progress) -> Bool {
 
 spec fn Tally.covers(self, schema: Schema, progress: Progress, field: Int) -> Bool {
   count = held(schema, progress.entries, field)
-  (schema.at(field).limits.most is none or (count <= @seen and (@is_passed or count <= @placed)))
-    and (@is_passed
+  (schema.at(field).limits.most is none
+      or (count <= @seen and (@stage.is_passed or count <= @placed)))
+    and (@stage.is_passed
       or reached(schema, progress.entries, schema.at(field).owner) <= schema.index_of(field))
 }
 
@@ -335,7 +344,7 @@ fn Grammar.open(self, approach: Approach, opening: Opening) -> Approach? {
 
   var score = approach.score.plus(Score { records: 1 })
   match opening.order {
-    :in_order => if tally.is_passed { return none }
+    :in_order => if tally.stage.is_passed { return none }
     :out_of_order => {
       if @is_current(approach.state, rule) { return none }
       score = score.plus(@penalties.out_of_order_score())
@@ -408,7 +417,7 @@ fn Grammar.placing(self, tally: Tally, field: RuleId, order: Order) -> (Placemen
   shift = @penalties.spare_score(limits, back).minus(@penalties.spare_score(limits, rank))
   var placement = Placement { field, order, is_displacing: shift.strays > 0 }
   if order == :in_order {
-    return if tally.is_passed { none } else { (placement, shift) }
+    return if tally.stage.is_passed { none } else { (placement, shift) }
   }
 
   if not (@has_pins or @penalties.keeps_spare(limits, rank)) { return none }
@@ -430,14 +439,20 @@ fn Grammar.after_placing(
 ) -> State {
   edit tally = state.tallies[rule.slot]
   tally.seen = one_more(tally.seen, rule.limits)
-  if is_watched { tally.is_watched = true }
-  if tally.is_watched or not tally.is_passed { tally.placed = one_more(tally.placed, rule.limits) }
+  if is_watched {
+    tally.stage = if tally.stage.is_passed { :passed_watched } else { :open_watched }
+  }
+
+  if tally.stage != :passed { tally.placed = one_more(tally.placed, rule.limits) }
 
   if order == :in_order {
     for edit earlier in state.tallies[@schema.rule(rule.owner).first_slot..rule.slot] {
       // Nothing more can be placed in order there, so `placed` only matters to a swap.
-      earlier.is_passed = true
-      if not earlier.is_watched { earlier.placed = 0 }
+      earlier = if earlier.stage.is_watched {
+        Tally { ..earlier, stage: :passed_watched }
+      } else {
+        Tally { seen: earlier.seen, stage: :passed }
+      }
     }
   }
 
@@ -511,8 +526,9 @@ pub fn Grammar.splits(self, take state: State) -> List<Split> {
 
 // Whether its record has got exactly as far as this field, so that being in order passes nothing.
 fn Grammar.is_current(self, state: State, rule: Rule) -> Bool {
-  not state.tallies[rule.slot].is_passed
-    and (rule.slot == @schema.rule(rule.owner).first_slot or state.tallies[rule.slot - 1].is_passed)
+  not state.tallies[rule.slot].stage.is_passed
+    and (rule.slot == @schema.rule(rule.owner).first_slot
+      or state.tallies[rule.slot - 1].stage.is_passed)
 }
 
 // A count stops at the field's highest limit, since larger ones all lead to the same costs.
