@@ -1,9 +1,14 @@
 // Schemas, penalties and inputs that are hard on memory.
-import boundaries { Field, Labeled, Occurs, Penalties, Schema }
+import boundaries { Field, Labeled, Occurs, Penalties, Pin, Schema }
 import random { Rng }
 import ./workloads { Workload, damaged_input, values }
 
-pub data Load { schema: Schema, input: List<Labeled>, penalties: Penalties = Penalties {} }
+pub data Load {
+  schema: Schema,
+  input: List<Labeled>,
+  penalties: Penalties = Penalties {},
+  pins: List<Pin> = [],
+}
 
 fn perfect_input(labels: Str) -> List<Labeled> {
   labels.words().map(label => Labeled(label, "some text"))
@@ -52,6 +57,50 @@ fn people(count: Size) -> Load {
   }
 }
 
+// Every value has three pins, which agree with the answer.
+fn pinned_people(count: Size) -> Load {
+  var load = people(count)
+  path: List<Text> = ["person"]
+  for at in 0..load.input.size {
+    load.pins.push(Pin.held(at, path))
+    load.pins.push(if at % 4 == 0 { Pin.start(at, path) } else { Pin.no_start(at, path) })
+    load.pins.push(if at % 4 == 3 { Pin.end(at, path) } else { Pin.no_end(at, path) })
+  }
+
+  load
+}
+
+// Only the first value can start the last one's record, which takes many searches to find.
+fn stretched(names: Size) -> Load {
+  path: List<Text> = ["person"]
+  Load {
+    schema: people(0).schema,
+    input: perfect_input("phone " + "name ".repeat(names)),
+    pins: [Pin.held(names, path), Pin.no_start(names, path)],
+  }
+}
+
+// No state can be dropped for a new firm here, so it matters that they can be for a new contact.
+fn one_firm(size: Size) -> Load {
+  var load = damaged(workloads.firms(), size)
+  load.pins = List.filled_by(load.input.size - 1, before => Pin.no_start(before + 1, ["firm"]))
+  load
+}
+
+// The last value's pin can't be kept. Any of 30 fields could start each level of a record before
+// it.
+fn hopeless(depth: Size) -> Load {
+  var fields = values("leaf", :once), labels = ""
+  for level in reverse 0..depth {
+    own = List.filled_by(30, column => "field{level}.{column} ").join("")
+    fields = values(own, :optional) + [Field.record("level", :optional, fields)]
+    labels = own + labels
+  }
+
+  input = perfect_input("{labels} ".repeat(3) + "advert")
+  Load { schema: Schema("tree", fields), input, pins: [Pin.held(input.size - 1, ["tree"])] }
+}
+
 // Each level could be in or out of order, so one value can be placed in 2^depth ways.
 fn nested(depth: Size) -> Load {
   var fields = values("leaf", :once)
@@ -90,11 +139,14 @@ fn stubs(size: Size) -> Load {
 // Each of these is usually small, and now and then extreme.
 data Habits { width: Int, labels: Int, count: Int, name: Text, nests_one_in: Int }
 
+// A field for values, and the path of its record.
+data Leaf { label: Text, path: List<Text> }
+
 // A number from 1 to 2^bits, in which each order of size is as likely as the next.
 fn any_scale(edit rng: Rng, bits: Int) -> Int { 1 + rng.below(1 << rng.below(bits + 1)) }
 
-fn drawn(seed: Size) -> Load {
-  var rng = random.new(u64(seed)), labels = List<Text>()
+fn drawn(seed: Size, has_pins: Bool) -> Load {
+  var rng = random.new(u64(seed)), leaves = List<Leaf>()
   habits = Habits {
     width: any_scale(edit rng, 9),
     labels: any_scale(edit rng, 10),
@@ -104,24 +156,48 @@ fn drawn(seed: Size) -> Load {
   }
 
   count = any_scale(edit rng, 10)
-  fields = drawn_fields(edit rng, habits, count, edit labels)
+  fields = drawn_fields(edit rng, habits, count, ["top"], edit leaves)
 
   // The input repeats some of the labels, in their usual order or in none.
-  labels.truncate(any_scale(edit rng, 10))
+  leaves.truncate(any_scale(edit rng, 10))
   (is_shuffled, run) = (rng.below(3) == 0, any_scale(edit rng, 2))
-  input = List.filled_by(any_scale(edit rng, 12), position => {
-    index = if is_shuffled { rng.below(labels.size) } else { position / run % labels.size }
-    Labeled(labels[index], "some text")
+  indexes = List.filled_by(any_scale(edit rng, 12), position => {
+    if is_shuffled { rng.below(leaves.size) } else { position / run % leaves.size }
   })
 
   prices: List<u32> = [0, 0, 1, 2, 3, 4, 10, 1000]
   chosen = List.filled_by(3, _ => prices[rng.below(prices.size)])
   penalties = Penalties { missing: chosen[0], stray: chosen[1], out_of_order: chosen[2] }
-  Load { schema: Schema("top", fields), input, penalties }
+  input = indexes.map(index => Labeled(leaves[index].label, "some text"))
+  pins = List.filled_by(if has_pins { min(any_scale(edit rng, 8), input.size) } else { 0 }, _ => {
+    position = rng.below(input.size)
+    drawn_pin(edit rng, position, leaves[indexes[position]].path)
+  })
+
+  Load { schema: Schema("top", fields), input, penalties, pins }
 }
 
-// Makes at most this many fields, counting those of subrecords, and lists their labels.
-fn drawn_fields(edit rng: Rng, habits: Habits, count: Int, edit labels: List<Text>) -> List<Field> {
+// The path is of a record that could hold the value, so that most of these can be kept.
+fn drawn_pin(edit rng: Rng, position: Size, path: [Text]) -> Pin {
+  around = path[..1 + rng.below(path.size)]
+  match rng.below(8) {
+    0 => Pin.start(position, around)
+    1 => Pin.end(position, around)
+    2..=3 => Pin.no_start(position, around)
+    4..=5 => Pin.no_end(position, around)
+    6 => Pin.held(position, path)
+    else => Pin.stray(position)
+  }
+}
+
+// Makes at most this many fields, counting those of subrecords, and lists those for values.
+fn drawn_fields(
+  edit rng: Rng,
+  habits: Habits,
+  count: Int,
+  path: [Text],
+  edit leaves: List<Leaf>,
+) -> List<Field> {
   var fields = List<Field>(), left = count
   first_label = rng.below(habits.labels)
   while left > 0 and fields.size <= habits.width {
@@ -142,12 +218,12 @@ fn drawn_fields(edit rng: Rng, habits: Habits, count: Int, edit labels: List<Tex
       inside = if fields.size == habits.width { left } else { min(any_scale(edit rng, 4), left) }
 
       // allow(may-not-terminate): each level has fewer fields to make.
-      inner = drawn_fields(edit rng, habits, inside, edit labels)
+      inner = drawn_fields(edit rng, habits, inside, path + [name + habits.name], edit leaves)
       fields.push(Field.record(name + habits.name, occurs, inner))
       left -= inside
     } else {
       fields.push(Field.value(name, occurs))
-      labels.push(name)
+      leaves.push(Leaf { label: name, path })
     }
   }
 
@@ -177,7 +253,12 @@ pub fn named(name: Str, size: Size) -> Load? {
     "edges" => kinds(8, "kind", size)
     "ties" => kinds(2, "long name ".repeat(1000), size)
     "stubs" => stubs(size)
-    "drawn" => drawn(size)
+    "drawn" => drawn(size, has_pins: false)
+    "drawn-pins" => drawn(size, has_pins: true)
+    "pinned-people" => pinned_people(size)
+    "stretched" => stretched(size)
+    "one-firm" => one_firm(size)
+    "hopeless" => hopeless(size)
     else => none
   }
 }

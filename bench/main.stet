@@ -1,5 +1,6 @@
 // Times the package on generated input. Its argument is the number of values.
-// Each input is divided again with every tie pinned the way that it was chosen.
+// Each input is divided again with every tie pinned the way that it was chosen, and this
+// fails if that changes the cost, leaves a tie or takes more than a few times as long.
 import boundaries
 import ./workloads { damaged_input, firms, orders, people, rows }
 
@@ -10,6 +11,7 @@ fn main() -> u8 {
     return 2
   }
 
+  var status: u8 = 0
   for workload in [
     people(),
     rows("30 fields, 1 required", :optional),
@@ -32,7 +34,11 @@ fn main() -> u8 {
     Console.print(
       "  with {pins.size} pins: {pinned.ties.size} ties, cost {pinned.cost}, in {took_again}"
     )
+
+    // The extra second keeps a short run from failing by chance.
+    is_quick = took_again <= took * 3 + 1s
+    if not (is_quick and pinned.cost == division.cost and pinned.ties.is_empty()) { status = 1 }
   }
 
-  0
+  status
 }

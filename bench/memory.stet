@@ -1,6 +1,6 @@
 // Divides one of loads.stet's loads, prints the outcome, and fails if that took more memory than
 // README.md allows. A process only knows its highest use so far, so each load needs its own run.
-import boundaries { Limit, SearchTooBig }
+import boundaries { InvalidPin, Limit, PinConflict, SearchTooBig }
 import unix { Process }
 import ./loads { Load }
 
@@ -10,10 +10,17 @@ fn peak_bytes() -> Int {
 }
 
 fn outcome(load: Load, limit: Limit) -> Text {
-  division = boundaries.divide(
-    load.schema, load.input, load.penalties, limit,
-  ) catch SearchTooBig(refusal) {
-    return if refusal.position < load.input.size { "refused" } else { "refused at no value" }
+  Load { schema, input, penalties, pins } = load
+  division = boundaries.divide(schema, input, penalties, limit, pins) catch problem {
+    return match problem {
+      SearchTooBig(refusal) => if refusal.position < input.size {
+        "refused"
+      } else {
+        "refused at no value"
+      }
+      PinConflict(conflict) => "conflict at {conflict.position}"
+      InvalidPin(_) => "invalid"
+    }
   }
 
   "{division.records.size.with_noun("record", "records")} at cost {division.cost}"

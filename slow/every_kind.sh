@@ -10,3 +10,4 @@ check "1 record at cost 0|refused" ties 100000
 check "100,000 records at cost 0|refused" stubs 100000
 
 for seed in $(seq 1 60); do check ".* at cost .*|refused" drawn "$seed"; done
+for seed in $(seq 1 60); do check ".* at cost .*|conflict at .*|refused" drawn-pins "$seed"; done

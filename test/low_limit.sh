@@ -10,3 +10,8 @@ check refused ties 10000 $limit
 check refused stubs 10000 $limit
 
 for seed in $(seq 1 500); do check ".* at cost .*|refused" drawn "$seed" $limit; done
+
+# The last seed once went past its limit, when pins made each state larger.
+for seed in $(seq 1 300) 1299; do
+  check ".* at cost .*|conflict at .*|refused" drawn-pins "$seed" $limit
+done

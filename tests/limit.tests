@@ -1,6 +1,7 @@
-import boundaries { Division, Field, Limit, Penalties, Schema, SearchTooBig, divide }
+import boundaries { Division, Field, Limit, Penalties, PinConflict, Schema, SearchTooBig, divide }
 import ./cases { Case }
 import ./helpers { outline, people, values_of }
+import ./pinning { pins_for, risky_pins }
 
 const lowest: Limit = 1
 const highest: Limit = Int.max_value()
@@ -86,6 +87,26 @@ test "a higher limit gets at least as far, and no limit changes an answer" (seed
     expect division == answer
     reached = input.size
   }
+}
+
+test "no limit changes an answer or a conflict with pins, and a higher one refuses no more" (
+  seed: u64,
+) {
+  set_time_limit(120s)
+  case = Case.damaged(seed, 12)
+  pins = pins_for(risky_pins(seed, case))
+  outcomes = (all_limits()[10..24] + [highest]).map(limit => {
+    division = divide(case.schema(), case.input(), case.penalties(), limit, pins) catch problem {
+      if problem is SearchTooBig(refusal) and refusal.position < 12 { return "refused" }
+      PinConflict(conflict) = problem else panic("the pins are valid")
+      return "conflict at {conflict.position}"
+    }
+
+    "{outline(division)} for {division.cost}, with ties {division.ties}"
+  })
+
+  settled = outcomes[outcomes.count(outcome => outcome == "refused")..]
+  expect settled.size > 0 and settled.all(outcome => outcome == outcomes.last())
 }
 
 // With these penalties nearly every division ties, and sorting out their swaps takes most memory.

@@ -91,12 +91,11 @@ test "a pin can stretch a record forward any distance, and past better ones" {
   expect division.cost == 4 * count and division.ties.is_empty()
 }
 
-// The search can't drop a state for a new firm anywhere here, but it still can for a new contact.
-test "pins can make one firm of many, under a low limit" {
+test "pins can make one firm of many" {
   set_time_limit(120s)
   input = values_of("title phone name phone email name phone email ".repeat(20))
   pins = List.filled_by(input.size - 1, position => Pin.no_start(position + 1, ["firm"]))
-  division = divide(firms(), input, limit: 5_000_000, pins: pins)
+  division = divide(firms(), input, pins: pins)
   expect division.records.map(firm => (firm.first, firm.last)) == [(0, 159)]
   expect division.cost == 19 * (4 + 3)
 }
@@ -128,6 +127,15 @@ test "a conflict is at the lowest position whose pins can't be kept with those b
     goes_on + [Pin.held(1, person), Pin.held(2, person)],
   ) fails PinConflict { position: 1 }
   expect divide_people("name name", goes_on + [Pin.stray(1)]) fails PinConflict { position: 0 }
+}
+
+test "a pin in each of 50,000 repeats settles its tie" {
+  set_time_limit(120s)
+  pins = List.filled_by(50_000, repeat => Pin.no_start(6 * repeat + 3, person))
+  division = divide_people("name phone phone phone name email ".repeat(50_000), pins)
+  expect division.cost == 100_000 and division.ties.is_empty()
+  expect division.records.map(record => record.values.size)
+    == List.filled_by(100_000, index => 2 + 2 * (index % 2))
 }
 
 test "an invalid pin is reported before a conflict" {
