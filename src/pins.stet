@@ -79,8 +79,6 @@ const position_bytes = 32
 const list_bytes = 48
 const demand_bytes = 40
 
-pub fn Demands.empty() -> Demands { Demands {} }
-
 // Checks the pins, for an input of this size.
 pub fn Demands.new(schema: Schema, size: Size, pins: [Pin], edit budget: Budget) -> Demands {
   if pins.is_empty() { return Demands {} }

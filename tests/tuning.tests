@@ -1,18 +1,20 @@
 // The model can only try short inputs, so this tries the search's shortcuts on longer ones.
 import random
 import ../src/moves { Grammar, Move }
-import ../src/pins { Demands }
+import ../src/pins { Demands, Pin }
 import ../src/search { Tuning }
 import ./cases { Case }
 import ./helpers { unlimited }
 import ./model { Prices, Shape }
+import ./pinning { costly_pins, pins_for }
 
 // The moves that each value makes in any of the cheapest divisions.
-fn cheapest_moves(case: Case, tuning: Tuning) -> List<Set<Move>> {
+fn cheapest_moves(case: Case, tuning: Tuning, pins: [Pin] = []) -> List<Set<Move>> {
   schema = case.schema()
-  grammar = Grammar { schema, penalties: case.penalties() }
+  grammar = Grammar { schema, penalties: case.penalties(), has_pins: not pins.is_empty() }
   var budget = unlimited()
-  lattice = search.cheapest_divisions(grammar, case.input(), Demands.empty(), edit budget, tuning)
+  demands = Demands(schema, case.labels.size, pins, edit budget)
+  lattice = search.cheapest_divisions(grammar, case.input(), demands, edit budget, tuning)
   List.filled_by(case.labels.size, position => lattice.moves_at(position))
 }
 
@@ -57,4 +59,12 @@ test "sweeping the lattice early changes no cheapest division" (seed: u64, sweep
   set_time_limit(120s)
   case = Case(seed, 16)
   expect cheapest_moves(case, Tuning {}) == cheapest_moves(case, Tuning { sweep_size })
+}
+
+test "no shortcut changes a cheapest division that keeps its pins" (seed: u64, sweep_size: u8) {
+  set_time_limit(120s)
+  case = Case.damaged(seed, 20)
+  pins = pins_for(costly_pins(seed, case))
+  expect cheapest_moves(case, Tuning { drops_beaten_states: false }, pins)
+    == cheapest_moves(case, Tuning { cache_bytes: 0, sweep_size }, pins)
 }
