@@ -59,15 +59,8 @@ pub fn Caution.barred_after(self, position: Size) -> List<RuleId> {
 }
 
 // Makes sure that a later search can't repeat this path's wrong guesses. The path is the number of
-// each value's action. Returns whether that took any more caution.
-pub fn Caution.learn(
-  edit self,
-  schema: Schema,
-  input: [Labeled],
-  actions: [Action],
-  path: [Size],
-) -> Bool {
-  before = @extent()
+// each value's action.
+pub fn Caution.learn(edit self, schema: Schema, input: [Labeled], actions: [Action], path: [Size]) {
   if path.any(action => actions[action].is_phantom) { @reach *= 2 }
 
   // Where each field's values begin in its open record, until they've been watched.
@@ -82,12 +75,11 @@ pub fn Caution.learn(
       if first[placement.field].take() is some(from) { @watch(input, from, position) }
     }
   }
-
-  @extent() > before
 }
 
-fn Caution.extent(self) -> Int {
-  @is_watched.count(is_set => is_set) + @may_split.count(is_set => not is_set)
+// How many shortcuts are left, counting up to two for each value.
+pub fn Caution.shortcuts(self) -> Int {
+  @is_watched.count(is_set => not is_set) + @may_split.count(is_set => is_set)
 }
 
 // Watches a field's values from one position to another. It goes as far again on each side, or the

@@ -85,6 +85,8 @@ pub fn cheapest_divisions(
   var caution = Caution(demands, input.size), may_conflict = true
   held_before = budget.held_in(:lasting)
   loop {
+    decreases caution.shortcuts()
+
     var lattice = cheapest_paths(grammar, input, caution, edit budget, tuning) else {
       budget.keep_only_lasting(held_before)
       fail find_conflict(grammar.schema, input, demands, edit budget)
@@ -95,8 +97,9 @@ pub fn cheapest_divisions(
     lattice.drop_wrong_guesses(grammar, edit budget, proof_only(input))
     if not lattice.layers[0].is_empty() { return lattice }
 
-    is_wiser = caution.learn(grammar.schema, input, lattice.actions, sample)
-    if not is_wiser { panic("a path that's dropped has a new wrong guess") }
+    shortcuts = caution.shortcuts()
+    caution.learn(grammar.schema, input, lattice.actions, sample)
+    if caution.shortcuts() >= shortcuts { panic("a path that's dropped has a new wrong guess") }
     _ = (take lattice, take sample)
     budget.keep_only_lasting(held_before)
 
