@@ -38,7 +38,8 @@
 - A value whose label isn't in the schema is stray, and doesn't end the record around it.
 - No record or subrecord is empty. A missing subrecord is charged once, and not for its own fields.
 - A stream that's counted at over 1 KB a value isn't ordinary, and is refused if it's long enough.
-  That's one where each value brings several ties, several missing fields or three new records.
+  That's one where each value brings several ties, several missing fields, three new records or
+  about ten pins.
 - The limit doesn't count the values' own labels and text, though the answer has a copy of each.
 - If pins force a cost that's too large for an Int, the call fails with `SearchTooBig`, under any
   limit. That takes a minimum and a `missing` whose product is in the billions of billions.

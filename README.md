@@ -84,6 +84,53 @@ In `title name phone phone email`, the contact gets the first phone and the firm
 The other way around costs the same, but both records would start and end where they do now, so
 `ties` is empty.
 
+## Pins
+If you know the truth about a value, pin it and divide again. `tie.pin(is_there)` makes a pin from a
+tie.
+
+```stet
+person = Schema("person", [
+  Field.value("name", :once),
+  Field.value("phone", :between(0, 2)),
+  Field.value("email", :optional),
+])
+
+input = "name phone phone phone name email".words().map(label => Labeled(label, "…"))
+first = boundaries.divide(person, input)
+Console.print("{first.records.map(one => (one.first, one.last))}, {first.ties.size} ties")
+
+// The page shows that the second person starts at value 2.
+tie = first.ties.first_where(tie => tie.side == :start and tie.position == 2) else return
+settled = boundaries.divide(person, input, pins: [tie.pin(is_there: true)])
+Console.print("{settled.records.map(one => (one.first, one.last))}, {settled.ties.size} ties")
+```
+```text
+[(0, 2), (3, 5)], 4 ties
+[(0, 1), (2, 5)], 0 ties
+```
+
+A kind of record is a path, as in a tie, such as `["firm", "contact"]`.
+
+| Pin | Says |
+|-|-|
+| `Pin.start(position, path)`, `Pin.end(…)` | A record of this kind starts, or ends, at this value |
+| `Pin.no_start(position, path)`, `Pin.no_end(…)` | None does. The value may be inside one, in another kind of record, or stray |
+| `Pin.held(position, path)` | A record of this kind holds this value as its own, and not through a subrecord |
+| `Pin.stray(position)` | This value is in no record |
+
+The answer is the cheapest division that keeps every pin, and its ties are what such divisions
+disagree about. A pin is free and is never broken, but what it forces is listed and charged as usual,
+and a maximum is still never exceeded. Pins that the answer keeps already move no value, and their
+order and repeats make no difference.
+
+| Error | When | Holds |
+|-|-|-|
+| `InvalidPin` | A position isn't one of the input's, or a path isn't a kind of record. This is checked first | The first such pin's `index` in your list, and its `fault` |
+| `PinConflict` | No division keeps all the pins | The lowest `position` such that those at or before it can't all be kept |
+
+A call with no pins gives neither, but they're in `divide`'s list of failures. So if you write out a
+`fails` list of your own, add them, and catch a refusal by its type, as below.
+
 ## The limit
 The search is exact, and for some schemas and penalties it's huge, even on a perfect input. `divide`
 then fails with `SearchTooBig`, and never settles for a division that may not be the cheapest. The
@@ -108,6 +155,8 @@ call that's refused has typically used 60% of its limit.
 
 - A call that's answered has the same answer under every higher limit.
 - An empty input is never refused.
+- Pins count, apart from their repeats, and so does looking for a conflict's position. A call with
+  pins may search more than once, and a refusal's position is from the search that was too big.
 - The answer has a copy of each value's label and text, and those aren't counted.
 - It doesn't limit time. A search that fits can still be slow, as the tables below show.
 - Inside `tasks.isolated`, the runtime keeps freed memory for reuse until that task nears its own
@@ -132,17 +181,25 @@ fields that you pass to `Schema(…)`, and src/reasons/ has most of the proof.
 
 **Where the proofs stop.** They say that the answer is a valid division, and not that it's a good
 one: leaving every value stray would meet them all. They don't say that `out_of_order` is as short
-as it could be, or anything about ties or the limit. Nor do they rule out a panic, or refusing every
-input.
+as it could be, or anything about ties, errors or the limit. Nor do they rule out a panic, or
+refusing every input.
 
-**Checked on every call:** `cost` is the total that the search chose the division for. A bug there
-would panic.
+**Checked on every call,** so that a bug would panic, and not give a wrong answer:
+- Every pin is kept. The check looks at the finished records, and it's proved that no division that
+  breaks a pin gets past it. That the search always finds one that passes is only tested.
+- A field has room for a value that a pin makes it take out of order. The proof about maximums
+  relies on this check for those values.
+- `cost` is the total that the search chose the division for.
 
 **Only tested:**
-- No division is cheaper, and of the cheapest, none has fewer strays, or as many and fewer records.
-- Exactly the tied boundaries are marked.
+- No division that keeps the pins is cheaper, and of the cheapest, none has fewer strays, or as many
+  and fewer records.
+- Exactly the tied boundaries are marked, with pins or without.
+- A conflict is given just when no division keeps the pins, and at the right position. The first
+  invalid pin is reported, and `Pin.start`, `tie.pin` and the rest make the pins that they say.
+- Pins that the answer keeps already move no value, and their order and repeats change nothing.
 - Each `out_of_order` is as short as it could be.
-- A field only passes over a value for a later one if that's cheaper.
+- A field only passes over a value for a later one if that's cheaper, or a pin calls for it.
 - A call stays within its limit's memory. The scripts in test/ and slow/ measure that on hundreds of
   drawn schemas, and on one aimed at each part of a call.
 - The limit never changes an answer, and a higher one never refuses what a lower one answered. A
@@ -151,11 +208,12 @@ would panic.
   others, and `text`, `texts` and `subrecords_named` find what a record holds.
 
 A thorough test run compares `divide` with a plain search on thousands of random schemas and inputs
-of 40 to 60 values. Both are compared with a model that tries every division of six values. A bug in
-one of the search's shortcuts seldom changes a cheapest division, so the splits, the swap check, the
-choice of route and the settling of spares are each tested alone too, on moves of any cost. After
-changing the search, try more cases with `stet test --for 10m`, and run the scripts in slow/, which
-take about six minutes.
+of 40 to 60 values, and of 12 to 30 with pins. The plain search is compared with a model that tries
+every division of five or six values, and so is `divide` without pins. A bug in one of the search's
+shortcuts seldom changes a cheapest division, so the splits, the swap check, the choice of route and
+the settling of spares are each tested alone too, on moves of any cost. After changing the search,
+try more cases with `stet test --for 10m`, and run the scripts in slow/, which take about ten
+minutes.
 
 ## Speed
 The search is exact. For a given schema, its time and memory grow in proportion to the input. These
@@ -169,6 +227,10 @@ penalties. It peaks at about 350 MB.
 | 30 fields, all required | 10 s |
 | 3 levels | 1.3 s |
 | 3 levels, 5 shared labels | 14 s |
+
+Pinning every tie the way it was chosen takes about as long again. A pin that contradicts the answer
+may need more searches of the whole input, which typically takes two to five times as long. Ruling
+out thousands of likely starts can take fifty times as long, or be too big.
 
 **Some schemas and penalties cost far more, even on a perfect input.** The time and memory for each
 value grow exponentially with the depth of nesting, with the labels that a record shares with its
