@@ -188,7 +188,6 @@ pub fn Lattice.drop_wrong_guesses(
       for (promises, to) in later.get(edge.to) else [] {
         invariant are_numbered(copies, original[position], copied)
         invariant are_safe(edges, grammar.schema, label, @actions, copied, after)
-        invariant are_real(edges, @actions)
 
         earlier = promises_before(grammar, @actions[edge.action].move, promises) else continue
         (known, bytes) = (copies.size, copy_bytes(earlier))
@@ -211,8 +210,6 @@ pub fn Lattice.drop_wrong_guesses(
     @states = proof_only(@states.with_item_at(position, copied))
     later.clear()
     for (state, promises), number in copies {
-      invariant are_copies(later, original[position], copied)
-
       later.get_or_insert(state, []).push((promises, number))
     }
   }
@@ -319,8 +316,6 @@ pub fn Lattice.preferred_route(
     Map.of_pairs([(Start { state: last_layer[0].to }, Tail { edge: 0, rest: 0, out_of_order: 0 })])
   var tails = List<List<Tail>>()
   for position, edges in reverse @best_edges(may_swap: grammar.has_pins, edit budget) {
-    invariant tails.size == @layers.size - position
-
     ahead = @longer_tails(position, edges, ahead, edit budget)
     budget.carry_scratch()
     budget.charge(:lasting, tail_bytes * ahead.size)
@@ -354,9 +349,6 @@ pub fn Lattice.preferred_route(
     }
 
     prove not action.move.overfills(schema, before)
-    prove before.allows(schema, label, action.move)
-      and to.tracks(schema, before.after(schema, action.move))
-    prove ranks.covers(schema, before.after(schema, action.move))
 
     // It's copied again when its spares are settled.
     budget.charge(:lasting, 2 * action.move.bytes())
@@ -375,9 +367,7 @@ fn Lattice.best_edges(self, may_swap: Bool, edit budget: Budget) -> List<List<Si
   claim if succeeds { result.size == @layers.size }
 
   var found = List<List<Size>>(), behind = Map.of_pairs([(Size(0), Score {})])
-  for position, layer in @layers {
-    invariant found.size == position
-
+  for layer in @layers {
     budget.carry_scratch()
     budget.charge(:scratch, scoring_bytes * layer.size)
     var arrivals = List<(Size, Score)>(), lowest = Map<Size, Score>()

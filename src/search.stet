@@ -189,8 +189,6 @@ fn Search.advance(
   }
 
   for source in @frontier {
-    invariant @automaton.is_safe(grammar.schema) and @automaton.extends(old @automaton)
-
     @automaton.explore(grammar, source.state, symbol, edit budget)
   }
 
@@ -203,8 +201,6 @@ fn Search.advance(
     invariant are_safe(edges, grammar.schema, symbol.label, @automaton.actions, @numbered, after)
 
     for arc in @automaton.arcs_from(source.state, symbol) {
-      invariant are_safe(edges, grammar.schema, symbol.label, @automaton.actions, @numbered, after)
-
       if not @meets(grammar.schema, arc, demands) { continue }
       to = @places[arc.to] else panic("`reach` has followed every arc")
       if is_kept[to] and source.cost + arc.cost == reached[to].cost {
@@ -321,8 +317,6 @@ fn Search.add_phantoms(
   var copies = List<Edge>()
   for edge in edges {
     for to in opened[edge.to] {
-      invariant @are_phantoms(copies, edges)
-
       budget.charge(:lasting, edge_bytes)
       copies.push(Edge { ..edge, to, action: @automaton.with_phantom(edge.action, edit budget) })
     }

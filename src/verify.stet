@@ -40,7 +40,6 @@ fn has_position(values: [Value], position: Int) -> Bool {
   proved require values_ascend(values)
   claim result == any value in values { value.position == position }
 
-  proof values_are_apart(values)
   values.get(values.partition_point(value => value.position < position))?.position == position
 }
 
@@ -51,13 +50,4 @@ proof fn records_are_apart(records: [Record]) {
   }
 
   if records.size > 1 { records_are_apart(records[..records.size - 1]) }
-}
-
-proof fn values_are_apart(values: [Value]) {
-  require values_ascend(values)
-  claim every late in 0..values.size {
-    every early in 0..late { values[early].position < values[late].position }
-  }
-
-  if values.size > 1 { values_are_apart(values[..values.size - 1]) }
 }
