@@ -212,7 +212,7 @@ of 40 to 60 values, and of 12 to 30 with pins. The plain search is compared with
 every division of five or six values, and so is `divide` without pins. A bug in one of the search's
 shortcuts seldom changes a cheapest division, so the splits, the swap check, the choice of route and
 the settling of spares are each tested alone too, on moves of any cost. After changing the search,
-try more cases with `stet test --for 10m`, and run the scripts in slow/, which take about ten
+try more cases with `stet test --for 10m`, and run the scripts in slow/, which take about six
 minutes.
 
 ## Speed

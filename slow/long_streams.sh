@@ -4,7 +4,9 @@
 
 # This is past the point where the allowance for each value is most of the budget.
 check "2,500,000 records at cost 0" people 2500000
-check "2,500,000 records at cost 0" pinned-people 2500000
+
+# So is this. It's shorter because the load's own pins count toward the 4 GB where a run is ended.
+check "1,000,000 records at cost 0" pinned-people 1000000
 
 # The states that are remembered from earlier rows would fill the limit, if they were all kept.
 check "1 record at cost 0" 160-required 1
