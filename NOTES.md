@@ -1,11 +1,10 @@
 # Notes
 
 ## Open questions about the spec
-- **Is it enough that a call with no pins never gives the two new errors?** The call needs no change,
-  but Stet gives a function one list of failures, whatever it's passed. So a caller that writes out
-  its own `fails` list has to add them, and one that reads the error's fields has to name its type,
-  as in `catch SearchTooBig(refusal)`. Only a second function, in place of the optional argument,
-  would avoid that.
+- **Should a pin win over `skip_repeats`?** The ticket for the switch doesn't mention pins. A pin that
+  starts, ends or holds a record at a repeat can't be kept if that's skipped, so the repeat is kept
+  (rules 10 and 11). The other choice is a `PinConflict`. Pins on other values never bring a repeat
+  back, and conflict just as they would if the page had shown the value once (rule 13).
 
 ## Rules that must always hold
 1. Every value that I pass in comes back exactly once, unchanged: in one record, or as a stray.
@@ -23,6 +22,9 @@
 11. I'm told of a conflict only if no division keeps my pins, and at the lowest position where those
     at or before it can't all be kept.
 12. Pins that the answer keeps already move no value, and their order and repeats change nothing.
+13. With `skip_repeats` on, doubling a value changes nothing about my records, ties or cost but the
+    positions. So the divisions in rules 4, 5 and 11 are those that leave the skipped repeats out.
+14. With it off, nothing is skipped, and a repeat is a value like any other.
 
 ## Other rules
 - A field may keep a later value and leave an earlier one stray, but only where a pin calls for it or
@@ -45,3 +47,9 @@
   limit. That takes a minimum and a `missing` whose product is in the billions of billions.
 - A pin whose position and path are both wrong is reported for its position.
 - A pin that puts a value in a kind of record with no field for its label is valid, and conflicts.
+- A repeat has exactly the label and text of the value just before it in the input, even if that one
+  is stray or skipped, or the label isn't in the schema.
+- A skipped repeat is a stray that isn't charged, even if it's pinned as stray.
+- Every position counts the skipped repeats, in pins and errors too.
+- A caller that writes out its own `fails` list has to include `InvalidPin` and `PinConflict`, even
+  if it passes no pins.
