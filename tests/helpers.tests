@@ -9,6 +9,14 @@ pub fn values_of(labels: Str) -> List<Labeled> {
   List.filled_by(words.size, position => Labeled(words[position], "{position}"))
 }
 
+// Makes a value for each word, such as "name=Ada".
+pub fn page_of(words: Str) -> List<Labeled> {
+  words.words().map(word => {
+    (label, text) = word.cut('=')
+    Labeled(label, text else panic("each word has a label and a text"))
+  })
+}
+
 // Shows each record's positions, as in "firm(0 site(1 2)) firm(4) stray(3)".
 pub fn outline(division: Division) -> Text {
   strays = division.strays.map(value => "stray({value.position})")
