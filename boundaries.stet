@@ -6,6 +6,7 @@
 pub module
 
 import ./src/budget as budgets { Budget }
+import ./src/choice { Choice, choose }
 import ./src/conflicts
 import ./src/costs
 import ./src/faults
@@ -13,8 +14,8 @@ import ./src/fit
 import ./src/moves { Grammar }
 import ./src/pins as pinning { Demands }
 import ./src/records
+import ./src/repeats
 import ./src/schema as schemas
-import ./src/search
 import ./src/spares
 import ./src/ties
 import ./src/verify
@@ -48,17 +49,23 @@ pub data Division {
   cost: Int,
   // Every boundary that some of the cheapest divisions have and others don't, by position.
   ties: List<Tie>,
+  // The positions of the strays that are skipped repeats, in order. These aren't charged.
+  skipped: List<Size> = [],
 }
 
 // Finds the cheapest way to divide the input into records that keeps every pin. It fails if that
 // would take more memory than `limit` bytes, and 1,000 more for each value. Only a call with pins
 // can fail in the other ways.
+//
+// With `skip_repeats`, a value with the same label and text as the one before it is skipped, unless
+// a pin puts it in a record.
 pub fn divide(
   schema: Schema,
   input: [Labeled],
   penalties: Penalties = Penalties {},
   limit: Limit = default_limit,
   pins: [Pin] = [],
+  skip_repeats: Bool = false,
 ) -> Division fails SearchTooBig | InvalidPin | PinConflict {
   // Every value comes back exactly once, with its own label and text, and nothing else does.
   claim if succeeds {
@@ -79,10 +86,11 @@ pub fn divide(
     every record in result.records { fit.fits(record, schema.description()) }
   }
 
-  // The cost is the price of the strays, and of the faults that the records list.
+  // The cost is the price of the strays that weren't skipped, and of the faults that the records
+  // list.
   claim if succeeds {
     result.cost
-      == penalties.stray * result.strays.size
+      == penalties.stray * (result.strays.size - result.skipped.size)
         + penalties.missing * faults.total_missing(result.records)
         + penalties.out_of_order * faults.total_out_of_order(result.records)
   }
@@ -95,9 +103,12 @@ pub fn divide(
   var budget = Budget(limit, input.size)
   demands = Demands(schema, input.size, pins, edit budget)
   grammar = Grammar { schema, penalties, has_pins: not pins.is_empty() }
-  lattice = search.cheapest_divisions(grammar, input, demands, edit budget)
-  route = lattice.preferred_route(grammar, edit budget, proof_only(input))
-  tied = ties.find_ties(schema, lattice, route.moves, edit budget)
+  Choice { route, ties: tied, skipped } = take if skip_repeats {
+    repeats.choose_without_repeats(grammar, input, pins, demands, edit budget)
+  } else {
+    choose(grammar, input, demands, edit budget)
+  }
+
   placements = spares.settle(grammar, route.moves, proof_only(input))
   assembly = records.assemble(schema, input, placements, tied, edit budget, proof_only(route.moves))
 
@@ -108,10 +119,11 @@ pub fn divide(
   }
 
   // If the two costs differed, the search would have found the cheapest division by wrong prices.
-  cost = i128(penalties.stray) * assembly.strays.size + faults.cost_of(assembly.records, penalties)
+  cost = i128(penalties.stray) * (assembly.strays.size - skipped.size)
+    + faults.cost_of(assembly.records, penalties)
   if cost != route.cost { panic("the records cost what their moves were charged") }
 
   // Without pins it fits, since it's no more than that of leaving every value stray.
   total = Int.of(cost) else fail SearchTooBig { position: input.size - 1 }
-  Division { records: assembly.records, strays: assembly.strays, cost: total, ties: tied }
+  Division { records: assembly.records, strays: assembly.strays, cost: total, ties: tied, skipped }
 }

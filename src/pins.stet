@@ -112,3 +112,9 @@ pub fn Demands.is_empty(self) -> Bool { @by_position.is_empty() }
 pub fn Demands.at(self, position: Size) -> [Demand] {
   if @is_empty() { [] } else { @by_position[position] }
 }
+
+// Leaves the demands on just these values, which are numbered afresh.
+pub fn Demands.keep_only(edit self, positions: [Size]) {
+  if @is_empty() { return }
+  @by_position = positions.map(position => replace(edit @by_position[position], []))
+}

@@ -63,3 +63,14 @@ pub fn firms() -> Schema {
     Field.value("phone", :optional),
   ])
 }
+
+// The firm's own phone comes before its contacts.
+pub fn plain_firms() -> Schema {
+  phone = Field.value("phone", :optional)
+  contact: List<Field> = [Field.value("name", :once), phone, Field.value("email", :optional)]
+  Schema("firm", [
+    Field.value("title", :once),
+    phone,
+    Field.record("contact", :any_number, contact),
+  ])
+}

@@ -1,19 +1,9 @@
 import boundaries {
   Division, Field, InvalidPin, Missing, Penalties, Pin, PinConflict, Schema, SearchTooBig, divide,
 }
-import ./helpers { outline, people, values_of }
+import ./helpers { outline, people, plain_firms, values_of }
 
 const person: List<Text> = ["person"]
-
-fn firms() -> Schema {
-  phone = Field.value("phone", :optional)
-  contact: List<Field> = [Field.value("name", :once), phone, Field.value("email", :optional)]
-  Schema("firm", [
-    Field.value("title", :once),
-    phone,
-    Field.record("contact", :any_number, contact),
-  ])
-}
 
 fn summary(division: Division) -> Text {
   "{outline(division)} for {division.cost}, with {division.ties.size} ties"
@@ -62,13 +52,14 @@ test "pins can keep a value that would be cheaper left stray" {
 
 test "a value in the middle of a contact can be pinned as the firm's own" {
   division =
-    divide(firms(), values_of("title name phone phone email"), pins: [Pin.held(2, ["firm"])])
+    divide(plain_firms(), values_of("title name phone phone email"), pins: [Pin.held(2, ["firm"])])
   expect summary(division) == "firm(0 contact(1 3 4) 2) for 2, with 0 ties"
   expect division.records[0].out_of_order == [2]
 }
 
 test "a contact's end can be pinned" {
-  division = divide(firms(), values_of("title name phone"), pins: [Pin.end(1, ["firm", "contact"])])
+  division =
+    divide(plain_firms(), values_of("title name phone"), pins: [Pin.end(1, ["firm", "contact"])])
   expect summary(division) == "firm(0 contact(1) 2) for 2, with 0 ties"
 }
 
@@ -95,7 +86,7 @@ test "pins can make one firm of many" {
   set_time_limit(120s)
   input = values_of("title phone name phone email name phone email ".repeat(20))
   pins = List.filled_by(input.size - 1, position => Pin.no_start(position + 1, ["firm"]))
-  division = divide(firms(), input, pins: pins)
+  division = divide(plain_firms(), input, pins: pins)
   expect division.records.map(firm => (firm.first, firm.last)) == [(0, 159)]
   expect division.cost == 19 * (4 + 3)
 }
