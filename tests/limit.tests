@@ -1,6 +1,6 @@
 import boundaries { Division, Field, Limit, Penalties, PinConflict, Schema, SearchTooBig, divide }
 import ./cases { Case }
-import ./helpers { outline, people, values_of }
+import ./helpers { outline, page_of, people, values_of }
 import ./pinning { pins_for, risky_pins }
 
 const lowest: Limit = 1
@@ -144,4 +144,33 @@ test "an answer whose ties are too big is refused" {
     values_of("item ".repeat(100)),
     limit: 1_500_000,
   ) fails SearchTooBig { position: 99 }
+}
+
+test "a refusal's position counts the skipped repeats" {
+  parts =
+    List.filled_by(200, kind => Field.record("kind{kind}", :once, [Field.value("item", :once)]))
+  input = page_of("advert=a advert=a advert=a item=b item=b advert=a")
+  expect divide(
+    Schema("list", parts),
+    input,
+    limit: 100_000,
+    skip_repeats: true,
+  ) fails SearchTooBig { position: 3 }
+}
+
+test "ties or an answer that are too big are refused at the last value, even if it's skipped" {
+  kinds = ["a", "b"].map(letter => {
+    Field.record(letter.repeat(5000), :any_number, [Field.value("item", :once)])
+  })
+
+  columns = List.filled_by(500, column => Field.value("column{column}", :once))
+  schema = Schema("list", each(kinds, [Field.value("item", :once)] + columns))
+  input = page_of("item=a item=a item=b item=b ".repeat(50))
+  expect divide(
+    schema,
+    input,
+    Penalties { missing: 0 },
+    1_500_000,
+    skip_repeats: true,
+  ) fails SearchTooBig { position: 199 }
 }

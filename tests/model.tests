@@ -174,3 +174,14 @@ pub fn kept_pins(homes: [Home], pins: [Known]) -> List<Known> {
     pin.is_true_of(marks, holder_of(homes[pin.position]))
   })
 }
+
+// The repeats that are skipped, of values that are each a label and a text.
+pub fn skipped_of(values: [(Text, Text)], pins: [Known]) -> List<Size> {
+  var skipped = List<Size>()
+  for position in 1..values.size {
+    may_be_stray = pins.all(pin => pin.position != position or pin.is_true_of([], ""))
+    if values[position] == values[position - 1] and may_be_stray { skipped.push(position) }
+  }
+
+  skipped
+}
