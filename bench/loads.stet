@@ -1,13 +1,14 @@
 // Schemas, penalties and inputs that are hard on memory.
 import boundaries { Field, Labeled, Occurs, Penalties, Pin, Schema }
 import random { Rng }
-import ./workloads { Workload, damaged_input, values }
+import ./workloads { Workload, damaged_input, shown, values }
 
 pub data Load {
   schema: Schema,
   input: List<Labeled>,
   penalties: Penalties = Penalties {},
   pins: List<Pin> = [],
+  skip_repeats: Bool = false,
 }
 
 fn perfect_input(labels: Str) -> List<Labeled> {
@@ -68,6 +69,27 @@ fn pinned_people(count: Size) -> Load {
   }
 
   load
+}
+
+// Shows each value this many times, and moves the pins to match.
+fn repeated(take load: Load, times: Size) -> Load {
+  // A second list of pins would raise the peak that the call is measured from.
+  for edit pin in load.pins { pin = moved(pin, pin.position * times) }
+  load.input = shown(load.input, times)
+  load.skip_repeats = true
+  load
+}
+
+fn moved(pin: Pin, position: Int) -> Pin {
+  path = copy pin.path
+  match pin.fact {
+    :start => Pin.start(position, path)
+    :end => Pin.end(position, path)
+    :no_start => Pin.no_start(position, path)
+    :no_end => Pin.no_end(position, path)
+    :held => Pin.held(position, path)
+    :stray => Pin.stray(position)
+  }
 }
 
 // Only the first value can start the last one's record, which takes many searches to find.
@@ -259,6 +281,10 @@ pub fn named(name: Str, size: Size) -> Load? {
     "stretched" => stretched(size)
     "one-firm" => one_firm(size)
     "hopeless" => hopeless(size)
+    "doubled-people" => repeated(people(size), 2)
+    "skipping-nothing" => repeated(pinned_people(size), 1)
+    "one-long-run" => repeated(people(1), size)
+    "drawn-doubled" => repeated(drawn(size, has_pins: size % 2 == 0), 2)
     else => none
   }
 }

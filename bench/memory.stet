@@ -10,8 +10,8 @@ fn peak_bytes() -> Int {
 }
 
 fn outcome(load: Load, limit: Limit) -> Text {
-  Load { schema, input, penalties, pins } = load
-  division = boundaries.divide(schema, input, penalties, limit, pins) catch problem {
+  Load { schema, input, penalties, pins, skip_repeats } = load
+  division = boundaries.divide(schema, input, penalties, limit, pins, skip_repeats) catch problem {
     return match problem {
       SearchTooBig(refusal) => if refusal.position < input.size {
         "refused"

@@ -68,3 +68,8 @@ pub fn damaged_input(labels: Str, size: Size) -> List<Labeled> {
 
   input
 }
+
+// Gives each value a text of its own, and shows it this many times.
+pub fn shown(input: [Labeled], times: Size) -> List<Labeled> {
+  List.filled_by(input.size * times, at => Labeled(input[at / times].label, "text {at / times}"))
+}
