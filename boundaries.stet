@@ -100,6 +100,21 @@ pub fn divide(
     every pin in pins { fit.keeps_pin(result.records, result.strays, pin) }
   }
 
+  // With the switch on, just the repeats that no pin puts in a record are skipped. With it off,
+  // nothing is.
+  claim if succeeds {
+    every position in 0..input.size {
+      result.skipped.has(position) == (skip_repeats and fit.is_skippable(input, pins, position))
+    }
+  }
+
+  // The skipped values are strays, and are listed once each, in input order.
+  claim if succeeds {
+    (every position in result.skipped {
+      any stray in result.strays { stray.position == position }
+    }) and every i in 1..result.skipped.size { result.skipped[i - 1] < result.skipped[i] }
+  }
+
   var budget = Budget(limit, input.size)
   demands = Demands(schema, input.size, pins, edit budget)
   grammar = Grammar { schema, penalties, has_pins: not pins.is_empty() }

@@ -11,7 +11,9 @@ import ./reasons/progress { are_allowed }
 pub data Choice { route: Route, ties: List<Tie>, skipped: List<Size> = [] }
 
 pub fn choose(grammar: Grammar, input: [Labeled], demands: Demands, edit budget: Budget) -> Choice {
-  claim if succeeds { are_allowed(grammar.schema, input, result.route.moves) }
+  claim if succeeds {
+    are_allowed(grammar.schema, input, result.route.moves) and result.skipped.is_empty()
+  }
 
   lattice = search.cheapest_divisions(grammar, input, demands, edit budget)
   route = lattice.preferred_route(grammar, edit budget, proof_only(input))

@@ -1,7 +1,7 @@
 // What `divide` promises about each record, in terms of the description that the user wrote.
 // Nothing here is shared with the code, so that one slip can't change both.
 import ./pins { Pin }
-import ./records { Record, Value }
+import ./records { Labeled, Record, Value }
 import ./schema { Field, Occurs }
 
 // Whether a record, and each one inside it, is true to its description.
@@ -117,6 +117,16 @@ pub spec fn lists_interruptions(record: Record) -> Bool {
       if inner.first < value.position < inner.last { record.out_of_order.has(value.position) }
     }
   }
+}
+
+// Whether a value has the label and the text of the one before it, and no pin puts it in a record.
+pub spec fn is_skippable(input: [Labeled], pins: [Pin], position: Int) -> Bool {
+  0 < position < input.size
+    and input[position].label == input[position - 1].label
+    and input[position].text == input[position - 1].text
+    and every pin in pins {
+      pin.position != position or pin.fact is :no_start | :no_end | :stray
+    }
 }
 
 // Whether these records and strays are as a pin says.

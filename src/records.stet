@@ -204,6 +204,14 @@ pub fn assemble(
     }
   }
 
+  claim if succeeds {
+    every position, move in moves {
+      if move == :stray {
+        any stray in result.strays { stray.position == position }
+      }
+    }
+  }
+
   var assembly = Assembly {}
   for position, item in input {
     spec before = Progress.of(schema, moves[..position])
@@ -211,6 +219,12 @@ pub fn assemble(
     invariant assembly.is_at(schema, before)
     invariant are_counted(assembly.open, schema, before.innermost, moves, placements, position)
     invariant assembly.is_ordered() and assembly.ends_before(position)
+
+    invariant every at in 0..position {
+      if moves[at] == :stray {
+        any stray in assembly.strays { stray.position == at }
+      }
+    }
 
     // This is why the strays stay in input order.
     invariant every stray in assembly.strays { stray.position < position }

@@ -2,17 +2,27 @@
 import ./budget { Budget, SearchTooBig }
 import ./choice { Choice, choose }
 import ./conflicts { PinConflict }
+import ./fit { is_skippable }
 import ./moves { Grammar, Move }
 import ./pins { Demands, Pin }
 import ./records { Labeled }
-import ./reasons/progress { are_allowed }
+import ./schema { Schema }
+import ./reasons/progress { Progress, are_allowed }
 
 // Whether each value is skipped. The pins have to be valid.
 fn find_skipped(input: [Labeled], pins: [Pin]) -> List<Bool> {
+  claim result.size == input.size
+  claim every position, skips in result { skips == is_skippable(input, pins, position) }
+
   var is_skipped = List.filled_by(input.size, at => at > 0 and input[at] == input[at - 1])
 
   // A repeat is only a guess, and a pin is what the caller knows.
-  for pin in pins {
+  for done, pin in pins {
+    invariant is_skipped.size == input.size
+    invariant every position, skips in is_skipped {
+      skips == is_skippable(input, pins[..done], position)
+    }
+
     if pin.fact is :start | :end | :held { is_skipped[pin.position] = false }
   }
 
@@ -32,6 +42,13 @@ pub fn choose_without_repeats(
   edit budget: Budget,
 ) -> Choice {
   claim if succeeds { are_allowed(grammar.schema, input, result.route.moves) }
+  claim if succeeds {
+    (every position in 0..input.size {
+      result.skipped.has(position) == is_skippable(input, pins, position)
+    })
+      and (every position in result.skipped { result.route.moves.get(position) == :stray })
+      and every i in 1..result.skipped.size { result.skipped[i - 1] < result.skipped[i] }
+  }
 
   is_skipped = find_skipped(input, pins)
   positions = positions_where(is_skipped, false)
@@ -54,23 +71,70 @@ pub fn choose_without_repeats(
 
   budget.reach(max(input.size - 1, 0))
   for edit tie in choice.ties { tie.position = positions[tie.position] }
-  choice.route.moves = with_strays(choice.route.moves, is_skipped)
+  choice.route.moves = with_strays(
+    choice.route.moves,
+    is_skipped,
+    proof_only(grammar.schema),
+    proof_only(input),
+    proof_only(shorter),
+  )
   choice.skipped = positions_where(is_skipped, true)
   choice
 }
 
 fn positions_where(flags: [Bool], wanted: Bool) -> List<Size> {
+  claim result.size == flags.count_of(wanted)
+  claim every position in result { flags.get(position) == wanted }
+  claim every position, flag in flags {
+    if flag == wanted { result.get(flags[..position].count_of(wanted)) == position }
+  }
+
+  claim every i in 1..result.size { result[i - 1] < result[i] }
+
   var positions = List<Size>()
   for position, flag in flags {
+    invariant positions.size == flags[..position].count_of(wanted)
+    invariant every found in positions { found < position and flags[found] == wanted }
+    invariant every at in 0..position {
+      if flags[at] == wanted { positions.get(flags[..at].count_of(wanted)) == at }
+    }
+
+    invariant every i in 1..positions.size { positions[i - 1] < positions[i] }
+
     if flag == wanted { positions.push(position) }
   }
 
   positions
 }
 
-fn with_strays(moves: [Move], is_skipped: [Bool]) -> List<Move> {
+fn with_strays(
+  moves: [Move],
+  is_skipped: [Bool],
+  schema: ProofOnly<Schema>,
+  input: ProofOnly<[Labeled]>,
+  shorter: ProofOnly<[Labeled]>,
+) -> List<Move> {
+  proved require are_allowed(schema, shorter, moves) and is_skipped.size == input.size
+  proved require every position, skips in is_skipped {
+    skips
+      or (shorter.get(is_skipped[..position].count_of(false)) is some(item)
+        and item.label == input[position].label)
+  }
+
+  claim are_allowed(schema, input, result)
+  claim every position, skips in is_skipped {
+    if skips { result[position] == :stray }
+  }
+
   var all = List<Move>(), used = 0
-  for skips in is_skipped {
+  for position, skips in is_skipped {
+    invariant used == is_skipped[..position].count_of(false) and used <= moves.size
+    invariant are_allowed(schema, input[..position], all)
+    invariant Progress.of(schema, all) == Progress.of(schema, moves[..used])
+    invariant every at, move in all {
+      if is_skipped[at] { move == :stray }
+    }
+
     if skips {
       all.push(:stray)
     } else {

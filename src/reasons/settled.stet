@@ -51,7 +51,8 @@ spec fn keep_limits(schema: Schema, moves: [Move], placements: [Placement?]) -> 
   }
 }
 
-// Each value is where its move put it, or is stray, or is out of order in an open record.
+// Each value is where its move put it, or is stray, or is a spare that's out of order in an open
+// record.
 spec fn follow_moves(
   schema: Schema,
   input: [Labeled],
@@ -63,7 +64,8 @@ spec fn follow_moves(
       outcome == placement
     } else {
       if outcome is some(kept) {
-        can_keep(schema, input[position].label, moves[..position], kept)
+        moves[position] is :spare(_)
+          and can_keep(schema, input[position].label, moves[..position], kept)
       }
     }
   }
