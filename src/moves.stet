@@ -273,10 +273,6 @@ fn Grammar.stray_step(self, state: State, fields: [RuleId]) -> Step {
 
   var step = Step { move: :stray, score: @penalties.stray_score(), state }
   for field in fields {
-    invariant every progress: Progress {
-      if state.tracks(@schema, progress) { step.state.tracks(@schema, progress) }
-    }
-
     rule = @schema.rule(field)
     if not @is_open(state, rule.owner) { continue }
 

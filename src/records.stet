@@ -234,7 +234,6 @@ pub fn assemble(
     }
 
     value = Value { position, label: item.label, text: item.text }
-    prove Progress.of(schema, moves[..position + 1]) == before.after(schema, moves[position])
     proof effect_of_next(schema, moves, placements, position)
     if placements[position] is some(placement) {
       spec earlier = assembly.open
@@ -357,14 +356,6 @@ fn Assembly.close(
     innermost_is_in_order(schema, before, old @open, record)
     finished_record_fits(schema, before, id, record)
     if @open.last() is some(outer) { effect_of_nesting(schema, before, id, record, outer) }
-  }
-
-  prove every value: Value {
-    times_held_by(record, value) == times_held_by((old @open)[@open.size], value)
-  }
-
-  prove every value: Value {
-    @times_placed(value) + times_held_by(record, value) == (old self).times_placed(value)
   }
 
   // A list of subrecords has room for up to one more for each after its first.

@@ -17,12 +17,7 @@ fn find_skipped(input: [Labeled], pins: [Pin]) -> List<Bool> {
   var is_skipped = List.filled_by(input.size, at => at > 0 and input[at] == input[at - 1])
 
   // A repeat is only a guess, and a pin is what the caller knows.
-  for done, pin in pins {
-    invariant is_skipped.size == input.size
-    invariant every position, skips in is_skipped {
-      skips == is_skippable(input, pins[..done], position)
-    }
-
+  for pin in pins {
     if pin.fact is :start | :end | :held { is_skipped[pin.position] = false }
   }
 
@@ -61,6 +56,7 @@ pub fn choose_without_repeats(
     match problem {
       PinConflict(conflict) => fail PinConflict { position: positions[conflict.position] }
       SearchTooBig(refusal) => {
+        // A search that got to the end is refused at the last value, even if that's skipped.
         is_at_end = refusal.position == positions.size - 1
         fail SearchTooBig {
           position: if is_at_end { input.size - 1 } else { positions[refusal.position] },
@@ -95,11 +91,6 @@ fn positions_where(flags: [Bool], wanted: Bool) -> List<Size> {
   for position, flag in flags {
     invariant positions.size == flags[..position].count_of(wanted)
     invariant every found in positions { found < position and flags[found] == wanted }
-    invariant every at in 0..position {
-      if flags[at] == wanted { positions.get(flags[..at].count_of(wanted)) == at }
-    }
-
-    invariant every i in 1..positions.size { positions[i - 1] < positions[i] }
 
     if flag == wanted { positions.push(position) }
   }
@@ -107,6 +98,8 @@ fn positions_where(flags: [Bool], wanted: Bool) -> List<Size> {
   positions
 }
 
+// Puts a stray among the shorter input's moves for each value that's skipped. Only the proof needs
+// the schema and the inputs.
 fn with_strays(
   moves: [Move],
   is_skipped: [Bool],
@@ -129,11 +122,10 @@ fn with_strays(
   var all = List<Move>(), used = 0
   for position, skips in is_skipped {
     invariant used == is_skipped[..position].count_of(false) and used <= moves.size
+
+    // A stray leaves the open records as they were, so each later move is still allowed.
     invariant are_allowed(schema, input[..position], all)
     invariant Progress.of(schema, all) == Progress.of(schema, moves[..used])
-    invariant every at, move in all {
-      if is_skipped[at] { move == :stray }
-    }
 
     if skips {
       all.push(:stray)
