@@ -58,7 +58,7 @@ Pass your own as a third argument, as in `divide(schema, input, Penalties { miss
 | Penalty | Default | Charged for each |
 |-|-|-|
 | `missing` | 3 | value or subrecord by which a field falls short of its minimum |
-| `stray` | 4 | value that's in no record |
+| `stray` | 4 | value that's in no record, unless it's a skipped repeat |
 | `out_of_order` | 2 | value or subrecord that has to move to put its record in order, moving as few as possible |
 
 A field's maximum is never exceeded, at any price. A record's own value may fall in the middle of
@@ -69,7 +69,7 @@ Positions count the input's values from 0.
 
 | Type | Fields |
 |-|-|
-| `Division` | `records`, `strays`, `cost` and `ties` |
+| `Division` | `records`, `strays`, `cost` and `ties`, and the positions of the repeats that were `skipped` |
 | `Record` | `name`, `values` and `subrecords`; its `first` and `last` positions; the fields that it's `missing`, and the positions that are `out_of_order`; `is_start_tied` and `is_end_tied` |
 | `Value` | `position`, `label` and `text` |
 | `Tie` | `position`, `side` (`:start` or `:end`), the `path` of the kind of record, and `is_chosen` |
@@ -131,6 +131,43 @@ order and repeats make no difference.
 A call with no pins gives neither, but they're in `divide`'s list of failures. So if you write out a
 `fails` list of your own, add them, and catch a refusal by its type, as below.
 
+## Skipping repeats
+A scraped page often shows a value twice running, such as a name in a photo's caption and again in
+the heading. The second name would start another person, at no cost and with no mark. Pass
+`skip_repeats: true` to get the records that you'd get if the page had shown it once. It's off by
+default.
+
+```stet
+page = [
+  Labeled("name", "Ada"),
+  Labeled("name", "Ada"),
+  Labeled("advert", "Buy now!"),
+  Labeled("phone", "555-0100"),
+]
+
+division = boundaries.divide(person, page, skip_repeats: true)
+Console.print("{division.records.map(one => (one.first, one.last))}, cost {division.cost}")
+
+skipped = Set.of(division.skipped)
+for stray in division.strays {
+  if not skipped.has(stray.position) { Console.print("review value {stray.position}") }
+}
+```
+```text
+[(0, 3)], cost 4
+review value 2
+```
+
+A value is a *repeat* if its label and text are both exactly those of the value just before it. Case
+and spaces count, and the label needn't be in the schema. A skipped repeat comes back among the
+`strays` and isn't charged, and `skipped` lists its position. Positions still count every value of
+your input, in ties, pins and errors too.
+
+**Two real neighbors with the same label and text look like a repeat,** so the second is skipped, as
+with two people called Ada who have no other values. If you know that it's real, pin it with
+`Pin.start`, `Pin.end` or `Pin.held`, and it's treated like any other value. No other pin brings a
+repeat back, so pins that could only be kept by using a skipped one conflict.
+
 ## The limit
 The search is exact, and for some schemas and penalties it's huge, even on a perfect input. `divide`
 then fails with `SearchTooBig`, and never settles for a division that may not be the cheapest. The
@@ -157,6 +194,7 @@ call that's refused has typically used 60% of its limit.
 - An empty input is never refused.
 - Pins count, apart from their repeats, and so does looking for a conflict's position. A call with
   pins may search more than once, and a refusal's position is from the search that was too big.
+- `skip_repeats` counts 100 more bytes for each value that it doesn't skip.
 - The answer has a copy of each value's label and text, and those aren't counted.
 - It doesn't limit time. A search that fits can still be slow, as the tables below show.
 - Inside `tasks.isolated`, the runtime keeps freed memory for reuse until that task nears its own
@@ -174,7 +212,10 @@ call that's refused has typically used 60% of its limit.
 - `missing` lists just the fields that are short of their minimum, and by how many.
 - `out_of_order` lists only the record's own values and subrecords, each at most once. The rest are
   in their usual order, and none of the rest is in the middle of a subrecord.
-- `cost` is what your penalties come to for the strays and for what those two lists hold.
+- `cost` is what your penalties come to for the strays that weren't skipped, and for what those two
+  lists hold.
+- With `skip_repeats`, `skipped` lists just the repeats that no pin puts in a record, once each and
+  in order, and they're all among the strays. Without it, `skipped` is empty.
 
 The claims are on `divide`, `Record` and `Schema.new`. src/fit.stet spells them out in terms of the
 fields that you pass to `Schema(…)`, and src/reasons/ has most of the proof.
@@ -198,6 +239,8 @@ refusing every input.
 - A conflict is given just when no division keeps the pins, and at the right position. The first
   invalid pin is reported, and `Pin.start`, `tie.pin` and the rest make the pins that they say.
 - Pins that the answer keeps already move no value, and their order and repeats change nothing.
+- With `skip_repeats`, doubling a value changes nothing about the records, ties, cost or a conflict
+  but the positions. The divisions that are compared above are those that leave out what's skipped.
 - Each `out_of_order` is as short as it could be.
 - A field only passes over a value for a later one if that's cheaper, or a pin calls for it.
 - A call stays within its limit's memory. The scripts in test/ and slow/ measure that on hundreds of
@@ -208,12 +251,12 @@ refusing every input.
   others, and `text`, `texts` and `subrecords_named` find what a record holds.
 
 A thorough test run compares `divide` with a plain search on thousands of random schemas and inputs
-of 40 to 60 values, and of 12 to 30 with pins. The plain search is compared with a model that tries
-every division of five or six values, and so is `divide` without pins. A bug in one of the search's
-shortcuts seldom changes a cheapest division, so the splits, the swap check, the choice of route and
-the settling of spares are each tested alone too, on moves of any cost. After changing the search,
-try more cases with `stet test --for 10m`, and run the scripts in slow/, which take about six
-minutes.
+of 40 to 60 values, of 12 to 30 with pins, and of 16 with skipped repeats. The plain search is
+compared with a model that tries every division of five or six values, and so is `divide` without
+pins. A bug in one of the search's shortcuts seldom changes a cheapest division, so the splits, the
+swap check, the choice of route and the settling of spares are each tested alone too, on moves of
+any cost. After changing the search, try more cases with `stet test --for 10m`, and run the scripts
+in slow/, which take about seven minutes.
 
 ## Speed
 The search is exact. For a given schema, its time and memory grow in proportion to the input. These
@@ -231,6 +274,9 @@ penalties. It peaks at about 350 MB.
 Pinning every tie the way it was chosen takes about as long again. A pin that contradicts the answer
 may need more searches of the whole input, which typically takes two to five times as long. Ruling
 out thousands of likely starts can take fifty times as long, or be too big.
+
+Skipping repeats takes about as long as dividing the same page without them, even if every value is
+doubled. bench/repeats.stet measures that.
 
 **Some schemas and penalties cost far more, even on a perfect input.** The time and memory for each
 value grow exponentially with the depth of nesting, with the labels that a record shares with its
