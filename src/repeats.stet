@@ -9,8 +9,9 @@ import ./records { Labeled }
 import ./schema { Schema }
 import ./reasons/progress { Progress, are_allowed }
 
-// Whether each value is skipped. The pins have to be valid.
+// Whether each value is skipped.
 fn find_skipped(input: [Labeled], pins: [Pin]) -> List<Bool> {
+  require every pin in pins { 0 <= pin.position < input.size }
   claim result.size == input.size
   claim every position, skips in result { skips == is_skippable(input, pins, position) }
 
