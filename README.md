@@ -212,10 +212,11 @@ call that's refused has typically used 60% of its limit.
 - `missing` lists just the fields that are short of their minimum, and by how many.
 - `out_of_order` lists only the record's own values and subrecords, each at most once. The rest are
   in their usual order, and none of the rest is in the middle of a subrecord.
-- `cost` is what your penalties come to for the strays that weren't skipped, and for what those two
-  lists hold.
-- With `skip_repeats`, `skipped` lists just the repeats that no pin puts in a record, once each and
-  in order, and they're all among the strays. Without it, `skipped` is empty.
+- `cost` is what your penalties come to for the strays that weren't skipped, and for what the records
+  list as `missing` and `out_of_order`.
+- With `skip_repeats`, `skipped` lists just the repeats that have no `Pin.start`, `Pin.end` or
+  `Pin.held` on them, once each and in order, and they're all among the strays. Without it, `skipped`
+  is empty.
 
 The claims are on `divide`, `Record` and `Schema.new`. src/fit.stet spells them out in terms of the
 fields that you pass to `Schema(…)`, and src/reasons/ has most of the proof.
@@ -228,9 +229,11 @@ refusing every input.
 **Checked on every call,** so that a bug would panic, and not give a wrong answer:
 - Every pin is kept. The check looks at the finished records, and it's proved that no division that
   breaks a pin gets past it. That the search always finds one that passes is only tested.
-- A field has room for a value that a pin makes it take out of order. The proof about maximums
-  relies on this check for those values.
-- `cost` is the total that the search chose the division for.
+- A value that a pin makes a field take out of order doesn't put that field over its maximum.
+- The search's choices join up into one division, and every record that it starts is ended.
+- `cost` is the same total that the search used to choose the division.
+
+The proofs about maximums and about every value coming back rely on the second and third of these.
 
 **Only tested:**
 - No division that keeps the pins is cheaper, and of the cheapest, none has fewer strays, or as many
@@ -240,23 +243,26 @@ refusing every input.
   invalid pin is reported, and `Pin.start`, `tie.pin` and the rest make the pins that they say.
 - Pins that the answer keeps already move no value, and their order and repeats change nothing.
 - With `skip_repeats`, doubling a value changes nothing about the records, ties, cost or a conflict
-  but the positions. The divisions that are compared above are those that leave out what's skipped.
+  but the positions. The cheapest division, ties and conflicts are then those of your input without
+  its skipped repeats.
 - Each `out_of_order` is as short as it could be.
-- A field only passes over a value for a later one if that's cheaper, or a pin calls for it.
+- A field only keeps a later value and leaves an earlier one stray if that's cheaper, or a pin calls
+  for it.
 - A call stays within its limit's memory. The scripts in test/ and slow/ measure that on hundreds of
   drawn schemas, and on one aimed at each part of a call.
 - The limit never changes an answer, and a higher one never refuses what a lower one answered. A
-  refusal's position is that of a value, and an empty input or a long, ordinary one isn't refused.
+  refusal's position is that of a value, and an empty input isn't refused.
+- A long stream of ordinary records isn't refused. That's tested on a few schemas, and REVIEWS.md has
+  a stream for which it fails.
 - `divide` ends, `Schema(…)` accepts every valid description and says what's wrong with the
   others, and `text`, `texts` and `subrecords_named` find what a record holds.
 
 A thorough test run compares `divide` with a plain search on thousands of random schemas and inputs
 of 40 to 60 values, of 12 to 30 with pins, and of 16 with skipped repeats. The plain search is
 compared with a model that tries every division of five or six values, and so is `divide` without
-pins. A bug in one of the search's shortcuts seldom changes a cheapest division, so the splits, the
-swap check, the choice of route and the settling of spares are each tested alone too, on moves of
-any cost. After changing the search, try more cases with `stet test --for 10m`, and run the scripts
-in slow/, which take about seven minutes.
+pins. A bug in one of the search's shortcuts seldom changes a cheapest division, so they're tested
+one at a time too. After changing the search, try more cases with `stet test --for 10m`, and run the
+scripts in slow/, which take about seven minutes.
 
 ## Speed
 The search is exact. For a given schema, its time and memory grow in proportion to the input. These
