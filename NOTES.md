@@ -1,10 +1,7 @@
 # Notes
 
 ## Open questions about the spec
-- **Should a pin win over `skip_repeats`?** The ticket for the switch doesn't mention pins. A pin that
-  starts, ends or holds a record at a repeat can't be kept if that's skipped, so the repeat is kept
-  (rules 10 and 11). The other choice is a `PinConflict`. Pins on other values never bring a repeat
-  back, and conflict just as they would if the page had shown the value once (rule 13).
+None.
 
 ## Rules that must always hold
 1. Every value that I pass in comes back exactly once, unchanged: in one record, or as a stray.

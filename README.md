@@ -168,6 +168,11 @@ with two people called Ada who have no other values. If you know that it's real,
 `Pin.start`, `Pin.end` or `Pin.held`, and it's treated like any other value. No other pin brings a
 repeat back, so pins that could only be kept by using a skipped one conflict.
 
+**To say something of a doubled value, pin its first showing,** which speaks for its repeats too. In
+`name=Ada name=Ada phone=1`, pinning a start at value 1 says that the second Ada is real, and gives
+two people. Pinning value 0 as stray says that Ada is, so value 1 is still skipped and the person has
+no name.
+
 ## The limit
 The search is exact, and for some schemas and penalties it's huge, even on a perfect input. `divide`
 then fails with `SearchTooBig`, and never settles for a division that may not be the cheapest. The

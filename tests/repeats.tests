@@ -82,6 +82,14 @@ test "a pin can say that a repeat is a real neighbor" {
     == "person(0) person(2) stray(1) stray(3) for 0, skipping [1, 3]"
 }
 
+test "a pin on a value's first showing speaks for its repeat, and one on the repeat makes it real" {
+  page = "name=Ada name=Ada phone=1"
+  expect summary(skipping(page, [Pin.start(1, person)]))
+    == "person(0) person(1 2) for 0, skipping []"
+  expect summary(skipping(page, [Pin.stray(0)]))
+    == "person(2) stray(0) stray(1) for 7, skipping [1]"
+}
+
 test "a pin that's true of a skipped repeat says nothing about the value that it repeats" {
   pin = each(Pin.stray(1), Pin.no_start(1, person), Pin.no_end(1, person))
   expect summary(skipping("name=Ada name=Ada", [pin])) == "person(0) stray(1) for 0, skipping [1]"
