@@ -24,3 +24,13 @@ check() {
     failures=$((failures + 1))
   fi
 }
+
+# quickly OUTCOME LOAD...: as check, but it also has to take under ten seconds of processor time.
+quickly() {
+  (
+    failures=0
+    ulimit -t 10
+    check "$@"
+    exit $failures
+  ) || failures=$((failures + 1))
+}

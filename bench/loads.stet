@@ -1,7 +1,7 @@
 // Schemas, penalties and inputs that are hard on memory.
 import boundaries { Field, Labeled, Occurs, Penalties, Pin, Schema }
 import random { Rng }
-import ./workloads { Workload, damaged_input, shown, values }
+import ./workloads { Workload, damaged_input, lightly_damaged, shown, values }
 
 pub data Load {
   schema: Schema,
@@ -17,6 +17,11 @@ fn perfect_input(labels: Str) -> List<Labeled> {
 
 fn damaged(workload: Workload, size: Size, penalties: Penalties = Penalties {}) -> Load {
   Load { schema: workload.schema, input: damaged_input(workload.labels, size), penalties }
+}
+
+fn perfect(workload: Workload, records: Size, penalties: Penalties = Penalties {}) -> Load {
+  input = perfect_input("{workload.labels} ".repeat(records))
+  Load { schema: workload.schema, input, penalties }
 }
 
 // One page, with some values of its own, and then subrecords that are each required once.
@@ -253,6 +258,13 @@ fn drawn_fields(
 }
 
 pub fn named(name: Str, size: Size) -> Load? {
+  if name.strip_prefix("damaged-") is some(rest) {
+    // allow(may-not-terminate): the name is shorter.
+    var load = try named(rest, size)
+    load.input = lightly_damaged(load.input)
+    return load
+  }
+
   match name {
     "page" => page("id", size)
     "parts" => page("", size)
@@ -269,6 +281,9 @@ pub fn named(name: Str, size: Size) -> Load? {
     "firms-any-order" => damaged(workloads.firms(), size, Penalties { out_of_order: 0 })
     "100-required" => required(100, size)
     "160-required" => required(160, size)
+    "at-least-288" => perfect(workloads.years(288, :at_least(288)), size)
+    "exactly-288" => perfect(workloads.years(288, :between(288, 288)), size)
+    "at-least-1440" => perfect(workloads.years(1440, :at_least(1440)), size)
     "nested" => nested(size)
     "chain" => chain(size)
     "kinds" => kinds(size, "kind", 1)

@@ -50,6 +50,21 @@ pub fn firms() -> Workload {
   }
 }
 
+pub fn years(readings: Size, occurs: Occurs) -> Workload {
+  schema = Schema("year", values("meter date", :once) + values("reading", occurs))
+  Workload { title: "years", schema, labels: "meter date " + "reading ".repeat(readings) }
+}
+
+// About one value in fifty is dropped or followed by an advert.
+pub fn lightly_damaged(input: [Labeled]) -> List<Labeled> {
+  var rng = random.new(1)
+  input.flat_map(item => match rng.below(100) {
+    0 => List<Labeled>()
+    1 => [item, Labeled("advert", "Buy now!")]
+    else => [item]
+  })
+}
+
 // About one value in ten is dropped, repeated, swapped with the one before, or followed by junk.
 pub fn damaged_input(labels: Str, size: Size) -> List<Labeled> {
   var rng = random.new(1), input = List<Labeled>()

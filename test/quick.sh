@@ -1,0 +1,9 @@
+#!/bin/sh
+# Everyday inputs that have to be answered in seconds, whether they're perfect or a little damaged.
+# The costs are from the search before it looked ahead, which took minutes or gigabytes for each.
+. bench/check.sh
+
+quickly "100 records at cost 0" at-least-288 100
+quickly "100 records at cost 0" exactly-288 100
+quickly "85 records at cost 1556" damaged-at-least-288 100
+quickly "99 records at cost 1646" damaged-exactly-288 100

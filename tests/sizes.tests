@@ -1,0 +1,72 @@
+// Inputs that are long or wide, and whose answers are plain.
+import boundaries { Division, Field, Missing, Occurs, Pin, Record, Schema, divide }
+import ./helpers { values_of }
+
+fn values(labels: Str, occurs: Occurs) -> List<Field> {
+  labels.words().map(label => Field.value(label, occurs))
+}
+
+fn spans(division: Division) -> List<(Size, Size)> {
+  division.records.map(record => (record.first, record.last))
+}
+
+// The spans of records that all have this many positions.
+fn even_spans(count: Size, length: Size) -> List<(Size, Size)> {
+  List.filled_by(count, index => (Size(index * length), Size((index + 1) * length - 1)))
+}
+
+// A hundred records, of which the 10th, the 20th and so on are damaged.
+fn divide_hundred(schema: Schema, whole: Str, damaged: Str) -> Division {
+  divide(schema, values_of(("{whole} ".repeat(9) + "{damaged} ").repeat(10)))
+}
+
+// Each damaged record has an advert after its first value, and this much missing at any depth.
+fn expect_hundred(division: Division, length: Size, missing: [Missing], cost: Int) {
+  expect spans(division) == even_spans(100, length)
+  expect division.cost == cost and division.ties.is_empty()
+  expect division.strays.map(stray => stray.position)
+    == List.filled_by(10, tenth => Size((10 * tenth + 9) * length + 1))
+  for index, record in division.records {
+    expect all_missing(record) == if index % 10 == 9 { missing } else { [] }
+  }
+}
+
+fn all_missing(record: Record) -> List<Missing> {
+  record.missing + record.subrecords.flat_map(all_missing)
+}
+
+fn years(readings: Occurs) -> Schema {
+  Schema("year", values("meter date", :once) + values("reading", readings))
+}
+
+fn year(readings: Size) -> Text { "meter date " + "reading ".repeat(readings) }
+
+test "full records with a minimum of hundreds are answered" {
+  set_time_limit(120s)
+  (least, count) = each((u32(365), 2), (u32(1440), 1))
+  division = divide(years(:at_least(least)), values_of(year(least).repeat(count)))
+  expect spans(division) == even_spans(count, least + 2)
+  expect division.cost == 0 and division.strays.is_empty() and division.ties.is_empty()
+}
+
+test "two years of readings under one heading tie over the leap day, until it's pinned" {
+  set_time_limit(120s)
+  (schema, input) = (years(:between(365, 366)), values_of(year(731)))
+  division = divide(schema, input)
+  expect spans(division) == [(0, 367), (368, 732)]
+  expect division.cost == 6 and division.strays.is_empty()
+  expect division.records[1].missing.map(field => field.name) == ["meter", "date"]
+  expect division.ties.map(tie => "{tie.side} {tie.position}")
+    == ["end 366", "start 367", "end 367", "start 368"]
+
+  pinned = divide(schema, input, pins: [Pin.start(367, ["year"])])
+  expect spans(pinned) == [(0, 366), (367, 732)]
+  expect pinned.cost == 6 and pinned.strays.is_empty() and pinned.ties.is_empty()
+}
+
+test "a hundred records with a minimum of 288 are answered, though some are a reading short" {
+  set_time_limit(120s)
+  damaged = "meter advert date " + "reading ".repeat(287)
+  division = divide_hundred(years(:at_least(288)), year(288), damaged)
+  expect_hundred(division, 290, [Missing { name: "reading", count: 1 }], cost: 70)
+}
