@@ -284,6 +284,7 @@ pub fn named(name: Str, size: Size) -> Load? {
     "at-least-288" => perfect(workloads.years(288, :at_least(288)), size)
     "exactly-288" => perfect(workloads.years(288, :between(288, 288)), size)
     "at-least-1440" => perfect(workloads.years(1440, :at_least(1440)), size)
+    "parties" => perfect(workloads.parties(), size)
     "nested" => nested(size)
     "chain" => chain(size)
     "kinds" => kinds(size, "kind", 1)

@@ -55,6 +55,25 @@ pub fn years(readings: Size, occurs: Occurs) -> Workload {
   Workload { title: "years", schema, labels: "meter date " + "reading ".repeat(readings) }
 }
 
+// The buyer, the seller and the payer have the same labels.
+pub fn parties() -> Workload {
+  address = ["street", "street2", "city", "region", "zip", "country"].map(label => {
+    Field.value(label, if label is "street" | "city" | "zip" { :once } else { :optional })
+  })
+
+  party = values("name", :once)
+    + values("phone email", :optional)
+    + [Field.record("address", :once, address)]
+  fields = values("id date", :once)
+    + ["buyer", "seller", "payer"].map(name => Field.record(name, :once, party))
+    + [Field.record("item", :at_least(1), values("sku qty price", :once))]
+    + values("total", :once)
+  labels = "id date "
+    + "name phone email street street2 city region zip country ".repeat(3)
+    + "sku qty price sku qty price total"
+  Workload { title: "parties", schema: Schema("order", fields), labels }
+}
+
 // About one value in fifty is dropped or followed by an advert.
 pub fn lightly_damaged(input: [Labeled]) -> List<Labeled> {
   var rng = random.new(1)

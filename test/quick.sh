@@ -7,3 +7,6 @@ quickly "100 records at cost 0" at-least-288 100
 quickly "100 records at cost 0" exactly-288 100
 quickly "85 records at cost 1556" damaged-at-least-288 100
 quickly "99 records at cost 1646" damaged-exactly-288 100
+
+quickly "500 records at cost 0" parties 500
+quickly "500 records at cost 1036" damaged-parties 500

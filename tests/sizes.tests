@@ -70,3 +70,25 @@ test "a hundred records with a minimum of 288 are answered, though some are a re
   division = divide_hundred(years(:at_least(288)), year(288), damaged)
   expect_hundred(division, 290, [Missing { name: "reading", count: 1 }], cost: 70)
 }
+
+test "a hundred orders whose parties share their labels are answered, though some lack a zip" {
+  set_time_limit(120s)
+  address = ["street", "street2", "city", "region", "zip", "country"].map(label => {
+    Field.value(label, if label is "street" | "city" | "zip" { :once } else { :optional })
+  })
+
+  party = values("name", :once)
+    + values("phone email", :optional)
+    + [Field.record("address", :once, address)]
+  fields = values("id date", :once)
+    + ["buyer", "seller", "payer"].map(name => Field.record(name, :once, party))
+    + [Field.record("item", :at_least(1), values("sku qty price", :once))]
+    + values("total", :once)
+
+  full = "name phone email street street2 city region zip country"
+  rest = "{full} {full} sku qty price sku qty price total"
+  damaged = "id advert date {full.replace("zip", "")} {rest}"
+  division = divide_hundred(Schema("order", fields), "id date {full} {rest}", damaged)
+  expect_hundred(division, 36, [Missing { name: "zip", count: 1 }], cost: 70)
+  expect all_missing(division.records[9].subrecords_named("buyer")[0]).size == 1
+}
