@@ -285,6 +285,8 @@ pub fn named(name: Str, size: Size) -> Load? {
     "exactly-288" => perfect(workloads.years(288, :between(288, 288)), size)
     "at-least-1440" => perfect(workloads.years(1440, :at_least(1440)), size)
     "parties" => perfect(workloads.parties(), size)
+    "14-a-level" => perfect(workloads.levels(14), size)
+    "16-a-level" => perfect(workloads.levels(16), size)
     "nested" => nested(size)
     "chain" => chain(size)
     "kinds" => kinds(size, "kind", 1)

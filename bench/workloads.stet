@@ -74,6 +74,19 @@ pub fn parties() -> Workload {
   Workload { title: "parties", schema: Schema("order", fields), labels }
 }
 
+// Three levels of this many fields, of which the first is required. Each has two of the next.
+pub fn levels(width: Size) -> Workload {
+  var fields = List<Field>(), labels = ""
+  for level in ["c", "b", "a"] {
+    rest = List.filled_by(width - 1, before => "{level}{before + 1}").join(" ")
+    own = values("{level}0", :once) + values(rest, :optional)
+    fields = if fields.is_empty() { own } else { own + [Field.record("part", :any_number, fields)] }
+    labels = "{level}0 {rest} {labels} {labels}"
+  }
+
+  Workload { title: "levels", schema: Schema("a", fields), labels }
+}
+
 // About one value in fifty is dropped or followed by an advert.
 pub fn lightly_damaged(input: [Labeled]) -> List<Labeled> {
   var rng = random.new(1)

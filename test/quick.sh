@@ -10,3 +10,7 @@ quickly "99 records at cost 1646" damaged-exactly-288 100
 
 quickly "500 records at cost 0" parties 500
 quickly "500 records at cost 1036" damaged-parties 500
+
+quickly "500 records at cost 0" 14-a-level 500
+quickly "500 records at cost 2170" damaged-14-a-level 500
+quickly "90 records at cost 0" 16-a-level 90

@@ -92,3 +92,23 @@ test "a hundred orders whose parties share their labels are answered, though som
   expect_hundred(division, 36, [Missing { name: "zip", count: 1 }], cost: 70)
   expect all_missing(division.records[9].subrecords_named("buyer")[0]).size == 1
 }
+
+// Such as "a1 a2 a3".
+fn numbered(prefix: Str, first: Int, last: Int) -> Text {
+  List.filled_by(last - first + 1, index => "{prefix}{first + index}").join(" ")
+}
+
+fn level(name: Str) -> List<Field> {
+  values("{name}0", :once) + values(numbered(name, 1, 13), :optional)
+}
+
+test "a hundred records with three levels of fourteen fields are answered, though some lack one" {
+  set_time_limit(120s)
+  b = level("b") + [Field.record("c", :any_number, level("c"))]
+  schema = Schema("a", level("a") + [Field.record("b", :any_number, b)])
+  c = numbered("c", 0, 13)
+  rest = "{numbered("b", 0, 13)} {c} {c} ".repeat(2)
+  damaged = "a0 advert {numbered("a", 1, 4)} {numbered("a", 6, 13)} {rest}"
+  division = divide_hundred(schema, "{numbered("a", 0, 13)} {rest}", damaged)
+  expect_hundred(division, 98, [], cost: 40)
+}
