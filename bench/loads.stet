@@ -287,6 +287,7 @@ pub fn named(name: Str, size: Size) -> Load? {
     "parties" => perfect(workloads.parties(), size)
     "14-a-level" => perfect(workloads.levels(14), size)
     "16-a-level" => perfect(workloads.levels(16), size)
+    "everyday" => perfect(workloads.everyday(size), 20)
     "nested" => nested(size)
     "chain" => chain(size)
     "kinds" => kinds(size, "kind", 1)

@@ -1,6 +1,6 @@
 // Everyday schemas, and damaged input for them.
 import boundaries { Field, Labeled, Occurs, Schema }
-import random
+import random { Rng }
 
 // The labels are those of one well-formed record.
 pub data Workload { title: Text, schema: Schema, labels: Text }
@@ -85,6 +85,44 @@ pub fn levels(width: Size) -> Workload {
   }
 
   Workload { title: "levels", schema: Schema("a", fields), labels }
+}
+
+// A drawn schema of up to three levels. A record has up to sixteen fields for values, or else just
+// a few, of which one has a minimum of up to 500. Its subrecords may all have the same labels.
+pub fn everyday(seed: Size) -> Workload {
+  var rng = random.new(u64(seed))
+  (fields, labels) = everyday_record(edit rng, "f", levels_below: rng.below(3))
+  Workload { title: "everyday", schema: Schema("top", fields), labels }
+}
+
+// Its fields, and the labels of one that's full.
+fn everyday_record(edit rng: Rng, prefix: Str, levels_below: Size) -> (List<Field>, Text) {
+  has_series = prefix == "f" and levels_below == 0
+  var fields = values("{prefix}0", :once), labels = "{prefix}0 "
+  for index in 1..=1 + rng.below(if has_series { 4 } else { 15 }) {
+    fields += values("{prefix}{index}", if rng.below(4) == 0 { :once } else { :optional })
+    labels += "{prefix}{index} "
+  }
+
+  if has_series {
+    least = u32(100 + rng.below(401))
+    choices: List<Occurs> = [:at_least(least), :between(least, least), :between(least, least + 9)]
+    fields += values("reading", choices[rng.below(choices.size)])
+    labels += "reading ".repeat(least)
+  }
+
+  if levels_below == 0 { return (fields, labels) }
+
+  // allow(may-not-terminate): each call has fewer levels below it.
+  (inner, inner_labels) = everyday_record(edit rng, "{prefix}f", levels_below - 1)
+  if rng.below(2) == 0 {
+    fields.push(Field.record("part", :any_number, inner))
+    return (fields, labels + inner_labels.repeat(2))
+  }
+
+  count = 1 + rng.below(3)
+  fields += List.filled_by(count, part => Field.record("part{part}", :once, inner))
+  (fields, labels + inner_labels.repeat(count))
 }
 
 // About one value in fifty is dropped or followed by an advert.
