@@ -70,6 +70,11 @@ internal fn Penalties.spare_score(self, limits: Limits, rank: Int) -> Score {
   }
 }
 
+// Whether a spare's rank can make a difference to what becomes of it.
+internal fn Penalties.tells_ranks_apart(self, limits: Limits) -> Bool {
+  limits.most is not none or @out_of_order > @stray
+}
+
 // The last rank that fits in the field and has the same score as this one, unless there's no last.
 internal fn Penalties.last_rank_like(self, limits: Limits, rank: Int) -> u32? {
   is_like_the_rest = @spare_score(limits, rank) == @spare_score(limits, Int(limits.least) + 1)

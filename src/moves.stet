@@ -82,7 +82,8 @@ pub type Role =
   | stray
 
 // What one field of an open record has had so far. `seen` includes its spares and strays. Unless it
-// has been given a watched value, `placed` is 0 once it has been passed.
+// has been given a watched value, `placed` is 0 once it has been passed. It stops at 1 if all the
+// field's ranks are alike.
 data Tally { seen: u32 = 0, placed: u32 = 0, stage: Stage = :open }
 
 // Two Bools would make a tally larger than its price allows for.
@@ -439,7 +440,9 @@ fn Grammar.after_placing(
     tally.stage = if tally.stage.is_passed { :passed_watched } else { :open_watched }
   }
 
-  if tally.stage != :passed { tally.placed = one_more(tally.placed, rule.limits) }
+  if tally.stage != :passed and (tally.placed == 0 or @penalties.tells_ranks_apart(rule.limits)) {
+    tally.placed = one_more(tally.placed, rule.limits)
+  }
 
   if order == :in_order {
     for edit earlier in state.tallies[@schema.rule(rule.owner).first_slot..rule.slot] {

@@ -118,3 +118,15 @@ test "a flat record's states differ only in where it starts and how far it has g
     expect states.size <= 1 + values * (values + 1)
   }
 }
+
+test "a minimum alone doesn't take a state for each number of spares" {
+  schema = Schema("log", [Field.value("line", :at_least(30))])
+  grammar = Grammar { schema, penalties: Penalties {} }
+  var states = Set.of([State.between_records()])
+  for _ in 0..30 {
+    steps = states.keys().flat_map(state => all_steps(grammar, state, "line"))
+    states = Set.of(steps.map(step => step.state))
+  }
+
+  expect states.size == 1 + 30
+}
