@@ -75,6 +75,12 @@ internal fn Penalties.tells_ranks_apart(self, limits: Limits) -> Bool {
   limits.most is not none or @out_of_order > @stray
 }
 
+// The most that a spare is charged for being needed, and gets back when a placed value takes its
+// rank.
+internal fn Penalties.most_refunded(self) -> Int {
+  min(Int(@out_of_order), Int(@stray) + @missing) - min(@out_of_order, @stray)
+}
+
 // The last rank that fits in the field and has the same score as this one, unless there's no last.
 internal fn Penalties.last_rank_like(self, limits: Limits, rank: Int) -> u32? {
   is_like_the_rest = @spare_score(limits, rank) == @spare_score(limits, Int(limits.least) + 1)

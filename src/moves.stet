@@ -84,7 +84,9 @@ pub type Role =
 // What one field of an open record has had so far. `seen` includes its spares and strays. Unless it
 // has been given a watched value, `placed` is 0 once it has been passed. It stops at 1 if all the
 // field's ranks are alike.
-data Tally { seen: u32 = 0, placed: u32 = 0, stage: Stage = :open }
+pub type Tally { pub readonly seen: u32 = 0, pub readonly placed: u32 = 0, stage: Stage = :open }
+
+pub fn Tally.is_passed(self) -> Bool { @stage.is_passed }
 
 // Two Bools would make a tally larger than its price allows for.
 table Stage      | is_passed: Bool | is_watched: Bool {
@@ -105,6 +107,9 @@ pub type State {
 }
 
 pub fn State.between_records() -> State { State { innermost: stream, tallies: [Tally {}] } }
+
+// The field has to be one of an open record's.
+pub fn State.tally(self, field: Rule) -> Tally { @tallies[field.slot] }
 
 // The price of one copy.
 pub fn State.bytes(self) -> Int { 48 + tally_bytes * @tallies.size }
