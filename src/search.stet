@@ -1,25 +1,47 @@
 // Finds the cheapest divisions, as shortest paths through the states that the values lead to.
+//
+// Most searches have few states at a time. One that has many makes a *survey* of the input, and
+// from then on drops those that are hopeless, as floors.stet explains.
 import ./automaton { Arc, Automaton, StateId, Symbol }
 import ./budget { Budget }
 import ./caution { Caution }
 import ./conflicts { find_conflict }
+import ./floors { Ceiling, Floors, ceilings_of }
 import ./lattice { Edge, Lattice, are_safe, edge_bytes }
 import ./moves { Grammar, State }
 import ./pins { Demand, Demands, meets_all }
 import ./records { Labeled }
-import ./schema { RuleId, Schema }
+import ./schema { RuleId, Schema, stream }
+import ./scout { Scout }
+import ./sketch { Sketch }
 
 // These change how much time and memory a search takes, but never its answer.
 pub data Tuning {
   drops_beaten_states: Bool = true,
   // How much the automaton may remember, in states times the schema's fields.
   cache_size: Size = 1 << 22,
-  // How much it may remember in bytes, which leaves room for more under the default limit. This
-  // can't follow the caller's limit, or a higher one could refuse what a lower one answers.
+  // How much it and a survey may remember in bytes, which leaves room for more under the default
+  // limit. This can't follow the caller's limit, or a higher one could refuse what a lower one
+  // answers.
   cache_bytes: Size = 650_000_000,
   // How many edges may be added to the lattice before its dead ends are swept away.
   sweep_size: Size = 1 << 20,
+  // The most strain that a search puts up with before it makes a survey, if it may make one.
+  patience: Size? = 4_000_000,
+  // How many states a survey follows, besides the one that's between records.
+  beam_width: Size = 32,
 }
+
+// Work is counted in visits to a state whose arcs are known. A survey takes about this many for
+// each value, and one more for every few cells of its sketch.
+const survey_visits = 256
+const cells_per_visit = 4
+
+// Working out new states and arcs takes about one visit for this many of their bytes.
+const bytes_per_visit = 25
+
+// The price of what a survey has cost by each position.
+const surveyed_bytes = 100
 
 // A state, its number in the lattice, and the lowest cost of reaching it.
 data Node { state: StateId, number: Size, cost: i128 }
@@ -38,6 +60,14 @@ type Search {
   places: List<Size?> = [],
   // What the frontier's numbers stand for.
   numbered: ProofOnly<List<State>> = proof_only([State.between_records()]),
+  // The kinds of record that a pin stops from starting, as in Caution.barred_after.
+  barred: List<RuleId> = [],
+  // There's a sketch for as long as a survey may still be made.
+  sketch: Sketch? = none,
+  // How much more work the latest values have taken than a survey of them would.
+  strain: Int = 0,
+  // A survey's own floors have no ceilings.
+  floors: Floors? = none,
 }
 
 // This holds between values.
@@ -123,46 +153,166 @@ fn cheapest_paths(
     found.is_safe(grammar.schema, input, found.actions) and found.layers.size == input.size
   }
 
-  var search = Search { tuning }, lattice = Lattice {}
-  start = search.automaton.id_of(grammar, State.between_records(), edit budget)
-  search.frontier.push(Node { state: start, number: 0, cost: 0 })
-  var unswept = 0, barred = List<RuleId>()
-  for position, item in input {
+  var search = Search { tuning, sketch: Sketch.of(grammar, input.size) }, lattice = Lattice {}
+  search.start(grammar, edit budget)
+  var unswept = 0
+  for position in 0..input.size {
     invariant search.is_safe(grammar.schema) and lattice.layers.size == position
     invariant lattice.is_safe(grammar.schema, input, search.automaton.actions)
     invariant lattice.states[position] == search.numbered
 
     budget.reach(position)
-    symbol = Symbol(grammar, item.label, caution.role_of(position))
-    may_split = caution.may_split_after(position)
-    if may_split or position == 0 { barred = caution.barred_after(position) }
-    demands = caution.demands.at(position)
-    var edges =
-      search.advance(grammar, symbol, demands, if may_split { [] } else { barred[..] }, edit budget)
+    search.survey_if_strained(grammar, input, caution, position, edit budget)
+    edges = search.step(grammar, input, caution, position, edit budget)
     if edges.is_empty() { return none }
-    if may_split and not barred.is_empty() {
-      edges += search.add_phantoms(grammar, barred, edges, edit budget)
-    }
-
     unswept += edges.size
     lattice.layers.push(edges)
     lattice.states = proof_only(lattice.states + [search.numbered])
-    search.trim_cache(grammar, edit budget)
     if unswept > tuning.sweep_size {
-      lattice.keep_paths_to(Set.of(search.frontier.map(node => node.number)), edit budget)
+      lattice.keep_paths_to(search.frontier_numbers(), edit budget)
       unswept = 0
     }
   }
 
-  end = search.automaton.id_of(grammar, State.between_records(), edit budget)
-  finish = try search.frontier.first_where(node => node.state == end)
+  finish = try search.between_records()
   lattice.actions = search.automaton.actions
 
   // The passes that follow can use its memory.
+  search.release_floors(edit budget)
   _ = take search
   budget.clear(:cache)
   lattice.keep_paths_to(Set.of([finish.number]), edit budget)
   lattice
+}
+
+// Goes to the start of the input.
+fn Search.start(edit self, grammar: Grammar, edit budget: Budget) {
+  state = @automaton.id_of(grammar, State.between_records(), edit budget)
+  @frontier = [Node { state, number: 0, cost: 0 }]
+  @numbers = 1
+  @numbered = proof_only([State.between_records()])
+}
+
+fn Search.is_between(self, node: Node) -> Bool { @automaton.states[node.state].innermost == stream }
+
+fn Search.between_records(self) -> Node? { @frontier.first_where(node => @is_between(node)) }
+
+fn Search.frontier_numbers(self) -> Set<Size> { Set.of(@frontier.map(node => node.number)) }
+
+// Waiting until the strain is as much as a whole survey means that one that's of no use can't make
+// a search much slower. A long input can't wait for that, or its states would fill the limit.
+fn Search.survey_if_strained(
+  edit self,
+  grammar: Grammar,
+  input: [Labeled],
+  caution: Caution,
+  position: Size,
+  edit budget: Budget,
+) {
+  proved require @is_safe(grammar.schema)
+  claim if succeeds {
+    @is_safe(grammar.schema)
+      and @automaton.actions == old @automaton.actions
+      and @numbered == old @numbered
+  }
+
+  patience = @tuning.patience else return
+  visits = survey_visits + (@sketch?.cells else return) / cells_per_visit
+  @strain = max(@strain - visits, 0)
+  if @strain < min(visits * input.size, patience) { return }
+  sketch = @sketch.take() else return
+
+  // The survey has a cache of its own.
+  @keep_only_frontier(grammar, edit budget)
+  (cached, lasting) = (budget.held_in(:cache), budget.held_in(:lasting))
+  budget.clear(:cache)
+  budget.charge(:lasting, cached)
+  found = survey(sketch, grammar, input, caution, edit budget, @tuning)
+  budget.refund(:lasting, budget.held_in(:lasting) - lasting)
+  budget.clear(:cache)
+  budget.charge(:cache, cached)
+  var known = Floors(sketch, input.size, take found else return, edit budget)
+
+  // It has just been growing, so one more value could take more than all those before it.
+  known.move_to(grammar, input, caution.demands, position)
+  @frontier = @frontier.filter(node => {
+    node.cost + known.of(grammar, node.state, @automaton.states[node.state], edit budget) <= 0
+  })
+
+  @floors = known
+}
+
+// Finds ceilings, by a search that only follows the states whose costs and floors are lowest. It
+// returns none if those can't keep the pins.
+fn survey(
+  sketch: Sketch,
+  grammar: Grammar,
+  input: [Labeled],
+  caution: Caution,
+  edit budget: Budget,
+  tuning: Tuning,
+) -> List<Ceiling?>? {
+  budget.charge(:lasting, surveyed_bytes * input.size)
+  var search = Search { tuning, floors: Floors(sketch, input.size, [], edit budget) }
+  var scouting = Scout(), costs: List<i128?> = [0]
+  search.start(grammar, edit budget)
+  for position in 0..input.size {
+    invariant search.is_safe(grammar.schema)
+
+    edges = search.step(grammar, input, caution, position, edit budget)
+    scouting.follow(grammar.schema, search.automaton.actions, edges, edit budget)
+    budget.refund(:lasting, edge_bytes * edges.size)
+    costs.push(search.between_records()?.cost)
+  }
+
+  ceilings_of(costs, try scouting.finish(edit budget))
+}
+
+fn Search.release_floors(edit self, edit budget: Budget) {
+  if take @floors.take() is some(released) { released.release(edit budget) }
+}
+
+// Moves past the value at this position, and returns its edges, with those of any phantoms.
+fn Search.step(
+  edit self,
+  grammar: Grammar,
+  input: [Labeled],
+  caution: Caution,
+  position: Size,
+  edit budget: Budget,
+) -> List<Edge> {
+  proved require @is_safe(grammar.schema) and position < input.size
+  claim if succeeds {
+    @is_safe(grammar.schema)
+      and (old @automaton).actions.is_prefix_of(@automaton.actions)
+      and are_safe(
+        result,
+        grammar.schema,
+        input[position].label,
+        @automaton.actions,
+        old @numbered,
+        @numbered,
+      )
+  }
+
+  between = if @floors is none { none } else { @between_records() }
+  if edit @floors is some(known) {
+    if between is some(node) { known.compare(position, node.cost) }
+    known.move_to(grammar, input, caution.demands, position + 1)
+  }
+
+  symbol = Symbol(grammar, input[position].label, caution.role_of(position))
+  may_split = caution.may_split_after(position)
+  if may_split or position == 0 { @barred = caution.barred_after(position) }
+  (demands, barred) = (caution.demands.at(position), copy @barred)
+  var edges =
+    @advance(grammar, symbol, demands, if may_split { [] } else { barred[..] }, edit budget)
+  if may_split and not barred.is_empty() {
+    edges += @add_phantoms(grammar, barred, edges, edit budget)
+  }
+
+  @trim_cache(grammar, edit budget)
+  edges
 }
 
 // Moves the frontier past one value, and returns the cheapest edges into each of its new states.
@@ -188,12 +338,15 @@ fn Search.advance(
       )
   }
 
+  cached = budget.held_in(:cache)
   for source in @frontier {
     @automaton.explore(grammar, source.state, symbol, edit budget)
   }
 
+  @strain += @frontier.size + (budget.held_in(:cache) - cached) / bytes_per_visit
   reached = @reach(grammar.schema, symbol, demands)
-  is_kept = reached.map(node => not @is_beaten(grammar.schema, node, reached, barred))
+  var is_kept = reached.map(node => not @is_beaten(grammar.schema, node, reached, barred))
+  @apply_floors(grammar, reached, edit is_kept, edit budget)
 
   spec after = reached.map(node => @automaton.states.get(node.state) else State.between_records())
   var edges = List<Edge>()
@@ -268,6 +421,31 @@ fn Search.is_beaten(self, schema: Schema, node: Node, reached: [Node], barred: [
   })
 }
 
+// Drops the nodes that are hopeless, or in a survey, all but the most promising.
+fn Search.apply_floors(
+  edit self,
+  grammar: Grammar,
+  reached: [Node],
+  edit is_kept: [Bool],
+  edit budget: Budget,
+) {
+  edit known = @floors else return
+  var totals = List<(i128, Size)>()
+  for index, node in reached {
+    if not is_kept[index] { continue }
+    state = @automaton.states[node.state]
+    total = node.cost + known.of(grammar, node.state, state, edit budget)
+    if known.has_ceilings() {
+      is_kept[index] = total <= 0
+    } else if state.innermost != stream {
+      totals.push((total, index))
+    }
+  }
+
+  totals.sort()
+  for (_, index) in totals[min(@tuning.beam_width, totals.size)..] { is_kept[index] = false }
+}
+
 // Whether each of these edges leads to a phantom, from where one of the real ones does.
 spec fn Search.are_phantoms(self, edges: [Edge], real: [Edge]) -> Bool {
   every edge in edges {
@@ -334,15 +512,23 @@ fn Search.trim_cache(edit self, grammar: Grammar, edit budget: Budget) {
   }
 
   // The frontier's own states, and their neighbors, would be needed again at once.
-  wanted = if budget.held_in(:cache) > @tuning.cache_bytes {
+  wanted = if budget.held_in(:cache) + (@floors?.row_bytes else 0) > @tuning.cache_bytes {
     4 * @frontier.size
   } else {
     16 * @frontier.size + @tuning.cache_size / grammar.schema.rule_count()
   }
 
-  if @automaton.state_count() <= wanted { return }
+  if @automaton.state_count() > wanted { @keep_only_frontier(grammar, edit budget) }
+}
+
+fn Search.keep_only_frontier(edit self, grammar: Grammar, edit budget: Budget) {
+  proved require @is_safe(grammar.schema)
+  claim if succeeds {
+    @is_safe(grammar.schema) and @automaton.actions == old @automaton.actions
+  }
 
   ids = @automaton.keep_only(grammar, @frontier.map(node => node.state), edit budget)
   for index, id in ids { @frontier[index].state = id }
   @places.clear()
+  if edit @floors is some(known) { known.forget_states() }
 }
