@@ -11,6 +11,8 @@ pub data Load {
   skip_repeats: Bool = false,
 }
 
+const any_order = Penalties { out_of_order: 0 }
+
 fn perfect_input(labels: Str) -> List<Labeled> {
   labels.words().map(label => Labeled(label, "some text"))
 }
@@ -288,6 +290,9 @@ pub fn named(name: Str, size: Size) -> Load? {
     "14-a-level" => perfect(workloads.levels(14), size)
     "16-a-level" => perfect(workloads.levels(16), size)
     "everyday" => perfect(workloads.everyday(size), 20)
+    "10-any-order" => perfect(workloads.columns(9, is_backward: false), size, any_order)
+    "30-any-order" => perfect(workloads.columns(29, is_backward: false), size, any_order)
+    "30-backward" => perfect(workloads.columns(29, is_backward: true), size)
     "nested" => nested(size)
     "chain" => chain(size)
     "kinds" => kinds(size, "kind", 1)

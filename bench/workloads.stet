@@ -125,6 +125,14 @@ fn everyday_record(edit rng: Rng, prefix: Str, levels_below: Size) -> (List<Fiel
   (fields, labels + inner_labels.repeat(count))
 }
 
+// An id and optional columns, which come in their usual order or backward.
+pub fn columns(count: Size, is_backward: Bool) -> Workload {
+  columns = List.filled_by(count, column => "c{column}")
+  schema = Schema("row", values("id", :once) + values(columns.join(" "), :optional))
+  given = if is_backward { columns.reversed() } else { columns }
+  Workload { title: "columns", schema, labels: "id {given.join(" ")}" }
+}
+
 // About one value in fifty is dropped or followed by an advert.
 pub fn lightly_damaged(input: [Labeled]) -> List<Labeled> {
   var rng = random.new(1)

@@ -14,3 +14,7 @@ quickly "500 records at cost 1036" damaged-parties 500
 quickly "500 records at cost 0" 14-a-level 500
 quickly "500 records at cost 2170" damaged-14-a-level 500
 quickly "90 records at cost 0" 16-a-level 90
+
+quickly "2,000 records at cost 0" 30-any-order 2000
+quickly "2,000 records at cost 112000" 30-backward 2000
+quickly "50,000 records at cost 0" 10-any-order 50000

@@ -1,5 +1,5 @@
 // Inputs that are long or wide, and whose answers are plain.
-import boundaries { Division, Field, Missing, Occurs, Pin, Record, Schema, divide }
+import boundaries { Division, Field, Missing, Occurs, Penalties, Pin, Record, Schema, divide }
 import ./helpers { values_of }
 
 fn values(labels: Str, occurs: Occurs) -> List<Field> {
@@ -111,4 +111,25 @@ test "a hundred records with three levels of fourteen fields are answered, thoug
   damaged = "a0 advert {numbered("a", 1, 4)} {numbered("a", 6, 13)} {rest}"
   division = divide_hundred(schema, "{numbered("a", 0, 13)} {rest}", damaged)
   expect_hundred(division, 98, [], cost: 40)
+}
+
+fn rows() -> Schema {
+  Schema("row", values("id", :once) + values(numbered("c", 0, 28), :optional))
+}
+
+test "2,000 rows are answered when order is free" {
+  set_time_limit(300s)
+  input = values_of("id {numbered("c", 0, 28)} ".repeat(2000))
+  division = divide(rows(), input, Penalties { out_of_order: 0 })
+  expect spans(division) == even_spans(2000, 30)
+  expect division.cost == 0 and division.strays.is_empty() and division.ties.is_empty()
+}
+
+test "2,000 rows are answered when their columns come backward" {
+  set_time_limit(300s)
+  backward = numbered("c", 0, 28).words().list().reversed().join(" ")
+  division = divide(rows(), values_of("id {backward} ".repeat(2000)))
+  expect spans(division) == even_spans(2000, 30)
+  expect division.cost == 112_000 and division.strays.is_empty() and division.ties.is_empty()
+  expect division.records.all(row => row.out_of_order.size == 28)
 }
