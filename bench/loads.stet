@@ -26,6 +26,15 @@ fn perfect(workload: Workload, records: Size, penalties: Penalties = Penalties {
   Load { schema: workload.schema, input, penalties }
 }
 
+// About 50,000 values of rows in any order, at any price for disorder.
+fn stream(seed: Size) -> Load {
+  var rng = random.new(u64(seed))
+  workload = workloads.reordered(edit rng)
+  prices: List<u32> = [0, 0, 0, 1, 2, 5]
+  penalties = Penalties { out_of_order: prices[rng.below(prices.size)] }
+  perfect(workload, 50_000 / workload.labels.words().count(), penalties)
+}
+
 // One page, with some values of its own, and then subrecords that are each required once.
 fn page(own: Str, count: Size) -> Load {
   labels = List.filled_by(count, part => "key{part} value{part}")
@@ -293,6 +302,7 @@ pub fn named(name: Str, size: Size) -> Load? {
     "10-any-order" => perfect(workloads.columns(9, is_backward: false), size, any_order)
     "30-any-order" => perfect(workloads.columns(29, is_backward: false), size, any_order)
     "30-backward" => perfect(workloads.columns(29, is_backward: true), size)
+    "stream" => stream(size)
     "nested" => nested(size)
     "chain" => chain(size)
     "kinds" => kinds(size, "kind", 1)

@@ -87,6 +87,22 @@ pub fn levels(width: Size) -> Workload {
   Workload { title: "levels", schema: Schema("a", fields), labels }
 }
 
+// Rows of 8 to 30 fields, of which some are required. They all come in the same drawn order.
+pub fn reordered(edit rng: Rng) -> Workload {
+  var columns = List.filled_by(7 + rng.below(23), column => "c{column}")
+  required = rng.below(3)
+  fields = values("id", :once)
+    + values(columns[..required].join(" "), :once)
+    + values(columns[required..].join(" "), :optional)
+  match rng.below(3) {
+    0 => columns.reverse()
+    1 => rng.shuffle(edit columns)
+    else => {}
+  }
+
+  Workload { title: "reordered", schema: Schema("row", fields), labels: "id {columns.join(" ")}" }
+}
+
 // A drawn schema of up to three levels. A record has up to sixteen fields for values, or else just
 // a few, of which one has a minimum of up to 500. Its subrecords may all have the same labels.
 pub fn everyday(seed: Size) -> Workload {
