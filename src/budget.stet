@@ -30,6 +30,8 @@ pub SearchTooBig is Shown {
 pub type Account =
   // The automaton's states and arcs.
   | cache
+  // The lattice's edges.
+  | edges
   // What's only needed while one state or one value is dealt with.
   | scratch
   // The scratch of the value before, in a pass that builds each value's from the last.
@@ -39,7 +41,7 @@ pub type Account =
 // The price of a copy of one of the schema's names.
 pub fn name_bytes(name: Str) -> Int { 16 + name.size + name.size / 3 }
 
-pub type Budget { room: i128, held: [Int; 4] = [0; 4], position: Size = 0 }
+pub type Budget { room: i128, held: [Int; 5] = [0; 5], position: Size = 0 }
 
 pub fn Budget.new(limit: Limit, values: Size) -> Budget {
   Budget { room: i128(limit) + i128(allowance_per_value - value_bytes) * values }
@@ -66,6 +68,7 @@ pub fn Budget.clear(edit self, account: Account) { @refund(account, @held[Int(ac
 pub fn Budget.keep_only_lasting(edit self, bytes: Int) {
   @refund(:lasting, @held_in(:lasting) - bytes)
   @clear(:cache)
+  @clear(:edges)
   @end_pass()
 }
 

@@ -9,10 +9,10 @@ import ./schema { RuleId, Schema }
 import ./reasons/progress { Progress, are_allowed }
 
 // A move, from a state before its value to a state after it. States are numbered afresh after
-// each value, and every path starts from state 0.
-pub data Edge { from: Size, to: Size, action: Size }
+// each value, and every path starts from state 0. It would take terabytes to outgrow these numbers.
+pub data Edge { from: u32, to: u32, action: u32 }
 
-pub const edge_bytes = 50
+pub const edge_bytes = 25
 
 // The price of each of a layer's edges, while that layer is being swept or scored.
 const sweeping_bytes = 120
@@ -111,7 +111,7 @@ pub fn Lattice.keep_paths_to(edit self, take targets: Set<Size>, edit budget: Bu
     // Stopping here keeps repeated sweeps from going over the whole input each time.
     if position < @swept and kept.size == @layers[position].size { break }
     targets = Set.of(kept.map(edge => edge.from))
-    budget.refund(:lasting, edge_bytes * (@layers[position].size - kept.size))
+    budget.refund(:edges, edge_bytes * (@layers[position].size - kept.size))
     @set_layer(position, kept)
   }
 
@@ -199,12 +199,12 @@ pub fn Lattice.drop_wrong_guesses(
           copied + [original[position][edge.from]]
         }
 
-        budget.charge(:lasting, edge_bytes)
-        edges.push(Edge { from, to, action: edge.action })
+        budget.charge(:edges, edge_bytes)
+        edges.push(Edge { from: u32(from), to: u32(to), action: edge.action })
       }
     }
 
-    budget.refund(:lasting, edge_bytes * @layers[position].size)
+    budget.refund(:edges, edge_bytes * @layers[position].size)
     budget.carry_scratch()
     @set_layer(position, edges)
     @states = proof_only(@states.with_item_at(position, copied))

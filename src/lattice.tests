@@ -19,7 +19,7 @@ fn random_lattice(seed: u64, grammar: Grammar, labels: [Text]) -> Lattice {
       rng.shuffle(edit steps)
       for step in steps.first_items(3) {
         to = next.get_or_insert(step.state, next.size)
-        edges.push(Edge { from, to, action: lattice.actions.size })
+        edges.push(Edge { from: u32(from), to: u32(to), action: u32(lattice.actions.size) })
         lattice.actions.push(Action { move: step.move, score: step.score })
       }
     }
@@ -84,7 +84,8 @@ test "just the paths with an impossible swap are dropped" (batch: u32) {
 
     // An edge that's on no path could still mark a tie.
     for position, layer in lattice.layers {
-      expect Set.of(layer.map(edge => edge.action)) == Set.of(possible.map(path => path[position]))
+      expect Set.of(layer.map(edge => Size(edge.action)))
+        == Set.of(possible.map(path => path[position]))
     }
   }
 }

@@ -27,7 +27,7 @@ test "the waypoints are those of a list of all the paths" (batch: u32) {
         rng.shuffle(edit steps)
         for step in steps.first_items(2) {
           to = numbers.get_or_insert(step.state, numbers.size)
-          edges.push(Edge { from, to, action: actions.size })
+          edges.push(Edge { from: u32(from), to: u32(to), action: u32(actions.size) })
           actions.push(Action { move: step.move, score: step.score })
           for marks in paths[state] {
             next.get_or_insert(step.state, Set())

@@ -261,7 +261,7 @@ fn survey(
 
     edges = search.step(grammar, input, caution, position, edit budget)
     scouting.follow(grammar.schema, search.automaton.actions, edges, edit budget)
-    budget.refund(:lasting, edge_bytes * edges.size)
+    budget.refund(:edges, edge_bytes * edges.size)
     costs.push(search.between_records()?.cost)
   }
 
@@ -357,8 +357,8 @@ fn Search.advance(
       if not @meets(grammar.schema, arc, demands) { continue }
       to = @places[arc.to] else panic("`reach` has followed every arc")
       if is_kept[to] and source.cost + arc.cost == reached[to].cost {
-        budget.charge(:lasting, edge_bytes)
-        edges.push(Edge { from: source.number, to, action: arc.action })
+        budget.charge(:edges, edge_bytes)
+        edges.push(Edge { from: u32(source.number), to: u32(to), action: u32(arc.action) })
       }
     }
   }
@@ -495,8 +495,9 @@ fn Search.add_phantoms(
   var copies = List<Edge>()
   for edge in edges {
     for to in opened[edge.to] {
-      budget.charge(:lasting, edge_bytes)
-      copies.push(Edge { ..edge, to, action: @automaton.with_phantom(edge.action, edit budget) })
+      budget.charge(:edges, edge_bytes)
+      action = @automaton.with_phantom(edge.action, edit budget)
+      copies.push(Edge { ..edge, to: u32(to), action: u32(action) })
     }
   }
 
