@@ -25,6 +25,9 @@ pub data Lattice {
   // One for each value.
   layers: List<List<Edge>> = [],
   actions: List<Action> = [],
+  // A lattice that was too long to hold has only its preferred path. These are then the actions
+  // that each value has on any of the paths.
+  options: List<List<u32>> = [],
   // In this many layers from the start, every path goes all the way through.
   swept: Size = 0,
   // What the numbers stand for, before each value and after the last.
@@ -96,6 +99,7 @@ pub fn Lattice.moves_at(self, position: Size) -> Set<Move> {
   // A list of them would have a copy for each edge.
   var found = Set<Move>()
   for edge in @layers[position] { found.add(@actions[edge.action].move) }
+  for action in @options.get(position) else [] { found.add(@actions[action].move) }
   found
 }
 
@@ -142,7 +146,7 @@ pub fn Lattice.sample_path(self, edit budget: Budget) -> List<Size> {
 }
 
 // A field with a swap still to come, and how many values it may be given before here.
-data Promise { field: RuleId, room: Int }
+pub data Promise { field: RuleId, room: Int }
 
 // The price of a state's copy, while its layer or the one before is being worked on.
 fn copy_bytes(promises: [Promise]) -> Int { 280 + 56 * promises.size }
@@ -244,7 +248,11 @@ spec fn are_copies(
 }
 
 // Returns none if the move takes the place that a promised swap needs.
-fn promises_before(grammar: Grammar, move: Move, take promises: List<Promise>) -> List<Promise>? {
+pub fn promises_before(
+  grammar: Grammar,
+  move: Move,
+  take promises: List<Promise>,
+) -> List<Promise>? {
   :place(placement) = move else return promises
   if placement.is_swap and not promises.any(other => other.field == placement.field) {
     promises.push(Promise { field: placement.field, room: placement.last_rank })
@@ -427,7 +435,7 @@ fn Lattice.longer_tails(
 
 // Whether a move's value ends up stray, given the spares that later moves displace. It updates
 // those for the value before. A field loses its latest spares first.
-fn is_left_stray(move: Move, edit displaced: List<RuleId>) -> Bool {
+pub fn is_left_stray(move: Move, edit displaced: List<RuleId>) -> Bool {
   match move {
     :stray => true
     :spare(field) => {

@@ -2,6 +2,10 @@
 //
 // Most searches have few states at a time. One that has many makes a *survey* of the input, and
 // from then on drops those that are hopeless, as floors.stet explains.
+//
+// Most lattices are thin, since all but a few paths soon lose. But rows whose order says little can
+// be cut at any column for the same price, until the input ends. A lattice that grows too long is
+// dropped, and the search goes through the input again with a scout's help, as sieve.stet explains.
 import ./automaton { Arc, Automaton, StateId, Symbol }
 import ./budget { Budget }
 import ./caution { Caution }
@@ -12,7 +16,8 @@ import ./moves { Grammar, State }
 import ./pins { Demand, Demands, meets_all }
 import ./records { Labeled }
 import ./schema { RuleId, Schema, stream }
-import ./scout { Scout }
+import ./scout { Scout, Waypoint }
+import ./sieve { Sieve, Sifted }
 import ./sketch { Sketch }
 
 // These change how much time and memory a search takes, but never its answer.
@@ -26,6 +31,11 @@ pub data Tuning {
   cache_bytes: Size = 650_000_000,
   // How many edges may be added to the lattice before its dead ends are swept away.
   sweep_size: Size = 1 << 20,
+  // How large the lattice may grow, apart from the allowance below. It leaves room for a full
+  // cache, or for the passes that follow.
+  lattice_bytes: Size = 300_000_000,
+  // How much more it may hold for each value.
+  lattice_allowance: Size = 5 * edge_bytes,
   // The most strain that a search puts up with before it makes a survey, if it may make one.
   patience: Size? = 4_000_000,
   // How many states a survey follows, besides the one that's between records.
@@ -153,25 +163,16 @@ fn cheapest_paths(
     found.is_safe(grammar.schema, input, found.actions) and found.layers.size == input.size
   }
 
-  var search = Search { tuning, sketch: Sketch.of(grammar, input.size) }, lattice = Lattice {}
-  search.start(grammar, edit budget)
-  var unswept = 0
-  for position in 0..input.size {
-    invariant search.is_safe(grammar.schema) and lattice.layers.size == position
-    invariant lattice.is_safe(grammar.schema, input, search.automaton.actions)
-    invariant lattice.states[position] == search.numbered
-
-    budget.reach(position)
-    search.survey_if_strained(grammar, input, caution, position, edit budget)
-    edges = search.step(grammar, input, caution, position, edit budget)
-    if edges.is_empty() { return none }
-    unswept += edges.size
-    lattice.layers.push(edges)
-    lattice.states = proof_only(lattice.states + [search.numbered])
-    if unswept > tuning.sweep_size {
-      lattice.keep_paths_to(search.frontier_numbers(), edit budget)
-      unswept = 0
-    }
+  var search = Search { tuning, sketch: Sketch.of(grammar, input.size) }
+  var lattice = try search.lay_out(grammar, input, caution, none, edit budget)
+  if lattice.layers.size < input.size {
+    waypoints = try search.scout_on(grammar, input, caution, take lattice.layers, edit budget)
+    Sifted { route, options, .. } =
+      take search.sift(grammar, input, caution, waypoints, edit budget)
+    search.release_floors(edit budget)
+    lattice = search.lay_out(grammar, input, caution, route, edit budget)
+      else panic("a sieve's route is a path")
+    lattice.options = options
   }
 
   finish = try search.between_records()
@@ -183,6 +184,135 @@ fn cheapest_paths(
   budget.clear(:cache)
   lattice.keep_paths_to(Set.of([finish.number]), edit budget)
   lattice
+}
+
+// Builds a lattice from the start of the input, or returns none if it has no path. Given the action
+// of each value on a route, it only follows that. Otherwise it stops early if it grows too long.
+fn Search.lay_out(
+  edit self,
+  grammar: Grammar,
+  input: [Labeled],
+  caution: Caution,
+  route: [u32]?,
+  edit budget: Budget,
+) -> Lattice? {
+  proved require @is_safe(grammar.schema)
+  claim if succeeds and result is some(found) {
+    @is_safe(grammar.schema)
+      and found.is_safe(grammar.schema, input, @automaton.actions)
+      and (route is none or found.layers.size == input.size)
+  }
+
+  @start(grammar, edit budget)
+  var lattice = Lattice {}, unswept = 0
+  for position in 0..input.size {
+    invariant @is_safe(grammar.schema) and lattice.layers.size == position
+    invariant lattice.is_safe(grammar.schema, input, @automaton.actions)
+    invariant lattice.states[position] == @numbered
+
+    if route is none {
+      room = @tuning.lattice_bytes + @tuning.lattice_allowance * position
+      if budget.held_in(:edges) > room { break }
+      budget.reach(position)
+      @survey_if_strained(grammar, input, caution, position, edit budget)
+    }
+
+    var edges = @step(grammar, input, caution, position, edit budget)
+    if route is some(actions) {
+      budget.refund(:edges, edge_bytes * edges.count(edge => edge.action != actions[position]))
+      edges = edges.filter(edge => edge.action == actions[position])
+      @frontier = @frontier.filter(node => edges.any(edge => edge.to == node.number))
+    }
+
+    if edges.is_empty() { return none }
+    unswept += edges.size
+    lattice.layers.push(edges)
+    lattice.states = proof_only(lattice.states + [@numbered])
+    if unswept > @tuning.sweep_size {
+      lattice.keep_paths_to(@frontier_numbers(), edit budget)
+      unswept = 0
+    }
+  }
+
+  lattice
+}
+
+// Shows a scout the layers so far, and then goes on to the end without keeping any.
+fn Search.scout_on(
+  edit self,
+  grammar: Grammar,
+  input: [Labeled],
+  caution: Caution,
+  take layers: List<List<Edge>>,
+  edit budget: Budget,
+) -> List<Waypoint>? {
+  proved require @is_safe(grammar.schema)
+  claim if succeeds { @is_safe(grammar.schema) }
+
+  var scouting = Scout()
+  for position in 0..input.size {
+    invariant @is_safe(grammar.schema)
+
+    edges = if position < layers.size {
+      replace(edit layers[position], [])
+    } else {
+      budget.reach(position)
+      @survey_if_strained(grammar, input, caution, position, edit budget)
+      @step(grammar, input, caution, position, edit budget)
+    }
+
+    scouting.follow(grammar.schema, @automaton.actions, edges, edit budget)
+    budget.refund(:edges, edge_bytes * edges.size)
+  }
+
+  scouting.finish(edit budget)
+}
+
+// Goes through the input again, keeping to the waypoints, and gives the layers to a sieve.
+fn Search.sift(
+  edit self,
+  grammar: Grammar,
+  input: [Labeled],
+  caution: Caution,
+  take waypoints: List<Waypoint>,
+  edit budget: Budget,
+) -> Sifted {
+  proved require @is_safe(grammar.schema)
+  claim if succeeds { @is_safe(grammar.schema) }
+
+  @start(grammar, edit budget)
+  var sifting = Sieve(edit budget), unswept = 0
+  for position in 0..input.size {
+    invariant @is_safe(grammar.schema)
+
+    edges = @step(grammar, input, caution, position, edit budget)
+    Waypoint { is_between, earliest_origin, .. } = waypoints[position + 1]
+    @frontier = @frontier.filter(node => {
+      if @is_between(node) { is_between } else { earliest_origin <= position }
+    })
+
+    unswept += edges.size
+    sifting.add(edges, @between_records()?.number)
+    if unswept > @tuning.sweep_size or position == input.size - 1 {
+      sifting.sift(grammar, @automaton.actions, @frontier_numbers(), earliest_origin, edit budget)
+      unswept = 0
+    }
+  }
+
+  stops = waypoints.count(waypoint => waypoint.is_between)
+  scout.release(waypoints, edit budget)
+  var sifted = sifting.finish(edit budget)
+  right = sifted.waypoints.take() else return sifted
+  if right.count(waypoint => waypoint.is_between) == stops {
+    scout.release(right, edit budget)
+    return sifted
+  }
+
+  // From some waypoints only a wrong guess goes on, so the records that end there aren't options.
+  sifted.release(edit budget)
+
+  // allow(may-not-terminate): the right paths' waypoints are the same the next time.
+  @sift(grammar, input, caution, right, edit budget)
 }
 
 // Goes to the start of the input.

@@ -1,21 +1,33 @@
 // The model can only try short inputs, so this tries the search's shortcuts on longer ones.
 import random
+import ../src/budget { Budget }
+import ../src/conflicts { PinConflict }
 import ../src/moves { Grammar, Move }
 import ../src/pins { Demands, Pin }
 import ../src/search { Tuning }
-import ./cases { Case, seeds_in }
+import ./cases { Case, homes_of, seeds_in }
 import ./helpers { unlimited }
 import ./model { Prices, Shape }
-import ./pinning { costly_pins, pins_for }
+import ./pinning { contrary_pins, costly_pins, pins_for, risky_pins }
 
-// The moves that each value makes in any of the cheapest divisions.
-fn cheapest_moves(case: Case, tuning: Tuning, pins: [Pin] = []) -> List<Set<Move>> {
-  schema = case.schema()
-  grammar = Grammar { schema, penalties: case.penalties(), has_pins: not pins.is_empty() }
+// The moves that each value makes in any of the cheapest divisions, and those of the preferred one.
+fn cheapest_moves(case: Case, tuning: Tuning, pins: [Pin] = []) -> (List<Set<Move>>, List<Move>) {
   var budget = unlimited()
-  demands = Demands(schema, case.labels.size, pins, edit budget)
-  lattice = search.cheapest_divisions(grammar, case.input(), demands, edit budget, tuning)
-  List.filled_by(case.labels.size, position => lattice.moves_at(position))
+  search_within(edit budget, case, tuning, pins)
+}
+
+fn search_within(
+  edit budget: Budget,
+  case: Case,
+  tuning: Tuning,
+  pins: [Pin] = [],
+) -> (List<Set<Move>>, List<Move>) {
+  (schema, input) = (case.schema(), case.input())
+  grammar = Grammar { schema, penalties: case.penalties(), has_pins: not pins.is_empty() }
+  demands = Demands(schema, input.size, pins, edit budget)
+  lattice = search.cheapest_divisions(grammar, input, demands, edit budget, tuning)
+  route = lattice.preferred_route(grammar, edit budget, proof_only(input))
+  (List.filled_by(input.size, position => lattice.moves_at(position)), route.moves)
 }
 
 const no_shortcuts = Tuning { drops_beaten_states: false, patience: none }
@@ -102,4 +114,60 @@ test "a survey of a long input loses no cheapest division" {
   case = Case.damaged(each(1, 2, 3), 5000)
   expect cheapest_moves(case, Tuning { patience: 0, beam_width: 2 })
     == cheapest_moves(case, Tuning { patience: none })
+}
+
+// It gives up its lattice after a few values, and sifts every few more.
+fn sifting(lattice_bytes: u8, sweep_size: u8, surveys: Bool) -> Tuning {
+  patience: Size? = if surveys { 100 } else { none }
+  Tuning { lattice_bytes, lattice_allowance: 0, sweep_size, patience }
+}
+
+test "sifting changes no cheapest move, and prefers the same route" (
+  batch: u32,
+  lattice_bytes: u8,
+  sweep_size: u8,
+  surveys: Bool,
+) {
+  set_time_limit(120s)
+  tuning = sifting(lattice_bytes, sweep_size, surveys)
+  for seed in seeds_in(batch, 6) {
+    case = if seed % 2 == 0 { Case.damaged(seed, 30) } else { Case(seed, 12) }
+    expect cheapest_moves(case, tuning) == cheapest_moves(case, Tuning {})
+  }
+}
+
+// Returns none for a conflict.
+fn outcome(case: Case, tuning: Tuning, pins: [Pin]) -> (List<Set<Move>>, List<Move>)? {
+  cheapest_moves(case, tuning, pins) catch PinConflict(_) { return none }
+}
+
+test "sifting changes no outcome with pins" (
+  batch: u32,
+  lattice_bytes: u8,
+  sweep_size: u8,
+  surveys: Bool,
+) {
+  set_time_limit(120s)
+  tuning = sifting(lattice_bytes, sweep_size, surveys)
+  for seed in seeds_in(batch, 2) {
+    case = Case.damaged(seed, 20)
+    var rng = random.new(seed)
+    contrary = contrary_pins(edit rng, homes_of(case.divide(), 20))
+    for known in [costly_pins(seed, case), risky_pins(seed, case), contrary] {
+      expect outcome(case, tuning, pins_for(known)) == outcome(case, Tuning {}, pins_for(known))
+    }
+  }
+}
+
+// With its first id gone, any column could start every row. That's a tie at each value.
+test "sifting a long stream needs little more than each value's allowance" {
+  set_time_limit(120s)
+  fields =
+    List.filled_by(12, at => Shape { name: "f{at}", least: Int(at == 0), most: 1, fields: [] })
+  labels = List.filled_by(12 * 600, at => "f{at % 12}")[each(0, 1)..]
+  top = Shape { name: "top", least: 0, most: none, fields }
+  case = Case { top, labels, prices: Prices { missing: 3, stray: 4, out_of_order: 0 } }
+  tuning = Tuning { lattice_bytes: 0, sweep_size: 5000 }
+  var budget = Budget(3_000_000, labels.size)
+  expect search_within(edit budget, case, tuning) == cheapest_moves(case, Tuning {})
 }

@@ -1,0 +1,252 @@
+// Finds the preferred route and the ties' moves of a lattice that's too long to hold.
+//
+// It's given the layers one at a time, by a search that a scout has told where the cheapest paths
+// are between records. So once a record has ended, it's known which of its edges are on those
+// paths, which of its guesses were wrong and which of its spares were displaced. The sieve then
+// notes the edges' actions, and keeps only the best edge into each state. Those soon run together
+// into one path, which is the one that Lattice.preferred_route would choose.
+import ./automaton { Action }
+import ./budget { Budget }
+import ./lattice { Edge, Lattice, Promise, edge_bytes, is_left_stray, promises_before }
+import ./moves { Grammar }
+import ./schema { RuleId }
+import ./scout { Scout, Waypoint }
+
+// A state's number, and what the rest of its record means for the values before it.
+data Variant {
+  number: Size,
+  promises: List<Promise> = [],
+  displaced: List<RuleId> = [],
+  has_wrong_guess: Bool = false,
+}
+
+// The price of a variant and its merit, while its value or the next is being worked on.
+fn Variant.bytes(self) -> Int { 600 + 112 * @promises.size + 60 * @displaced.size }
+
+// An edge between two variants. It's wrong if it or a later one in its record has a wrong guess.
+data Link { edge: Edge, is_stray: Bool, is_wrong: Bool }
+
+const link_bytes = 35
+
+// The price of each of a layer's links, while that layer is being scored.
+const scoring_bytes = 400
+
+// The price of a value's options, and of its action on the route.
+fn bytes_of(options: [u32]) -> Int { 80 + 8 * options.size }
+
+// What a path is chosen by, in this order, where the lowest wins. Its two places are among the best
+// paths to the variants after the same value.
+data Merit is Ordered {
+  wrong_links: Int = 0,
+  // With pins, a swap that's possible doesn't count.
+  swaps: Int = 0,
+  strays: Int = 0,
+  records: Int = 0,
+  // The first place goes to those that leave the latest values stray.
+  place_by_strays: Int = 0,
+  out_of_order: Int = 0,
+  // The first place goes to the one whose earliest moves are preferred.
+  place_by_moves: Int = 0,
+}
+
+// The best path to a variant, and the index of its last link.
+data Leader { merit: Merit, link: Size }
+
+pub type Sieve {
+  // The layers that haven't been sifted.
+  waiting: Lattice = Lattice {},
+  // The number of the state that's between records, before each of those and after the last.
+  betweens: List<Size?> = [0],
+  // For each value that has been sifted, the last edges of the best paths that may still go on.
+  best: Lattice = Lattice {},
+  // The variants after the last of those values, and the best path to each.
+  variants: List<Variant> = [],
+  leaders: List<Leader?> = [Leader { merit: Merit {}, link: 0 }],
+  // These two only have the edges that no wrong guess leads up to, or follows in the same record.
+  options: List<List<u32>> = [],
+  scout: Scout = Scout(),
+}
+
+pub fn Sieve.new(edit budget: Budget) -> Sieve {
+  start = Variant { number: 0 }
+  budget.charge(:edges, start.bytes())
+  Sieve { variants: [start] }
+}
+
+// Adds a value's edges. If a cheapest path is between records after it, that state has this number.
+pub fn Sieve.add(edit self, take edges: List<Edge>, between: Size?) {
+  @waiting.layers.push(edges)
+  @betweens.push(between)
+}
+
+// Frees what it can. The states after the last value have these numbers, and the records that they
+// have open start no earlier than `until`.
+pub fn Sieve.sift(
+  edit self,
+  grammar: Grammar,
+  actions: [Action],
+  take frontier: Set<Size>,
+  until: Size,
+  edit budget: Budget,
+) {
+  // The layers that have to wait are linked in vain, so they mustn't be most of the work.
+  count = until - @best.layers.size
+  if 2 * count < @waiting.layers.size {
+    @waiting.keep_paths_to(frontier, edit budget)
+    return
+  }
+
+  var later = Map<Variant, Size>(), layers = List<List<Link>>(), last = List<Variant>()
+  for index in reverse 0..@waiting.layers.size {
+    if @betweens[index + 1] is some(number) {
+      _ = later.get_or_insert(Variant { number }, later.size)
+    }
+
+    if index + 1 == count {
+      last = later.keys()
+      budget.charge(:edges, last.sum(variant => variant.bytes()))
+    }
+
+    links = @link(grammar, actions, index, edit later, edit budget)
+    if index < count {
+      budget.refund(:edges, edge_bytes * @waiting.layers[index].size)
+      @waiting.layers[index] = []
+      layers.push(links)
+    } else {
+      budget.refund(:edges, link_bytes * links.size)
+    }
+  }
+
+  // The first layer has to start from the numbers that the last sifting ended with.
+  var numbers: List<Size?> = List.filled(later.size, none)
+  for number, variant in @variants {
+    if later.get(variant) is some(from) { numbers[from] = number }
+  }
+
+  layers[count - 1] = layers[count - 1].filter_map(link => {
+    Link { ..link, edge: Edge { ..link.edge, from: u32(try numbers[link.edge.from]) } }
+  })
+
+  while layers.pop() is some(links) { @score(grammar, actions, links, edit budget) }
+
+  budget.refund(:edges, @variants.sum(variant => variant.bytes()))
+  @waiting = Lattice { layers: @waiting.layers.split_off(count) }
+  @betweens.remove_range(0, count)
+  @variants = last
+  @best.keep_paths_to(Set.of(List.filled_by(@leaders.size, number => number)), edit budget)
+}
+
+// Links one waiting layer to the variants after it, and replaces those with the ones before it.
+fn Sieve.link(
+  self,
+  grammar: Grammar,
+  actions: [Action],
+  index: Size,
+  edit variants: Map<Variant, Size>,
+  edit budget: Budget,
+) -> List<Link> {
+  budget.carry_scratch()
+  later = variants.keys()
+  by_number = List.filled_by(later.size, to => to).group_by(to => later[to].number)
+  variants.clear()
+  var links = List<Link>()
+  for edge in @waiting.layers[index] {
+    action = actions[edge.action]
+    for to in by_number.get(edge.to) else [] {
+      var displaced = copy later[to].displaced
+      is_stray = is_left_stray(action.move, edit displaced)
+      promises = if later[to].has_wrong_guess or action.is_phantom {
+        none
+      } else {
+        promises_before(grammar, action.move, later[to].promises)
+      }
+
+      is_wrong = promises is none
+      before = if @betweens[index] == Int(edge.from) {
+        Variant { number: edge.from }
+      } else if take promises is some(kept) {
+        Variant { number: edge.from, promises: kept, displaced }
+      } else {
+        Variant { number: edge.from, has_wrong_guess: true }
+      }
+
+      (known, bytes) = (variants.size, before.bytes())
+      from = variants.get_or_insert(before, known)
+      if from == known { budget.charge(:scratch, bytes) }
+      budget.charge(:edges, link_bytes)
+      links.push(Link { edge: Edge { ..edge, from: u32(from), to: u32(to) }, is_stray, is_wrong })
+    }
+  }
+
+  links
+}
+
+// Moves the leaders past one value.
+fn Sieve.score(edit self, grammar: Grammar, actions: [Action], links: [Link], edit budget: Budget) {
+  budget.charge(:scratch, scoring_bytes * links.size)
+  var leaders = List<Leader?>(), right = List<Edge>()
+  for index, link in links {
+    before = (@leaders.get(link.edge.from) else none)?.merit else continue
+    action = actions[link.edge.action]
+    merit = Merit {
+      wrong_links: before.wrong_links + Int(link.is_wrong),
+      swaps: before.swaps + Int(action.is_guess() and not grammar.has_pins),
+      strays: before.strays + action.score.strays,
+      records: before.records + action.score.records,
+      place_by_strays: before.place_by_strays + if link.is_stray { 0 } else { @leaders.size },
+      out_of_order: before.out_of_order + action.score.out_of_order,
+      place_by_moves: before.place_by_moves,
+    }
+
+    if merit.wrong_links == 0 { right.push(link.edge) }
+    if leaders.size <= link.edge.to { leaders.grow_to(Int(link.edge.to) + 1, none) }
+    if leaders[link.edge.to] is some(known) {
+      rival = actions[links[known.link].edge.action].move
+      if (known.merit, rival.preference()) <= (merit, action.move.preference()) { continue }
+    }
+
+    leaders[link.edge.to] = Leader { merit, link: index }
+  }
+
+  var ranked = leaders.filter_map(leader => leader)
+  ranked.sort_by(leader => {
+    move = actions[links[leader.link].edge.action].move
+    (leader.merit.place_by_moves, move.preference(), leader.link)
+  })
+
+  stray_places = Set.of(ranked.map(leader => leader.merit.place_by_strays)).keys().sorted()
+  for place_by_moves, leader in ranked {
+    place_by_strays = stray_places.partition_point(place => place < leader.merit.place_by_strays)
+    merit = Merit { ..leader.merit, place_by_strays, place_by_moves }
+    leaders[links[leader.link].edge.to] = Leader { ..leader, merit }
+  }
+
+  options = Set.of(right.map(edge => edge.action)).keys()
+  budget.charge(:lasting, bytes_of(options))
+  budget.charge(:edges, edge_bytes * ranked.size)
+  budget.refund(:edges, link_bytes * links.size)
+  @options.push(options)
+  @best.layers.push(ranked.map(leader => links[leader.link].edge))
+  @leaders = leaders
+  @scout.follow(grammar.schema, actions, right, edit budget)
+}
+
+pub data Sifted {
+  // The action of each value on the preferred route. It has a wrong guess only if every path does.
+  route: List<u32>,
+  // Each value's actions on the paths with no wrong guess, if the waypoints were those paths' own.
+  options: List<List<u32>>,
+  // The waypoints of those paths, if there are any.
+  waypoints: List<Waypoint>?,
+}
+
+// Every value has to have been sifted.
+pub fn Sieve.finish(take self, edit budget: Budget) -> Sifted {
+  waypoints = @scout.finish(edit budget)
+  budget.clear(:edges)
+  Sifted { route: @best.layers.map(layer => layer[0].action), options: @options, waypoints }
+}
+
+pub fn Sifted.release(take self, edit budget: Budget) {
+  budget.refund(:lasting, @options.sum(options => bytes_of(options)))
+}
