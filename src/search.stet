@@ -39,7 +39,7 @@ pub data Tuning {
   // The most strain that a search puts up with before it makes a survey, if it may make one.
   patience: Size? = 4_000_000,
   // How many states a survey follows, besides the one that's between records.
-  beam_width: Size = 32,
+  beam_width: Size = 16,
 }
 
 // Work is counted in visits to a state whose arcs are known. A survey takes about this many for
@@ -49,6 +49,10 @@ const cells_per_visit = 4
 
 // Working out new states and arcs takes about one visit for this many of their bytes.
 const bytes_per_visit = 25
+
+// A survey has to work out its own states, so it can only pay if the search is this many times as
+// wide.
+const beams_to_strain = 8
 
 // The price of what a survey has cost by each position.
 const surveyed_bytes = 100
@@ -473,7 +477,10 @@ fn Search.advance(
     @automaton.explore(grammar, source.state, symbol, edit budget)
   }
 
-  @strain += @frontier.size + (budget.held_in(:cache) - cached) / bytes_per_visit
+  if @frontier.size > beams_to_strain * @tuning.beam_width {
+    @strain += @frontier.size + (budget.held_in(:cache) - cached) / bytes_per_visit
+  }
+
   reached = @reach(grammar.schema, symbol, demands)
   var is_kept = reached.map(node => not @is_beaten(grammar.schema, node, reached, barred))
   @apply_floors(grammar, reached, edit is_kept, edit budget)
