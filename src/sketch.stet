@@ -26,7 +26,12 @@ data Region {
   stages: Size = 0,
   counts: Size = 0,
   contexts: Size = 0,
-  // The sum of its fields' minimums.
+  // Its *series* is a field that makes up most of its count, and has a maximum. The other fields
+  // then have a lower digit of the count to themselves. Otherwise a reading too many would make up
+  // for a heading that's missing, and over a long input those errors would let most states through.
+  series: RuleId? = none,
+  // How many counts the other fields can have, and the sum of their minimums.
+  low_counts: Size = 0,
   required: Size = 0,
 }
 
@@ -37,6 +42,13 @@ fn Region.stride(self) -> Size { @counts * @contexts }
 fn Region.at(self, stage: Size) -> Size { @start + stage * @stride() }
 
 fn Region.end(self) -> Size { @at(@stages) }
+
+// How far apart the cells are whose counts differ by one of this field's members, and the length of
+// each run of cells that differ in no higher digit.
+fn Region.digit_of(self, field: RuleId) -> (Size, Size) {
+  low = @low_counts * @contexts
+  if @series == field { (low, @stride()) } else { (@contexts, low) }
+}
 
 // The regions are by a record's id, and a field for values has an empty one.
 pub type Sketch { regions: List<Region>, pub readonly cells: Size }
@@ -71,30 +83,52 @@ fn is_inside(schema: Schema, id: RuleId, record: RuleId) -> Bool {
 // as a wall.
 pub fn Sketch.of(grammar: Grammar, values: Size) -> Sketch? {
   schema = grammar.schema
+  sketch =
+    try (laid_out(schema, may_have_series: true) else laid_out(schema, may_have_series: false))
+  Penalties { missing, stray, out_of_order } = grammar.penalties
+  dearest_value = (i128(missing) + stray + out_of_order) * (sketch.cells + 2 * schema.rule_count())
+  if dearest_value < wall / (values + 1) { sketch } else { none }
+}
+
+fn laid_out(schema: Schema, may_have_series: Bool) -> Sketch? {
   var regions = List.filled(schema.rule_count(), Region {}), cells: Size = 0
   for id in 0..schema.rule_count() {
     rule = schema.rule(id)
     last = rule.fields.last() else continue
-    region = Region {
-      start: cells,
-      stages: stage_after(schema, last) + 1,
-      counts: rule.fields.sum(field => counted(schema.rule(field).limits)) + 1,
-      contexts: if id == stream {
-        1
-      } else {
-        regions[rule.owner].stride() * if stage_after(schema, id) > 0 { 2 } else { 1 }
-      },
-      required: rule.fields.sum(field => Int(schema.rule(field).limits.least)),
+    series = if may_have_series { series_of(schema, rule.fields) } else { none }
+    others = rule.fields.filter(field => series != field).map(field => schema.rule(field).limits)
+    low_counts = others.sum(limits => counted(limits)) + 1
+    high_counts = (series.map(field => counted(schema.rule(field).limits)) else 0) + 1
+    stages = stage_after(schema, last) + 1
+    contexts = if id == stream {
+      1
+    } else {
+      regions[rule.owner].stride() * if stage_after(schema, id) > 0 { 2 } else { 1 }
     }
 
-    if i128(region.stages) * region.counts * region.contexts > most_cells - cells { return none }
-    regions[id] = region
-    cells = region.end()
+    if low_counts > (most_cells - cells) / stages / high_counts / contexts { return none }
+    regions[id] = Region {
+      start: cells,
+      stages,
+      counts: low_counts * high_counts,
+      contexts,
+      series,
+      low_counts,
+      required: others.sum(limits => Int(limits.least)),
+    }
+
+    cells = regions[id].end()
   }
 
-  Penalties { missing, stray, out_of_order } = grammar.penalties
-  dearest_value = (i128(missing) + stray + out_of_order) * (cells + 2 * schema.rule_count())
-  if dearest_value < wall / (values + 1) { Sketch { regions, cells } } else { none }
+  Sketch { regions, cells }
+}
+
+// The field that's counted furthest, if it's counted to its maximum and further than all the rest.
+fn series_of(schema: Schema, fields: [RuleId]) -> RuleId? {
+  field = try fields.max_by(field => counted(schema.rule(field).limits))
+  limits = schema.rule(field).limits
+  all = fields.sum(other => counted(schema.rule(other).limits))
+  if counts_all(limits) and 2 * counted(limits) > all { field } else { none }
 }
 
 // A state's floor is its cell's price, less what its spares may yet be refunded.
@@ -109,11 +143,10 @@ pub fn Sketch.spot_of(self, grammar: Grammar, state: State) -> Spot {
       within_stage += @regions[rule.owner].stride()
     }
 
-    var count = 0
-    for field in reverse rule.fields {
+    for field in rule.fields {
       limits = schema.rule(field).limits
       tally = state.tally(schema.rule(field))
-      count += min(Int(tally.seen), counted(limits))
+      within_stage += min(Int(tally.seen), counted(limits)) * @regions[record].digit_of(field).0
       if tally.is_passed() { continue }
       refundable += Int(min(tally.seen, limits.least)) - min(tally.placed, limits.least)
     }
@@ -122,7 +155,6 @@ pub fn Sketch.spot_of(self, grammar: Grammar, state: State) -> Spot {
       else panic("only a later field passes one")
     is_started = state.tally(schema.rule(current)).placed > 0
     stage = if is_started { stage_after(schema, current) } else { turn_of(schema, current) }
-    within_stage += count * @regions[record].contexts
   }
 
   Spot {
@@ -171,9 +203,12 @@ fn lower(edit prices: [Int], onward: [Int], cost: Int) {
   for index in 0..prices.size { prices[index] = min(prices[index], onward[index] + cost) }
 }
 
-// The same, but going on with a count that's one higher. Both slices are of one stage.
-fn lower_counting(edit prices: [Int], onward: [Int], region: Region, cost: Int) {
-  lower(edit prices[..prices.size - region.contexts], onward[region.contexts..], cost)
+// The same, but going on with one more counted for this field of the region's record.
+fn lower_counting(edit prices: [Int], onward: [Int], region: Region, field: RuleId, cost: Int) {
+  (step, run) = region.digit_of(field)
+  for from in 0..prices.size by run {
+    lower(edit prices[from..from + run - step], onward[from + step..from + run], cost)
+  }
 }
 
 // Lets any number of records end, each for what its count falls short by.
@@ -190,9 +225,12 @@ fn Sketch.allow_ends(self, grammar: Grammar, edit row: [Int]) {
     if stage > 0 { outside.extend(row[owner.at(stage)..owner.at(stage + 1)]) }
 
     ending.clear()
-    for count in 0..region.counts {
-      shortfall = Int(grammar.penalties.missing) * max(region.required - count, 0)
-      for price in outside { ending.push(price + shortfall) }
+    least = region.series.map(field => Int(grammar.schema.rule(field).limits.least)) else 0
+    for high in 0..region.counts / region.low_counts {
+      for low in 0..region.low_counts {
+        shortfall = max(least - high, 0) + max(region.required - low, 0)
+        for price in outside { ending.push(price + grammar.penalties.missing * shortfall) }
+      }
     }
 
     for at in 0..region.stages { lower(edit row[region.at(at)..region.at(at + 1)], ending, 0) }
@@ -226,7 +264,7 @@ fn Sketch.allow_value(self, grammar: Grammar, edit row: [Int], fields: [RuleId])
     for at in 0..=stage {
       edit before = prices[at * stride..(at + 1) * stride]
       is_ahead = at <= turn_of(schema, field)
-      if is_ahead and counted(limits) > 0 { lower_counting(edit before, onward, region, 0) }
+      if is_ahead and counted(limits) > 0 { lower_counting(edit before, onward, region, field, 0) }
       if is_ahead or limits.most != 1 { lower(edit before, onward, uncounted) }
     }
   }
@@ -243,10 +281,10 @@ fn Sketch.allow_spare(self, grammar: Grammar, edit prices: [Int], fields: [RuleI
   var onward = if counting.is_empty() { List<Int>() } else { copy prices }
   for edit price in prices { price += uncounted }
   for field in counting {
-    owner = @regions[schema.rule(field).owner]
-    for from in 0..prices.size by owner.stride() {
-      for cell in from..from + owner.stride() - owner.contexts {
-        price = onward[cell + owner.contexts]
+    (step, run) = @regions[schema.rule(field).owner].digit_of(field)
+    for from in 0..prices.size by run {
+      for cell in from..from + run - step {
+        price = onward[cell + step]
         prices[cell] = min(prices[cell], price + spare)
         onward[cell] = min(onward[cell], price)
       }
@@ -270,8 +308,8 @@ fn Sketch.allow_starts(self, grammar: Grammar, edit row: [Int]) {
       edit before = row[owner.at(at)..owner.at(at + 1)]
       misplaced = if at < stage { early } else { level }
       if counted(limits) > 0 {
-        if at <= turn { lower_counting(edit before, level, owner, 0) }
-        lower_counting(edit before, misplaced, owner, out_of_order)
+        if at <= turn { lower_counting(edit before, level, owner, id, 0) }
+        lower_counting(edit before, misplaced, owner, id, out_of_order)
       }
 
       if not counts_all(limits) {

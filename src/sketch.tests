@@ -111,6 +111,10 @@ test "a floor counts what's stray, missing and out of order, and what a pin forc
 
   week = Schema("week", [Field.value("day", :between(7, 7))])
   expect floor_for(week, "day ".repeat(12)) == 6
+
+  // The eighth day can't stand in for the title.
+  titled = Schema("week", [Field.value("title", :once), Field.value("day", :between(7, 7))])
+  expect floor_for(titled, "day ".repeat(8)) > 3
 }
 
 test "there's no sketch where it would be huge, or its prices could reach a wall's" {
