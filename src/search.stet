@@ -649,8 +649,11 @@ fn Search.trim_cache(edit self, grammar: Grammar, edit budget: Budget) {
     @is_safe(grammar.schema) and @automaton.actions == old @automaton.actions
   }
 
+  // One value can take the cache well past its size, so a large lattice has to leave it more room.
+  others = (@floors?.row_bytes else 0) + min(budget.held_in(:edges), @tuning.lattice_bytes) / 2
+
   // The frontier's own states, and their neighbors, would be needed again at once.
-  wanted = if budget.held_in(:cache) + (@floors?.row_bytes else 0) > @tuning.cache_bytes {
+  wanted = if budget.held_in(:cache) + others > @tuning.cache_bytes {
     4 * @frontier.size
   } else {
     16 * @frontier.size + @tuning.cache_size / grammar.schema.rule_count()
