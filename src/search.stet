@@ -17,7 +17,7 @@ import ./pins { Demand, Demands, meets_all }
 import ./records { Labeled }
 import ./schema { RuleId, Schema, stream }
 import ./scout { Scout, Waypoint }
-import ./sieve { Sieve, Sifted }
+import ./sieve { Findings, Sieve }
 import ./sketch { Sketch }
 
 // These change how much time and memory a search takes, but never its answer.
@@ -171,8 +171,7 @@ fn cheapest_paths(
   var lattice = try search.lay_out(grammar, input, caution, none, edit budget)
   if lattice.layers.size < input.size {
     waypoints = try search.scout_on(grammar, input, caution, take lattice.layers, edit budget)
-    Sifted { route, options, .. } =
-      take search.sift(grammar, input, caution, waypoints, edit budget)
+    (route, options) = search.route_along(waypoints, grammar, input, caution, edit budget)
     search.release_floors(edit budget)
     lattice = search.lay_out(grammar, input, caution, route, edit budget)
       else panic("a sieve's route is a path")
@@ -272,20 +271,61 @@ fn Search.scout_on(
   scouting.finish(edit budget)
 }
 
-// Goes through the input again, keeping to the waypoints, and gives the layers to a sieve.
-fn Search.sift(
+// Returns the action of each value on the preferred route, and its actions on all the paths that have
+// no wrong guess.
+fn Search.route_along(
   edit self,
+  take waypoints: List<Waypoint>,
   grammar: Grammar,
   input: [Labeled],
   caution: Caution,
-  take waypoints: List<Waypoint>,
   edit budget: Budget,
-) -> Sifted {
+) -> (List<u32>, List<List<u32>>) {
+  proved require @is_safe(grammar.schema)
+  claim if succeeds { @is_safe(grammar.schema) }
+
+  // This includes the price of one list of waypoints.
+  held_before = budget.held_in(:lasting)
+  var first = Sieve.for_findings(edit budget)
+  @sift(edit first, waypoints, grammar, input, caution, edit budget)
+  Findings { right, options, preferred } = take first.findings(edit budget)
+  if take right is some(fewer) {
+    // If only a wrong guess goes on from a waypoint, the records that end there aren't options.
+    if fewer.count(each => each.is_between) < waypoints.count(each => each.is_between) {
+      _ = (take waypoints, take options, take preferred)
+      budget.refund(:lasting, budget.held_in(:lasting) - held_before)
+
+      // allow(may-not-terminate): there are fewer waypoints between records each time.
+      return @route_along(fewer, grammar, input, caution, edit budget)
+    }
+
+    scout.release(fewer, edit budget)
+  }
+
+  // With pins, even the paths that lose can decide which of two promises is met with first.
+  var second = Sieve.for_route(preferred, edit budget)
+  kept_to = if grammar.has_pins { waypoints[..] } else { preferred[..] }
+  @sift(edit second, kept_to, grammar, input, caution, edit budget)
+  scout.release(waypoints, edit budget)
+  scout.release(preferred, edit budget)
+  (second.route(edit budget), options)
+}
+
+// Goes through the input again, keeping to the waypoints, and gives the layers to a sieve.
+fn Search.sift(
+  edit self,
+  edit sifting: Sieve,
+  waypoints: [Waypoint],
+  grammar: Grammar,
+  input: [Labeled],
+  caution: Caution,
+  edit budget: Budget,
+) {
   proved require @is_safe(grammar.schema)
   claim if succeeds { @is_safe(grammar.schema) }
 
   @start(grammar, edit budget)
-  var sifting = Sieve(edit budget), unswept = 0
+  var unswept = 0
   for position in 0..input.size {
     invariant @is_safe(grammar.schema)
 
@@ -302,21 +342,6 @@ fn Search.sift(
       unswept = 0
     }
   }
-
-  stops = waypoints.count(waypoint => waypoint.is_between)
-  scout.release(waypoints, edit budget)
-  var sifted = sifting.finish(edit budget)
-  right = sifted.waypoints.take() else return sifted
-  if right.count(waypoint => waypoint.is_between) == stops {
-    scout.release(right, edit budget)
-    return sifted
-  }
-
-  // From some waypoints only a wrong guess goes on, so the records that end there aren't options.
-  sifted.release(edit budget)
-
-  // allow(may-not-terminate): the right paths' waypoints are the same the next time.
-  @sift(grammar, input, caution, right, edit budget)
 }
 
 // Goes to the start of the input.

@@ -3,13 +3,16 @@
 // It's given the layers one at a time, by a search that a scout has told where the cheapest paths
 // are between records. So once a record has ended, it's known which of its edges are on those
 // paths, which of its guesses were wrong and which of its spares were displaced. The sieve then
-// notes the edges' actions, and keeps only the best edge into each state. Those soon run together
-// into one path, which is the one that Lattice.preferred_route would choose.
+// picks the best edge into each state. Those lead back along the path that Lattice.preferred_route
+// would choose.
+//
+// The best paths to different states may never run together, so even their edges can be too many.
+// One sieve finds where the preferred route is between records, and a second finds its moves.
 import ./automaton { Action }
 import ./budget { Budget }
 import ./lattice { Edge, Lattice, Promise, edge_bytes, is_left_stray, promises_before }
 import ./moves { Grammar }
-import ./schema { RuleId }
+import ./schema { RuleId, Schema }
 import ./scout { Scout, Waypoint }
 
 // A state's number, and what the rest of its record means for the values before it.
@@ -52,25 +55,43 @@ data Merit is Ordered {
 // The best path to a variant, and the index of its last link.
 data Leader { merit: Merit, link: Size }
 
+// What the first sieve keeps. An edge is *right* if no wrong guess leads up to it, or follows it in
+// the same record.
+data Notes {
+  // The actions of each value's right edges.
+  options: List<List<u32>> = [],
+  right: Scout = Scout(),
+  best: Scout = Scout(),
+}
+
+// What the second keeps, which is the best edges that may still be on the preferred route.
+data Trail { is_between: List<Bool>, best: Lattice = Lattice {} }
+
+type Kept = notes(Notes) | trail(Trail)
+
 pub type Sieve {
-  // The layers that haven't been sifted.
+  // How many values have been sifted, and the layers of those that haven't.
+  done: Size = 0,
   waiting: Lattice = Lattice {},
   // The number of the state that's between records, before each of those and after the last.
   betweens: List<Size?> = [0],
-  // For each value that has been sifted, the last edges of the best paths that may still go on.
-  best: Lattice = Lattice {},
-  // The variants after the last of those values, and the best path to each.
-  variants: List<Variant> = [],
+  // The variants after the last value that was sifted, and the best path to each.
+  variants: List<Variant> = [Variant { number: 0 }],
   leaders: List<Leader?> = [Leader { merit: Merit {}, link: 0 }],
-  // These two only have the edges that no wrong guess leads up to, or follows in the same record.
-  options: List<List<u32>> = [],
-  scout: Scout = Scout(),
+  kept: Kept,
 }
 
-pub fn Sieve.new(edit budget: Budget) -> Sieve {
-  start = Variant { number: 0 }
-  budget.charge(:edges, start.bytes())
-  Sieve { variants: [start] }
+pub fn Sieve.for_findings(edit budget: Budget) -> Sieve { sieve_of(:notes(Notes {}), edit budget) }
+
+pub fn Sieve.for_route(preferred: [Waypoint], edit budget: Budget) -> Sieve {
+  budget.charge(:edges, preferred.size)
+  sieve_of(:trail(Trail { is_between: preferred.map(waypoint => waypoint.is_between) }), edit budget)
+}
+
+fn sieve_of(take kept: Kept, edit budget: Budget) -> Sieve {
+  sieve = Sieve { kept }
+  budget.charge(:edges, sieve.variants[0].bytes())
+  sieve
 }
 
 // Adds a value's edges. If a cheapest path is between records after it, that state has this number.
@@ -90,18 +111,18 @@ pub fn Sieve.sift(
   edit budget: Budget,
 ) {
   // The layers that have to wait are linked in vain, so they mustn't be most of the work.
-  count = until - @best.layers.size
+  count = until - @done
   if 2 * count < @waiting.layers.size {
     @waiting.keep_paths_to(frontier, edit budget)
     return
   }
 
-  var later = Map<Variant, Size>(), layers = List<List<Link>>(), last = List<Variant>()
-  for index in reverse 0..@waiting.layers.size {
-    if @betweens[index + 1] is some(number) {
-      _ = later.get_or_insert(Variant { number }, later.size)
-    }
+  var later = Map<Variant, Size>(), last = List<Variant>()
 
+  // Each has the variant that's between records after it.
+  var layers = List<(List<Link>, Size?)>()
+  for index in reverse 0..@waiting.layers.size {
+    end = @betweens[index + 1].map(number => later.get_or_insert(Variant { number }, later.size))
     if index + 1 == count {
       last = later.keys()
       budget.charge(:edges, last.sum(variant => variant.bytes()))
@@ -111,7 +132,7 @@ pub fn Sieve.sift(
     if index < count {
       budget.refund(:edges, edge_bytes * @waiting.layers[index].size)
       @waiting.layers[index] = []
-      layers.push(links)
+      layers.push((links, end))
     } else {
       budget.refund(:edges, link_bytes * links.size)
     }
@@ -123,17 +144,24 @@ pub fn Sieve.sift(
     if later.get(variant) is some(from) { numbers[from] = number }
   }
 
-  layers[count - 1] = layers[count - 1].filter_map(link => {
+  layers[count - 1].0 = layers[count - 1].0.filter_map(link => {
     Link { ..link, edge: Edge { ..link.edge, from: u32(try numbers[link.edge.from]) } }
   })
 
-  while layers.pop() is some(links) { @score(grammar, actions, links, edit budget) }
+  while layers.pop() is some((links, end)) {
+    (right, best) = @score(grammar, actions, links, edit budget)
+    budget.refund(:edges, link_bytes * links.size)
+    @kept.add(grammar.schema, actions, right, best, end, edit budget)
+  }
 
   budget.refund(:edges, @variants.sum(variant => variant.bytes()))
   @waiting = Lattice { layers: @waiting.layers.split_off(count) }
   @betweens.remove_range(0, count)
   @variants = last
-  @best.keep_paths_to(Set.of(List.filled_by(@leaders.size, number => number)), edit budget)
+  @done = until
+  if edit @kept is :trail(trail) {
+    trail.best.keep_paths_to(Set.of(List.filled_by(@leaders.size, number => number)), edit budget)
+  }
 }
 
 // Links one waiting layer to the variants after it, and replaces those with the ones before it.
@@ -147,7 +175,7 @@ fn Sieve.link(
 ) -> List<Link> {
   budget.carry_scratch()
   later = variants.keys()
-  by_number = List.filled_by(later.size, to => to).group_by(to => later[to].number)
+  by_number = grouped(later)
   variants.clear()
   var links = List<Link>()
   for edge in @waiting.layers[index] {
@@ -181,8 +209,27 @@ fn Sieve.link(
   links
 }
 
-// Moves the leaders past one value.
-fn Sieve.score(edit self, grammar: Grammar, actions: [Action], links: [Link], edit budget: Budget) {
+// The indexes of each state's variants. Where two paths are otherwise level, the one whose promises
+// were met with first wins, as it does in a lattice. So those with the same promises go together.
+fn grouped(variants: [Variant]) -> Map<Size, List<Size>> {
+  var groups = List.filled_by(variants.size, at => Size(at)).group_by(at => variants[at].number)
+  for _, edit group in groups {
+    if group.size == 1 { continue }
+    by_promises = group.group_by(at => (variants[at].promises, variants[at].has_wrong_guess))
+    group = by_promises.values().join([])
+  }
+
+  groups
+}
+
+// Moves the leaders past one value. Returns the right edges, and the best edge into each variant.
+fn Sieve.score(
+  edit self,
+  grammar: Grammar,
+  actions: [Action],
+  links: [Link],
+  edit budget: Budget,
+) -> (List<Edge>, List<Edge>) {
   budget.charge(:scratch, scoring_bytes * links.size)
   var leaders = List<Leader?>(), right = List<Edge>()
   for index, link in links {
@@ -221,32 +268,63 @@ fn Sieve.score(edit self, grammar: Grammar, actions: [Action], links: [Link], ed
     leaders[links[leader.link].edge.to] = Leader { ..leader, merit }
   }
 
-  options = Set.of(right.map(edge => edge.action)).keys()
-  budget.charge(:lasting, bytes_of(options))
-  budget.charge(:edges, edge_bytes * ranked.size)
-  budget.refund(:edges, link_bytes * links.size)
-  @options.push(options)
-  @best.layers.push(ranked.map(leader => links[leader.link].edge))
   @leaders = leaders
-  @scout.follow(grammar.schema, actions, right, edit budget)
+  (right, ranked.map(leader => links[leader.link].edge))
 }
 
-pub data Sifted {
-  // The action of each value on the preferred route. It has a wrong guess only if every path does.
-  route: List<u32>,
-  // Each value's actions on the paths with no wrong guess, if the waypoints were those paths' own.
+fn Kept.add(
+  edit self,
+  schema: Schema,
+  actions: [Action],
+  right: [Edge],
+  take best: List<Edge>,
+  end: Size?,
+  edit budget: Budget,
+) {
+  match edit self {
+    :notes(notes) => {
+      options = Set.of(right.map(edge => edge.action)).keys()
+      budget.charge(:lasting, bytes_of(options))
+      notes.options.push(options)
+      notes.right.follow(schema, actions, right, edit budget)
+      notes.best.follow(schema, actions, best, edit budget)
+    }
+    :trail(trail) => {
+      if trail.is_between[trail.best.layers.size + 1] {
+        best = best.filter(edge => end == Int(edge.to))
+      }
+
+      budget.carry_scratch()
+      budget.charge(:edges, edge_bytes * best.size)
+      trail.best.layers.push(best)
+    }
+  }
+}
+
+// All of these are charged as lasting.
+pub data Findings {
+  // The waypoints of the paths with no wrong guess, if there are any.
+  right: List<Waypoint>?,
+  // Each value's actions on those paths, if the search kept to just those waypoints.
   options: List<List<u32>>,
-  // The waypoints of those paths, if there are any.
-  waypoints: List<Waypoint>?,
+  // The waypoints of the preferred route, which has a wrong guess only if every path does.
+  preferred: List<Waypoint>,
 }
 
 // Every value has to have been sifted.
-pub fn Sieve.finish(take self, edit budget: Budget) -> Sifted {
-  waypoints = @scout.finish(edit budget)
+pub fn Sieve.findings(take self, edit budget: Budget) -> Findings {
+  :notes(notes) = take @kept else panic("this sieve is for findings")
   budget.clear(:edges)
-  Sifted { route: @best.layers.map(layer => layer[0].action), options: @options, waypoints }
+  Findings {
+    right: notes.right.finish(edit budget),
+    options: notes.options,
+    preferred: notes.best.finish(edit budget) else panic("a sieve is given a path"),
+  }
 }
 
-pub fn Sifted.release(take self, edit budget: Budget) {
-  budget.refund(:lasting, @options.sum(options => bytes_of(options)))
+// The action of each value on the preferred route. Every value has to have been sifted.
+pub fn Sieve.route(take self, edit budget: Budget) -> List<u32> {
+  :trail(trail) = @kept else panic("this sieve is for the route")
+  budget.clear(:edges)
+  trail.best.layers.map(layer => layer[0].action)
 }

@@ -148,14 +148,22 @@ test "sifting changes no outcome with pins" (
   surveys: Bool,
 ) {
   set_time_limit(120s)
-  tuning = sifting(lattice_bytes, sweep_size, surveys)
   for seed in seeds_in(batch, 2) {
-    case = Case.damaged(seed, 20)
-    var rng = random.new(seed)
-    contrary = contrary_pins(edit rng, homes_of(case.divide(), 20))
-    for known in [costly_pins(seed, case), risky_pins(seed, case), contrary] {
-      expect outcome(case, tuning, pins_for(known)) == outcome(case, Tuning {}, pins_for(known))
-    }
+    expect_same_with_pins(seed, sifting(lattice_bytes, sweep_size, surveys))
+  }
+}
+
+// This once chose a swap where a lattice chooses the same value out of order.
+test "sifting settles a tie between two promises the way that a lattice does" {
+  expect_same_with_pins(6015781555, sifting(0, 0, surveys: false))
+}
+
+fn expect_same_with_pins(seed: u64, tuning: Tuning) {
+  case = Case.damaged(seed, 20)
+  var rng = random.new(seed)
+  contrary = contrary_pins(edit rng, homes_of(case.divide(), 20))
+  for known in [costly_pins(seed, case), risky_pins(seed, case), contrary] {
+    expect outcome(case, tuning, pins_for(known)) == outcome(case, Tuning {}, pins_for(known))
   }
 }
 
@@ -166,6 +174,21 @@ test "sifting a long stream needs little more than each value's allowance" {
     List.filled_by(12, at => Shape { name: "f{at}", least: Int(at == 0), most: 1, fields: [] })
   labels = List.filled_by(12 * 600, at => "f{at % 12}")[each(0, 1)..]
   top = Shape { name: "top", least: 0, most: none, fields }
+  case = Case { top, labels, prices: Prices { missing: 3, stray: 4, out_of_order: 0 } }
+  tuning = Tuning { lattice_bytes: 0, sweep_size: 5000 }
+  var budget = Budget(3_000_000, labels.size)
+  expect search_within(edit budget, case, tuning) == cheapest_moves(case, Tuning {})
+}
+
+// The first record has 39 days to spare, which any later one could be given. So a record could
+// start on any of 40 days, each by a path of its own from the start of the input.
+test "sifting needs little more than the allowance, even if the best paths never run together" {
+  set_time_limit(120s)
+  title = Shape { name: "title", least: 1, most: 1, fields: [] }
+  day = Shape { name: "day", least: 40, most: none, fields: [] }
+  top = Shape { name: "top", least: 0, most: none, fields: [title, day] }
+  record = "title " + "day ".repeat(40)
+  labels = (record + "day ".repeat(39) + record.repeat(200)).words().map(word => copy word)
   case = Case { top, labels, prices: Prices { missing: 3, stray: 4, out_of_order: 0 } }
   tuning = Tuning { lattice_bytes: 0, sweep_size: 5000 }
   var budget = Budget(3_000_000, labels.size)
