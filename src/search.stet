@@ -271,8 +271,8 @@ fn Search.scout_on(
   scouting.finish(edit budget)
 }
 
-// Returns the action of each value on the preferred route, and its actions on all the paths that have
-// no wrong guess.
+// Returns the action of each value on the preferred route, and its actions on all the paths that
+// have no wrong guess.
 fn Search.route_along(
   edit self,
   take waypoints: List<Waypoint>,

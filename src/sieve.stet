@@ -85,7 +85,10 @@ pub fn Sieve.for_findings(edit budget: Budget) -> Sieve { sieve_of(:notes(Notes 
 
 pub fn Sieve.for_route(preferred: [Waypoint], edit budget: Budget) -> Sieve {
   budget.charge(:edges, preferred.size)
-  sieve_of(:trail(Trail { is_between: preferred.map(waypoint => waypoint.is_between) }), edit budget)
+  sieve_of(
+    :trail(Trail { is_between: preferred.map(waypoint => waypoint.is_between) }),
+    edit budget,
+  )
 }
 
 fn sieve_of(take kept: Kept, edit budget: Budget) -> Sieve {
