@@ -12,6 +12,7 @@ pub data Load {
 }
 
 const any_order = Penalties { out_of_order: 0 }
+const dear_disorder = Penalties { out_of_order: 5 }
 
 fn perfect_input(labels: Str) -> List<Labeled> {
   labels.words().map(label => Labeled(label, "some text"))
@@ -24,6 +25,17 @@ fn damaged(workload: Workload, size: Size, penalties: Penalties = Penalties {}) 
 fn perfect(workload: Workload, records: Size, penalties: Penalties = Penalties {}) -> Load {
   input = perfect_input("{workload.labels} ".repeat(records))
   Load { schema: workload.schema, input, penalties }
+}
+
+// The rows are all subrecords of one record, so it's never between records.
+fn one_table(rows: Size) -> Load {
+  columns = List.filled_by(29, column => "c{column}").join(" ")
+  row = Field.record("row", :any_number, values("id", :once) + values(columns, :optional))
+  Load {
+    schema: Schema("table", values("title", :once) + [row]),
+    input: perfect_input("title " + "id {columns} ".repeat(rows)),
+    penalties: any_order,
+  }
 }
 
 // About 50,000 values of rows in any order, at any price for disorder.
@@ -302,6 +314,17 @@ pub fn named(name: Str, size: Size) -> Load? {
     "10-any-order" => perfect(workloads.columns(9, is_backward: false), size, any_order)
     "30-any-order" => perfect(workloads.columns(29, is_backward: false), size, any_order)
     "30-backward" => perfect(workloads.columns(29, is_backward: true), size)
+    "100-any-order" => perfect(workloads.columns(99, is_backward: false), size, any_order)
+    "150-any-order" => perfect(workloads.columns(149, is_backward: false), size, any_order)
+    "200-backward" => perfect(workloads.columns(199, is_backward: true), size)
+    "one-table" => one_table(size)
+    "up-to-288-any-order" => perfect(workloads.years(288, :between(1, 288)), size, any_order)
+    "exactly-288-dear" => perfect(workloads.years(288, :between(288, 288)), size, dear_disorder)
+    "exactly-50000" => perfect(workloads.years(50_000, :between(50_000, 50_000)), size)
+    "parties-tenth" => damaged(workloads.parties(), size)
+    "parties-any-order" => perfect(workloads.parties(), size, any_order)
+    "14-a-level-tenth" => damaged(workloads.levels(14), size)
+    "14-a-level-any-order" => perfect(workloads.levels(14), size, any_order)
     "stream" => stream(size)
     "nested" => nested(size)
     "chain" => chain(size)
