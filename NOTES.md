@@ -22,6 +22,8 @@ None.
 13. With `skip_repeats` on, doubling a value changes nothing about my records, ties or cost but the
     positions. So the divisions in rules 4, 5 and 11 are those that leave the skipped repeats out.
 14. With it off, nothing is skipped, and a repeat is a value like any other.
+15. A stream of ordinary records is never refused for its length under the default limit, whatever
+    the order of its fields or the price of disorder.
 
 ## Other rules
 - A field may keep a later value and leave an earlier one stray, but only where a pin calls for it or
@@ -39,6 +41,8 @@ None.
 - A stream that's counted at over 1 KB a value isn't ordinary, and is refused if it's long enough.
   That's one where each value brings several ties, several missing fields, three new records or
   about ten pins.
+- A record isn't ordinary if the search can't hold two or three of them, as with 200 columns whose
+  order says nothing. Nor is one record with a whole stream of subrecords inside it.
 - The limit doesn't count the values' own labels and text, though the answer has a copy of each.
 - If pins force a cost that's too large for an Int, the call fails with `SearchTooBig`, under any
   limit. That takes a minimum and a `missing` whose product is in the billions of billions.

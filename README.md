@@ -187,9 +187,10 @@ division = boundaries.divide(schema, input, limit: 200_000_000) catch SearchTooB
 ```
 
 **The limit is in bytes.** A call may hold that many at once, and 1,000 more for each input value,
-so a stream of ordinary records is never refused for its length under the default. That's
-1,000,000,000 (`default_limit`), and a `Limit` is any Int from 1 up. Under a much lower one, a long
-stream may be refused where its first few records wouldn't be.
+so a stream of ordinary records is never refused for its length under the default, whatever the
+order of its fields or the price of disorder. The default is 1,000,000,000 (`default_limit`), and a
+`Limit` is any Int from 1 up. Under a much lower one, a long stream may be refused where its first
+few records wouldn't be.
 
 The bytes aren't measured. The call counts its states, moves, records and ties at fixed prices, so
 the same call always has the same outcome, on any machine. The prices err on the high side, and a
@@ -257,8 +258,10 @@ The proofs about maximums and about every value coming back rely on the second a
   drawn schemas, and on one aimed at each part of a call.
 - The limit never changes an answer, and a higher one never refuses what a lower one answered. A
   refusal's position is that of a value, and an empty input isn't refused.
-- A long stream of ordinary records isn't refused. That's tested on a few schemas, and REVIEWS.md has
-  a stream for which it fails.
+- A long stream of ordinary records isn't refused. That's tested on rows of drawn widths, orders and
+  penalties, and on a few streams of millions of values.
+- Everyday schemas are answered in seconds. That's tested on drawn ones of up to three levels, with
+  perfect and lightly damaged input.
 - `divide` ends, `Schema(…)` accepts every valid description and says what's wrong with the
   others, and `text`, `texts` and `subrecords_named` find what a record holds.
 
@@ -266,21 +269,38 @@ A thorough test run compares `divide` with a plain search on thousands of random
 of 40 to 60 values, of 12 to 30 with pins, and of 16 with skipped repeats. The plain search is
 compared with a model that tries every division of five or six values, and so is `divide` without
 pins. A bug in one of the search's shortcuts seldom changes a cheapest division, so they're tested
-one at a time too. After changing the search, try more cases with `stet test --for 10m`, and run the
-scripts in slow/, which take about seven minutes.
+one at a time too, and those that only a large search takes are forced on small ones. After changing
+the search, try more cases with `stet test --for 10m`, and run the scripts in slow/, which take about
+ten minutes.
 
 ## Speed
-The search is exact. For a given schema, its time and memory grow in proportion to the input. These
-times are from bench/main.stet, on 100,000 values of which a tenth are damaged, with the default
-penalties. It peaks at about 350 MB.
+The search is exact. For a given schema, its time and memory grow roughly in proportion to the input.
+These times are from bench/main.stet, on 100,000 values of which a tenth are damaged, with the
+default penalties. It peaks at about 270 MB.
 
 | Schema | Time |
 |-|-|
 | 3 fields | 0.1 s |
-| 30 fields, 1 required | 0.6 s |
-| 30 fields, all required | 10 s |
-| 3 levels | 1.3 s |
-| 3 levels, 5 shared labels | 14 s |
+| 30 fields, 1 required | 0.4 s |
+| 30 fields, all required | 1.5 s |
+| 3 levels | 1.2 s |
+| 3 levels, 5 shared labels | 1.2 s |
+
+These are from bench/loads.stet. A *damaged* input has one value in fifty dropped or followed by an
+advert.
+
+| Input | Values | Perfect | Damaged |
+|-|-|-|-|
+| 100 records of at least 288 readings | 29,000 | 0.6 s | 2 s |
+| 100 records of exactly 288 readings | 29,000 | 1.2 s | 2 s |
+| 100 records of at least 1,440 readings | 144,000 | 8 s | 65 s |
+| 2,000 rows of 30 fields, with `out_of_order: 0` | 60,000 | 3 s | 19 s |
+| 2,000 rows of 30 fields, whose columns come backward | 60,000 | 2.5 s | 12 s |
+| 500 orders, with three subrecords that have the same labels | 18,000 | 1 s | 1.1 s |
+| 500 records, with three levels of 14 fields | 49,000 | 0.5 s | 0.8 s |
+
+Damage costs most where it leaves many boundaries tied. In rows whose order says little, one dropped
+`id` can put every boundary in doubt, and spare readings can belong to any of many records.
 
 Pinning every tie the way it was chosen takes about as long again. A pin that contradicts the answer
 may need more searches of the whole input, which typically takes two to five times as long. Ruling
@@ -289,20 +309,30 @@ out thousands of likely starts can take fifty times as long, or be too big.
 Skipping repeats takes about as long as dividing the same page without them, even if every value is
 doubled. bench/repeats.stet measures that.
 
-**Some schemas and penalties cost far more, even on a perfect input.** The time and memory for each
-value grow exponentially with the depth of nesting, with the labels that a record shares with its
-own subrecords, and with the kinds of subrecord that have a maximum. It's worst when `missing` is
-many times `out_of_order`, or `out_of_order` is 0.
+**Some schemas and penalties cost far more, even on a perfect input.** A large search looks ahead, to
+rule out the divisions that are sure to cost more. That does little where many cost the same, as they
+do when `out_of_order` or `stray` is 0, and less as the damage grows. It can't be done at all for a
+minimum in the tens of thousands, or for many levels that each have many required fields. The time
+and memory for each value then grow exponentially with the depth of nesting, with shared labels, and
+with the kinds of subrecord that have a maximum. All of these are under the default limit.
 
-| Slow case | Values | Takes | A limit that's enough |
-|-|-|-|-|
-| 16 subrecords, each required once | 32 | 0.4 s and 200 MB | The default |
-| 20 subrecords, each required once | 40 | 5 s and 2 GB | 4,000,000,000 |
-| 100 fields, all required | 5,000 | 20 s | The default |
-| The last schema above, with `missing: 10` | 1,000 | 4 s | The default |
-| The same, with `out_of_order: 0` instead | 1,000 | 12 s and 650 MB | 2,000,000,000 |
-| 30 fields, with `stray` and `out_of_order` both 0 | 240 | 1 s and 350 MB | The default |
-| One record, filling a field of `:between(0, 1000000)` | 10,000 | 3 s and 1.7 GB | 3,000,000,000 |
+| Slow case | Values | Takes |
+|-|-|-|
+| 100 damaged records of exactly 288 readings, with `out_of_order: 5` | 29,000 | 31 s |
+| 20 records of 1 to 288 readings, with `out_of_order: 0` | 5,800 | 18 s |
+| One record of exactly 50,000 readings | 50,000 | Refused after 12 s |
+| 100,500 lines, in batches of 1 to 1,000 | 100,500 | 50 s |
+| 20 rows of 100 fields, with `out_of_order: 0` | 2,000 | 37 s |
+| 12 rows of 150 fields, with `out_of_order: 0` | 1,800 | 90 s |
+| 10 rows of 200 fields, whose columns come backward | 2,000 | Refused after 30 s |
+| 500 rows of 30 fields as subrecords of one record, with `out_of_order: 0` | 15,000 | 5 s |
+| The same, with 1,000 rows | 30,000 | Refused after 4 s |
+| 30 required fields, with `stray` and `out_of_order` both 0 | 240 | 1 s |
+| The 500 orders, with a tenth of their values damaged | 18,000 | 4 s |
+| The three levels of 14 fields, with a tenth damaged | 49,000 | 5 s |
+| One perfect record of those, with `out_of_order: 0` | 98 | Refused after 1 s |
+| 3 levels with 5 shared labels, a tenth damaged, with `out_of_order: 0` | 1,000 | 4 s |
 
-Requiring fewer fields and subrecords helps most. Write `:any_number` and not a huge maximum, which
-has to be counted up to, in time that grows with the square of the count.
+It helps most to keep `out_of_order` above 0 and below `stray`, and to divide rows as records of
+their own, and not as subrecords of one. Write `:any_number` and not a large maximum, which has to be
+counted up to.
