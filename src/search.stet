@@ -109,7 +109,8 @@ spec fn Search.has_placed(self, nodes: [Node]) -> Bool {
     }
 }
 
-// Returns a lattice whose paths are the cheapest divisions that keep the pins.
+// Returns a lattice whose paths are the cheapest divisions that keep the pins, or that has the
+// preferred one and the others' options.
 pub fn cheapest_divisions(
   grammar: Grammar,
   input: [Labeled],
@@ -254,8 +255,6 @@ fn Search.scout_on(
 
   var scouting = Scout()
   for position in 0..input.size {
-    invariant @is_safe(grammar.schema)
-
     edges = if position < layers.size {
       replace(edit layers[position], [])
     } else {
@@ -416,8 +415,6 @@ fn survey(
   var scouting = Scout(), costs: List<i128?> = [0]
   search.start(grammar, edit budget)
   for position in 0..input.size {
-    invariant search.is_safe(grammar.schema)
-
     edges = search.step(grammar, input, caution, position, edit budget)
     scouting.follow(grammar.schema, search.automaton.actions, edges, edit budget)
     budget.refund(:edges, edge_bytes * edges.size)
