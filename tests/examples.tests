@@ -1,5 +1,5 @@
 import boundaries { Field, Missing, Occurs, Penalties, Schema, divide }
-import ./helpers { firms, outline, people, values_of }
+import ./helpers { firms, firms_with_sites, outline, people, values_of }
 
 fn divided(schema: Schema, labels: Str, penalties: Penalties = Penalties {}) -> Text {
   division = divide(schema, values_of(labels), penalties)
@@ -74,6 +74,38 @@ test "a record says what it's missing" {
 test "subrecords are nested" {
   expect divided(firms(), "title street city name phone name title name")
     == "firm(0 site(1 2) contact(3 4) contact(5)) firm(6 contact(7)) for 0"
+}
+
+test "a missing subrecord is charged once, and not for its own fields" {
+  item = ["sku", "qty", "price"].map(label => Field.value(label, :once))
+  schema = Schema("order", [Field.value("id", :once), Field.record("item", :at_least(2), item)])
+  division = divide(schema, values_of("id"), Penalties { stray: 10 })
+  expect outline(division) == "order(0)" and division.cost == 6 and division.ties.is_empty()
+  expect division.records[0].missing == [Missing { name: "item", count: 2 }]
+}
+
+test "a record's name isn't a label, and case counts" {
+  division = divide(firms_with_sites(), values_of("title site Street street city firm"))
+  expect outline(division) == "firm(0 site(3 4)) stray(1) stray(2) stray(5)"
+  expect division.cost == 12 and division.ties.is_empty()
+}
+
+test "a large minimum joins a short record to the one before, unless strays cost more" {
+  schema = Schema("year", [
+    Field.value("meter", :once),
+    Field.value("date", :once),
+    Field.value("reading", :at_least(5)),
+  ])
+
+  input = values_of("meter date " + "reading ".repeat(5) + "meter date reading reading")
+  joined = divide(schema, input)
+  expect outline(joined) == "year(0 1 2 3 4 5 6 9 10) stray(7) stray(8)"
+  expect joined.cost == 8 and joined.ties.is_empty() and joined.records[0].missing.is_empty()
+
+  apart = divide(schema, input, Penalties { stray: 5 })
+  expect outline(apart) == "year(0 1 2 3 4 5 6) year(7 8 9 10)"
+  expect apart.cost == 9 and apart.ties.is_empty()
+  expect apart.records.map(year => year.missing) == [[], [Missing { name: "reading", count: 3 }]]
 }
 
 test "a misplaced subrecord is charged once" {

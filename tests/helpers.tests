@@ -51,6 +51,11 @@ pub fn people() -> Schema {
   ])
 }
 
+pub fn firms_with_sites() -> Schema {
+  site = ["street", "city"].map(label => Field.value(label, :once))
+  Schema("firm", [Field.value("title", :once), Field.record("site", :optional, site)])
+}
+
 // A phone can be a contact's or the firm's own.
 pub fn firms() -> Schema {
   Schema.new("firm", [

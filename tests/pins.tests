@@ -1,7 +1,7 @@
 import boundaries {
   Division, Field, InvalidPin, Missing, Penalties, Pin, PinConflict, Schema, SearchTooBig, divide,
 }
-import ./helpers { outline, people, plain_firms, values_of }
+import ./helpers { firms_with_sites, outline, people, plain_firms, values_of }
 
 const person: List<Text> = ["person"]
 
@@ -120,6 +120,11 @@ test "a conflict is at the lowest position whose pins can't be kept with those b
   expect divide_people("name name", goes_on + [Pin.stray(1)]) fails PinConflict { position: 0 }
 }
 
+test "a pin that puts a value in a record with no field for it is valid, and conflicts" {
+  (input, pins) = (values_of("title street city"), [Pin.held(1, ["firm"])])
+  expect divide(firms_with_sites(), input, pins: pins) fails PinConflict { position: 1 }
+}
+
 test "a pin in each of 50,000 repeats settles its tie" {
   set_time_limit(120s)
   pins = List.filled_by(50_000, repeat => Pin.no_start(6 * repeat + 3, person))
@@ -136,6 +141,11 @@ test "an invalid pin is reported before a conflict" {
 
   pathless = each(Pin.start(0, ["person", "phone"]), Pin.start(0, []))
   expect divide_people(labels, [pathless]) fails InvalidPin { index: 0, .. }
+}
+
+test "a pin whose position and path are both wrong is reported for its position" {
+  pins = [Pin.start(5, ["firm"])]
+  expect divide_people("name", pins) fails InvalidPin { index: 0, fault: :no_such_value(5) }
 }
 
 test "any pin on an empty input is invalid" {

@@ -64,6 +64,17 @@ test "two years of readings under one heading tie over the leap day, until it's 
   expect pinned.cost == 6 and pinned.strays.is_empty() and pinned.ties.is_empty()
 }
 
+// README.md warns of this.
+test "a record that's three readings short of 288 is joined to the one before, with no tie" {
+  set_time_limit(120s)
+  (schema, input) = (years(:at_least(288)), values_of(year(288) + year(285)))
+  joined = divide(schema, input)
+  expect spans(joined) == [(0, 576)] and joined.cost == 8 and joined.ties.is_empty()
+  expect joined.strays.map(stray => stray.position) == [290, 291]
+  expect spans(divide(schema, input, Penalties { stray: 5 })) == [(0, 289), (290, 576)]
+  expect spans(divide(years(:at_least(285)), input)) == [(0, 289), (290, 576)]
+}
+
 test "a hundred records with a minimum of 288 are answered, though some are a reading short" {
   set_time_limit(120s)
   damaged = "meter advert date " + "reading ".repeat(287)
