@@ -1,7 +1,9 @@
-// Schemas, penalties and inputs that are hard on memory.
+// The calls that the benchmarks and the scripts make, by name. A *load* is a workload's records, or
+// an input that's aimed at one part of a call, with any penalties and pins.
 import boundaries { Field, Labeled, Occurs, Penalties, Pin, Schema }
 import random { Rng }
-import ./workloads { Workload, damaged_input, lightly_damaged, shown, values }
+import ./inputs
+import ./workloads { Workload, values }
 
 pub data Load {
   schema: Schema,
@@ -14,16 +16,8 @@ pub data Load {
 const any_order = Penalties { out_of_order: 0 }
 const dear_disorder = Penalties { out_of_order: 5 }
 
-fn perfect_input(labels: Str) -> List<Labeled> {
-  labels.words().map(label => Labeled(label, "some text"))
-}
-
-fn damaged(workload: Workload, size: Size, penalties: Penalties = Penalties {}) -> Load {
-  Load { schema: workload.schema, input: damaged_input(workload.labels, size), penalties }
-}
-
 fn perfect(workload: Workload, records: Size, penalties: Penalties = Penalties {}) -> Load {
-  input = perfect_input("{workload.labels} ".repeat(records))
+  input = inputs.perfect("{workload.labels} ".repeat(records))
   Load { schema: workload.schema, input, penalties }
 }
 
@@ -33,7 +27,7 @@ fn one_table(rows: Size) -> Load {
   row = Field.record("row", :any_number, values("id", :once) + values(columns, :optional))
   Load {
     schema: Schema("table", values("title", :once) + [row]),
-    input: perfect_input("title " + "id {columns} ".repeat(rows)),
+    input: inputs.perfect("title " + "id {columns} ".repeat(rows)),
     penalties: any_order,
   }
 }
@@ -54,35 +48,35 @@ fn page(own: Str, count: Size) -> Load {
     List.filled_by(count, part => Field.record("part{part}", :once, values(labels[part], :once)))
   Load {
     schema: Schema("page", values(own, :once) + parts),
-    input: perfect_input("{own} {labels.join(" ")}"),
+    input: inputs.perfect("{own} {labels.join(" ")}"),
   }
 }
 
 fn log(lines: Size) -> Load {
   Load {
     schema: Schema("log", values("id", :once) + values("line", :between(0, 1_000_000))),
-    input: perfect_input("id " + "line ".repeat(lines)),
+    input: inputs.perfect("id " + "line ".repeat(lines)),
   }
 }
 
 fn batches(lines: Size) -> Load {
   Load {
     schema: Schema("batch", values("line", :between(1, 1000))),
-    input: perfect_input("line ".repeat(lines)),
+    input: inputs.perfect("line ".repeat(lines)),
   }
 }
 
 // Perfect rows, of this many required fields.
 fn required(count: Size, rows: Size) -> Load {
   labels = List.filled_by(count, column => "column{column} ").join("")
-  Load { schema: Schema("row", values(labels, :once)), input: perfect_input(labels.repeat(rows)) }
+  Load { schema: Schema("row", values(labels, :once)), input: inputs.perfect(labels.repeat(rows)) }
 }
 
 fn people(count: Size) -> Load {
   fields = values("name", :once) + values("phone", :between(0, 2)) + values("email", :optional)
   Load {
     schema: Schema("person", fields),
-    input: perfect_input("name phone phone email ".repeat(count)),
+    input: inputs.perfect("name phone phone email ".repeat(count)),
   }
 }
 
@@ -103,7 +97,7 @@ fn pinned_people(count: Size) -> Load {
 fn repeated(take load: Load, times: Size) -> Load {
   // A second list of pins would raise the peak that the call is measured from.
   for edit pin in load.pins { pin = moved(pin, pin.position * times) }
-  load.input = shown(load.input, times)
+  load.input = inputs.shown(load.input, times)
   load.skip_repeats = true
   load
 }
@@ -125,14 +119,13 @@ fn stretched(names: Size) -> Load {
   path: List<Text> = ["person"]
   Load {
     schema: people(0).schema,
-    input: perfect_input("phone " + "name ".repeat(names)),
+    input: inputs.perfect("phone " + "name ".repeat(names)),
     pins: [Pin.held(names, path), Pin.no_start(names, path)],
   }
 }
 
 // No state can be dropped for a new firm here, so it matters that they can be for a new contact.
-fn one_firm(size: Size) -> Load {
-  var load = damaged(workloads.firms(), size)
+fn as_one_firm(take load: Load) -> Load {
   load.pins = List.filled_by(load.input.size - 1, before => Pin.no_start(before + 1, ["firm"]))
   load
 }
@@ -147,7 +140,7 @@ fn hopeless(depth: Size) -> Load {
     labels = own + labels
   }
 
-  input = perfect_input("{labels} ".repeat(3) + "advert")
+  input = inputs.perfect("{labels} ".repeat(3) + "advert")
   Load { schema: Schema("tree", fields), input, pins: [Pin.held(input.size - 1, ["tree"])] }
 }
 
@@ -158,7 +151,7 @@ fn nested(depth: Size) -> Load {
     fields = values("note", :optional) + [Field.record("level", :once, fields)]
   }
 
-  Load { schema: Schema("tree", fields), input: perfect_input("leaf") }
+  Load { schema: Schema("tree", fields), input: inputs.perfect("leaf") }
 }
 
 // Each level could end after any value, and start again.
@@ -166,14 +159,14 @@ fn chain(depth: Size) -> Load {
   var fields = values("leaf", :once)
   for _ in 0..depth { fields = [Field.record("level", :any_number, fields)] }
 
-  Load { schema: Schema("chain", fields), input: perfect_input("leaf leaf") }
+  Load { schema: Schema("chain", fields), input: inputs.perfect("leaf leaf") }
 }
 
 // Every value could start any of these kinds of subrecord.
 fn kinds(count: Size, name: Str, size: Size) -> Load {
   fields =
     List.filled_by(count, kind => Field.record("{name}{kind}", :any_number, values("item", :once)))
-  Load { schema: Schema("list", fields), input: perfect_input("item ".repeat(size)) }
+  Load { schema: Schema("list", fields), input: inputs.perfect("item ".repeat(size)) }
 }
 
 // The search is small, but each record lists a thousand fields as missing.
@@ -181,7 +174,7 @@ fn stubs(size: Size) -> Load {
   columns = List.filled_by(1000, column => "column{column}").join(" ")
   Load {
     schema: Schema("row", values("id {columns}", :once)),
-    input: perfect_input("id ".repeat(size)),
+    input: inputs.perfect("id ".repeat(size)),
     penalties: Penalties { missing: 0 },
   }
 }
@@ -280,28 +273,44 @@ fn drawn_fields(
   fields
 }
 
+// A load is undamaged unless its name says otherwise, or it's drawn.
+// - fiftieth-damaged-NAME is the load of the same size, with one value in fifty damaged.
+// - tenth-damaged-NAME repeats the load of size 1, with one in ten damaged. Its size is in values.
 pub fn named(name: Str, size: Size) -> Load? {
-  if name.strip_prefix("damaged-") is some(rest) {
-    // allow(may-not-terminate): the name is shorter.
-    var load = try named(rest, size)
-    load.input = lightly_damaged(load.input)
-    return load
+  if name == "tenth-damaged-firms-as-one" {
+    return as_one_firm(tenth_damaged(perfect(workloads.firms(), 1), size))
   }
 
+  if name.strip_prefix("tenth-damaged-") is some(rest) {
+    return tenth_damaged(try undamaged(rest, 1), size)
+  }
+
+  rest = name.strip_prefix("fiftieth-damaged-") else return undamaged(name, size)
+  var load = try undamaged(rest, size)
+  load.input = inputs.fiftieth_damaged(load.input)
+  load
+}
+
+fn tenth_damaged(take load: Load, size: Size) -> Load {
+  load.input = inputs.tenth_damaged(load.input, size)
+  load
+}
+
+fn undamaged(name: Str, size: Size) -> Load? {
   match name {
     "page" => page("id", size)
     "parts" => page("", size)
     "log" => log(size)
     "batches" => batches(size)
     "people" => people(size)
-    "3-fields" => damaged(workloads.people(), size)
-    "30-optional" => damaged(workloads.rows("", :optional), size)
-    "30-required" => damaged(workloads.rows("", :once), size)
-    "30-free" => damaged(workloads.rows("", :once), size, Penalties { stray: 0, out_of_order: 0 })
-    "orders" => damaged(workloads.orders(), size)
-    "firms" => damaged(workloads.firms(), size)
-    "firms-missing" => damaged(workloads.firms(), size, Penalties { missing: 10 })
-    "firms-any-order" => damaged(workloads.firms(), size, Penalties { out_of_order: 0 })
+    "3-fields" => perfect(workloads.people(), size)
+    "30-optional" => perfect(workloads.rows(:optional), size)
+    "30-required" => perfect(workloads.rows(:once), size)
+    "30-free" => perfect(workloads.rows(:once), size, Penalties { stray: 0, out_of_order: 0 })
+    "orders" => perfect(workloads.orders(), size)
+    "firms" => perfect(workloads.firms(), size)
+    "firms-missing" => perfect(workloads.firms(), size, Penalties { missing: 10 })
+    "firms-any-order" => perfect(workloads.firms(), size, any_order)
     "100-required" => required(100, size)
     "160-required" => required(160, size)
     "at-least-288" => perfect(workloads.years(288, :at_least(288)), size)
@@ -321,9 +330,7 @@ pub fn named(name: Str, size: Size) -> Load? {
     "up-to-288-any-order" => perfect(workloads.years(288, :between(1, 288)), size, any_order)
     "exactly-288-dear" => perfect(workloads.years(288, :between(288, 288)), size, dear_disorder)
     "exactly-50000" => perfect(workloads.years(50_000, :between(50_000, 50_000)), size)
-    "parties-tenth" => damaged(workloads.parties(), size)
     "parties-any-order" => perfect(workloads.parties(), size, any_order)
-    "14-a-level-tenth" => damaged(workloads.levels(14), size)
     "14-a-level-any-order" => perfect(workloads.levels(14), size, any_order)
     "stream" => stream(size)
     "nested" => nested(size)
@@ -336,7 +343,6 @@ pub fn named(name: Str, size: Size) -> Load? {
     "drawn-pins" => drawn(size, has_pins: true)
     "pinned-people" => pinned_people(size)
     "stretched" => stretched(size)
-    "one-firm" => one_firm(size)
     "hopeless" => hopeless(size)
     "doubled-people" => repeated(people(size), 2)
     "skipping-nothing" => repeated(pinned_people(size), 1)

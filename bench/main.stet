@@ -1,35 +1,26 @@
-// Times the package on generated input. Its argument is the number of values.
+// Times the package on input with a tenth damaged. Its argument is the number of values.
 // Each input is divided again with every tie pinned the way that it was chosen, and this
 // fails if that changes the cost, leaves a tie or takes more than a few times as long.
 import boundaries
-import ./workloads { damaged_input, firms, orders, people, rows }
+import ./loads { Load }
 
 fn main() -> u8 {
-  size = Env.args().first()?.to_int() else -1
-  if size < 0 {
+  size = Size.of(Env.args().first()?.to_int() else -1) else {
     Log.line("give the number of values to divide")
     return 2
   }
 
   var status: u8 = 0
-  for workload in [
-    people(),
-    rows("30 fields, 1 required", :optional),
-    rows("30 fields, all required", :once),
-    orders(),
-    firms(),
-  ] {
-    input = damaged_input(workload.labels, size)
+  for name in ["3-fields", "30-optional", "30-required", "orders", "firms"] {
+    Load { schema, input, .. } = loads.named("tenth-damaged-{name}", size) else panic("it's a load")
     start = Clock.monotonic()
-    division = boundaries.divide(workload.schema, input)
+    division = boundaries.divide(schema, input)
     took = Clock.monotonic() - start
-    Console.print(
-      "{workload.title}: {division.records.size} records, cost {division.cost}, in {took}"
-    )
+    Console.print("{name}: {division.records.size} records, cost {division.cost}, in {took}")
 
     pins = division.ties.map(tie => tie.pin(tie.is_chosen))
     restart = Clock.monotonic()
-    pinned = boundaries.divide(workload.schema, input, pins: pins)
+    pinned = boundaries.divide(schema, input, pins: pins)
     took_again = Clock.monotonic() - restart
     Console.print(
       "  with {pins.size} pins: {pinned.ties.size} ties, cost {pinned.cost}, in {took_again}"

@@ -1,7 +1,8 @@
 // Times skipping repeats. Its argument is the number of values, before each is doubled. This fails
 // if the doubled page has another cost than the page without its repeats, or takes much longer.
 import boundaries
-import ./workloads { damaged_input, firms, orders, people, rows, shown }
+import ./inputs { shown }
+import ./loads
 
 fn main() -> u8 {
   size = Size.of(Env.args().first()?.to_int() else -1) else {
@@ -10,15 +11,16 @@ fn main() -> u8 {
   }
 
   var status: u8 = 0
-  for workload in [people(), rows("30 fields, 1 required", :optional), orders(), firms()] {
-    page = damaged_input(workload.labels, size)
+  for name in ["3-fields", "30-optional", "orders", "firms"] {
+    load = loads.named("tenth-damaged-{name}", size) else panic("it's a load")
+    page = load.input
     (single, doubled) = (shown(page, 1), shown(page, 2))
     start = Clock.monotonic()
-    once = boundaries.divide(workload.schema, single)
+    once = boundaries.divide(load.schema, single)
     restart = Clock.monotonic()
-    twice = boundaries.divide(workload.schema, doubled, skip_repeats: true)
+    twice = boundaries.divide(load.schema, doubled, skip_repeats: true)
     (took, took_again) = (restart - start, Clock.monotonic() - restart)
-    Console.print("{workload.title}: {took}, and {took_again} with {twice.skipped.size} repeats")
+    Console.print("{name}: {took}, and {took_again} with {twice.skipped.size} repeats")
 
     // The extra second keeps a short run from failing by chance.
     is_quick = took_again <= took * 3 / 2 + 1s

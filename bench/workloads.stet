@@ -1,9 +1,8 @@
-// Everyday schemas, and damaged input for them.
-import boundaries { Field, Labeled, Occurs, Schema }
+// Schemas, each with the labels of one perfect record. The benchmarks and the tests share these.
+import boundaries { Field, Occurs, Schema }
 import random { Rng }
 
-// The labels are those of one well-formed record.
-pub data Workload { title: Text, schema: Schema, labels: Text }
+pub data Workload { schema: Schema, labels: Text }
 
 pub fn values(labels: Str, occurs: Occurs) -> List<Field> {
   labels.words().map(label => Field.value(label, occurs))
@@ -11,13 +10,13 @@ pub fn values(labels: Str, occurs: Occurs) -> List<Field> {
 
 pub fn people() -> Workload {
   fields = values("name", :once) + values("phone", :any_number) + values("email", :optional)
-  Workload { title: "3 fields", schema: Schema("person", fields), labels: "name phone phone email" }
+  Workload { schema: Schema("person", fields), labels: "name phone phone email" }
 }
 
-pub fn rows(title: Str, occurs: Occurs) -> Workload {
+pub fn rows(occurs: Occurs) -> Workload {
   columns = List.filled_by(29, column => "column{column}").join(" ")
   schema = Schema("row", values("id", :once) + values(columns, occurs))
-  Workload { title, schema, labels: "id {columns}" }
+  Workload { schema, labels: "id {columns}" }
 }
 
 pub fn orders() -> Workload {
@@ -30,7 +29,6 @@ pub fn orders() -> Workload {
     values("sku", :once) + values("count price", :optional) + [option],
   )
   Workload {
-    title: "3 levels",
     schema: Schema("order", values("id date", :once) + [address, item] + values("note", :optional)),
     labels: "id date street city zip sku count price kind choice kind choice sku price note",
   }
@@ -44,7 +42,6 @@ pub fn firms() -> Workload {
   firm =
     values("title id", :once) + reach + [address, Field.record("contact", :any_number, contact)]
   Workload {
-    title: "3 levels, 5 shared labels",
     schema: Schema("firm", firm + values("note", :any_number)),
     labels: "title id phone email street city zip name role phone street city name phone email note",
   }
@@ -52,7 +49,7 @@ pub fn firms() -> Workload {
 
 pub fn years(readings: Size, occurs: Occurs) -> Workload {
   schema = Schema("year", values("meter date", :once) + values("reading", occurs))
-  Workload { title: "years", schema, labels: "meter date " + "reading ".repeat(readings) }
+  Workload { schema, labels: "meter date " + "reading ".repeat(readings) }
 }
 
 // The buyer, the seller and the payer have the same labels.
@@ -71,7 +68,7 @@ pub fn parties() -> Workload {
   labels = "id date "
     + "name phone email street street2 city region zip country ".repeat(3)
     + "sku qty price sku qty price total"
-  Workload { title: "parties", schema: Schema("order", fields), labels }
+  Workload { schema: Schema("order", fields), labels }
 }
 
 // Three levels of this many fields, of which the first is required. Each has two of the next.
@@ -84,7 +81,7 @@ pub fn levels(width: Size) -> Workload {
     labels = "{level}0 {rest} {labels} {labels}"
   }
 
-  Workload { title: "levels", schema: Schema("a", fields), labels }
+  Workload { schema: Schema("a", fields), labels }
 }
 
 // Rows of 8 to 30 fields, of which some are required. They all come in the same drawn order.
@@ -100,7 +97,7 @@ pub fn reordered(edit rng: Rng) -> Workload {
     else => {}
   }
 
-  Workload { title: "reordered", schema: Schema("row", fields), labels: "id {columns.join(" ")}" }
+  Workload { schema: Schema("row", fields), labels: "id {columns.join(" ")}" }
 }
 
 // A drawn schema of up to three levels. A record has up to sixteen fields for values, or else just
@@ -108,7 +105,7 @@ pub fn reordered(edit rng: Rng) -> Workload {
 pub fn everyday(seed: Size) -> Workload {
   var rng = random.new(u64(seed))
   (fields, labels) = everyday_record(edit rng, "f", levels_below: rng.below(3))
-  Workload { title: "everyday", schema: Schema("top", fields), labels }
+  Workload { schema: Schema("top", fields), labels }
 }
 
 // Its fields, and the labels of one that's full.
@@ -146,39 +143,5 @@ pub fn columns(count: Size, is_backward: Bool) -> Workload {
   columns = List.filled_by(count, column => "c{column}")
   schema = Schema("row", values("id", :once) + values(columns.join(" "), :optional))
   given = if is_backward { columns.reversed() } else { columns }
-  Workload { title: "columns", schema, labels: "id {given.join(" ")}" }
-}
-
-// About one value in fifty is dropped or followed by an advert.
-pub fn lightly_damaged(input: [Labeled]) -> List<Labeled> {
-  var rng = random.new(1)
-  input.flat_map(item => match rng.below(100) {
-    0 => List<Labeled>()
-    1 => [item, Labeled("advert", "Buy now!")]
-    else => [item]
-  })
-}
-
-// About one value in ten is dropped, repeated, swapped with the one before, or followed by junk.
-pub fn damaged_input(labels: Str, size: Size) -> List<Labeled> {
-  var rng = random.new(1), input = List<Labeled>()
-  while input.size < size {
-    for label in labels.words() {
-      input.push(Labeled(label, "some text"))
-      match rng.below(40) {
-        0 => _ = input.pop()
-        1 => input.push(Labeled(label, "again"))
-        2 if input.size > 1 => input.swap(input.size - 2, input.size - 1)
-        3 => input.push(Labeled("junk", "advert"))
-        else => {}
-      }
-    }
-  }
-
-  input
-}
-
-// Gives each value a text of its own, and shows it this many times.
-pub fn shown(input: [Labeled], times: Size) -> List<Labeled> {
-  List.filled_by(input.size * times, at => Labeled(input[at / times].label, "text {at / times}"))
+  Workload { schema, labels: "id {given.join(" ")}" }
 }

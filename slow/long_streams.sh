@@ -16,10 +16,10 @@ check "12 records at cost 0" 150-any-order 12
 # Each of these would have a lattice of many gigabytes. In the last three, most boundaries are tied.
 check "400,000 records at cost 0" 10-any-order 400000
 check "101 records at cost 0" batches 100500
-check ".* records at cost .*" damaged-10-any-order 200000
-check "93 records at cost 6384" damaged-at-least-1440 100
+check ".* records at cost .*" fiftieth-damaged-10-any-order 200000
+check "93 records at cost 6384" fiftieth-damaged-at-least-1440 100
 
 for seed in $(seq 7 30); do
   check ".* records at cost .*" stream "$seed"
-  check ".* records at cost .*" damaged-stream "$seed"
+  check ".* records at cost .*" fiftieth-damaged-stream "$seed"
 done

@@ -6,5 +6,5 @@
 
 for seed in $(seq 1 6); do
   check ".* records at cost .*" stream "$seed" 800000000
-  check ".* records at cost .*" damaged-stream "$seed" 800000000
+  check ".* records at cost .*" fiftieth-damaged-stream "$seed" 800000000
 done

@@ -4,4 +4,4 @@
 
 check "1 record at cost 0" page 16
 check "250,000 records at cost 0" people 250000
-check "5 records at cost 0" 30-free 240
+check "5 records at cost 0" tenth-damaged-30-free 240

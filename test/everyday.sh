@@ -5,5 +5,5 @@
 
 for seed in $(seq 1 20); do
   quickly "20 records at cost 0" everyday "$seed" 500000000
-  quickly ".* records at cost .*" damaged-everyday "$seed" 500000000
+  quickly ".* records at cost .*" fiftieth-damaged-everyday "$seed" 500000000
 done
