@@ -21,17 +21,6 @@ fn perfect(workload: Workload, records: Size, penalties: Penalties = Penalties {
   Load { schema: workload.schema, input, penalties }
 }
 
-// The rows are all subrecords of one record, so it's never between records.
-fn one_table(rows: Size) -> Load {
-  columns = List.filled_by(29, column => "c{column}").join(" ")
-  row = Field.record("row", :any_number, values("id", :once) + values(columns, :optional))
-  Load {
-    schema: Schema("table", values("title", :once) + [row]),
-    input: inputs.perfect("title " + "id {columns} ".repeat(rows)),
-    penalties: any_order,
-  }
-}
-
 // About 50,000 values of rows in any order, at any price for disorder.
 fn stream(seed: Size) -> Load {
   var rng = random.new(u64(seed))
@@ -39,17 +28,6 @@ fn stream(seed: Size) -> Load {
   prices: List<u32> = [0, 0, 0, 1, 2, 5]
   penalties = Penalties { out_of_order: prices[rng.below(prices.size)] }
   perfect(workload, 50_000 / workload.labels.words().count(), penalties)
-}
-
-// One page, with some values of its own, and then subrecords that are each required once.
-fn page(own: Str, count: Size) -> Load {
-  labels = List.filled_by(count, part => "key{part} value{part}")
-  parts =
-    List.filled_by(count, part => Field.record("part{part}", :once, values(labels[part], :once)))
-  Load {
-    schema: Schema("page", values(own, :once) + parts),
-    input: inputs.perfect("{own} {labels.join(" ")}"),
-  }
 }
 
 fn log(lines: Size) -> Load {
@@ -66,23 +44,9 @@ fn batches(lines: Size) -> Load {
   }
 }
 
-// Perfect rows, of this many required fields.
-fn required(count: Size, rows: Size) -> Load {
-  labels = List.filled_by(count, column => "column{column} ").join("")
-  Load { schema: Schema("row", values(labels, :once)), input: inputs.perfect(labels.repeat(rows)) }
-}
-
-fn people(count: Size) -> Load {
-  fields = values("name", :once) + values("phone", :between(0, 2)) + values("email", :optional)
-  Load {
-    schema: Schema("person", fields),
-    input: inputs.perfect("name phone phone email ".repeat(count)),
-  }
-}
-
 // Every value has three pins, which agree with the answer.
 fn pinned_people(count: Size) -> Load {
-  var load = people(count)
+  var load = perfect(workloads.people(), count)
   path: List<Text> = ["person"]
   for at in 0..load.input.size {
     load.pins.push(Pin.held(at, path))
@@ -118,7 +82,7 @@ fn moved(pin: Pin, position: Int) -> Pin {
 fn stretched(names: Size) -> Load {
   path: List<Text> = ["person"]
   Load {
-    schema: people(0).schema,
+    schema: workloads.people().schema,
     input: inputs.perfect("phone " + "name ".repeat(names)),
     pins: [Pin.held(names, path), Pin.no_start(names, path)],
   }
@@ -162,18 +126,10 @@ fn chain(depth: Size) -> Load {
   Load { schema: Schema("chain", fields), input: inputs.perfect("leaf leaf") }
 }
 
-// Every value could start any of these kinds of subrecord.
-fn kinds(count: Size, name: Str, size: Size) -> Load {
-  fields =
-    List.filled_by(count, kind => Field.record("{name}{kind}", :any_number, values("item", :once)))
-  Load { schema: Schema("list", fields), input: inputs.perfect("item ".repeat(size)) }
-}
-
 // The search is small, but each record lists a thousand fields as missing.
 fn stubs(size: Size) -> Load {
-  columns = List.filled_by(1000, column => "column{column}").join(" ")
   Load {
-    schema: Schema("row", values("id {columns}", :once)),
+    schema: workloads.rows(1001, :once).schema,
     input: inputs.perfect("id ".repeat(size)),
     penalties: Penalties { missing: 0 },
   }
@@ -298,21 +254,21 @@ fn tenth_damaged(take load: Load, size: Size) -> Load {
 
 fn undamaged(name: Str, size: Size) -> Load? {
   match name {
-    "page" => page("id", size)
-    "parts" => page("", size)
+    "page" => perfect(workloads.page("id", size), 1)
+    "parts" => perfect(workloads.page("", size), 1)
     "log" => log(size)
     "batches" => batches(size)
-    "people" => people(size)
-    "3-fields" => perfect(workloads.people(), size)
-    "30-optional" => perfect(workloads.rows(:optional), size)
-    "30-required" => perfect(workloads.rows(:once), size)
-    "30-free" => perfect(workloads.rows(:once), size, Penalties { stray: 0, out_of_order: 0 })
+    "people" => perfect(workloads.people(), size)
+    "3-fields" => perfect(workloads.people(phones: :any_number), size)
+    "30-optional" => perfect(workloads.rows(30), size)
+    "30-required" => perfect(workloads.rows(30, :once), size)
+    "30-free" => perfect(workloads.rows(30, :once), size, Penalties { stray: 0, out_of_order: 0 })
     "orders" => perfect(workloads.orders(), size)
     "firms" => perfect(workloads.firms(), size)
     "firms-missing" => perfect(workloads.firms(), size, Penalties { missing: 10 })
     "firms-any-order" => perfect(workloads.firms(), size, any_order)
-    "100-required" => required(100, size)
-    "160-required" => required(160, size)
+    "100-required" => perfect(workloads.rows(100, :once), size)
+    "160-required" => perfect(workloads.rows(160, :once), size)
     "at-least-288" => perfect(workloads.years(288, :at_least(288)), size)
     "exactly-288" => perfect(workloads.years(288, :between(288, 288)), size)
     "at-least-1440" => perfect(workloads.years(1440, :at_least(1440)), size)
@@ -320,13 +276,13 @@ fn undamaged(name: Str, size: Size) -> Load? {
     "14-a-level" => perfect(workloads.levels(14), size)
     "16-a-level" => perfect(workloads.levels(16), size)
     "everyday" => perfect(workloads.everyday(size), 20)
-    "10-any-order" => perfect(workloads.columns(9, is_backward: false), size, any_order)
-    "30-any-order" => perfect(workloads.columns(29, is_backward: false), size, any_order)
-    "30-backward" => perfect(workloads.columns(29, is_backward: true), size)
-    "100-any-order" => perfect(workloads.columns(99, is_backward: false), size, any_order)
-    "150-any-order" => perfect(workloads.columns(149, is_backward: false), size, any_order)
-    "200-backward" => perfect(workloads.columns(199, is_backward: true), size)
-    "one-table" => one_table(size)
+    "10-any-order" => perfect(workloads.rows(10), size, any_order)
+    "30-any-order" => perfect(workloads.rows(30), size, any_order)
+    "30-backward" => perfect(workloads.rows(30, is_backward: true), size)
+    "100-any-order" => perfect(workloads.rows(100), size, any_order)
+    "150-any-order" => perfect(workloads.rows(150), size, any_order)
+    "200-backward" => perfect(workloads.rows(200, is_backward: true), size)
+    "one-table" => perfect(workloads.one_table(size), 1, any_order)
     "up-to-288-any-order" => perfect(workloads.years(288, :between(1, 288)), size, any_order)
     "exactly-288-dear" => perfect(workloads.years(288, :between(288, 288)), size, dear_disorder)
     "exactly-50000" => perfect(workloads.years(50_000, :between(50_000, 50_000)), size)
@@ -335,18 +291,18 @@ fn undamaged(name: Str, size: Size) -> Load? {
     "stream" => stream(size)
     "nested" => nested(size)
     "chain" => chain(size)
-    "kinds" => kinds(size, "kind", 1)
-    "edges" => kinds(8, "kind", size)
-    "ties" => kinds(2, "long name ".repeat(1000), size)
+    "kinds" => perfect(workloads.kinds(size, :any_number), 1)
+    "edges" => perfect(workloads.kinds(8, :any_number), size)
+    "ties" => perfect(workloads.kinds(2, :any_number, "long name ".repeat(1000)), size)
     "stubs" => stubs(size)
     "drawn" => drawn(size, has_pins: false)
     "drawn-pins" => drawn(size, has_pins: true)
     "pinned-people" => pinned_people(size)
     "stretched" => stretched(size)
     "hopeless" => hopeless(size)
-    "doubled-people" => repeated(people(size), 2)
+    "doubled-people" => repeated(perfect(workloads.people(), size), 2)
     "skipping-nothing" => repeated(pinned_people(size), 1)
-    "one-long-run" => repeated(people(1), size)
+    "one-long-run" => repeated(perfect(workloads.people(), 1), size)
     "drawn-doubled" => repeated(drawn(size, has_pins: size % 2 == 0), 2)
     else => none
   }

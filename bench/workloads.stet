@@ -8,15 +8,66 @@ pub fn values(labels: Str, occurs: Occurs) -> List<Field> {
   labels.words().map(label => Field.value(label, occurs))
 }
 
-pub fn people() -> Workload {
-  fields = values("name", :once) + values("phone", :any_number) + values("email", :optional)
+// Such as column0, column1 and column2.
+fn numbered(prefix: Str, count: Size) -> List<Text> {
+  List.filled_by(count, index => "{prefix}{index}")
+}
+
+pub fn people(phones: Occurs = :between(0, 2)) -> Workload {
+  fields = values("name", :once) + values("phone", phones) + values("email", :optional)
   Workload { schema: Schema("person", fields), labels: "name phone phone email" }
 }
 
-pub fn rows(occurs: Occurs) -> Workload {
-  columns = List.filled_by(29, column => "column{column}").join(" ")
-  schema = Schema("row", values("id", :once) + values(columns, occurs))
-  Workload { schema, labels: "id {columns}" }
+// A row of this many fields, which are an id and then columns that each occur this often.
+pub fn rows(width: Size, occurs: Occurs = :optional, is_backward: Bool = false) -> Workload {
+  var columns = numbered("column", width - 1)
+  schema = Schema("row", row_fields(columns, occurs))
+  if is_backward { columns.reverse() }
+  Workload { schema, labels: "id {columns.join(" ")}" }
+}
+
+fn row_fields(columns: [Text], occurs: Occurs) -> List<Field> {
+  values("id", :once) + columns.map(label => Field.value(label, occurs))
+}
+
+// Rows of 8 to 30 fields, of which some are required. They all come in the same drawn order.
+pub fn reordered(edit rng: Rng) -> Workload {
+  var columns = numbered("column", 7 + rng.below(23))
+  required = rng.below(3)
+  fields = row_fields(columns[..required], :once) + values(columns[required..].join(" "), :optional)
+  match rng.below(3) {
+    0 => columns.reverse()
+    1 => rng.shuffle(edit columns)
+    else => {}
+  }
+
+  Workload { schema: Schema("row", fields), labels: "id {columns.join(" ")}" }
+}
+
+// This many rows of 30 fields are all subrecords of one record.
+pub fn one_table(count: Size) -> Workload {
+  row = Field.record("row", :any_number, row_fields(numbered("column", 29), :optional))
+  Workload {
+    schema: Schema("table", values("title", :once) + [row]),
+    labels: "title " + "{rows(30).labels} ".repeat(count),
+  }
+}
+
+// A page has some values of its own, and then this many subrecords that are each required once.
+pub fn page(own: Str, count: Size) -> Workload {
+  labels = List.filled_by(count, part => "key{part} value{part}")
+  parts =
+    List.filled_by(count, part => Field.record("part{part}", :once, values(labels[part], :once)))
+  Workload {
+    schema: Schema("page", values(own, :once) + parts),
+    labels: "{own} {labels.join(" ")}",
+  }
+}
+
+// An item could start any of this many kinds of subrecord, whose names are this and a number.
+pub fn kinds(count: Size, occurs: Occurs, name: Str = "kind") -> Workload {
+  fields = numbered(name, count).map(kind => Field.record(kind, occurs, values("item", :once)))
+  Workload { schema: Schema("list", fields), labels: "item" }
 }
 
 pub fn orders() -> Workload {
@@ -35,12 +86,12 @@ pub fn orders() -> Workload {
 }
 
 pub fn firms() -> Workload {
-  reach = values("phone", :between(0, 3)) + values("email", :optional)
+  details = values("phone", :between(0, 3)) + values("email", :optional)
   address =
     Field.record("address", :optional, values("street city", :once) + values("zip", :optional))
-  contact = values("name", :once) + values("role", :optional) + reach + [address]
+  contact = values("name", :once) + values("role", :optional) + details + [address]
   firm =
-    values("title id", :once) + reach + [address, Field.record("contact", :any_number, contact)]
+    values("title id", :once) + details + [address, Field.record("contact", :any_number, contact)]
   Workload {
     schema: Schema("firm", firm + values("note", :any_number)),
     labels: "title id phone email street city zip name role phone street city name phone email note",
@@ -84,22 +135,6 @@ pub fn levels(width: Size) -> Workload {
   Workload { schema: Schema("a", fields), labels }
 }
 
-// Rows of 8 to 30 fields, of which some are required. They all come in the same drawn order.
-pub fn reordered(edit rng: Rng) -> Workload {
-  var columns = List.filled_by(7 + rng.below(23), column => "c{column}")
-  required = rng.below(3)
-  fields = values("id", :once)
-    + values(columns[..required].join(" "), :once)
-    + values(columns[required..].join(" "), :optional)
-  match rng.below(3) {
-    0 => columns.reverse()
-    1 => rng.shuffle(edit columns)
-    else => {}
-  }
-
-  Workload { schema: Schema("row", fields), labels: "id {columns.join(" ")}" }
-}
-
 // A drawn schema of up to three levels. A record has up to sixteen fields for values, or else just
 // a few, of which one has a minimum of up to 500. Its subrecords may all have the same labels.
 pub fn everyday(seed: Size) -> Workload {
@@ -136,12 +171,4 @@ fn everyday_record(edit rng: Rng, prefix: Str, levels_below: Size) -> (List<Fiel
   count = 1 + rng.below(3)
   fields += List.filled_by(count, part => Field.record("part{part}", :once, inner))
   (fields, labels + inner_labels.repeat(count))
-}
-
-// An id and optional columns, which come in their usual order or backward.
-pub fn columns(count: Size, is_backward: Bool) -> Workload {
-  columns = List.filled_by(count, column => "c{column}")
-  schema = Schema("row", values("id", :once) + values(columns.join(" "), :optional))
-  given = if is_backward { columns.reversed() } else { columns }
-  Workload { schema, labels: "id {given.join(" ")}" }
 }
