@@ -1,6 +1,7 @@
 #!/bin/sh
 # Everyday inputs that have to be answered in seconds, whether they're perfect or a little damaged.
-# The costs are from the search before it looked ahead, which took minutes or gigabytes for each.
+# The costs that aren't 0 are from the search before it looked ahead, which took minutes or
+# gigabytes for each.
 . bench/check.sh
 
 quickly "100 records at cost 0" at-least-288 100
@@ -10,6 +11,7 @@ quickly "99 records at cost 1646" fiftieth-damaged-exactly-288 100
 
 quickly "500 records at cost 0" parties 500
 quickly "500 records at cost 1036" fiftieth-damaged-parties 500
+quickly "500 records at cost 0" parties-any-order 500
 
 quickly "500 records at cost 0" 14-a-level 500
 quickly "500 records at cost 2170" fiftieth-damaged-14-a-level 500
