@@ -1,10 +1,10 @@
+import ../bench/workloads { kinds, people }
 import ../tests/cases { Case, seeds_in }
-import ../tests/helpers { people, unlimited, values_of }
+import ../tests/helpers { unlimited, values_of }
 import ../tests/pinning { pins_for, risky_pins }
 import ../tests/plain { Solver }
 import ./budget { SearchTooBig }
 import ./pins { Pin }
-import ./schema { Field }
 
 fn conflict_in(schema: Schema, input: [Labeled], pins: [Pin]) -> Size? {
   var budget = unlimited()
@@ -26,15 +26,14 @@ test "a conflict is found just where the plain search finds one" (batch: u32) {
 test "a pin conflicts at its own position if no later value could keep it" {
   path: List<Text> = ["person"]
   pins: List<Pin> = [Pin.start(0, path), Pin.no_end(0, path)]
-  expect conflict_in(people(), values_of("name name advert name"), pins) == 0
-  expect conflict_in(people(), values_of("name name advert phone"), pins) is none
-  expect conflict_in(people(), values_of("name name advert phone"), pins + [Pin.stray(3)]) == 3
+  expect conflict_in(people().schema, values_of("name name advert name"), pins) == 0
+  expect conflict_in(people().schema, values_of("name name advert phone"), pins) is none
+  expect conflict_in(people().schema, values_of("name name advert phone"), pins + [Pin.stray(3)])
+    == 3
 }
 
 test "looking for a conflict is refused if it's too much for the limit" {
-  kinds =
-    List.filled_by(200, kind => Field.record("kind{kind}", :once, [Field.value("item", :once)]))
-  (schema, input) = (Schema("list", kinds), values_of("advert item advert"))
+  (schema, input) = (kinds(200, :once).schema, values_of("advert item advert"))
   var budget = Budget(50_000, 0)
   demands = Demands(schema, 3, [Pin.held(2, ["list"])], edit budget)
   expect find_conflict(schema, input, demands, edit budget) fails SearchTooBig { position: 1 }

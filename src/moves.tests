@@ -3,8 +3,9 @@ import ../tests/cases { Case, seeds_in }
 import ../tests/helpers { all_steps, random_roles }
 import ./schema { Field, Occurs }
 
-fn people() -> Schema {
-  Schema.new("person", [Field.value("name", :once), Field.value("email", :once)])
+// Both fields are required, so a record that ends early is charged.
+fn sign_ups() -> Schema {
+  Schema.new("sign-up", [Field.value("name", :once), Field.value("email", :once)])
 }
 
 // The step that puts a value in its usual place, and leaves the record open.
@@ -13,14 +14,14 @@ fn usual_step(grammar: Grammar, state: State, label: Str) -> Step {
 }
 
 test "an unknown label can only be stray" {
-  schema = people()
+  schema = sign_ups()
   state = State.between_records()
   steps = all_steps(Grammar { schema, penalties: Penalties {} }, state, "advert")
   expect steps == [Step { move: :stray, score: Score { cost: 4, strays: 1 }, state }]
 }
 
 test "a first value starts a record, is a whole record, or is stray" {
-  schema = people()
+  schema = sign_ups()
   steps = all_steps(Grammar { schema, penalties: Penalties {} }, State.between_records(), "name")
 
   // It stays open or closes, first in order and then out of order.
@@ -28,14 +29,14 @@ test "a first value starts a record, is a whole record, or is stray" {
 }
 
 test "a name that has been placed can't be replaced" {
-  schema = people()
+  schema = sign_ups()
   grammar = Grammar { schema, penalties: Penalties {} }
   named = usual_step(grammar, State.between_records(), "name").state
   expect all_steps(grammar, named, "name").map(step => step.move) == [Move.stray]
 }
 
 test "a field that has been passed can only be filled out of order" {
-  schema = people()
+  schema = sign_ups()
   grammar = Grammar { schema, penalties: Penalties {} }
   late = usual_step(grammar, State.between_records(), "email").state
   expect all_steps(grammar, late, "name").map(step => step.score.out_of_order) == [1, 1]

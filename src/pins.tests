@@ -1,4 +1,5 @@
-import ../tests/helpers { firms, people, unlimited }
+import ../bench/workloads { people }
+import ../tests/helpers { firms, unlimited }
 import ./budget { SearchTooBig }
 import ./ties { Side, Tie }
 
@@ -9,14 +10,21 @@ fn demands_of(schema: Schema, size: Size, pins: [Pin]) -> Demands {
 
 test "the first invalid pin is reported by its place in the list" {
   pins = [Pin.start(1, ["person"]), Pin.stray(3), Pin.start(0, ["firm"])]
-  expect demands_of(people(), 3, pins) fails InvalidPin { index: 1, fault: :no_such_value(3) }
-  expect demands_of(people(), 4, pins) fails InvalidPin { index: 2, .. }
+  expect demands_of(people().schema, 3, pins) fails InvalidPin {
+    index: 1,
+    fault: :no_such_value(3),
+  }
+
+  expect demands_of(people().schema, 4, pins) fails InvalidPin { index: 2, .. }
 }
 
 test "a pin's position has to be one of the input's" {
   position = each(Int.min_value(), -1, 3, Int.max_value())
   pin = each(Pin.stray(position), Pin.no_end(position, ["person"]))
-  expect demands_of(people(), 3, [pin]) fails InvalidPin { index: 0, fault: :no_such_value(_) }
+  expect demands_of(people().schema, 3, [pin]) fails InvalidPin {
+    index: 0,
+    fault: :no_such_value(_),
+  }
 }
 
 test "a pin's path has to be a kind of record" {
@@ -30,8 +38,8 @@ test "a pin's path has to be a kind of record" {
 test "an invalid pin is reported before the limit is looked at" {
   pins = List.filled_by(100, position => Pin.stray(position))
   var budget = Budget(1, 0)
-  expect Demands(people(), 99, pins, edit budget) fails InvalidPin { index: 99, .. }
-  expect Demands(people(), 100, pins, edit budget) fails SearchTooBig { position: 0 }
+  expect Demands(people().schema, 99, pins, edit budget) fails InvalidPin { index: 99, .. }
+  expect Demands(people().schema, 100, pins, edit budget) fails SearchTooBig { position: 0 }
 }
 
 test "an invalid pin's message says what's wrong" {

@@ -1,6 +1,7 @@
 import random
+import ../bench/workloads { people }
 import ../tests/cases { Case, seeds_in }
-import ../tests/helpers { all_steps, people, random_roles, unlimited }
+import ../tests/helpers { all_steps, random_roles, unlimited }
 import ./moves { Role }
 import ./pins { Fact, meets_all }
 import ./schema { Field }
@@ -102,12 +103,12 @@ fn floor_for(schema: Schema, labels: Str, pin: (Size, Fact)? = none) -> Int {
 
 // Floors of 0 would pass the test above.
 test "a floor counts what's stray, missing and out of order, and what a pin forces" {
-  expect floor_for(people(), "name phone email name") == 0
-  expect floor_for(people(), "name advert phone") == 4
-  expect floor_for(people(), "phone email") == 3
-  expect floor_for(people(), "name email phone") == 2
-  expect floor_for(people(), "name phone", (1, :start)) == 3
-  expect floor_for(people(), "name phone", (0, :end)) == 3
+  expect floor_for(people().schema, "name phone email name") == 0
+  expect floor_for(people().schema, "name advert phone") == 4
+  expect floor_for(people().schema, "phone email") == 3
+  expect floor_for(people().schema, "name email phone") == 2
+  expect floor_for(people().schema, "name phone", (1, :start)) == 3
+  expect floor_for(people().schema, "name phone", (0, :end)) == 3
 
   week = Schema("week", [Field.value("day", :between(7, 7))])
   expect floor_for(week, "day ".repeat(12)) == 6
@@ -121,7 +122,7 @@ test "there's no sketch where it would be huge, or its prices could reach a wall
   huge = Schema("log", [Field.value("line", :at_least(u32.max_value()))])
   expect Sketch.of(Grammar { schema: huge, penalties: Penalties {} }, 1) is none
 
-  schema = people()
+  schema = people().schema
   dear = Grammar { schema, penalties: Penalties { missing: u32.max_value() } }
   expect Sketch.of(dear, 1000) is not none and Sketch.of(dear, 1_000_000_000) is none
 }

@@ -1,5 +1,6 @@
 import boundaries { Field, Missing, Occurs, Penalties, Schema, divide }
-import ./helpers { firms, firms_with_sites, outline, people, values_of }
+import ../bench/workloads { people, rows, years }
+import ./helpers { firms, firms_with_sites, outline, values_of }
 
 fn divided(schema: Schema, labels: Str, penalties: Penalties = Penalties {}) -> Text {
   division = divide(schema, values_of(labels), penalties)
@@ -7,34 +8,38 @@ fn divided(schema: Schema, labels: Str, penalties: Penalties = Penalties {}) -> 
 }
 
 test "a second name starts a second person" {
-  expect divided(people(), "name phone phone name email") == "person(0 1 2) person(3 4) for 0"
+  expect divided(people().schema, "name phone phone name email")
+    == "person(0 1 2) person(3 4) for 0"
 }
 
-test "an empty input has no records" { expect divided(people(), "") == " for 0" }
+test "an empty input has no records" { expect divided(people().schema, "") == " for 0" }
 
 test "an unknown label is stray, and doesn't end its record" {
-  expect divided(people(), "ad name ad email ad") == "person(1 3) stray(0) stray(2) stray(4) for 12"
+  expect divided(people().schema, "ad name ad email ad")
+    == "person(1 3) stray(0) stray(2) stray(4) for 12"
 }
 
 test "the penalties decide whether a value too many is stray or starts a record" {
   labels = "name phone phone phone"
-  expect divided(people(), labels) == "person(0 1 2) person(3) for 3"
-  expect divided(people(), labels, Penalties { missing: 9 }) == "person(0 1 2) stray(3) for 4"
+  expect divided(people().schema, labels) == "person(0 1 2) person(3) for 3"
+  expect divided(people().schema, labels, Penalties { missing: 9 })
+    == "person(0 1 2) stray(3) for 4"
 }
 
 test "a single value isn't overwritten by a later one" {
   penalties = Penalties { missing: 9 }
-  expect divided(people(), "name email email", penalties) == "person(0 1) stray(2) for 4"
+  expect divided(people().schema, "name email email", penalties) == "person(0 1) stray(2) for 4"
 }
 
 test "an earlier value is stray if the later one fits better" {
   penalties = Penalties { missing: each(9, 10) }
-  expect divided(people(), "name email phone email", penalties) == "person(0 2 3) stray(1) for 4"
+  expect divided(people().schema, "name email phone email", penalties)
+    == "person(0 2 3) stray(1) for 4"
 }
 
 test "a single value that would start its record isn't overwritten by a later one" {
   any_order = Penalties { missing: 9, stray: 1, out_of_order: 0 }
-  expect divided(people(), "email name email", any_order) == "person(0 1) stray(2) for 1"
+  expect divided(people().schema, "email name email", any_order) == "person(0 1) stray(2) for 1"
 
   phone = Field.value("phone", :once)
   schema =
@@ -56,18 +61,19 @@ test "a single value in the middle of a subrecord isn't overwritten by a later o
 }
 
 test "one misplaced value is charged once, however many it has jumped" {
-  division = divide(people(), values_of("name email phone phone"))
+  division = divide(people().schema, values_of("name email phone phone"))
   expect outline(division) == "person(0 1 2 3)" and division.cost == 2
   expect division.records[0].out_of_order == [1]
 }
 
 test "a misplaced value is dropped if that's cheaper" {
   penalties = Penalties { stray: 1 }
-  expect divided(people(), "name email phone phone", penalties) == "person(0 2 3) stray(1) for 1"
+  expect divided(people().schema, "name email phone phone", penalties)
+    == "person(0 2 3) stray(1) for 1"
 }
 
 test "a record says what it's missing" {
-  division = divide(people(), values_of("phone email"))
+  division = divide(people().schema, values_of("phone email"))
   expect division.records.map(record => record.missing) == [[Missing { name: "name", count: 1 }]]
 }
 
@@ -91,12 +97,7 @@ test "a record's name isn't a label, and case counts" {
 }
 
 test "a large minimum joins a short record to the one before, unless strays cost more" {
-  schema = Schema("year", [
-    Field.value("meter", :once),
-    Field.value("date", :once),
-    Field.value("reading", :at_least(5)),
-  ])
-
+  schema = years(5, :at_least(5)).schema
   input = values_of("meter date " + "reading ".repeat(5) + "meter date reading reading")
   joined = divide(schema, input)
   expect outline(joined) == "year(0 1 2 3 4 5 6 9 10) stray(7) stray(8)"
@@ -120,7 +121,7 @@ test "a value that interrupts a subrecord is out of order" {
 
 test "values are still kept together when nothing is charged" {
   free = Penalties { missing: 0, stray: 0, out_of_order: 0 }
-  expect divided(people(), "name phone name email", free) == "person(0 1) person(2 3) for 0"
+  expect divided(people().schema, "name phone name email", free) == "person(0 1) person(2 3) for 0"
 }
 
 test "the largest penalties and counts don't overflow" {
@@ -131,7 +132,7 @@ test "the largest penalties and counts don't overflow" {
 }
 
 test "a long stream is divided as each of its parts would be" {
-  division = divide(people(), values_of("name email phone phone ad name ".repeat(5000)))
+  division = divide(people().schema, values_of("name email phone phone ad name ".repeat(5000)))
   expect division.records.size == 10_000 and division.strays.size == 5000
   expect division.cost == 5000 * (2 + 4)
 }
@@ -142,9 +143,7 @@ test "two wide rows are divided at once, even where dropping a value is cheaper 
     (Occurs.optional, Penalties { missing: 10, stray: 1 }),
   )
 
-  columns = List.filled_by(29, column => "column{column}")
-  fields = [Field.value("id", :once)] + columns.map(label => Field.value(label, occurs))
-  division =
-    divide(Schema("row", fields), values_of("id {columns.join(" ")} ".repeat(2)), penalties)
+  row = rows(30, occurs)
+  division = divide(row.schema, values_of("{row.labels} ".repeat(2)), penalties)
   expect division.records.map(record => record.values.size) == [30, 30] and division.cost == 0
 }

@@ -43,14 +43,6 @@ pub fn random_roles(seed: u64, grammar: Grammar, size: Size) -> List<Role> {
   List.filled_by(size, _ => if grammar.has_pins { choices[rng.below(choices.size)] } else { :free })
 }
 
-pub fn people() -> Schema {
-  Schema.new("person", [
-    Field.value("name", :once),
-    Field.value("phone", :between(0, 2)),
-    Field.value("email", :optional),
-  ])
-}
-
 pub fn firms_with_sites() -> Schema {
   site = ["street", "city"].map(label => Field.value(label, :once))
   Schema("firm", [Field.value("title", :once), Field.record("site", :optional, site)])

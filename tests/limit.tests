@@ -1,6 +1,7 @@
 import boundaries { Division, Field, Limit, Penalties, PinConflict, Schema, SearchTooBig, divide }
+import ../bench/workloads { Workload, kinds, page, people, rows }
 import ./cases { Case }
-import ./helpers { outline, page_of, people, values_of }
+import ./helpers { outline, page_of, values_of }
 import ./pinning { pins_for, risky_pins }
 
 const lowest: Limit = 1
@@ -8,16 +9,8 @@ const highest: Limit = Int.max_value()
 
 // A perfect page, with this many subrecords that are each required once.
 fn divide_page(count: Size, limit: Limit) -> Division {
-  parts = List.filled_by(count, part => {
-    Field.record(
-      "part{part}",
-      :once,
-      ["key{part}", "value{part}"].map(label => Field.value(label, :once)),
-    )
-  })
-
-  labels = List.filled_by(count, part => "key{part} value{part}").join(" ")
-  divide(Schema("page", [Field.value("id", :once)] + parts), values_of("id {labels}"), limit: limit)
+  Workload { schema, labels } = page("id", count)
+  divide(schema, values_of(labels), limit: limit)
 }
 
 test "a page of 16 subrecords is answered under the default limit" {
@@ -32,15 +25,13 @@ test "a refusal says where the search had got to, and other input can still be d
   _ = divide_page(16, lowest) catch SearchTooBig(error) { refusal = error }
   expect refusal is some(error) and error.position < 33
 
-  division = divide(people(), values_of("name email name phone"))
+  division = divide(people().schema, values_of("name email name phone"))
   expect outline(division) == "person(0 1) person(2 3)" and division.cost == 0
 }
 
 test "a refusal is at the value that's too much, and not at those before it" {
-  parts =
-    List.filled_by(200, kind => Field.record("kind{kind}", :once, [Field.value("item", :once)]))
   input = values_of("advert advert advert item advert")
-  expect divide(Schema("list", parts), input, limit: 100_000) fails SearchTooBig { position: 3 }
+  expect divide(kinds(200, :once).schema, input, limit: 100_000) fails SearchTooBig { position: 3 }
 }
 
 test "a refusal's message gives its position, and says what helps" {
@@ -52,7 +43,7 @@ test "a refusal's message gives its position, and says what helps" {
 test "the default limit is a gigabyte" { expect boundaries.default_limit == 1_000_000_000 }
 
 test "an empty input is never refused" {
-  expect divide(people(), [], limit: each(lowest, highest))
+  expect divide(people().schema, [], limit: each(lowest, highest))
     == Division { records: [], strays: [], cost: 0, ties: [] }
 }
 
@@ -112,9 +103,8 @@ test "no limit changes an answer or a conflict with pins, and a higher one refus
 // With these penalties nearly every division ties, and sorting out their swaps takes most memory.
 test "a search that reaches the end, but has too many divisions to choose from, is refused there" {
   set_time_limit(120s)
-  labels = List.filled_by(12, column => "column{column}")
-  schema = Schema("row", labels.map(label => Field.value(label, :once)))
-  input = values_of("{labels.join(" ")} ".repeat(4))
+  Workload { schema, labels } = rows(12, :once)
+  input = values_of("{labels} ".repeat(4))
   expect divide(
     schema,
     input,
@@ -124,34 +114,30 @@ test "a search that reaches the end, but has too many divisions to choose from, 
 }
 
 test "an answer whose lists of missing fields are too big is refused" {
-  columns = List.filled_by(200, column => Field.value("column{column}", :once))
-  input = values_of("column0 ".repeat(200))
+  input = values_of("id ".repeat(200))
   expect divide(
-    Schema("row", columns),
+    rows(200, :once).schema,
     input,
     Penalties { missing: 0 },
     1_000_000,
   ) fails SearchTooBig { position: 199 }
 }
 
-test "an answer whose ties are too big is refused" {
-  kinds = ["a", "b"].map(letter => {
-    Field.record(letter.repeat(5000), :any_number, [Field.value("item", :once)])
-  })
+// Each tie has a copy of one of these names.
+fn long_named_kinds() -> Schema { kinds(2, :any_number, "x".repeat(4999)).schema }
 
+test "an answer whose ties are too big is refused" {
   expect divide(
-    Schema("list", kinds),
+    long_named_kinds(),
     values_of("item ".repeat(100)),
     limit: 1_500_000,
   ) fails SearchTooBig { position: 99 }
 }
 
 test "a refusal's position counts the skipped repeats" {
-  parts =
-    List.filled_by(200, kind => Field.record("kind{kind}", :once, [Field.value("item", :once)]))
   input = page_of("advert=a advert=a advert=a item=b item=b advert=a")
   expect divide(
-    Schema("list", parts),
+    kinds(200, :once).schema,
     input,
     limit: 100_000,
     skip_repeats: true,
@@ -159,12 +145,8 @@ test "a refusal's position counts the skipped repeats" {
 }
 
 test "ties or an answer that are too big are refused at the last value, even if it's skipped" {
-  kinds = ["a", "b"].map(letter => {
-    Field.record(letter.repeat(5000), :any_number, [Field.value("item", :once)])
-  })
-
   columns = List.filled_by(500, column => Field.value("column{column}", :once))
-  schema = Schema("list", each(kinds, [Field.value("item", :once)] + columns))
+  schema = each(long_named_kinds(), Schema("list", [Field.value("item", :once)] + columns))
   input = page_of("item=a item=a item=b item=b ".repeat(50))
   expect divide(
     schema,

@@ -1,7 +1,8 @@
 import boundaries {
   Division, Field, InvalidPin, Missing, Penalties, Pin, PinConflict, Schema, SearchTooBig, divide,
 }
-import ./helpers { firms_with_sites, outline, people, plain_firms, values_of }
+import ../bench/workloads { people }
+import ./helpers { firms_with_sites, outline, plain_firms, values_of }
 
 const person: List<Text> = ["person"]
 
@@ -10,7 +11,7 @@ fn summary(division: Division) -> Text {
 }
 
 fn divide_people(labels: Str, pins: [Pin]) -> Division {
-  divide(people(), values_of(labels), pins: pins)
+  divide(people().schema, values_of(labels), pins: pins)
 }
 
 test "a tie is settled by a pin that its boundary is there, or that it isn't" {
@@ -44,8 +45,12 @@ test "pins can make a field keep a later value, in any order and however often t
 
 test "pins can keep a value that would be cheaper left stray" {
   pins = [Pin.held(1, person), Pin.held(2, person), Pin.no_start(2, person)]
-  division =
-    divide(people(), values_of("name email phone"), Penalties { out_of_order: 10 }, pins: pins)
+  division = divide(
+    people().schema,
+    values_of("name email phone"),
+    Penalties { out_of_order: 10 },
+    pins: pins,
+  )
   expect summary(division) == "person(0 1 2) for 10, with 0 ties"
   expect division.records[0].out_of_order.size == 1
 }

@@ -1,5 +1,6 @@
 import boundaries { Division, InvalidPin, Pin, PinConflict, Schema, divide }
-import ./helpers { outline, page_of, people, plain_firms }
+import ../bench/workloads { people }
+import ./helpers { outline, page_of, plain_firms }
 
 const person: List<Text> = ["person"]
 
@@ -7,7 +8,7 @@ fn summary(division: Division) -> Text {
   "{outline(division)} for {division.cost}, skipping {division.skipped}"
 }
 
-fn skipping(page: Str, pins: [Pin] = [], schema: Schema = people()) -> Division {
+fn skipping(page: Str, pins: [Pin] = [], schema: Schema = people().schema) -> Division {
   divide(schema, page_of(page), pins: pins, skip_repeats: true)
 }
 
@@ -15,9 +16,9 @@ test "a doubled name starts a second person only if the switch is off, as it is 
   page = "name=Ada name=Ada phone=1"
   expect summary(skipping(page)) == "person(0 2) stray(1) for 0, skipping [1]"
 
-  off = divide(people(), page_of(page), skip_repeats: false)
+  off = divide(people().schema, page_of(page), skip_repeats: false)
   expect summary(off) == "person(0) person(1 2) for 0, skipping []"
-  expect divide(people(), page_of(page)) == off
+  expect divide(people().schema, page_of(page)) == off
 }
 
 test "a repeated phone fills no place" {
@@ -72,7 +73,7 @@ test "a doubled name is skipped in each of 100,000 people" {
 }
 
 test "an empty input has no records, skips nothing and is never refused" {
-  expect divide(people(), [], limit: 1, skip_repeats: true)
+  expect divide(people().schema, [], limit: 1, skip_repeats: true)
     == Division { records: [], strays: [], cost: 0, ties: [], skipped: [] }
 }
 

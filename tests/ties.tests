@@ -1,5 +1,6 @@
 import boundaries { Field, Penalties, Schema, divide }
-import ./helpers { firms, outline, people, values_of }
+import ../bench/workloads { people }
+import ./helpers { firms, outline, plain_firms, values_of }
 
 // Puts the boundaries that weren't chosen in parentheses.
 fn ties_in(schema: Schema, labels: Str, penalties: Penalties = Penalties {}) -> List<Text> {
@@ -10,15 +11,15 @@ fn ties_in(schema: Schema, labels: Str, penalties: Penalties = Penalties {}) -> 
 }
 
 test "a clear division has no ties" {
-  expect ties_in(people(), "name phone phone name email").is_empty()
+  expect ties_in(people().schema, "name phone phone name email").is_empty()
 }
 
 test "a phone that could be either person's ties the boundary between them" {
   labels = "name phone phone phone"
-  expect ties_in(people(), labels)
+  expect ties_in(people().schema, labels)
     == ["(person end 1)", "(person start 2)", "person end 2", "person start 3"]
 
-  records = divide(people(), values_of(labels)).records
+  records = divide(people().schema, values_of(labels)).records
   expect records.map(record => (record.is_start_tied, record.is_end_tied))
     == [(false, true), (true, false)]
 }
@@ -37,19 +38,12 @@ test "a subrecord that could be of either kind is tied, and gets the first" {
 }
 
 test "a tie that moves no boundary isn't marked" {
-  expect ties_in(people(), "name phone phone phone email", Penalties { missing: 9 }).is_empty()
+  expect ties_in(people().schema, "name phone phone phone email", Penalties { missing: 9 })
+    .is_empty()
 }
 
 test "a firm's phone and its contact's could be the other way around, and aren't marked" {
-  phone = Field.value("phone", :optional)
-  contact: List<Field> = [Field.value("name", :once), phone, Field.value("email", :optional)]
-  schema = Schema("firm", [
-    Field.value("title", :once),
-    phone,
-    Field.record("contact", :any_number, contact),
-  ])
-
-  division = divide(schema, values_of("title name phone phone email"))
+  division = divide(plain_firms(), values_of("title name phone phone email"))
   expect outline(division) == "firm(0 contact(1 2 4) 3)" and division.cost == 2
   expect division.records[0].out_of_order == [3] and division.ties.is_empty()
 }

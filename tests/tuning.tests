@@ -47,18 +47,23 @@ fn expect_dropping_is_safe(seed: u64) {
   expect cheapest_moves(case, Tuning { patience: none }) == cheapest_moves(case, no_shortcuts)
 }
 
-// Each record has another mix of fields, so the automaton keeps growing until it's trimmed.
-fn varied_case(seed: u64) -> Case {
-  var rng = random.new(seed), labels = List<Text>()
+// Rows of twelve columns, f0 to f11, of which only the first is required.
+fn twelve_columns() -> Shape {
   fields =
     List.filled_by(12, at => Shape { name: "f{at}", least: Int(at == 0), most: 1, fields: [] })
+  Shape { name: "top", least: 0, most: none, fields }
+}
+
+// Each record has another mix of fields, so the automaton keeps growing until it's trimmed.
+fn varied_case(seed: u64) -> Case {
+  top = twelve_columns()
+  var rng = random.new(seed), labels = List<Text>()
   for _ in 0..100 {
-    for field in fields {
+    for field in top.fields {
       if rng.below(3) > 0 { labels.push(field.name) }
     }
   }
 
-  top = Shape { name: "top", least: 0, most: none, fields }
   Case { top, labels, prices: Prices { missing: 2, stray: 2, out_of_order: 2 } }
 }
 
@@ -170,10 +175,8 @@ fn expect_same_with_pins(seed: u64, tuning: Tuning) {
 // With its first id gone, any column could start every row. That's a tie at each value.
 test "sifting a long stream needs little more than each value's allowance" {
   set_time_limit(120s)
-  fields =
-    List.filled_by(12, at => Shape { name: "f{at}", least: Int(at == 0), most: 1, fields: [] })
   labels = List.filled_by(12 * 600, at => "f{at % 12}")[each(0, 1)..]
-  top = Shape { name: "top", least: 0, most: none, fields }
+  top = twelve_columns()
   case = Case { top, labels, prices: Prices { missing: 3, stray: 4, out_of_order: 0 } }
   tuning = Tuning { lattice_bytes: 0, sweep_size: 5000 }
   var budget = Budget(3_000_000, labels.size)
