@@ -1,10 +1,9 @@
 import boundaries { Field, Missing, Occurs, Penalties, Schema, divide }
 import ../bench/workloads { people, rows, years }
-import ./helpers { firms, firms_with_sites, outline, values_of }
+import ./helpers { firms, firms_with_sites, outline, summary, values_of }
 
 fn divided(schema: Schema, labels: Str, penalties: Penalties = Penalties {}) -> Text {
-  division = divide(schema, values_of(labels), penalties)
-  "{outline(division)} for {division.cost}"
+  summary(divide(schema, values_of(labels), penalties))
 }
 
 test "a second name starts a second person" {
@@ -21,14 +20,15 @@ test "an unknown label is stray, and doesn't end its record" {
 
 test "the penalties decide whether a value too many is stray or starts a record" {
   labels = "name phone phone phone"
-  expect divided(people().schema, labels) == "person(0 1 2) person(3) for 3"
+  expect divided(people().schema, labels) == "person(0 1 2) person(3) for 3, with 4 ties"
   expect divided(people().schema, labels, Penalties { missing: 9 })
-    == "person(0 1 2) stray(3) for 4"
+    == "person(0 1 2) stray(3) for 4, with 2 ties"
 }
 
 test "a single value isn't overwritten by a later one" {
   penalties = Penalties { missing: 9 }
-  expect divided(people().schema, "name email email", penalties) == "person(0 1) stray(2) for 4"
+  expect divided(people().schema, "name email email", penalties)
+    == "person(0 1) stray(2) for 4, with 2 ties"
 }
 
 test "an earlier value is stray if the later one fits better" {
@@ -39,12 +39,14 @@ test "an earlier value is stray if the later one fits better" {
 
 test "a single value that would start its record isn't overwritten by a later one" {
   any_order = Penalties { missing: 9, stray: 1, out_of_order: 0 }
-  expect divided(people().schema, "email name email", any_order) == "person(0 1) stray(2) for 1"
+  expect divided(people().schema, "email name email", any_order)
+    == "person(0 1) stray(2) for 1, with 4 ties"
 
   phone = Field.value("phone", :once)
   schema =
     Schema("firm", [Field.record("site", :once, [phone]), Field.value("title", :once), phone])
-  expect divided(schema, "phone phone title phone") == "firm(site(0) 2 3) stray(1) for 4"
+  expect divided(schema, "phone phone title phone")
+    == "firm(site(0) 2 3) stray(1) for 4, with 6 ties"
 }
 
 // No boundary moves here, so no tie would warn that the earlier `a` had been passed over.
@@ -121,7 +123,8 @@ test "a value that interrupts a subrecord is out of order" {
 
 test "values are still kept together when nothing is charged" {
   free = Penalties { missing: 0, stray: 0, out_of_order: 0 }
-  expect divided(people().schema, "name phone name email", free) == "person(0 1) person(2 3) for 0"
+  expect divided(people().schema, "name phone name email", free)
+    == "person(0 1) person(2 3) for 0, with 8 ties"
 }
 
 test "the largest penalties and counts don't overflow" {

@@ -29,6 +29,15 @@ fn record_outline(record: Record) -> Text {
   "{record.name}({parts.sorted().map(part => part.1).join(" ")})"
 }
 
+// Such as "person(0 2) stray(1) for 0, with 4 ties, skipping [1]". It leaves out the ties or the
+// skipped repeats if there are none.
+pub fn summary(division: Division) -> Text {
+  var text = "{outline(division)} for {division.cost}"
+  if not division.ties.is_empty() { text += ", with {division.ties.size} ties" }
+  if not division.skipped.is_empty() { text += ", skipping {division.skipped}" }
+  text
+}
+
 pub fn unlimited() -> Budget { Budget(Int.max_value(), 0) }
 
 pub fn all_steps(grammar: Grammar, state: State, label: Str, role: Role = :free) -> List<Step> {

@@ -2,13 +2,9 @@ import boundaries {
   Division, Field, InvalidPin, Missing, Penalties, Pin, PinConflict, Schema, SearchTooBig, divide,
 }
 import ../bench/workloads { people }
-import ./helpers { firms_with_sites, outline, plain_firms, values_of }
+import ./helpers { firms_with_sites, plain_firms, summary, values_of }
 
 const person: List<Text> = ["person"]
-
-fn summary(division: Division) -> Text {
-  "{outline(division)} for {division.cost}, with {division.ties.size} ties"
-}
 
 fn divide_people(labels: Str, pins: [Pin]) -> Division {
   divide(people().schema, values_of(labels), pins: pins)
@@ -22,24 +18,22 @@ test "a tie is settled by a pin that its boundary is there, or that it isn't" {
   (position, is_there) = each((2, true), (3, false))
   tie = first.ties.first_where(tie => tie.side == :start and tie.position == position)
     else panic("that start is tied")
-  expect summary(divide_people(labels, [tie.pin(is_there)]))
-    == "person(0 1) person(2 3 4 5) for 2, with 0 ties"
+  expect summary(divide_people(labels, [tie.pin(is_there)])) == "person(0 1) person(2 3 4 5) for 2"
   expect summary(divide_people(labels, first.ties.map(other => other.pin(other.is_chosen))))
-    == "person(0 1 2) person(3 4 5) for 2, with 0 ties"
+    == "person(0 1 2) person(3 4 5) for 2"
 }
 
 test "what a pin forces is listed and charged as usual" {
   split = divide_people("name phone email", [Pin.start(1, person)])
-  expect summary(split) == "person(0) person(1 2) for 3, with 0 ties"
+  expect summary(split) == "person(0) person(1 2) for 3"
   expect split.records[1].missing == [Missing { name: "name", count: 1 }]
-  expect summary(divide_people("name phone email", [Pin.stray(1)]))
-    == "person(0 2) stray(1) for 4, with 0 ties"
+  expect summary(divide_people("name phone email", [Pin.stray(1)])) == "person(0 2) stray(1) for 4"
 }
 
 test "pins can make a field keep a later value, in any order and however often they're given" {
   pins: List<Pin> = [Pin.end(2, person), Pin.no_start(2, person)]
   division = divide_people("name email email", pins)
-  expect summary(division) == "person(0 2) stray(1) for 4, with 0 ties"
+  expect summary(division) == "person(0 2) stray(1) for 4"
   expect divide_people("name email email", each(pins.reversed(), pins + pins)) == division
 }
 
@@ -51,21 +45,21 @@ test "pins can keep a value that would be cheaper left stray" {
     Penalties { out_of_order: 10 },
     pins: pins,
   )
-  expect summary(division) == "person(0 1 2) for 10, with 0 ties"
+  expect summary(division) == "person(0 1 2) for 10"
   expect division.records[0].out_of_order.size == 1
 }
 
 test "a value in the middle of a contact can be pinned as the firm's own" {
   division =
     divide(plain_firms(), values_of("title name phone phone email"), pins: [Pin.held(2, ["firm"])])
-  expect summary(division) == "firm(0 contact(1 3 4) 2) for 2, with 0 ties"
+  expect summary(division) == "firm(0 contact(1 3 4) 2) for 2"
   expect division.records[0].out_of_order == [2]
 }
 
 test "a contact's end can be pinned" {
   division =
     divide(plain_firms(), values_of("title name phone"), pins: [Pin.end(1, ["firm", "contact"])])
-  expect summary(division) == "firm(0 contact(1) 2) for 2, with 0 ties"
+  expect summary(division) == "firm(0 contact(1) 2) for 2"
 }
 
 // Only the first phone can start the last name's record, and a split would have dropped that state.

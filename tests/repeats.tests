@@ -1,12 +1,8 @@
 import boundaries { Division, InvalidPin, Pin, PinConflict, Schema, divide }
 import ../bench/workloads { people }
-import ./helpers { outline, page_of, plain_firms }
+import ./helpers { page_of, plain_firms, summary }
 
 const person: List<Text> = ["person"]
-
-fn summary(division: Division) -> Text {
-  "{outline(division)} for {division.cost}, skipping {division.skipped}"
-}
 
 fn skipping(page: Str, pins: [Pin] = [], schema: Schema = people().schema) -> Division {
   divide(schema, page_of(page), pins: pins, skip_repeats: true)
@@ -17,7 +13,7 @@ test "a doubled name starts a second person only if the switch is off, as it is 
   expect summary(skipping(page)) == "person(0 2) stray(1) for 0, skipping [1]"
 
   off = divide(people().schema, page_of(page), skip_repeats: false)
-  expect summary(off) == "person(0) person(1 2) for 0, skipping []"
+  expect summary(off) == "person(0) person(1 2) for 0"
   expect divide(people().schema, page_of(page)) == off
 }
 
@@ -34,20 +30,20 @@ test "values that differ, or aren't neighbors, aren't repeats" {
     ("name=Ada phone=1 phone=2", "person(0 1 2)"),
     ("name=x email=x", "person(0 1)"),
   )
-  expect summary(skipping(page)) == "{records} for 0, skipping []"
+  expect summary(skipping(page)) == "{records} for 0"
 }
 
 test "a doubled stray is charged once, and a stray keeps equal values apart" {
   expect summary(skipping("name=Ada advert=Buy advert=Buy phone=1"))
     == "person(0 3) stray(1) stray(2) for 4, skipping [2]"
-  expect summary(skipping("name=Ada advert=Buy name=Ada"))
-    == "person(0) person(2) stray(1) for 4, skipping []"
+  expect summary(skipping("name=Ada advert=Buy name=Ada")) == "person(0) person(2) stray(1) for 4"
 }
 
 test "the ties' positions count the repeats, and can be pinned" {
   page = "name=Ada phone=1 phone=2 phone=2 phone=3 name=Bo email=b"
   division = skipping(page)
-  expect summary(division) == "person(0 1 2) person(4 5 6) stray(3) for 2, skipping [3]"
+  expect summary(division)
+    == "person(0 1 2) person(4 5 6) stray(3) for 2, with 4 ties, skipping [3]"
   expect division.ties.map(tie => "{tie.side} {tie.position}")
     == ["end 1", "start 2", "end 2", "start 4"]
   expect division.records[0].is_end_tied and division.records[1].is_start_tied
@@ -85,8 +81,7 @@ test "a pin can say that a repeat is a real neighbor" {
 
 test "a pin on a value's first showing speaks for its repeat, and one on the repeat makes it real" {
   page = "name=Ada name=Ada phone=1"
-  expect summary(skipping(page, [Pin.start(1, person)]))
-    == "person(0) person(1 2) for 0, skipping []"
+  expect summary(skipping(page, [Pin.start(1, person)])) == "person(0) person(1 2) for 0"
   expect summary(skipping(page, [Pin.stray(0)]))
     == "person(2) stray(0) stray(1) for 7, skipping [1]"
 }
