@@ -25,7 +25,7 @@ pub data Arc { to: StateId, action: Size, cost: i128 }
 // A split of some state, as in moves.Split.
 pub data Rival { record: RuleId, state: StateId, most_added: i128 }
 
-// A state's price leaves out its two copies, and includes its place in the search's frontier.
+// A state's bytes leave out its two copies, and include its place in the search's frontier.
 const state_bytes = 256
 const rival_bytes = 64
 const arc_bytes = 64

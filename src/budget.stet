@@ -1,6 +1,6 @@
 // Counts the memory that one call holds, and refuses the call before that's too much.
 //
-// Whatever can outgrow the schema is charged as it's made, at a fixed price in bytes. A price
+// Whatever can outgrow the schema is charged as it's made, at a fixed number of bytes. That number
 // allows for a list's spare room and the allocator's rounding, and bench/memory.stet checks the
 // total against real memory. Only this module can read the limit, and all that it does with it is
 // fail. So a call does the same work under every limit until it's refused.
@@ -38,7 +38,7 @@ pub type Account =
   | carried
   | lasting
 
-// The price of a copy of one of the schema's names.
+// The bytes of a copy of one of the schema's names.
 pub fn name_bytes(name: Str) -> Int { 16 + name.size + name.size / 3 }
 
 pub type Budget { room: i128, held: [Int; 5] = [0; 5], position: Size = 0 }
@@ -47,7 +47,8 @@ pub fn Budget.new(limit: Limit, values: Size) -> Budget {
   Budget { room: i128(limit) + i128(allowance_per_value - value_bytes) * values }
 }
 
-pub fn Budget.reach(edit self, position: Size) { @position = position }
+// Says which value a refusal would be at.
+pub fn Budget.set_position(edit self, position: Size) { @position = position }
 
 pub fn Budget.charge(edit self, account: Account, bytes: Int) fails SearchTooBig {
   if bytes > @room { fail SearchTooBig { position: @position } }

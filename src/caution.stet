@@ -23,7 +23,7 @@ pub type Caution {
   may_split: List<Bool>,
   // How far the splits are stopped on each side of a phantom. It doubles, so that few searches are
   // needed. A stretch's own length wouldn't do, since those of nearby pins run together.
-  reach: Size = 1,
+  margin: Size = 1,
 }
 
 pub fn Caution.new(demands: Demands, size: Size) -> Caution {
@@ -61,7 +61,7 @@ pub fn Caution.barred_after(self, position: Size) -> List<RuleId> {
 // Makes sure that a later search can't repeat this path's wrong guesses. The path is the number of
 // each value's action.
 pub fn Caution.learn(edit self, schema: Schema, input: [Labeled], actions: [Action], path: [Size]) {
-  if path.any(action => actions[action].is_phantom) { @reach *= 2 }
+  if path.any(action => actions[action].is_phantom) { @margin *= 2 }
 
   // Where each field's values begin in its open record, until they've been watched.
   var first: List<Size?> = List.filled(schema.rule_count(), none)
@@ -85,15 +85,15 @@ pub fn Caution.shortcuts(self) -> Int {
 // Watches a field's values from one position to another. It goes as far again on each side, or the
 // same guess could move along by one value in each of many searches.
 fn Caution.watch(edit self, input: [Labeled], from: Size, to: Size) {
-  reach = to - from
-  for position in max(from - reach, 0)..min(to + reach + 1, input.size) {
+  length = to - from
+  for position in max(from - length, 0)..min(to + length + 1, input.size) {
     if input[position].label == input[to].label { @is_watched[position] = true }
   }
 }
 
 // Moves a phantom further from its pin, so that it has to pay for more values that it can't take.
 fn Caution.stop_splits(edit self, position: Size) {
-  for near in max(position - @reach, 0)..min(position + @reach + 1, @may_split.size) {
+  for near in max(position - @margin, 0)..min(position + @margin + 1, @may_split.size) {
     @may_split[near] = false
   }
 }

@@ -116,7 +116,7 @@ fn can_finish(
 ) -> Bool {
   for position in from..input.size {
     if fillings.is_empty() or fillings.has(Filling {}) { break }
-    budget.reach(position)
+    budget.set_position(position)
     fillings = advance(schema, fillings, input[position].label, [], edit budget)
   }
 
@@ -138,7 +138,7 @@ pub fn find_conflict(
     count = (possible + impossible) / 2
     var trial = settled
     for position in possible..count {
-      budget.reach(position)
+      budget.set_position(position)
       trial = advance(schema, trial, input[position].label, demands.at(position), edit budget)
     }
 

@@ -52,7 +52,7 @@ pub type Floors {
   ceilings: List<Ceiling?>,
   // The last of these is for where the search is, and the rest are ahead of it.
   rows: List<Row>,
-  // The price of the most rows that it holds at once.
+  // The bytes of the most rows that it holds at once.
   pub readonly row_bytes: Int,
   // How much too high the ceilings ahead are known to be.
   saved: Int = 0,

@@ -14,11 +14,11 @@ pub data Edge { from: u32, to: u32, action: u32 }
 
 pub const edge_bytes = 25
 
-// The price of each of a layer's edges, while that layer is being swept or scored.
+// The bytes of each of a layer's edges, while that layer is being swept or scored.
 const sweeping_bytes = 120
 const scoring_bytes = 400
 
-// The price of each value of a sample path.
+// The bytes of each value of a sample path.
 const path_bytes = 24
 
 pub data Lattice {
@@ -124,7 +124,7 @@ pub fn Lattice.keep_paths_to(edit self, take targets: Set<Size>, edit budget: Bu
 }
 
 // The new layer is often put where an old one was, and the gap that's left there may be nearly as
-// large as it is. An edge's price allows for that or for a list's spare room, but not for both.
+// large as it is. An edge's bytes allow for that or for a list's spare room, but not for both.
 fn Lattice.set_layer(edit self, position: Size, take edges: List<Edge>) {
   edges.shrink_to_fit()
   @layers[position] = edges
@@ -148,7 +148,7 @@ pub fn Lattice.sample_path(self, edit budget: Budget) -> List<Size> {
 // A field with a swap still to come, and how many values it may be given before here.
 pub data Promise { field: RuleId, room: Int }
 
-// The price of a state's copy, while its layer or the one before is being worked on.
+// The bytes of a state's copy, while its layer or the one before is being worked on.
 fn copy_bytes(promises: [Promise]) -> Int { 280 + 56 * promises.size }
 
 // Drops the paths that have a phantom, or a swap with no spare to swap with. A state may be on both
@@ -293,10 +293,10 @@ data Tail { edge: Size, rest: Size, out_of_order: Int }
 // The state where a tail starts, and a field for each earlier spare that the tail displaces.
 data Start { state: Size, displaced: List<RuleId> = [] }
 
-// The price of a start and its tail, while its value or the one before is being worked on.
+// The bytes of a start and its tail, while its value or the one before is being worked on.
 fn Start.bytes(self) -> Int { 300 + 30 * @displaced.size }
 
-// The prices of what's kept until the route has been chosen.
+// The bytes of what's kept until the route has been chosen.
 const tail_bytes = 30
 const best_edge_bytes = 10
 

@@ -57,7 +57,7 @@ pub fn Move.ends(self, schema: Schema, record: RuleId) -> Bool {
   self is :place(placement) and placement.closed_records(schema).has(record)
 }
 
-// The price of one copy of the records that it opens.
+// The bytes of one copy of the records that it opens.
 pub fn Move.bytes(self) -> Int {
   if self is :place(placement) { 20 * placement.opens.size } else { 0 }
 }
@@ -88,7 +88,7 @@ pub type Tally { pub readonly seen: u32 = 0, pub readonly placed: u32 = 0, stage
 
 pub fn Tally.is_passed(self) -> Bool { @stage.is_passed }
 
-// Two Bools would make a tally larger than its price allows for.
+// Two Bools would make a tally larger than `tally_bytes`.
 table Stage      | is_passed: Bool | is_watched: Bool {
   open           | false           | false
   passed         | true            | false
@@ -111,7 +111,7 @@ pub fn State.between_records() -> State { State { innermost: stream, tallies: [T
 // The field has to be one of an open record's.
 pub fn State.tally(self, field: Rule) -> Tally { @tallies[field.slot] }
 
-// The price of one copy.
+// The bytes of one copy.
 pub fn State.bytes(self) -> Int { 48 + tally_bytes * @tallies.size }
 
 // Whether a state has forgotten nothing that could make a move break a rule.
@@ -164,7 +164,7 @@ const step_bytes = 256
 // A state on the way to a placement.
 data Approach { opens: List<Opening> = [], score: Score = Score {}, state: State }
 
-// The price of an approach, or of a step that's made from it, as one of a list.
+// The bytes of an approach, or of a step that's made from it, as one of a list.
 fn Approach.bytes(self) -> Int { step_bytes + @state.bytes() + 32 * @opens.size }
 
 spec fn Approach.is_safe_from(self, schema: Schema, from: State) -> Bool {

@@ -49,7 +49,7 @@ test "an invalid pin's message says what's wrong" {
     == "pin 0 is invalid: the schema has no kind of record with the path [person, phone]"
 }
 
-test "the pins' order and repeats change neither their demands nor their price" {
+test "the pins' order and repeats change neither their demands nor their bytes" {
   pins: List<Pin> = [
     Pin.no_end(1, ["firm", "site"]),
     Pin.end(1, ["firm"]),

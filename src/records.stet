@@ -91,7 +91,7 @@ pub fn Record.subrecords_named(self, name: Str) -> List<Record> {
 
 const record_bytes = 160
 
-// The price of a record apart from its values and subrecords, which have their own.
+// The bytes of a record apart from its values and subrecords, which have their own.
 fn Record.bytes(self) -> Int {
   record_bytes + name_bytes(@name) + @missing.sum(field => 64 + name_bytes(field.name))
 }
@@ -327,7 +327,7 @@ fn Assembly.place(
   )
 }
 
-// Finishes the innermost open record, and returns its price.
+// Finishes the innermost open record, and returns its bytes.
 fn Assembly.close(
   edit self,
   schema: Schema,

@@ -25,7 +25,7 @@ fn find_skipped(input: [Labeled], pins: [Pin]) -> List<Bool> {
   is_skipped
 }
 
-// The price of a value's position, and of its place in the shorter input and in that one's demands.
+// The bytes of a value's position, and of its place in the shorter input and in that one's demands.
 const shortened_bytes = 100
 
 // Chooses for the input without its repeats, and then puts those back as strays that cost
@@ -66,7 +66,7 @@ pub fn choose_without_repeats(
     }
   }
 
-  budget.reach(max(input.size - 1, 0))
+  budget.set_position(max(input.size - 1, 0))
   for edit tie in choice.ties { tie.position = positions[tie.position] }
   choice.route.moves = with_strays(
     choice.route.moves,

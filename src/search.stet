@@ -54,13 +54,13 @@ const bytes_per_visit = 25
 // wide.
 const beams_to_strain = 8
 
-// The price of what a survey has cost by each position.
+// The bytes that a survey keeps for each position.
 const surveyed_bytes = 100
 
 // A state, its number in the lattice, and the lowest cost of reaching it.
 data Node { state: StateId, number: Size, cost: i128 }
 
-// The price of a phantom's node, or of the one that it's opened from, while they're being linked.
+// The bytes of a phantom's node, or of the one that it's opened from, while they're being linked.
 const phantom_bytes = 150
 
 type Search {
@@ -124,7 +124,7 @@ pub fn cheapest_divisions(
       and result.has_no_phantoms()
   }
 
-  // Even the first state has a price, and there'd be no value to refuse it at.
+  // Even the first state takes memory, and there'd be no value to refuse it at.
   if input.is_empty() { return Lattice {} }
 
   var caution = Caution(demands, input.size), may_conflict = true
@@ -217,7 +217,7 @@ fn Search.lay_out(
     if route is none {
       room = @tuning.lattice_bytes + @tuning.lattice_allowance * position
       if budget.held_in(:edges) > room { break }
-      budget.reach(position)
+      budget.set_position(position)
       @survey_if_strained(grammar, input, caution, position, edit budget)
     }
 
@@ -258,7 +258,7 @@ fn Search.scout_on(
     edges = if position < layers.size {
       replace(edit layers[position], [])
     } else {
-      budget.reach(position)
+      budget.set_position(position)
       @survey_if_strained(grammar, input, caution, position, edit budget)
       @step(grammar, input, caution, position, edit budget)
     }
@@ -283,7 +283,7 @@ fn Search.route_along(
   proved require @is_safe(grammar.schema)
   claim if succeeds { @is_safe(grammar.schema) }
 
-  // This includes the price of one list of waypoints.
+  // This includes the bytes of one list of waypoints.
   held_before = budget.held_in(:lasting)
   var first = Sieve.for_findings(edit budget)
   @sift(edit first, waypoints, grammar, input, caution, edit budget)
@@ -503,7 +503,7 @@ fn Search.advance(
     @strain += @frontier.size + (budget.held_in(:cache) - cached) / bytes_per_visit
   }
 
-  reached = @reach(grammar.schema, symbol, demands)
+  reached = @successors(grammar.schema, symbol, demands)
   var is_kept = reached.map(node => not @is_beaten(grammar.schema, node, reached, barred))
   @apply_floors(grammar, reached, edit is_kept, edit budget)
 
@@ -514,7 +514,7 @@ fn Search.advance(
 
     for arc in @automaton.arcs_from(source.state, symbol) {
       if not @meets(grammar.schema, arc, demands) { continue }
-      to = @places[arc.to] else panic("`reach` has followed every arc")
+      to = @places[arc.to] else panic("`successors` has followed every arc")
       if is_kept[to] and source.cost + arc.cost == reached[to].cost {
         budget.charge(:edges, edge_bytes)
         edges.push(Edge { from: u32(source.number), to: u32(to), action: u32(arc.action) })
@@ -544,7 +544,7 @@ inline fn Search.meets(self, schema: Schema, arc: Arc, demands: [Demand]) -> Boo
 }
 
 // Returns every state that's one move from the frontier, and notes their places in that list.
-fn Search.reach(edit self, schema: Schema, symbol: Symbol, demands: [Demand]) -> List<Node> {
+fn Search.successors(edit self, schema: Schema, symbol: Symbol, demands: [Demand]) -> List<Node> {
   proved require @places.size <= @automaton.states.size
   proved require every place in @places { place is none }
   claim @has_placed(result) and @places.size == @automaton.states.size

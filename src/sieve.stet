@@ -23,7 +23,7 @@ data Variant {
   has_wrong_guess: Bool = false,
 }
 
-// The price of a variant and its merit, while its value or the next is being worked on.
+// The bytes of a variant and its merit, while its value or the next is being worked on.
 fn Variant.bytes(self) -> Int { 600 + 112 * @promises.size + 60 * @displaced.size }
 
 // An edge between two variants. It's wrong if it or a later one in its record has a wrong guess.
@@ -31,10 +31,10 @@ data Link { edge: Edge, is_stray: Bool, is_wrong: Bool }
 
 const link_bytes = 35
 
-// The price of each of a layer's links, while that layer is being scored.
+// The bytes of each of a layer's links, while that layer is being scored.
 const scoring_bytes = 400
 
-// The price of a value's options, and of its action on the route.
+// The bytes of a value's options, and of its action on the route.
 fn bytes_of(options: [u32]) -> Int { 80 + 8 * options.size }
 
 // What a path is chosen by, in this order, where the lowest wins. Its two places are among the best
