@@ -26,22 +26,27 @@ pub SearchTooBig is Shown {
   }
 }
 
-// What's charged to one of these is freed together.
+// Each charge goes to one of these, so that it can be freed along with the others like it.
 pub type Account =
-  // The automaton's states and arcs.
+  // What's remembered about states, which is the automaton and their spots in a sketch.
   | cache
-  // The lattice's edges.
-  | edges
+  // The paths that are kept, which are a lattice's edges, or a sieve's and what it links them with.
+  | paths
+  // The fillings that the search for a conflict may have to go back to.
+  | fillings
   // What's only needed while one state or one value is dealt with.
   | scratch
   // The scratch of the value before, in a pass that builds each value's from the last.
   | carried
+  // All else. It's held until the call ends, unless it's refunded or freed from a checkpoint.
   | lasting
 
 // The bytes of a copy of one of the schema's names.
 pub fn name_bytes(name: Str) -> Int { 16 + name.size + name.size / 3 }
 
-pub type Budget { room: i128, held: [Int; 5] = [0; 5], position: Size = 0 }
+const accounts = Account.all.size
+
+pub type Budget { room: i128, held: [Int; accounts] = [0; accounts], position: Size = 0 }
 
 pub fn Budget.new(limit: Limit, values: Size) -> Budget {
   Budget { room: i128(limit) + i128(allowance_per_value - value_bytes) * values }
@@ -65,12 +70,32 @@ pub fn Budget.held_in(self, account: Account) -> Int { @held[Int(account)] }
 
 pub fn Budget.clear(edit self, account: Account) { @refund(account, @held[Int(account)]) }
 
-// Frees all that has been charged since the lasting account held this much, and the others nothing.
-pub fn Budget.keep_only_lasting(edit self, bytes: Int) {
-  @refund(:lasting, @held_in(:lasting) - bytes)
+// What the lasting account held at some time.
+pub type Checkpoint { lasting: Int }
+
+pub fn Budget.checkpoint(self) -> Checkpoint { Checkpoint { lasting: @held_in(:lasting) } }
+
+// Frees what the lasting account has gained since a checkpoint.
+pub fn Budget.free_since(edit self, checkpoint: Checkpoint) {
+  @refund(:lasting, @held_in(:lasting) - checkpoint.lasting)
+}
+
+// Frees all that's held by a search that began at this checkpoint.
+pub fn Budget.end_search(edit self, checkpoint: Checkpoint) {
+  @free_since(checkpoint)
   @clear(:cache)
-  @clear(:edges)
+  @clear(:paths)
   @end_pass()
+}
+
+// A budget for a search that runs inside another. It has the room that's left and a cache of its
+// own, and it takes over the scratch. Dropping it frees all that it was charged, and this budget
+// mustn't be charged until then.
+pub fn Budget.lend(edit self) -> Budget {
+  var loan = copy self
+  loan.held[Int(Account.cache)] = 0
+  @end_pass()
+  loan
 }
 
 // Keeps the scratch for one more value, and frees what was kept before.

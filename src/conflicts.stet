@@ -143,20 +143,20 @@ pub fn find_conflict(
     }
 
     bytes = trial.sum(filling => filling.bytes())
-    budget.charge(:lasting, bytes)
-    is_possible = can_finish(schema, input, trial, count, edit budget)
-    budget.refund(:lasting, bytes)
-    if is_possible {
-      budget.clear(:cache)
-      budget.charge(:cache, bytes)
+    budget.charge(:fillings, bytes)
+    if can_finish(schema, input, trial, count, edit budget) {
+      // These take the place of those that were settled.
+      budget.clear(:fillings)
+      budget.charge(:fillings, bytes)
       settled = trial
       possible = count
     } else {
+      budget.refund(:fillings, bytes)
       impossible = count
     }
   }
 
-  budget.clear(:cache)
+  budget.clear(:fillings)
   budget.end_pass()
   if possible == input.size { none } else { PinConflict { position: possible } }
 }

@@ -115,7 +115,7 @@ pub fn Lattice.keep_paths_to(edit self, take targets: Set<Size>, edit budget: Bu
     // Stopping here keeps repeated sweeps from going over the whole input each time.
     if position < @swept and kept.size == @layers[position].size { break }
     targets = Set.of(kept.map(edge => edge.from))
-    budget.refund(:edges, edge_bytes * (@layers[position].size - kept.size))
+    budget.refund(:paths, edge_bytes * (@layers[position].size - kept.size))
     @set_layer(position, kept)
   }
 
@@ -203,12 +203,12 @@ pub fn Lattice.drop_wrong_guesses(
           copied + [original[position][edge.from]]
         }
 
-        budget.charge(:edges, edge_bytes)
+        budget.charge(:paths, edge_bytes)
         edges.push(Edge { from: u32(from), to: u32(to), action: edge.action })
       }
     }
 
-    budget.refund(:edges, edge_bytes * @layers[position].size)
+    budget.refund(:paths, edge_bytes * @layers[position].size)
     budget.carry_scratch()
     @set_layer(position, edges)
     @states = proof_only(@states.with_item_at(position, copied))

@@ -128,12 +128,12 @@ pub fn cheapest_divisions(
   if input.is_empty() { return Lattice {} }
 
   var caution = Caution(demands, input.size), may_conflict = true
-  held_before = budget.held_in(:lasting)
+  checkpoint = budget.checkpoint()
   loop {
     decreases caution.shortcuts()
 
     var lattice = cheapest_paths(grammar, input, caution, edit budget, tuning) else {
-      budget.keep_only_lasting(held_before)
+      budget.end_search(checkpoint)
       fail find_conflict(grammar.schema, input, demands, edit budget)
         else panic("a search finds a path if there's a division")
     }
@@ -146,7 +146,7 @@ pub fn cheapest_divisions(
     caution.learn(grammar.schema, input, lattice.actions, sample)
     if caution.shortcuts() >= shortcuts { panic("a path that's dropped has a new wrong guess") }
     _ = (take lattice, take sample)
-    budget.keep_only_lasting(held_before)
+    budget.end_search(checkpoint)
 
     // Wrong guesses can hide a conflict until the search has no shortcuts left.
     if may_conflict {
@@ -216,14 +216,14 @@ fn Search.lay_out(
 
     if route is none {
       room = @tuning.lattice_bytes + @tuning.lattice_allowance * position
-      if budget.held_in(:edges) > room { break }
+      if budget.held_in(:paths) > room { break }
       budget.set_position(position)
       @survey_if_strained(grammar, input, caution, position, edit budget)
     }
 
     var edges = @step(grammar, input, caution, position, edit budget)
     if route is some(actions) {
-      budget.refund(:edges, edge_bytes * edges.count(edge => edge.action != actions[position]))
+      budget.refund(:paths, edge_bytes * edges.count(edge => edge.action != actions[position]))
       edges = edges.filter(edge => edge.action == actions[position])
       @frontier = @frontier.filter(node => edges.any(edge => edge.to == node.number))
     }
@@ -264,7 +264,7 @@ fn Search.scout_on(
     }
 
     scouting.follow(grammar.schema, @automaton.actions, edges, edit budget)
-    budget.refund(:edges, edge_bytes * edges.size)
+    budget.refund(:paths, edge_bytes * edges.size)
   }
 
   scouting.finish(edit budget)
@@ -283,8 +283,9 @@ fn Search.route_along(
   proved require @is_safe(grammar.schema)
   claim if succeeds { @is_safe(grammar.schema) }
 
-  // This includes the bytes of one list of waypoints.
-  held_before = budget.held_in(:lasting)
+  // Every list of waypoints is as long, so the charge for these can stand for any that replace
+  // them.
+  checkpoint = budget.checkpoint()
   var first = Sieve.for_findings(edit budget)
   @sift(edit first, waypoints, grammar, input, caution, edit budget)
   Findings { right, options, preferred } = take first.findings(edit budget)
@@ -292,7 +293,7 @@ fn Search.route_along(
     // If only a wrong guess goes on from a waypoint, the records that end there aren't options.
     if fewer.count(each => each.is_between) < waypoints.count(each => each.is_between) {
       _ = (take waypoints, take options, take preferred)
-      budget.refund(:lasting, budget.held_in(:lasting) - held_before)
+      budget.free_since(checkpoint)
 
       // allow(may-not-terminate): there are fewer waypoints between records each time.
       return @route_along(fewer, grammar, input, caution, edit budget)
@@ -382,13 +383,8 @@ fn Search.survey_if_strained(
 
   // The survey has a cache of its own.
   @keep_only_frontier(grammar, edit budget)
-  (cached, lasting) = (budget.held_in(:cache), budget.held_in(:lasting))
-  budget.clear(:cache)
-  budget.charge(:lasting, cached)
-  found = survey(sketch, grammar, input, caution, edit budget, @tuning)
-  budget.refund(:lasting, budget.held_in(:lasting) - lasting)
-  budget.clear(:cache)
-  budget.charge(:cache, cached)
+  var loan = budget.lend()
+  found = survey(sketch, grammar, input, caution, edit loan, @tuning)
   var known = Floors(sketch, input.size, take found else return, edit budget)
 
   // It has just been growing, so one more value could take more than all those before it.
@@ -417,7 +413,7 @@ fn survey(
   for position in 0..input.size {
     edges = search.step(grammar, input, caution, position, edit budget)
     scouting.follow(grammar.schema, search.automaton.actions, edges, edit budget)
-    budget.refund(:edges, edge_bytes * edges.size)
+    budget.refund(:paths, edge_bytes * edges.size)
     costs.push(search.between_records()?.cost)
   }
 
@@ -516,7 +512,7 @@ fn Search.advance(
       if not @meets(grammar.schema, arc, demands) { continue }
       to = @places[arc.to] else panic("`successors` has followed every arc")
       if is_kept[to] and source.cost + arc.cost == reached[to].cost {
-        budget.charge(:edges, edge_bytes)
+        budget.charge(:paths, edge_bytes)
         edges.push(Edge { from: u32(source.number), to: u32(to), action: u32(arc.action) })
       }
     }
@@ -654,7 +650,7 @@ fn Search.add_phantoms(
   var copies = List<Edge>()
   for edge in edges {
     for to in opened[edge.to] {
-      budget.charge(:edges, edge_bytes)
+      budget.charge(:paths, edge_bytes)
       action = @automaton.with_phantom(edge.action, edit budget)
       copies.push(Edge { ..edge, to: u32(to), action: u32(action) })
     }
@@ -672,7 +668,7 @@ fn Search.trim_cache(edit self, grammar: Grammar, edit budget: Budget) {
   }
 
   // One value can take the cache well past its size, so a large lattice has to leave it more room.
-  others = (@floors?.row_bytes else 0) + min(budget.held_in(:edges), @tuning.lattice_bytes) / 2
+  others = (@floors?.row_bytes else 0) + min(budget.held_in(:paths), @tuning.lattice_bytes) / 2
 
   // The frontier's own states, and their neighbors, would be needed again at once.
   wanted = if budget.held_in(:cache) + others > @tuning.cache_bytes {

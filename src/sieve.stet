@@ -64,8 +64,16 @@ data Notes {
   best: Scout = Scout(),
 }
 
-// What the second keeps, which is the best edges that may still be on the preferred route.
-data Trail { is_between: List<Bool>, best: Lattice = Lattice {} }
+// What the second keeps.
+data Trail {
+  // Whether the preferred route is between records, at each waypoint.
+  is_between: List<Bool>,
+  // The best edges that may still be on it.
+  best: Lattice = Lattice {},
+}
+
+// The bytes of each Bool in `is_between`.
+const flag_bytes = 1
 
 type Kept = notes(Notes) | trail(Trail)
 
@@ -84,7 +92,7 @@ pub type Sieve {
 pub fn Sieve.for_findings(edit budget: Budget) -> Sieve { sieve_of(:notes(Notes {}), edit budget) }
 
 pub fn Sieve.for_route(preferred: [Waypoint], edit budget: Budget) -> Sieve {
-  budget.charge(:edges, preferred.size)
+  budget.charge(:paths, flag_bytes * preferred.size)
   sieve_of(
     :trail(Trail { is_between: preferred.map(waypoint => waypoint.is_between) }),
     edit budget,
@@ -93,7 +101,7 @@ pub fn Sieve.for_route(preferred: [Waypoint], edit budget: Budget) -> Sieve {
 
 fn sieve_of(take kept: Kept, edit budget: Budget) -> Sieve {
   sieve = Sieve { kept }
-  budget.charge(:edges, sieve.variants[0].bytes())
+  budget.charge(:paths, sieve.variants[0].bytes())
   sieve
 }
 
@@ -128,16 +136,16 @@ pub fn Sieve.sift(
     end = @betweens[index + 1].map(number => later.get_or_insert(Variant { number }, later.size))
     if index + 1 == count {
       last = later.keys()
-      budget.charge(:edges, last.sum(variant => variant.bytes()))
+      budget.charge(:paths, last.sum(variant => variant.bytes()))
     }
 
     links = @link(grammar, actions, index, edit later, edit budget)
     if index < count {
-      budget.refund(:edges, edge_bytes * @waiting.layers[index].size)
+      budget.refund(:paths, edge_bytes * @waiting.layers[index].size)
       @waiting.layers[index] = []
       layers.push((links, end))
     } else {
-      budget.refund(:edges, link_bytes * links.size)
+      budget.refund(:paths, link_bytes * links.size)
     }
   }
 
@@ -153,11 +161,11 @@ pub fn Sieve.sift(
 
   while layers.pop() is some((links, end)) {
     (right, best) = @score(grammar, actions, links, edit budget)
-    budget.refund(:edges, link_bytes * links.size)
+    budget.refund(:paths, link_bytes * links.size)
     @kept.add(grammar.schema, actions, right, best, end, edit budget)
   }
 
-  budget.refund(:edges, @variants.sum(variant => variant.bytes()))
+  budget.refund(:paths, @variants.sum(variant => variant.bytes()))
   @waiting = Lattice { layers: @waiting.layers.split_off(count) }
   @betweens.remove_range(0, count)
   @variants = last
@@ -204,7 +212,7 @@ fn Sieve.link(
       (known, bytes) = (variants.size, before.bytes())
       from = variants.get_or_insert(before, known)
       if from == known { budget.charge(:scratch, bytes) }
-      budget.charge(:edges, link_bytes)
+      budget.charge(:paths, link_bytes)
       links.push(Link { edge: Edge { ..edge, from: u32(from), to: u32(to) }, is_stray, is_wrong })
     }
   }
@@ -298,7 +306,7 @@ fn Kept.add(
       }
 
       budget.carry_scratch()
-      budget.charge(:edges, edge_bytes * best.size)
+      budget.charge(:paths, edge_bytes * best.size)
       trail.best.layers.push(best)
     }
   }
@@ -317,7 +325,7 @@ pub data Findings {
 // Every value has to have been sifted.
 pub fn Sieve.findings(take self, edit budget: Budget) -> Findings {
   :notes(notes) = take @kept else panic("this sieve is for findings")
-  budget.clear(:edges)
+  budget.clear(:paths)
   Findings {
     right: notes.right.finish(edit budget),
     options: notes.options,
@@ -328,6 +336,6 @@ pub fn Sieve.findings(take self, edit budget: Budget) -> Findings {
 // The action of each value on the preferred route. Every value has to have been sifted.
 pub fn Sieve.route(take self, edit budget: Budget) -> List<u32> {
   :trail(trail) = @kept else panic("this sieve is for the route")
-  budget.clear(:edges)
+  budget.clear(:paths)
   trail.best.layers.map(layer => layer[0].action)
 }
