@@ -18,9 +18,9 @@ pub data Penalties {
   out_of_order: u32 = 2,
 }
 
-// Only the cost says whether divisions are equally good. The other fields help to choose among
-// those that are.
-internal data Score is Ordered {
+// Only the cost says whether divisions are equally good. preference.stet uses the other fields to
+// choose among those that are.
+internal data Score {
   // A penalty times a field's minimum can be too large for an Int.
   cost: i128 = 0,
   strays: Int = 0,

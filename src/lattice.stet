@@ -1,8 +1,8 @@
 // The divisions that a search has kept, as a graph in which each path is one division.
 import ./automaton { Action }
 import ./budget { Budget }
-import ./costs { Score }
 import ./moves { Grammar, Move, State, is_safe_step }
+import ./preference { Counts, Merit, is_left_stray, is_preferred }
 import ./ranks { Ranks }
 import ./records { Labeled }
 import ./schema { RuleId, Schema }
@@ -290,6 +290,9 @@ pub data Route { moves: List<Move>, cost: i128 }
 // The rest of a path: its first edge, and where the rest of that is among the next value's tails.
 data Tail { edge: Size, rest: Size, out_of_order: Int }
 
+// The tails that are compared are level by all the earlier steps.
+fn Tail.merit(self) -> Merit { Merit { out_of_order: @out_of_order } }
+
 // The state where a tail starts, and a field for each earlier spare that the tail displaces.
 data Start { state: Size, displaced: List<RuleId> = [] }
 
@@ -300,12 +303,8 @@ fn Start.bytes(self) -> Int { 300 + 30 * @displaced.size }
 const tail_bytes = 30
 const best_edge_bytes = 10
 
-// The cheapest path. Of several, it has the fewest strays, and then the fewest records. Then it
-// leaves the latest values stray, so that none is kept in place of an earlier one. Then it has the
-// fewest out of order, and last, its earliest moves are preferred.
-//
-// Without pins it has no swaps, since keeping the earlier value is always as cheap. Only the proof
-// needs the input.
+// The cheapest path, or of several, the one that preference.stet puts first. Only the proof needs
+// the input.
 pub fn Lattice.preferred_route(
   self,
   grammar: Grammar,
@@ -369,21 +368,21 @@ pub fn Lattice.preferred_route(
   route
 }
 
-// For each value, the edges that reach a state with the best cost, strays and records. Any path
-// along them is as good as any other by those measures.
+// For each value, the edges that reach a state with the lowest cost, and then the best merit by
+// steps 2 and 3. Any path along them is as good as any other by those measures.
 fn Lattice.best_edges(self, may_swap: Bool, edit budget: Budget) -> List<List<Size>> {
   claim if succeeds { result.size == @layers.size }
 
-  var found = List<List<Size>>(), behind = Map.of_pairs([(Size(0), Score {})])
+  var found = List<List<Size>>(), behind = Map.of_pairs([(Size(0), (i128(0), Counts {}))])
   for layer in @layers {
     budget.carry_scratch()
     budget.charge(:scratch, scoring_bytes * layer.size)
-    var arrivals = List<(Size, Score)>(), lowest = Map<Size, Score>()
+    var arrivals = List<(Size, (i128, Counts))>(), lowest = Map<Size, (i128, Counts)>()
     for index, edge in layer {
       action = @actions[edge.action]
       if not may_swap and action.move is :place(placement) and placement.is_swap { continue }
-      before = behind.get(edge.from) else continue
-      score = Score { ..before.plus(action.score), out_of_order: 0 }
+      (cost, counts) = behind.get(edge.from) else continue
+      score = (cost + action.score.cost, counts.plus(action.score))
       arrivals.push((index, score))
       edit known = lowest.get_or_insert(edge.to, score)
       if score < known { known = score }
@@ -399,8 +398,9 @@ fn Lattice.best_edges(self, may_swap: Bool, edit budget: Budget) -> List<List<Si
   found
 }
 
-// Puts these edges in front of the next value's tails, and returns the best tail for each start. If
-// any of them leaves this value stray, it returns only those that do.
+// Puts these edges in front of the next value's tails, and returns the best tail for each start, by
+// steps 4 to 6 of a merit. So if any of them leaves this value stray, it returns only those that
+// do.
 fn Lattice.longer_tails(
   self,
   position: Size,
@@ -422,34 +422,11 @@ fn Lattice.longer_tails(
       (known, bytes) = (tails.size, start.bytes())
       edit best = tails.get_or_insert(start, tail)
       rival = @actions[layer[best.edge].action].move
-      if (out_of_order, action.move.preference()) < (best.out_of_order, rival.preference()) {
-        best = tail
-      }
+      if is_preferred(tail.merit(), action.move, best.merit(), rival) { best = tail }
 
       if tails.size > known { budget.charge(:scratch, bytes) }
     }
   }
 
   if dropping.is_empty() { keeping } else { dropping }
-}
-
-// Whether a move's value ends up stray, given the spares that later moves displace. It updates
-// those for the value before. A field loses its latest spares first.
-pub fn is_left_stray(move: Move, edit displaced: List<RuleId>) -> Bool {
-  match move {
-    :stray => true
-    :spare(field) => {
-      index = displaced.find(field) else return false
-      _ = displaced.remove(index)
-      true
-    }
-    :place(placement) => {
-      if placement.is_displacing {
-        displaced.push(placement.field)
-        displaced.sort()
-      }
-
-      false
-    }
-  }
 }

@@ -3,6 +3,7 @@
 import random
 import ../tests/cases { Case, seeds_in }
 import ../tests/helpers { all_steps, random_roles, unlimited }
+import ./costs { Score }
 import ./moves { State }
 import ./spares
 
@@ -90,8 +91,8 @@ test "just the paths with an impossible swap are dropped" (batch: u32) {
   }
 }
 
-// What a path is chosen by, in this order.
-data Rank is Ordered { score: Score, latest_kept: List<Bool>, out_of_order: Int }
+// What a path is chosen by, in this order. Its score is its cost, its strays and its records.
+data Rank is Ordered { score: (i128, Int, Int), latest_kept: List<Bool>, out_of_order: Int }
 
 fn rank_of(grammar: Grammar, input: [Labeled], path: [Action]) -> Rank {
   var total = Score {}
@@ -99,7 +100,7 @@ fn rank_of(grammar: Grammar, input: [Labeled], path: [Action]) -> Rank {
 
   placements = spares.settle(grammar, path.map(action => action.move), proof_only(input))
   Rank {
-    score: Score { ..total, out_of_order: 0 },
+    score: (total.cost, total.strays, total.records),
     latest_kept: placements.map(placement => placement is not none).reversed(),
     out_of_order: total.out_of_order,
   }
@@ -148,6 +149,6 @@ fn expect_best_route(grammar: Grammar, input: [Labeled], lattice: Lattice, paths
   chosen = paths.first_where(path => path.map(action => action.move) == route.moves)
     else panic("the route isn't one of the paths")
   rank = rank_of(grammar, input, chosen)
-  expect route.cost == best.score.cost and rank.score == best.score
+  expect route.cost == best.score.0 and rank.score == best.score
   expect rank == best or is_unfinished(route.moves)
 }

@@ -62,16 +62,6 @@ pub fn Move.bytes(self) -> Int {
   if self is :place(placement) { 20 * placement.opens.size } else { 0 }
 }
 
-// The last resort for choosing among equally good moves, where the lowest wins. It fills early
-// fields, and lets a record run for as long as it can. Pinning a spare doesn't change its turn.
-pub fn Move.preference(self) -> (Int, Int, Int) {
-  match self {
-    :place(placement) => (Int(placement.is_like_spare()), placement.field, placement.closes)
-    :spare(field) => (1, field, 0)
-    :stray => (2, 0, 0)
-  }
-}
-
 // What the pins mean for the moves that a value can make, apart from its boundaries.
 pub type Role =
   | free

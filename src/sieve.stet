@@ -3,15 +3,16 @@
 // It's given the layers one at a time, by a search that a scout has told where the cheapest paths
 // are between records. So once a record has ended, it's known which of its edges are on those
 // paths, which of its guesses were wrong and which of its spares were displaced. The sieve then
-// picks the best edge into each state. Those lead back along the path that Lattice.preferred_route
-// would choose.
+// picks the best edge into each state, by the order in preference.stet. Those lead back along the
+// path that Lattice.preferred_route would choose.
 //
 // The best paths to different states may never run together, so even their edges can be too many.
 // One sieve finds where the preferred route is between records, and a second finds its moves.
 import ./automaton { Action }
 import ./budget { Budget }
-import ./lattice { Edge, Lattice, Promise, edge_bytes, is_left_stray, promises_before }
+import ./lattice { Edge, Lattice, Promise, edge_bytes, promises_before }
 import ./moves { Grammar }
+import ./preference { Merit, is_left_stray, is_preferred, preference_of }
 import ./schema { RuleId, Schema }
 import ./scout { Scout, Waypoint }
 
@@ -36,21 +37,6 @@ const scoring_bytes = 400
 
 // The bytes of a value's options, and of its action on the route.
 fn bytes_of(options: [u32]) -> Int { 80 + 8 * options.size }
-
-// What a path is chosen by, in this order, where the lowest wins. Its two places are among the best
-// paths to the variants after the same value.
-data Merit is Ordered {
-  wrong_links: Int = 0,
-  // With pins, a swap that's possible doesn't count.
-  swaps: Int = 0,
-  strays: Int = 0,
-  records: Int = 0,
-  // The first place goes to those that leave the latest values stray.
-  place_by_strays: Int = 0,
-  out_of_order: Int = 0,
-  // The first place goes to the one whose earliest moves are preferred.
-  place_by_moves: Int = 0,
-}
 
 // The best path to a variant, and the index of its last link.
 data Leader { merit: Merit, link: Size }
@@ -186,7 +172,7 @@ fn Sieve.link(
 ) -> List<Link> {
   budget.carry_scratch()
   later = variants.keys()
-  by_number = grouped(later)
+  by_number = in_lattice_order(later)
   variants.clear()
   var links = List<Link>()
   for edge in @waiting.layers[index] {
@@ -220,9 +206,9 @@ fn Sieve.link(
   links
 }
 
-// The indexes of each state's variants. Where two paths are otherwise level, the one whose promises
-// were met with first wins, as it does in a lattice. So those with the same promises go together.
-fn grouped(variants: [Variant]) -> Map<Size, List<Size>> {
+// The indexes of each state's variants, with those that have the same promises together. That's the
+// order that a lattice meets them in, which `is_preferred` relies on.
+fn in_lattice_order(variants: [Variant]) -> Map<Size, List<Size>> {
   var groups = List.filled_by(variants.size, at => Size(at)).group_by(at => variants[at].number)
   for _, edit group in groups {
     if group.size == 1 { continue }
@@ -246,11 +232,12 @@ fn Sieve.score(
   for index, link in links {
     before = (@leaders.get(link.edge.from) else none)?.merit else continue
     action = actions[link.edge.action]
+
+    // This is the latest value so far, so keeping it puts a path behind all that leave it stray.
     merit = Merit {
       wrong_links: before.wrong_links + Int(link.is_wrong),
       swaps: before.swaps + Int(action.is_guess() and not grammar.has_pins),
-      strays: before.strays + action.score.strays,
-      records: before.records + action.score.records,
+      counts: before.counts.plus(action.score),
       place_by_strays: before.place_by_strays + if link.is_stray { 0 } else { @leaders.size },
       out_of_order: before.out_of_order + action.score.out_of_order,
       place_by_moves: before.place_by_moves,
@@ -260,16 +247,24 @@ fn Sieve.score(
     if leaders.size <= link.edge.to { leaders.grow_to(Int(link.edge.to) + 1, none) }
     if leaders[link.edge.to] is some(known) {
       rival = actions[links[known.link].edge.action].move
-      if (known.merit, rival.preference()) <= (merit, action.move.preference()) { continue }
+      if not is_preferred(merit, action.move, known.merit, rival) { continue }
     }
 
     leaders[link.edge.to] = Leader { merit, link: index }
   }
 
+  best = renumber_places(edit leaders, actions, links)
+  @leaders = leaders
+  (right, best)
+}
+
+// Brings the two places in each leader's merit up to date with its last link, and counts them from
+// 0 again. Returns the edges of those links, in the order of their places by moves.
+fn renumber_places(edit leaders: [Leader?], actions: [Action], links: [Link]) -> List<Edge> {
   var ranked = leaders.filter_map(leader => leader)
   ranked.sort_by(leader => {
     move = actions[links[leader.link].edge.action].move
-    (leader.merit.place_by_moves, move.preference(), leader.link)
+    (leader.merit.place_by_moves, preference_of(move), leader.link)
   })
 
   stray_places = Set.of(ranked.map(leader => leader.merit.place_by_strays)).keys().sorted()
@@ -279,8 +274,7 @@ fn Sieve.score(
     leaders[links[leader.link].edge.to] = Leader { ..leader, merit }
   }
 
-  @leaders = leaders
-  (right, ranked.map(leader => links[leader.link].edge))
+  ranked.map(leader => links[leader.link].edge)
 }
 
 fn Kept.add(
