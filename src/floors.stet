@@ -48,7 +48,7 @@ const spot_bytes = 50
 
 pub type Floors {
   sketch: Sketch,
-  // One before each value and one after the last, or else no ceilings at all.
+  // One before each value and one after the last. The survey that looks for them has none yet.
   ceilings: List<Ceiling?>,
   // The last of these is for where the search is, and the rest are ahead of it.
   rows: List<Row>,
@@ -84,8 +84,6 @@ pub fn Floors.new(
 pub fn Floors.release(take self, edit budget: Budget) {
   budget.refund(:lasting, @row_bytes + ceiling_bytes * @ceilings.size)
 }
-
-pub fn Floors.has_ceilings(self) -> Bool { not @ceilings.is_empty() }
 
 // Takes note of what a search has cost, if it's between records at this position. A better way to a
 // shared ceiling is a better way to all the later ones. Without this, each mistake of the search

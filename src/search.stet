@@ -14,6 +14,7 @@ import ./floors { Ceiling, Floors, ceilings_of }
 import ./lattice { Edge, Lattice, are_safe, edge_bytes }
 import ./moves { Grammar, State }
 import ./pins { Demand, Demands, meets_all }
+import ./pruning { Pruning, is_hopeless }
 import ./records { Labeled }
 import ./schema { RuleId, Schema, stream }
 import ./scout { Scout, Waypoint }
@@ -58,7 +59,7 @@ const beams_to_strain = 8
 const surveyed_bytes = 100
 
 // A state, its number in the lattice, and the lowest cost of reaching it.
-data Node { state: StateId, number: Size, cost: i128 }
+pub data Node { state: StateId, number: Size, cost: i128 }
 
 // The bytes of a phantom's node, or of the one that it's opened from, while they're being linked.
 const phantom_bytes = 150
@@ -80,8 +81,7 @@ type Search {
   sketch: Sketch? = none,
   // How much more work the latest values have taken than a survey of them would.
   strain: Int = 0,
-  // A survey's own floors have no ceilings.
-  floors: Floors? = none,
+  pruning: Pruning = :off,
 }
 
 // This holds between values.
@@ -173,7 +173,7 @@ fn cheapest_paths(
   if lattice.layers.size < input.size {
     waypoints = try search.scout_on(grammar, input, caution, take lattice.layers, edit budget)
     (route, options) = search.route_along(waypoints, grammar, input, caution, edit budget)
-    search.release_floors(edit budget)
+    search.pruning.turn_off(edit budget)
     lattice = search.lay_out(grammar, input, caution, route, edit budget)
       else panic("a sieve's route is a path")
     lattice.options = options
@@ -183,7 +183,7 @@ fn cheapest_paths(
   lattice.actions = search.automaton.actions
 
   // The passes that follow can use its memory.
-  search.release_floors(edit budget)
+  search.pruning.turn_off(edit budget)
   _ = take search
   budget.clear(:cache)
   lattice.keep_paths_to(Set.of([finish.number]), edit budget)
@@ -390,10 +390,10 @@ fn Search.survey_if_strained(
   // It has just been growing, so one more value could take more than all those before it.
   known.move_to(grammar, input, caution.demands, position)
   @frontier = @frontier.filter(node => {
-    node.cost + known.of(grammar, node.state, @automaton.states[node.state], edit budget) <= 0
+    not is_hopeless(edit known, grammar, @automaton.states, node, edit budget)
   })
 
-  @floors = known
+  @pruning = :exact(known)
 }
 
 // Finds ceilings, by a search that only follows the states whose costs and floors are lowest. It
@@ -407,7 +407,8 @@ fn survey(
   tuning: Tuning,
 ) -> List<Ceiling?>? {
   budget.charge(:lasting, surveyed_bytes * input.size)
-  var search = Search { tuning, floors: Floors(sketch, input.size, [], edit budget) }
+  floors = Floors(sketch, input.size, [], edit budget)
+  var search = Search { tuning, pruning: :beam(floors, tuning.beam_width) }
   var scouting = Scout(), costs: List<i128?> = [0]
   search.start(grammar, edit budget)
   for position in 0..input.size {
@@ -418,10 +419,6 @@ fn survey(
   }
 
   ceilings_of(costs, try scouting.finish(edit budget))
-}
-
-fn Search.release_floors(edit self, edit budget: Budget) {
-  if take @floors.take() is some(released) { released.release(edit budget) }
 }
 
 // Moves past the value at this position, and returns its edges, with those of any phantoms.
@@ -447,8 +444,8 @@ fn Search.step(
       )
   }
 
-  between = if @floors is none { none } else { @between_records() }
-  if edit @floors is some(known) {
+  between = if @pruning is :exact(_) { @between_records() } else { none }
+  if edit @pruning.floors() is some(known) {
     if between is some(node) { known.compare(position, node.cost) }
     known.move_to(grammar, input, caution.demands, position + 1)
   }
@@ -501,7 +498,7 @@ fn Search.advance(
 
   reached = @successors(grammar.schema, symbol, demands)
   var is_kept = reached.map(node => not @is_beaten(grammar.schema, node, reached, barred))
-  @apply_floors(grammar, reached, edit is_kept, edit budget)
+  @pruning.apply(grammar, @automaton.states, reached, edit is_kept, edit budget)
 
   spec after = reached.map(node => @automaton.states.get(node.state) else State.between_records())
   var edges = List<Edge>()
@@ -576,31 +573,6 @@ fn Search.is_beaten(self, schema: Schema, node: Node, reached: [Node], barred: [
   })
 }
 
-// Drops the nodes that are hopeless, or in a survey, all but the most promising.
-fn Search.apply_floors(
-  edit self,
-  grammar: Grammar,
-  reached: [Node],
-  edit is_kept: [Bool],
-  edit budget: Budget,
-) {
-  edit known = @floors else return
-  var totals = List<(i128, Size)>()
-  for index, node in reached {
-    if not is_kept[index] { continue }
-    state = @automaton.states[node.state]
-    total = node.cost + known.of(grammar, node.state, state, edit budget)
-    if known.has_ceilings() {
-      is_kept[index] = total <= 0
-    } else if state.innermost != stream {
-      totals.push((total, index))
-    }
-  }
-
-  totals.sort()
-  for (_, index) in totals[min(@tuning.beam_width, totals.size)..] { is_kept[index] = false }
-}
-
 // Whether each of these edges leads to a phantom, from where one of the real ones does.
 spec fn Search.are_phantoms(self, edges: [Edge], real: [Edge]) -> Bool {
   every edge in edges {
@@ -668,7 +640,8 @@ fn Search.trim_cache(edit self, grammar: Grammar, edit budget: Budget) {
   }
 
   // One value can take the cache well past its size, so a large lattice has to leave it more room.
-  others = (@floors?.row_bytes else 0) + min(budget.held_in(:paths), @tuning.lattice_bytes) / 2
+  others =
+    (@pruning.floors()?.row_bytes else 0) + min(budget.held_in(:paths), @tuning.lattice_bytes) / 2
 
   // The frontier's own states, and their neighbors, would be needed again at once.
   wanted = if budget.held_in(:cache) + others > @tuning.cache_bytes {
@@ -689,5 +662,5 @@ fn Search.keep_only_frontier(edit self, grammar: Grammar, edit budget: Budget) {
   ids = @automaton.keep_only(grammar, @frontier.map(node => node.state), edit budget)
   for index, id in ids { @frontier[index].state = id }
   @places.clear()
-  if edit @floors is some(known) { known.forget_states() }
+  if edit @pruning.floors() is some(known) { known.forget_states() }
 }
