@@ -1,9 +1,9 @@
 // Drops states by their floors, which floors.stet explains.
 import ./budget { Budget }
 import ./floors { Floors }
+import ./frontier { Node }
 import ./moves { Grammar, State }
 import ./schema { stream }
-import ./search { Node }
 
 pub type Pruning =
   // A search has no floors unless it has made a survey.
@@ -32,7 +32,8 @@ pub fn Pruning.apply(
   match edit self {
     :off => {}
     :exact(floors) => for index, node in nodes {
-      if is_kept[index] and is_hopeless(edit floors, grammar, states, node, edit budget) {
+      if is_kept[index]
+          and is_hopeless(edit floors, grammar, node, states[node.state], edit budget) {
         is_kept[index] = false
       }
     }
@@ -55,11 +56,11 @@ pub fn Pruning.apply(
 pub fn is_hopeless(
   edit floors: Floors,
   grammar: Grammar,
-  states: [State],
   node: Node,
+  state: State,
   edit budget: Budget,
 ) -> Bool {
-  node.cost + floors.of(grammar, node.state, states[node.state], edit budget) > 0
+  node.cost + floors.of(grammar, node.state, state, edit budget) > 0
 }
 
 // Frees its floors.

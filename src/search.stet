@@ -6,17 +6,18 @@
 // Most lattices are thin, since all but a few paths soon lose. But rows whose order says little can
 // be cut at any column for the same price, until the input ends. A lattice that grows too long is
 // dropped, and the search goes through the input again with a scout's help, as sieve.stet explains.
-import ./automaton { Arc, Automaton, StateId, Symbol }
+import ./automaton { Symbol }
 import ./budget { Budget }
 import ./caution { Caution }
 import ./conflicts { find_conflict }
 import ./floors { Ceiling, Floors, ceilings_of }
+import ./frontier { Frontier, Splits }
 import ./lattice { Edge, Lattice, are_safe, edge_bytes }
-import ./moves { Grammar, State }
-import ./pins { Demand, Demands, meets_all }
+import ./moves { Grammar }
+import ./pins { Demands }
 import ./pruning { Pruning, is_hopeless }
 import ./records { Labeled }
-import ./schema { RuleId, Schema, stream }
+import ./schema { RuleId, stream }
 import ./scout { Scout, Waypoint }
 import ./sieve { Findings, Sieve }
 import ./sketch { Sketch }
@@ -58,23 +59,9 @@ const beams_to_strain = 8
 // The bytes that a survey keeps for each position.
 const surveyed_bytes = 100
 
-// A state, its number in the lattice, and the lowest cost of reaching it.
-pub data Node { state: StateId, number: Size, cost: i128 }
-
-// The bytes of a phantom's node, or of the one that it's opened from, while they're being linked.
-const phantom_bytes = 150
-
 type Search {
   tuning: Tuning,
-  automaton: Automaton = Automaton(),
-  // The states that the values so far can lead to.
-  frontier: List<Node> = [],
-  // How many numbers the frontier has used, counting those of the states that were beaten.
-  numbers: Size = 1,
-  // Each state's place in the frontier that's being built. These are all none between values.
-  places: List<Size?> = [],
-  // What the frontier's numbers stand for.
-  numbered: ProofOnly<List<State>> = proof_only([State.between_records()]),
+  frontier: Frontier = Frontier(),
   // The kinds of record that a pin stops from starting, as in Caution.barred_after.
   barred: List<RuleId> = [],
   // There's a sketch for as long as a survey may still be made.
@@ -82,31 +69,6 @@ type Search {
   // How much more work the latest values have taken than a survey of them would.
   strain: Int = 0,
   pruning: Pruning = :off,
-}
-
-// This holds between values.
-spec fn Search.is_safe(self, schema: Schema) -> Bool {
-  @automaton.is_safe(schema)
-    and @has_numbered(@frontier)
-    and @numbered.size == @numbers
-    and @places.size <= @automaton.states.size
-    and every place in @places { place is none }
-}
-
-spec fn Search.has_numbered(self, nodes: [Node]) -> Bool {
-  every node in nodes {
-    node.number < @numbered.size
-      and node.state < @automaton.states.size
-      and @numbered[node.number] == @automaton.states[node.state]
-  }
-}
-
-// Whether `places` says where each of these nodes is, and has nothing else.
-spec fn Search.has_placed(self, nodes: [Node]) -> Bool {
-  (every index, node in nodes { node.number == index and node.state < @automaton.states.size })
-    and every state, entry in @places {
-      if entry is some(place) { place < nodes.size and nodes[place].state == state }
-    }
 }
 
 // Returns a lattice whose paths are the cheapest divisions that keep the pins, or that has the
@@ -179,8 +141,8 @@ fn cheapest_paths(
     lattice.options = options
   }
 
-  finish = try search.between_records()
-  lattice.actions = search.automaton.actions
+  finish = try search.frontier.between_records()
+  lattice.actions = search.frontier.automaton.actions
 
   // The passes that follow can use its memory.
   search.pruning.turn_off(edit budget)
@@ -200,19 +162,19 @@ fn Search.lay_out(
   route: [u32]?,
   edit budget: Budget,
 ) -> Lattice? {
-  proved require @is_safe(grammar.schema)
+  proved require @frontier.is_safe(grammar.schema)
   claim if succeeds and result is some(found) {
-    @is_safe(grammar.schema)
-      and found.is_safe(grammar.schema, input, @automaton.actions)
+    @frontier.is_safe(grammar.schema)
+      and found.is_safe(grammar.schema, input, @frontier.automaton.actions)
       and (route is none or found.layers.size == input.size)
   }
 
-  @start(grammar, edit budget)
+  @frontier.start(grammar, edit budget)
   var lattice = Lattice {}, unswept = 0
   for position in 0..input.size {
-    invariant @is_safe(grammar.schema) and lattice.layers.size == position
-    invariant lattice.is_safe(grammar.schema, input, @automaton.actions)
-    invariant lattice.states[position] == @numbered
+    invariant @frontier.is_safe(grammar.schema) and lattice.layers.size == position
+    invariant lattice.is_safe(grammar.schema, input, @frontier.automaton.actions)
+    invariant lattice.states[position] == @frontier.numbered
 
     if route is none {
       room = @tuning.lattice_bytes + @tuning.lattice_allowance * position
@@ -225,15 +187,15 @@ fn Search.lay_out(
     if route is some(actions) {
       budget.refund(:paths, edge_bytes * edges.count(edge => edge.action != actions[position]))
       edges = edges.filter(edge => edge.action == actions[position])
-      @frontier = @frontier.filter(node => edges.any(edge => edge.to == node.number))
+      @frontier.retain((node, _) => edges.any(edge => edge.to == node.number))
     }
 
     if edges.is_empty() { return none }
     unswept += edges.size
     lattice.layers.push(edges)
-    lattice.states = proof_only(lattice.states + [@numbered])
+    lattice.states = proof_only(lattice.states + [@frontier.numbered])
     if unswept > @tuning.sweep_size {
-      lattice.keep_paths_to(@frontier_numbers(), edit budget)
+      lattice.keep_paths_to(@frontier.node_numbers(), edit budget)
       unswept = 0
     }
   }
@@ -250,8 +212,8 @@ fn Search.scout_on(
   take layers: List<List<Edge>>,
   edit budget: Budget,
 ) -> List<Waypoint>? {
-  proved require @is_safe(grammar.schema)
-  claim if succeeds { @is_safe(grammar.schema) }
+  proved require @frontier.is_safe(grammar.schema)
+  claim if succeeds { @frontier.is_safe(grammar.schema) }
 
   var scouting = Scout()
   for position in 0..input.size {
@@ -263,7 +225,7 @@ fn Search.scout_on(
       @step(grammar, input, caution, position, edit budget)
     }
 
-    scouting.follow(grammar.schema, @automaton.actions, edges, edit budget)
+    scouting.follow(grammar.schema, @frontier.automaton.actions, edges, edit budget)
     budget.refund(:paths, edge_bytes * edges.size)
   }
 
@@ -280,8 +242,8 @@ fn Search.route_along(
   caution: Caution,
   edit budget: Budget,
 ) -> (List<u32>, List<List<u32>>) {
-  proved require @is_safe(grammar.schema)
-  claim if succeeds { @is_safe(grammar.schema) }
+  proved require @frontier.is_safe(grammar.schema)
+  claim if succeeds { @frontier.is_safe(grammar.schema) }
 
   // Every list of waypoints is as long, so the charge for these can stand for any that replace
   // them.
@@ -321,42 +283,34 @@ fn Search.sift(
   caution: Caution,
   edit budget: Budget,
 ) {
-  proved require @is_safe(grammar.schema)
-  claim if succeeds { @is_safe(grammar.schema) }
+  proved require @frontier.is_safe(grammar.schema)
+  claim if succeeds { @frontier.is_safe(grammar.schema) }
 
-  @start(grammar, edit budget)
+  @frontier.start(grammar, edit budget)
   var unswept = 0
   for position in 0..input.size {
-    invariant @is_safe(grammar.schema)
+    invariant @frontier.is_safe(grammar.schema)
 
     edges = @step(grammar, input, caution, position, edit budget)
     Waypoint { is_between, earliest_origin, .. } = waypoints[position + 1]
-    @frontier = @frontier.filter(node => {
-      if @is_between(node) { is_between } else { earliest_origin <= position }
+    @frontier.retain((_, state) => {
+      if state.innermost == stream { is_between } else { earliest_origin <= position }
     })
 
     unswept += edges.size
-    sifting.add(edges, @between_records()?.number)
+    sifting.add(edges, @frontier.between_records()?.number)
     if unswept > @tuning.sweep_size or position == input.size - 1 {
-      sifting.sift(grammar, @automaton.actions, @frontier_numbers(), earliest_origin, edit budget)
+      sifting.sift(
+        grammar,
+        @frontier.automaton.actions,
+        @frontier.node_numbers(),
+        earliest_origin,
+        edit budget,
+      )
       unswept = 0
     }
   }
 }
-
-// Goes to the start of the input.
-fn Search.start(edit self, grammar: Grammar, edit budget: Budget) {
-  state = @automaton.id_of(grammar, State.between_records(), edit budget)
-  @frontier = [Node { state, number: 0, cost: 0 }]
-  @numbers = 1
-  @numbered = proof_only([State.between_records()])
-}
-
-fn Search.is_between(self, node: Node) -> Bool { @automaton.states[node.state].innermost == stream }
-
-fn Search.between_records(self) -> Node? { @frontier.first_where(node => @is_between(node)) }
-
-fn Search.frontier_numbers(self) -> Set<Size> { Set.of(@frontier.map(node => node.number)) }
 
 // Waiting until the strain is as much as a whole survey means that one that's of no use can't make
 // a search much slower. A long input can't wait for that, or its states would fill the limit.
@@ -368,11 +322,11 @@ fn Search.survey_if_strained(
   position: Size,
   edit budget: Budget,
 ) {
-  proved require @is_safe(grammar.schema)
+  proved require @frontier.is_safe(grammar.schema)
   claim if succeeds {
-    @is_safe(grammar.schema)
-      and @automaton.actions == old @automaton.actions
-      and @numbered == old @numbered
+    @frontier.is_safe(grammar.schema)
+      and @frontier.automaton.actions == old @frontier.automaton.actions
+      and @frontier.numbered == old @frontier.numbered
   }
 
   patience = @tuning.patience else return
@@ -389,9 +343,7 @@ fn Search.survey_if_strained(
 
   // It has just been growing, so one more value could take more than all those before it.
   known.move_to(grammar, input, caution.demands, position)
-  @frontier = @frontier.filter(node => {
-    not is_hopeless(edit known, grammar, @automaton.states, node, edit budget)
-  })
+  @frontier.retain((node, state) => not is_hopeless(edit known, grammar, node, state, edit budget))
 
   @pruning = :exact(known)
 }
@@ -410,12 +362,12 @@ fn survey(
   floors = Floors(sketch, input.size, [], edit budget)
   var search = Search { tuning, pruning: :beam(floors, tuning.beam_width) }
   var scouting = Scout(), costs: List<i128?> = [0]
-  search.start(grammar, edit budget)
+  search.frontier.start(grammar, edit budget)
   for position in 0..input.size {
     edges = search.step(grammar, input, caution, position, edit budget)
-    scouting.follow(grammar.schema, search.automaton.actions, edges, edit budget)
+    scouting.follow(grammar.schema, search.frontier.automaton.actions, edges, edit budget)
     budget.refund(:paths, edge_bytes * edges.size)
-    costs.push(search.between_records()?.cost)
+    costs.push(search.frontier.between_records()?.cost)
   }
 
   ceilings_of(costs, try scouting.finish(edit budget))
@@ -430,21 +382,21 @@ fn Search.step(
   position: Size,
   edit budget: Budget,
 ) -> List<Edge> {
-  proved require @is_safe(grammar.schema) and position < input.size
+  proved require @frontier.is_safe(grammar.schema) and position < input.size
   claim if succeeds {
-    @is_safe(grammar.schema)
-      and (old @automaton).actions.is_prefix_of(@automaton.actions)
+    @frontier.is_safe(grammar.schema)
+      and (old @frontier.automaton).actions.is_prefix_of(@frontier.automaton.actions)
       and are_safe(
         result,
         grammar.schema,
         input[position].label,
-        @automaton.actions,
-        old @numbered,
-        @numbered,
+        @frontier.automaton.actions,
+        old @frontier.numbered,
+        @frontier.numbered,
       )
   }
 
-  between = if @pruning is :exact(_) { @between_records() } else { none }
+  between = if @pruning is :exact(_) { @frontier.between_records() } else { none }
   if edit @pruning.floors() is some(known) {
     if between is some(node) { known.compare(position, node.cost) }
     known.move_to(grammar, input, caution.demands, position + 1)
@@ -454,189 +406,32 @@ fn Search.step(
   may_split = caution.may_split_after(position)
   if may_split or position == 0 { @barred = caution.barred_after(position) }
   (demands, barred) = (caution.demands.at(position), copy @barred)
-  var edges =
-    @advance(grammar, symbol, demands, if may_split { [] } else { barred[..] }, edit budget)
+  cached = budget.held_in(:cache)
+  @frontier.explore(grammar, symbol, edit budget)
+  if @frontier.nodes.size > beams_to_strain * @tuning.beam_width {
+    @strain += @frontier.nodes.size + (budget.held_in(:cache) - cached) / bytes_per_visit
+  }
+
+  splits = Splits {
+    are_used: @tuning.drops_beaten_states,
+    barred: if may_split { [] } else { barred[..] },
+  }
+
+  var edges = @frontier.advance(grammar, symbol, demands, splits, edit @pruning, edit budget)
   if may_split and not barred.is_empty() {
-    edges += @add_phantoms(grammar, barred, edges, edit budget)
+    edges += @frontier.add_phantoms(grammar, barred, edges, edit budget)
   }
 
   @trim_cache(grammar, edit budget)
   edges
 }
 
-// Moves the frontier past one value, and returns the cheapest edges into each of its new states.
-fn Search.advance(
-  edit self,
-  grammar: Grammar,
-  symbol: Symbol,
-  demands: [Demand],
-  barred: [RuleId],
-  edit budget: Budget,
-) -> List<Edge> {
-  proved require @is_safe(grammar.schema) and symbol.is_from(grammar.schema)
-  claim if succeeds {
-    @is_safe(grammar.schema)
-      and (old @automaton).actions.is_prefix_of(@automaton.actions)
-      and are_safe(
-        result,
-        grammar.schema,
-        symbol.label,
-        @automaton.actions,
-        old @numbered,
-        @numbered,
-      )
-  }
-
-  cached = budget.held_in(:cache)
-  for source in @frontier {
-    @automaton.explore(grammar, source.state, symbol, edit budget)
-  }
-
-  if @frontier.size > beams_to_strain * @tuning.beam_width {
-    @strain += @frontier.size + (budget.held_in(:cache) - cached) / bytes_per_visit
-  }
-
-  reached = @successors(grammar.schema, symbol, demands)
-  var is_kept = reached.map(node => not @is_beaten(grammar.schema, node, reached, barred))
-  @pruning.apply(grammar, @automaton.states, reached, edit is_kept, edit budget)
-
-  spec after = reached.map(node => @automaton.states.get(node.state) else State.between_records())
-  var edges = List<Edge>()
-  for source in @frontier {
-    invariant are_safe(edges, grammar.schema, symbol.label, @automaton.actions, @numbered, after)
-
-    for arc in @automaton.arcs_from(source.state, symbol) {
-      if not @meets(grammar.schema, arc, demands) { continue }
-      to = @places[arc.to] else panic("`successors` has followed every arc")
-      if is_kept[to] and source.cost + arc.cost == reached[to].cost {
-        budget.charge(:paths, edge_bytes)
-        edges.push(Edge { from: u32(source.number), to: u32(to), action: u32(arc.action) })
-      }
-    }
-  }
-
-  for done, node in reached {
-    invariant every state, entry in @places {
-      if entry is some(place) {
-        done <= place < reached.size and reached[place].state == state
-      }
-    }
-
-    @places[node.state] = none
-  }
-
-  @numbers = reached.size
-  @numbered = proof_only(after)
-  @frontier = reached.filter(node => is_kept[node.number])
-  edges
-}
-
-// This is in the innermost loops, and most values have no demands.
-inline fn Search.meets(self, schema: Schema, arc: Arc, demands: [Demand]) -> Bool {
-  demands.is_empty() or meets_all(schema, @automaton.actions[arc.action].move, demands)
-}
-
-// Returns every state that's one move from the frontier, and notes their places in that list.
-fn Search.successors(edit self, schema: Schema, symbol: Symbol, demands: [Demand]) -> List<Node> {
-  proved require @places.size <= @automaton.states.size
-  proved require every place in @places { place is none }
-  claim @has_placed(result) and @places.size == @automaton.states.size
-
-  @places.grow_to(@automaton.state_count(), none)
-  var reached = List<Node>()
-  for source in @frontier {
-    for arc in @automaton.arcs_from(source.state, symbol) {
-      if not @meets(schema, arc, demands) { continue }
-      cost = source.cost + arc.cost
-      if @places[arc.to] is some(place) {
-        reached[place].cost = min(reached[place].cost, cost)
-      } else {
-        @places[arc.to] = reached.size
-        reached.push(Node { state: arc.to, number: reached.size, cost })
-      }
-    }
-  }
-
-  reached
-}
-
-// Whether no cheapest division goes through a node. One that could only tie isn't beaten, since
-// ties have to be marked. A split doesn't count if it may have to start a kind of record that's
-// barred.
-fn Search.is_beaten(self, schema: Schema, node: Node, reached: [Node], barred: [RuleId]) -> Bool {
-  @tuning.drops_beaten_states and @automaton.rivals[node.state].any(rival => {
-    @places[rival.state] is some(place)
-      and reached[place].cost + rival.most_added < node.cost
-      and not barred.any(
-        kind => kind == rival.record or schema.rule(kind).ancestors.has(rival.record)
-      )
-  })
-}
-
-// Whether each of these edges leads to a phantom, from where one of the real ones does.
-spec fn Search.are_phantoms(self, edges: [Edge], real: [Edge]) -> Bool {
-  every edge in edges {
-    real.any(other => other.from == edge.from)
-      and edge.to < @numbers
-      and @automaton.actions.get(edge.action) is some(action)
-      and action.is_phantom
-  }
-}
-
-// Adds to the frontier each way to open a phantom of one of these kinds. Returns a copy for it of
-// each edge that led to the state that it's opened from.
-fn Search.add_phantoms(
-  edit self,
-  grammar: Grammar,
-  records: [RuleId],
-  edges: [Edge],
-  edit budget: Budget,
-) -> List<Edge> {
-  proved require @is_safe(grammar.schema)
-  claim if succeeds {
-    @is_safe(grammar.schema)
-      and (old @automaton).actions.is_prefix_of(@automaton.actions)
-      and (old @numbered).is_prefix_of(@numbered)
-      and @are_phantoms(result, edges)
-  }
-
-  budget.charge(:scratch, phantom_bytes * @numbers)
-  var opened = List.filled(@numbers, List<Size>())
-  for source in copy @frontier {
-    for record in records {
-      for (state, cost) in grammar.phantoms(@automaton.states[source.state], record, edit budget) {
-        invariant every numbers in opened {
-          every number in numbers { number < @numbers }
-        }
-
-        budget.charge(:scratch, phantom_bytes)
-        id = @automaton.id_of(grammar, state, edit budget)
-        @frontier.push(Node { state: id, number: @numbers, cost: source.cost + cost })
-        opened[source.number].push(@numbers)
-        @numbers += 1
-        @numbered = proof_only(@numbered + [state])
-      }
-    }
-  }
-
-  var copies = List<Edge>()
-  for edge in edges {
-    for to in opened[edge.to] {
-      budget.charge(:paths, edge_bytes)
-      action = @automaton.with_phantom(edge.action, edit budget)
-      copies.push(Edge { ..edge, to: u32(to), action: u32(action) })
-    }
-  }
-
-  budget.clear(:scratch)
-  copies
-}
-
 // Where every record has its own mix of optional fields, new states never stop coming.
 fn Search.trim_cache(edit self, grammar: Grammar, edit budget: Budget) {
-  proved require @is_safe(grammar.schema)
+  proved require @frontier.is_safe(grammar.schema)
   claim if succeeds {
-    @is_safe(grammar.schema) and @automaton.actions == old @automaton.actions
+    @frontier.is_safe(grammar.schema)
+      and @frontier.automaton.actions == old @frontier.automaton.actions
   }
 
   // One value can take the cache well past its size, so a large lattice has to leave it more room.
@@ -645,22 +440,15 @@ fn Search.trim_cache(edit self, grammar: Grammar, edit budget: Budget) {
 
   // The frontier's own states, and their neighbors, would be needed again at once.
   wanted = if budget.held_in(:cache) + others > @tuning.cache_bytes {
-    4 * @frontier.size
+    4 * @frontier.nodes.size
   } else {
-    16 * @frontier.size + @tuning.cache_size / grammar.schema.rule_count()
+    16 * @frontier.nodes.size + @tuning.cache_size / grammar.schema.rule_count()
   }
 
-  if @automaton.state_count() > wanted { @keep_only_frontier(grammar, edit budget) }
+  if @frontier.automaton.state_count() > wanted { @keep_only_frontier(grammar, edit budget) }
 }
 
 fn Search.keep_only_frontier(edit self, grammar: Grammar, edit budget: Budget) {
-  proved require @is_safe(grammar.schema)
-  claim if succeeds {
-    @is_safe(grammar.schema) and @automaton.actions == old @automaton.actions
-  }
-
-  ids = @automaton.keep_only(grammar, @frontier.map(node => node.state), edit budget)
-  for index, id in ids { @frontier[index].state = id }
-  @places.clear()
+  @frontier.forget_other_states(grammar, edit budget)
   if edit @pruning.floors() is some(known) { known.forget_states() }
 }
