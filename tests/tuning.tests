@@ -4,7 +4,8 @@ import ../src/budget { Budget }
 import ../src/conflicts { PinConflict }
 import ../src/moves { Grammar, Move }
 import ../src/pins { Demands, Pin }
-import ../src/search { Tuning }
+import ../src/search
+import ../src/tuning { Tuning }
 import ./cases { Case, homes_of, seeds_in }
 import ./helpers { unlimited }
 import ./model { Prices, Shape }
