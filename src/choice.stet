@@ -15,8 +15,8 @@ pub fn choose(grammar: Grammar, input: [Labeled], demands: Demands, edit budget:
     are_allowed(grammar.schema, input, result.route.moves) and result.skipped.is_empty()
   }
 
-  lattice = search.cheapest_divisions(grammar, input, demands, edit budget)
-  route = lattice.preferred_route(grammar, edit budget, proof_only(input))
-  ties = find_ties(grammar.schema, lattice, route.moves, edit budget)
+  paths = search.cheapest_divisions(grammar, input, demands, edit budget)
+  route = paths.lattice.preferred_route(grammar, edit budget, proof_only(input))
+  ties = find_ties(grammar.schema, paths, route.moves, edit budget)
   Choice { route, ties }
 }

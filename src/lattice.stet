@@ -25,9 +25,6 @@ pub data Lattice {
   // One for each value.
   layers: List<List<Edge>> = [],
   actions: List<Action> = [],
-  // A lattice that was too long to hold has only its preferred path. These are then the actions
-  // that each value has on any of the paths.
-  options: List<List<u32>> = [],
   // In this many layers from the start, every path goes all the way through.
   swept: Size = 0,
   // What the numbers stand for, before each value and after the last.
@@ -92,15 +89,6 @@ pub spec fn Lattice.is_part_of(self, earlier: Lattice) -> Bool {
     and every position, layer in @layers {
       every edge in layer { earlier.layers[position].has(edge) }
     }
-}
-
-// The moves that the value at this position makes, on any path.
-pub fn Lattice.moves_at(self, position: Size) -> Set<Move> {
-  // A list of them would have a copy for each edge.
-  var found = Set<Move>()
-  for edge in @layers[position] { found.add(@actions[edge.action].move) }
-  for action in @options.get(position) else [] { found.add(@actions[action].move) }
-  found
 }
 
 // Drops the edges that don't lead to any of these states after the last value.

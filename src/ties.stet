@@ -1,9 +1,9 @@
 // Finds the boundaries that the cheapest divisions disagree about.
 import ./budget { Budget, name_bytes }
 import ./moves { Move }
+import ./paths { Paths }
 import ./pins { Pin }
 import ./schema { RuleId, Schema }
-import ./lattice { Lattice }
 
 // A start is just before a record's first value, and an end is just after its last.
 pub type Side = start | end
@@ -31,15 +31,10 @@ pub fn Tie.pin(self, is_there: Bool) -> Pin {
 fn Tie.bytes(self) -> Int { 64 + @path.sum(name => 32 + name_bytes(name)) }
 
 // Returns the ties by position, with starts before ends.
-pub fn find_ties(
-  schema: Schema,
-  lattice: Lattice,
-  chosen: [Move],
-  edit budget: Budget,
-) -> List<Tie> {
+pub fn find_ties(schema: Schema, paths: Paths, chosen: [Move], edit budget: Budget) -> List<Tie> {
   var ties = List<Tie>()
   for position, chosen_move in chosen {
-    options = lattice.moves_at(position).map(move => boundaries_of(schema, move))
+    options = paths.moves_at(position).map(move => boundaries_of(schema, move))
     candidates = Set.of(options.join([])).keys()
     for (side, record) in candidates.sorted_by(boundary => (Int(boundary.0), boundary.1)) {
       if options.all(option => option.has((side, record))) { continue }

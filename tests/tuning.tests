@@ -26,9 +26,9 @@ fn search_within(
   (schema, input) = (case.schema(), case.input())
   grammar = Grammar { schema, penalties: case.penalties(), has_pins: not pins.is_empty() }
   demands = Demands(schema, input.size, pins, edit budget)
-  lattice = search.cheapest_divisions(grammar, input, demands, edit budget, tuning)
-  route = lattice.preferred_route(grammar, edit budget, proof_only(input))
-  (List.filled_by(input.size, position => lattice.moves_at(position)), route.moves)
+  paths = search.cheapest_divisions(grammar, input, demands, edit budget, tuning)
+  route = paths.lattice.preferred_route(grammar, edit budget, proof_only(input))
+  (List.filled_by(input.size, position => paths.moves_at(position)), route.moves)
 }
 
 const no_shortcuts = Tuning { drops_beaten_states: false, patience: none }
