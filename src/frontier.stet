@@ -69,7 +69,7 @@ pub fn Frontier.retain<E>(edit self, is_kept: fn(Node, State) -> Bool fails E) f
 }
 
 // Works out the arcs that `advance` will follow.
-pub fn Frontier.explore(edit self, grammar: Grammar, symbol: Symbol, edit budget: Budget) {
+pub inline fn Frontier.explore(edit self, grammar: Grammar, symbol: Symbol, edit budget: Budget) {
   proved require @is_safe(grammar.schema) and symbol.is_from(grammar.schema)
   claim if succeeds {
     @is_safe(grammar.schema) and @automaton.extends(old @automaton)
@@ -155,7 +155,10 @@ fn Frontier.successors(edit self, schema: Schema, symbol: Symbol, demands: [Dema
   claim @has_placed(result) and @places.size == @automaton.states.size
 
   @places.grow_to(@automaton.state_count(), none)
+
+  // There are usually about as many as after the value before.
   var reached = List<Node>()
+  reached.reserve(@numbers)
   for source in @nodes {
     for arc in @automaton.arcs_from(source.state, symbol) {
       if not @meets(schema, arc, demands) { continue }

@@ -21,7 +21,7 @@ pub fn Pruning.floors(self) -> edit Floors? {
 }
 
 // Unmarks the nodes that are to be dropped. `states` has their states, by id.
-pub fn Pruning.apply(
+pub inline fn Pruning.apply(
   edit self,
   grammar: Grammar,
   states: [State],

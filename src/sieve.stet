@@ -1,6 +1,6 @@
 // Finds the preferred route and the ties' moves of a lattice that's too long to hold.
 //
-// It's given the layers one at a time, by a search that a scout has told where the cheapest paths
+// It's given the layers one at a time, by a walk that a scout has told where the cheapest paths
 // are between records. So once a record has ended, it's known which of its edges are on those
 // paths, which of its guesses were wrong and which of its spares were displaced. The sieve then
 // picks the best edge into each state, by the order in preference.stet. Those lead back along the

@@ -51,6 +51,8 @@ pub fn Walk.step(edit self, problem: Problem, position: Size, edit budget: Budge
   @frontier.explore(grammar, symbol, edit budget)
   @last_effort = Effort { width: @frontier.nodes.size, new_bytes: budget.held_in(:cache) - cached }
 
+  // Where a pin bars a split, either phantoms stand in for the states that it beats, or it beats
+  // none.
   may_split = caution.may_split_after(position)
   if may_split or position == 0 { @barred = caution.barred_after(position) }
   splits = Splits {
