@@ -103,6 +103,8 @@ fn lay_out(
   var draft = Draft()
   for position in 0..input.size {
     invariant walk.frontier.is_safe(grammar.schema) and draft.lattice.layers.size == position
+
+    // Each step starts from the numbers that the last layer ended with, so the edges join up.
     invariant draft.leads_to(walk.frontier, problem)
 
     room = tuning.lattice_bytes + tuning.lattice_allowance * position

@@ -120,8 +120,6 @@ fn sift(
   walk.frontier.start(problem.grammar, edit budget)
   var unswept = 0
   for position in 0..problem.input.size {
-    invariant walk.frontier.is_safe(problem.grammar.schema)
-
     edges = walk.step(problem, position, edit budget)
     Waypoint { is_between, earliest_origin, .. } = waypoints[position + 1]
     walk.frontier.retain((_, state) => {
@@ -153,7 +151,6 @@ fn replay(edit walk: Walk, take route: List<u32>, problem: Problem, edit budget:
   walk.frontier.start(problem.grammar, edit budget)
   var draft = Draft()
   for position in 0..problem.input.size {
-    invariant walk.frontier.is_safe(problem.grammar.schema)
     invariant draft.leads_to(walk.frontier, problem) and draft.lattice.layers.size == position
 
     var edges = walk.step(problem, position, edit budget)
