@@ -44,7 +44,8 @@ Bo: Leith
 stray: Buy now!
 ```
 
-demo/main.stet divides a messier page. Build it with `stet build demo/main.stet`.
+demo/main.stet divides a messier page. Build it with `stet build demo/main.stet`. To change the
+package, start with DESIGN.md.
 
 ## Describing a record
 List the fields in their usual order. Each occurs `:once`, `:optional`, `:any_number`,
@@ -224,9 +225,6 @@ call that's refused has typically used 60% of its limit.
   `Pin.held` on them, once each and in order, and they're all among the strays. Without it, `skipped`
   is empty.
 
-The claims are on `divide`, `Record` and `Schema.new`. src/fit.stet spells them out in terms of the
-fields that you pass to `Schema(…)`, and src/reasons/ has most of the proof.
-
 **Where the proofs stop.** They say that the answer is a valid division, and not that it's a good
 one: leaving every value stray would meet them all. They don't say that `out_of_order` is as short
 as it could be, or anything about ties, errors or the limit. Nor do they rule out a panic, or
@@ -269,9 +267,7 @@ A thorough test run compares `divide` with a plain search on thousands of random
 of 40 to 60 values, of 12 to 30 with pins, and of 16 with skipped repeats. The plain search is
 compared with a model that tries every division of five or six values, and so is `divide` without
 pins. A bug in one of the search's shortcuts seldom changes a cheapest division, so they're tested
-one at a time too, and those that only a large search takes are forced on small ones. After changing
-the search, try more cases with `stet test --for 10m`, and run the scripts in slow/, which take about
-ten minutes.
+one at a time too, and those that only a large search takes are forced on small ones.
 
 ## Speed
 The search is exact. For a given schema, its time and memory grow roughly in proportion to the input.
