@@ -1,13 +1,24 @@
 # boundaries
 
-A Stet package that groups an unbroken stream of labeled values into records and subrecords.
+This Stet package groups an unbroken stream of labeled values into records and subrecords.
 
 Scraped pages and old exports often yield `name, phone, phone, name, email`, with nothing to mark
 where one record ends. You describe a record's fields, how often they may occur and their usual
-order. The package finds the cheapest division into records, and marks any boundary where another
-division would be equally good.
+order. The package then finds the cheapest *division* of the values into records. It charges a
+penalty for each field that's missing, each value that's out of order, and each *stray*, which is a
+value that it leaves in no record. Where another division would be equally good, it marks the
+boundary as a *tie*, so that you can check it.
 
-Add it to a project with `stet add DIR local/boundaries`, where DIR is this folder.
+## Dividing a stream
+Make a program and add the package to it, where DIR is this folder.
+
+```sh
+stet new contacts tool empty
+cd contacts
+stet add DIR local/boundaries
+```
+
+Put this in src/main.stet, and run it with `stet run`.
 
 ```stet
 import local/boundaries { Field, Labeled, Schema }
@@ -38,14 +49,87 @@ fn main() {
   for tie in division.ties { Console.print("check the boundary at value {tie.position}") }
 }
 ```
+
+It prints this.
+
 ```text
 Ada: 555-0100, 555-0101
 Bo: Leith
 stray: Buy now!
 ```
 
-demo/main.stet divides a messier page. Build it with `stet build demo/main.stet`. To change the
-package, start with DESIGN.md.
+demo/main.stet divides a messier page. Run it from this folder with `stet run demo/main.stet`.
+
+`divide` takes a few more arguments, which the later sections explain. You can set your own
+[penalties](#penalties), give [pins](#pins) that say what you know about a value, have it
+[skip repeats](#skipping-repeats) where a page shows a value twice, and change the
+[limit](#the-limit) on its memory. To change the package itself, start with [DESIGN.md](DESIGN.md).
+
+## What's proved, and what's tested
+It's proved that a division loses no value, keeps the input's order, fits your description and
+reports its cost correctly. That it's the cheapest one, and that its ties are right, is only tested.
+
+**These are proved** for every call of `divide` that returns a division.
+- Every input value comes back exactly once, with its own position, label and text, either in one
+  record or as a stray. Nothing else comes back.
+- Records are in input order and don't overlap, and so are each record's subrecords. Strays and each
+  record's values are in input order. No record is empty, and its `first` and `last` are the
+  positions of its first and last values.
+- A record only holds values and subrecords that your description gives it a field for.
+- No field holds more than its maximum, so a single-valued field never gets a second value.
+- A record's `missing` lists just the fields that are short of their minimum, and by how many.
+- Its `out_of_order` lists only its own values and subrecords, each at most once. The rest are in
+  their usual order, and none of the rest is in the middle of a subrecord.
+- `cost` is what your penalties come to for the strays that weren't skipped, and for what the records
+  list as `missing` and `out_of_order`.
+- With `skip_repeats`, `skipped` lists just the repeats that have no `Pin.start`, `Pin.end` or
+  `Pin.held` on them, once each and in order, and they're all among the strays. Without it, `skipped`
+  is empty.
+
+**The proofs stop there.** They say that the answer is a valid division, and not that it's a good
+one: leaving every value stray would meet them all. They don't say that `out_of_order` is as short
+as it could be, or anything about ties, errors or the limit. Nor do they rule out a panic, or
+refusing every input.
+
+**These are checked on every call,** so that a bug would panic, and not give a wrong answer.
+- Every pin is kept. The check looks at the finished records, and it's proved that no division that
+  breaks a pin gets past it. That the search always finds one that passes is only tested.
+- A value that a pin makes a field take out of order doesn't put that field over its maximum.
+- The search's choices join up into one division, and every record that it starts is ended.
+- `cost` is the same total that the search used to choose the division.
+
+The proofs about maximums and about every value coming back rely on the second and third of these.
+
+**These are only tested.**
+- No division that keeps the pins is cheaper, and of the cheapest, none has fewer strays, or as many
+  and fewer records.
+- Exactly the tied boundaries are marked, with pins or without.
+- A conflict is given just when no division keeps the pins, and at the right position. The first
+  invalid pin is reported, and `Pin.start`, `tie.pin` and the rest make the pins that they say.
+- Pins that the answer keeps already move no value, and their order and repeats change nothing.
+- With `skip_repeats`, doubling a value changes nothing about the records, ties, cost or a conflict
+  but the positions. The cheapest division, ties and conflicts are then those of your input without
+  its skipped repeats.
+- Each `out_of_order` is as short as it could be.
+- A field only keeps a later value and leaves an earlier one stray if that's cheaper, or a pin calls
+  for it.
+- A call stays within its limit's memory. That's measured on hundreds of randomly drawn schemas,
+  and on one aimed at each part of a call.
+- The limit never changes an answer, and a higher one never refuses what a lower one answered. A
+  refusal's position is that of a value, and an empty input isn't refused.
+- A long stream of ordinary records isn't refused, though [some records aren't ordinary](#the-limit).
+  That's tested on rows of drawn widths, orders and penalties, and on a few streams of millions of
+  values.
+- Everyday schemas are answered in seconds. That's tested on drawn ones of up to three levels, with
+  perfect and lightly damaged input.
+- `divide` ends, `Schema(…)` accepts every valid description and says what's wrong with the
+  others, and `text`, `texts` and `subrecords_named` find what a record holds.
+
+A thorough test run compares `divide` with a plain search on thousands of random schemas and inputs
+of 40 to 60 values, of 12 to 30 with pins, and of 16 with skipped repeats. The plain search is
+compared with a model that tries every division of five or six values, and so is `divide` without
+pins. A bug in one of the search's shortcuts seldom changes a cheapest division, so they're tested
+one at a time too, and those that only a large search takes are forced on small ones.
 
 ## Describing a record
 List the fields in their usual order. Each occurs `:once`, `:optional`, `:any_number`,
@@ -64,6 +148,11 @@ Pass your own as a third argument, as in `divide(schema, input, Penalties { miss
 
 A field's maximum is never exceeded, at any price. A record's own value may fall in the middle of
 one of its subrecords, and is then out of order.
+
+**A large minimum can join two records, with no tie to warn of it.** Say that a record is `meter`,
+`date` and at least 288 readings. A full record and one of 285 readings come back as one, since
+leaving the second `meter` and `date` stray costs 8, and three missing readings cost 9. To keep such
+records apart, raise `stray` or lower the minimum.
 
 ## What comes back
 Positions count the input's values from 0.
@@ -87,7 +176,7 @@ The other way around costs the same, but both records would start and end where 
 
 ## Pins
 If you know the truth about a value, pin it and divide again. `tie.pin(is_there)` makes a pin from a
-tie.
+tie. The examples from here on go inside `main`.
 
 ```stet
 person = Schema("person", [
@@ -120,9 +209,9 @@ A kind of record is a path, as in a tie, such as `["firm", "contact"]`.
 | `Pin.stray(position)` | This value is in no record |
 
 The answer is the cheapest division that keeps every pin, and its ties are what such divisions
-disagree about. A pin is free and is never broken, but what it forces is listed and charged as usual,
-and a maximum is still never exceeded. Pins that the answer keeps already move no value, and their
-order and repeats make no difference.
+disagree about. A pin is free and is never broken, but what it forces is listed and charged as
+usual, and a maximum is still never exceeded. Pins that the answer keeps already move no value, and
+their order and repeats make no difference.
 
 | Error | When | Holds |
 |-|-|-|
@@ -136,7 +225,7 @@ A call with no pins gives neither, but they're in `divide`'s list of failures. S
 A scraped page often shows a value twice running, such as a name in a photo's caption and again in
 the heading. The second name would start another person, at no cost and with no mark. Pass
 `skip_repeats: true` to get the records that you'd get if the page had shown it once. It's off by
-default.
+default. This example uses the `person` of the last one.
 
 ```stet
 page = [
@@ -171,8 +260,8 @@ repeat back, so pins that could only be kept by using a skipped one conflict.
 
 **To say something of a doubled value, pin its first showing,** which speaks for its repeats too. In
 `name=Ada name=Ada phone=1`, pinning a start at value 1 says that the second Ada is real, and gives
-two people. Pinning value 0 as stray says that Ada is, so value 1 is still skipped and the person has
-no name.
+two people. Pinning value 0 as stray says that Ada is, so value 1 is still skipped and the person
+has no name.
 
 ## The limit
 The search is exact, and for some schemas and penalties it's huge, even on a perfect input. `divide`
@@ -181,20 +270,31 @@ error's `position` is that of the value that the search had reached. It's the la
 was too big was the choice among the cheapest divisions, or the answer itself.
 
 ```stet
-division = boundaries.divide(schema, input, limit: 200_000_000) catch SearchTooBig(refusal) {
+limited = boundaries.divide(person, input, limit: 200_000_000) catch SearchTooBig(refusal) {
   Log.line("skipped a page: {refusal}")
-  continue
+  return
 }
+
+Console.print("{limited.records.size} people")
 ```
 
-**The limit is in bytes.** A call may hold that many at once, and 1,000 more for each input value,
-so a stream of ordinary records is never refused for its length under the default, whatever the
-order of its fields or the price of disorder. The default is 1,000,000,000 (`default_limit`), and a
-`Limit` is any Int from 1 up. Under a much lower one, a long stream may be refused where its first
-few records wouldn't be.
+For that example, add `SearchTooBig` to the names that you import.
 
-The bytes aren't measured. The call counts its states, moves, records and ties at fixed prices, so
-the same call always has the same outcome, on any machine. The prices err on the high side, and a
+**The limit is in bytes.** A call may hold that many at once, and 1,000 more for each input value.
+The default is 1,000,000,000 (`default_limit`), and a `Limit` is any Int from 1 up.
+
+**Under the default, a stream of ordinary records is never refused for its length,** whatever the
+order of its fields or the price of disorder. Under a much lower limit, a long stream may be refused
+where its first few records wouldn't be. Three things aren't ordinary, and may be refused.
+
+- A record may be too wide to search, as one of 200 columns is if their order says nothing.
+- One record may have a whole stream of subrecords inside it, such as a table with 1,000 rows whose
+  order is free. Divide those as records of their own.
+- Each value may bring several ties, several missing fields, three new records or about ten pins.
+  That's counted at more than its 1,000 bytes, so such a stream is refused if it's long enough.
+
+The bytes aren't measured. The call counts its states, moves, records and ties at fixed sizes, so
+the same call always has the same outcome, on any machine. The sizes err on the high side, and a
 call that's refused has typically used 60% of its limit.
 
 - A call that's answered has the same answer under every higher limit.
@@ -207,72 +307,10 @@ call that's refused has typically used 60% of its limit.
 - Inside `tasks.isolated`, the runtime keeps freed memory for reuse until that task nears its own
   cap, so the process can grow by more than the call ever holds.
 
-## What's proved, and what's tested
-**Proved,** for every call of `divide` that returns a division:
-- Every input value comes back exactly once, with its own position, label and text, either in one
-  record or as a stray. Nothing else comes back.
-- Records are in input order and don't overlap, and so are each record's subrecords. Strays and each
-  record's values are in input order. No record is empty, and its `first` and `last` are the
-  positions of its first and last values.
-- A record only holds values and subrecords that your description gives it a field for.
-- No field holds more than its maximum, so a single-valued field never gets a second value.
-- `missing` lists just the fields that are short of their minimum, and by how many.
-- `out_of_order` lists only the record's own values and subrecords, each at most once. The rest are
-  in their usual order, and none of the rest is in the middle of a subrecord.
-- `cost` is what your penalties come to for the strays that weren't skipped, and for what the records
-  list as `missing` and `out_of_order`.
-- With `skip_repeats`, `skipped` lists just the repeats that have no `Pin.start`, `Pin.end` or
-  `Pin.held` on them, once each and in order, and they're all among the strays. Without it, `skipped`
-  is empty.
-
-**Where the proofs stop.** They say that the answer is a valid division, and not that it's a good
-one: leaving every value stray would meet them all. They don't say that `out_of_order` is as short
-as it could be, or anything about ties, errors or the limit. Nor do they rule out a panic, or
-refusing every input.
-
-**Checked on every call,** so that a bug would panic, and not give a wrong answer:
-- Every pin is kept. The check looks at the finished records, and it's proved that no division that
-  breaks a pin gets past it. That the search always finds one that passes is only tested.
-- A value that a pin makes a field take out of order doesn't put that field over its maximum.
-- The search's choices join up into one division, and every record that it starts is ended.
-- `cost` is the same total that the search used to choose the division.
-
-The proofs about maximums and about every value coming back rely on the second and third of these.
-
-**Only tested:**
-- No division that keeps the pins is cheaper, and of the cheapest, none has fewer strays, or as many
-  and fewer records.
-- Exactly the tied boundaries are marked, with pins or without.
-- A conflict is given just when no division keeps the pins, and at the right position. The first
-  invalid pin is reported, and `Pin.start`, `tie.pin` and the rest make the pins that they say.
-- Pins that the answer keeps already move no value, and their order and repeats change nothing.
-- With `skip_repeats`, doubling a value changes nothing about the records, ties, cost or a conflict
-  but the positions. The cheapest division, ties and conflicts are then those of your input without
-  its skipped repeats.
-- Each `out_of_order` is as short as it could be.
-- A field only keeps a later value and leaves an earlier one stray if that's cheaper, or a pin calls
-  for it.
-- A call stays within its limit's memory. The scripts in test/ and slow/ measure that on hundreds of
-  drawn schemas, and on one aimed at each part of a call.
-- The limit never changes an answer, and a higher one never refuses what a lower one answered. A
-  refusal's position is that of a value, and an empty input isn't refused.
-- A long stream of ordinary records isn't refused. That's tested on rows of drawn widths, orders and
-  penalties, and on a few streams of millions of values.
-- Everyday schemas are answered in seconds. That's tested on drawn ones of up to three levels, with
-  perfect and lightly damaged input.
-- `divide` ends, `Schema(…)` accepts every valid description and says what's wrong with the
-  others, and `text`, `texts` and `subrecords_named` find what a record holds.
-
-A thorough test run compares `divide` with a plain search on thousands of random schemas and inputs
-of 40 to 60 values, of 12 to 30 with pins, and of 16 with skipped repeats. The plain search is
-compared with a model that tries every division of five or six values, and so is `divide` without
-pins. A bug in one of the search's shortcuts seldom changes a cheapest division, so they're tested
-one at a time too, and those that only a large search takes are forced on small ones.
-
 ## Speed
-The search is exact. For a given schema, its time and memory grow roughly in proportion to the input.
-These times are from bench/main.stet, on 100,000 values of which a tenth are damaged, with the
-default penalties. It peaks at about 270 MB.
+The search is exact. For a given schema, its time and memory grow roughly in proportion to the
+input. These times are for 100,000 values of which a tenth are damaged, with the default penalties.
+None takes more than about 270 MB.
 
 | Schema | Time |
 |-|-|
@@ -282,8 +320,8 @@ default penalties. It peaks at about 270 MB.
 | 3 levels | 1.2 s |
 | 3 levels, 5 shared labels | 1.2 s |
 
-These are from bench/loads.stet. A *damaged* input has one value in fifty dropped or followed by an
-advert.
+In the next tables, a *damaged* input has one value in fifty dropped or followed by an advert,
+unless it says a tenth.
 
 | Input | Values | Perfect | Damaged |
 |-|-|-|-|
@@ -303,16 +341,17 @@ may need more searches of the whole input, which typically takes two to five tim
 out thousands of likely starts can take fifty times as long, or be too big.
 
 Skipping repeats takes about as long as dividing the same page without them, even if every value is
-doubled. bench/repeats.stet measures that.
+doubled.
 
-**Some schemas and penalties cost far more, even on a perfect input.** A large search looks ahead, to
-rule out the divisions that are sure to cost more. That does little where many cost the same, as they
-do when `out_of_order` or `stray` is 0, and less as the damage grows. It can't be done at all for a
-minimum in the tens of thousands, or for many levels that each have many required fields. The time
-and memory for each value then grow exponentially with the depth of nesting, with shared labels, and
-with the kinds of subrecord that have a maximum. All of these are under the default limit.
+**Some schemas and penalties cost far more, even on a perfect input.** A large search looks ahead,
+to rule out the divisions that are sure to cost more. That does little where many cost the same, as
+they do when `out_of_order` or `stray` is 0, and less as the damage grows. It can't be done at all
+for a minimum in the tens of thousands, or for many levels that each have many required fields. The
+time and memory for each value then grow exponentially with the depth of nesting, with shared
+labels, and with the kinds of subrecord that have a maximum. All of these are under the default
+limit.
 
-| Slow case | Values | Takes |
+| Slow or refused case | Values | Takes |
 |-|-|-|
 | 100 damaged records of exactly 288 readings, with `out_of_order: 5` | 29,000 | 31 s |
 | 20 records of 1 to 288 readings, with `out_of_order: 0` | 5,800 | 18 s |
@@ -323,12 +362,12 @@ with the kinds of subrecord that have a maximum. All of these are under the defa
 | 10 rows of 200 fields, whose columns come backward | 2,000 | Refused after 30 s |
 | 500 rows of 30 fields as subrecords of one record, with `out_of_order: 0` | 15,000 | 5 s |
 | The same, with 1,000 rows | 30,000 | Refused after 4 s |
-| 30 required fields, with `stray` and `out_of_order` both 0 | 240 | 1 s |
+| 30 required fields, a tenth damaged, with `stray` and `out_of_order` both 0 | 240 | 1 s |
 | The 500 orders, with a tenth of their values damaged | 18,000 | 4 s |
 | The three levels of 14 fields, with a tenth damaged | 49,000 | 5 s |
 | One perfect record of those, with `out_of_order: 0` | 98 | Refused after 1 s |
 | 3 levels with 5 shared labels, a tenth damaged, with `out_of_order: 0` | 1,000 | 4 s |
 
 It helps most to keep `out_of_order` above 0 and below `stray`, and to divide rows as records of
-their own, and not as subrecords of one. Write `:any_number` and not a large maximum, which has to be
-counted up to.
+their own, and not as subrecords of one. Write `:any_number` and not a large maximum, which has to
+be counted up to.
